@@ -1,0 +1,74 @@
+// Reads the client's CSV tables. A table is known by its columns and never by its file's name, so
+// that a rename can't change what it means.
+import csv
+
+pub type Kind = activity | factors
+
+// The cells are kept as text, since a bad cell is a problem only for the sections that use it.
+pub data ActivityRow {
+  line: Int,
+  section: Text,
+  id: Text,
+  quantity: Text,
+  unit: Text,
+  factor: Text,
+}
+
+pub data FactorRow { line: Int, name: Text, kg_per_unit: Text, unit: Text }
+
+// A table has only one kind of row.
+pub data Table { path: Text, activities: List<ActivityRow> = [], factors: List<FactorRow> = [] }
+
+// The file has a table's header, but its rows can't all be read.
+pub data Damaged { reason: Text }
+
+pub const expected_columns = "id, section, quantity and factor, or factor and kg_co2e_per_unit"
+
+fn column_name(heading: Str) -> Text { heading.trim().lower_ascii() }
+
+// Says what kind of table a file is, from its first bytes. Returns none for any other file.
+pub fn kind_of(start: [u8]) -> Kind? {
+  text = start.utf8_lossy()
+  var reader = csv.reader(text, ',')
+  _ = reader.next() catch _ { return none }
+  names = reader.row.map(column_name)
+  if ["id", "section", "quantity", "factor"].all(name => names.has(name)) { return :activity }
+  if names.has("factor") and names.has("kg_co2e_per_unit") { return :factors }
+  none
+}
+
+// Returns none if the file isn't a table.
+pub fn parse(path: Str, contents: [u8]) -> Table? {
+  kind = try kind_of(contents)
+  text = contents.utf8() else fail Damaged { reason: "it isn't UTF-8" }
+  read_rows(path, kind, text) catch csv.ParseError(e) { fail Damaged { reason: "{e}" } }
+}
+
+fn read_rows(path: Str, kind: Kind, text: Str) -> Table {
+  var reader = csv.named_reader(text, ','), parsed = Table { path }
+  reader.rename_columns(column_name)
+  while reader.next() {
+    if reader.row.all(value => value.is_blank()) { continue }
+    match kind {
+      :activity => parsed.activities.push(ActivityRow {
+        line: reader.line,
+        section: cell(reader, "section"),
+        id: cell(reader, "id"),
+        quantity: cell(reader, "quantity"),
+        unit: cell(reader, "unit"),
+        factor: cell(reader, "factor"),
+      })
+      :factors => parsed.factors.push(FactorRow {
+        line: reader.line,
+        name: cell(reader, "factor"),
+        kg_per_unit: cell(reader, "kg_co2e_per_unit"),
+        unit: cell(reader, "unit"),
+      })
+    }
+  }
+
+  parsed
+}
+
+// A column that the table doesn't have, as it may not have a unit, is blank.
+fn cell(reader: csv.Reader, column: Str) -> Text { (reader.get(column) else "").trim() }

@@ -1,0 +1,39 @@
+test "columns are found by name, however a spreadsheet saved them" {
+  text = "\u{feff}Note, Quantity ,ID,Section,Factor\r\n\"a,\nb\", 5 ,7,Fleet,diesel\r\n,,,,\r\n"
+  row = ActivityRow {
+    line: 2,
+    section: "Fleet",
+    id: "7",
+    quantity: "5",
+    unit: "",
+    factor: "diesel",
+  }
+
+  expect parse("fuel", text) == Table { path: "fuel", activities: [row] }
+}
+
+test "a factor table is known by its columns" {
+  row = FactorRow { line: 2, name: "diesel", kg_per_unit: "2.68", unit: "L" }
+  expect parse("f", "factor,unit,kg_co2e_per_unit\ndiesel,L,2.68")
+    == Table { path: "f", factors: [row] }
+}
+
+test "other files aren't tables" {
+  expect parse("x.csv", each("", "%PDF-1.7\n", "id,section,quantity\n", "a\"b,c\n")) is none
+}
+
+test "a table that can't be read to its end is damaged, and gives no rows" {
+  header = "id,section,quantity,factor\n1,Fleet,5,diesel\n"
+  expect parse("x", header + each("2,Fleet,1,200,diesel\n", "2,Fle", "2,\"Fleet")) fails Damaged {
+    ..,
+  }
+
+  expect parse("x", concat([header, [0xe9]])) fails Damaged { reason: "it isn't UTF-8" }
+  expect parse("x", "id,ID,section,quantity,factor\n") fails Damaged { .. }
+}
+
+test "no byte makes the reader panic" (position: u8, byte: u8) {
+  var contents = copy "id,section,quantity,factor\n1,\"Fleet\",5,diesel\n".bytes
+  contents[Int(position) % contents.size] = byte
+  _ = parse("x", contents) catch _ { none }
+}
