@@ -1,4 +1,4 @@
-fn number(text: Str) -> Number { Number.read(text) else panic("{text} isn't a number") }
+import ./helpers { number }
 
 test "numbers are read as spreadsheets write them" {
   expect "{number("12.50")}" == "12.5"

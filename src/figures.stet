@@ -1,0 +1,121 @@
+// Joins each activity row to its factor, and groups the rows by section.
+import ./numbers { Number, RowGrams }
+import ./tables { ActivityRow, FactorRow, Table }
+
+pub data Place { path: Text, line: Int }
+
+pub Place is Shown {
+  fn text(self) -> Text { "{@path}:{@line}" }
+}
+
+// A row with its factor looked up. Its section and id identify it, wherever it's stored.
+pub data Row {
+  id: Text,
+  quantity: Number,
+  unit: Text,
+  factor: Text,
+  kg_per_unit: Number,
+  place: Place,
+  factor_place: Place,
+}
+
+pub fn Row.grams(self) -> RowGrams { numbers.grams(@quantity, @kg_per_unit) }
+
+pub fn total(rows: [Row]) -> i128 {
+  claim result == rows.sum(row => row.grams())
+
+  var grams: i128 = 0
+  for row in rows { grams += row.grams() }
+  grams
+}
+
+// `rows` is sorted by id. Each row that has no figure is left out, and `doubts` says why.
+pub data Section { rows: List<Row> = [], doubts: List<Text> = [] }
+
+// `warnings` has the problems that belong to no section.
+pub data Figures { sections: Map<Text, Section> = Map(), warnings: List<Text> = [] }
+
+data PlacedFactor { place: Place, row: FactorRow }
+data NoFigure { reason: Text }
+
+const number_rule = "a plain number under a trillion, with at most 18 decimal places"
+
+pub fn work_out(sources: [Table]) -> Figures {
+  var factors = Map<Text, List<PlacedFactor>>(), id_counts = Map<(Text, Text), Int>()
+  for source in sources {
+    for row in source.factors {
+      place = Place { path: source.path, line: row.line }
+      factors.get_or_insert(row.name, []).push(PlacedFactor { place, row })
+    }
+
+    for row in source.activities { id_counts.increment((row.section, row.id)) }
+  }
+
+  var figures = Figures {}
+  for source in sources {
+    for activity in source.activities {
+      place = Place { path: source.path, line: activity.line }
+      if activity.section.is_empty() {
+        figures.warnings.push("{place}: the row has no section, so it isn't counted")
+        continue
+      }
+
+      edit section = figures.sections.get_or_insert(activity.section, Section {})
+      is_unique = id_counts[(activity.section, activity.id)] == 1
+      row = resolve(activity, place, is_unique, factors) catch e {
+        section.doubts.push("{place}: {e.reason}")
+        continue
+      }
+
+      section.rows.push(row)
+    }
+  }
+
+  for _, edit section in figures.sections { section.rows.sort_with((a, b) => a.id < b.id) }
+  figures
+}
+
+// Where two rows have the same id or factor name, neither is used. Choosing one would make the
+// figures depend on the order of the rows and the names of the files.
+fn resolve(
+  row: ActivityRow,
+  place: Place,
+  is_unique: Bool,
+  factors: Map<Text, List<PlacedFactor>>,
+) -> Row {
+  if row.id.is_empty() { fail NoFigure { reason: "the row has no id" } }
+  if not is_unique {
+    fail NoFigure { reason: "another row of the section has the id {row.id}" }
+  }
+
+  if row.factor.is_empty() { fail NoFigure { reason: "the row has no factor" } }
+  quantity = Number.read(row.quantity)
+    else fail NoFigure { reason: "the quantity \"{row.quantity}\" isn't {number_rule}" }
+  candidates = factors.get(row.factor)
+    else fail NoFigure { reason: "no table has the factor {row.factor}" }
+  factor = candidates[0]
+  if candidates.get(1) is some(second) {
+    fail NoFigure { reason: "the factor {row.factor} is at both {factor.place} and {second.place}" }
+  }
+
+  kg_per_unit = Number.read(factor.row.kg_per_unit)
+    else fail NoFigure { reason: "the factor at {factor.place} isn't {number_rule}" }
+  if not units_agree(row.unit, factor.row.unit) {
+    fail NoFigure {
+      reason: "the quantity is in {row.unit}, but the factor at {factor.place} is per {factor.row.unit}",
+    }
+  }
+
+  Row {
+    id: row.id,
+    quantity,
+    unit: row.unit,
+    factor: row.factor,
+    kg_per_unit,
+    place,
+    factor_place: factor.place,
+  }
+}
+
+// Case matters, since a MWh isn't a mWh.
+fn units_agree(a: Str, b: Str) -> Bool { a.is_empty() or b.is_empty() or a == b }

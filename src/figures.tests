@@ -1,0 +1,46 @@
+import ./helpers { activity_table, factor_table }
+
+fn figures_of(activities: Str, factors: Str = "diesel,L,2.5\n") -> Figures {
+  work_out([activity_table("fuel", activities), factor_table("factors", factors)])
+}
+
+fn doubts(activities: Str, factors: Str = "diesel,L,2.5\n") -> List<Text> {
+  section = figures_of(activities, factors).sections["Fleet"]
+  expect section.rows.is_empty()
+  section.doubts
+}
+
+test "rows are joined to their factors, and grouped by section across files" {
+  figures = work_out([
+    activity_table("fuel", "b,Fleet,10,L,diesel\nb,Plant,1,,diesel\n"),
+    activity_table("power", "a,Fleet,-4,kWh,grid\n"),
+    factor_table("factors", "diesel,L,2.5\ngrid,kWh,0.25\nunused,t,tbc\n"),
+  ])
+  rows = figures.sections["Fleet"].rows
+  expect rows.map(row => "{row.id} {row.place} {row.factor_place}")
+    == ["a power:2 factors:3", "b fuel:2 factors:2"]
+  expect total(rows) == 24_000 and total(figures.sections["Plant"].rows) == 2500
+  expect figures.warnings.is_empty() and figures.sections.all((_, each) => each.doubts.is_empty())
+}
+
+test "a row with no figure is a doubt, and never a zero" {
+  expect doubts(",Fleet,1,L,diesel") == ["fuel:2: the row has no id"]
+  expect doubts("1,Fleet,1,L,", ",L,1") == ["fuel:2: the row has no factor"]
+  expect doubts("1,Fleet,,L,diesel") == ["fuel:2: the quantity \"\" isn't {number_rule}"]
+  expect doubts("1,Fleet,1,L,coal") == ["fuel:2: no table has the factor coal"]
+  expect doubts("1,Fleet,1,L,diesel", "diesel,L,tbc")
+    == ["fuel:2: the factor at factors:2 isn't {number_rule}"]
+  expect doubts("1,Fleet,1,gal,diesel")
+    == ["fuel:2: the quantity is in gal, but the factor at factors:2 is per L"]
+}
+
+test "neither of two rows with one name is chosen" {
+  expect doubts("1,Fleet,1,L,diesel\n1,Fleet,2,L,diesel").size == 2
+  expect doubts("1,Fleet,1,L,diesel", "diesel,L,1\ndiesel,L,2")
+    == ["fuel:2: the factor diesel is at both factors:2 and factors:3"]
+}
+
+test "a row with no section is reported" {
+  expect figures_of("Total,,99,,")
+    == Figures { warnings: ["fuel:2: the row has no section, so it isn't counted"] }
+}

@@ -1,0 +1,15 @@
+import ./numbers { Number }
+import ./tables { Table }
+
+pub const activity_header = "id,section,quantity,unit,factor\n"
+pub const factor_header = "factor,unit,kg_co2e_per_unit\n"
+
+pub fn number(text: Str) -> Number { Number.read(text) else panic("{text} isn't a number") }
+
+pub fn activity_table(path: Str, rows: Str) -> Table { parsed(path, activity_header + rows) }
+pub fn factor_table(path: Str, rows: Str) -> Table { parsed(path, factor_header + rows) }
+
+fn parsed(path: Str, text: Str) -> Table {
+  found = tables.parse(path, text) catch e { panic("{path}: {e.reason}") }
+  found else panic("{path} isn't a table")
+}
