@@ -56,9 +56,12 @@ fn scaled(digits: Str, power: Int) -> i128? {
 // Multiplies a quantity by a factor in kilograms per unit. A half gram rounds away from zero.
 pub fn grams(quantity: Number, kg_per_unit: Number) -> RowGrams {
   // The result is within half a gram of the exact product.
-  claim 2 * (result * product_units_per_gram - quantity.units * kg_per_unit.units).abs()
+  claim -product_units_per_gram
+    <= 2 * (result * product_units_per_gram - quantity.units * kg_per_unit.units)
     <= product_units_per_gram
+  claim never panics
 
+  prove -trillion * trillion <= quantity.units * kg_per_unit.units <= trillion * trillion
   quantity.units.mul_div(kg_per_unit.units, product_units_per_gram, :half_up)
     else panic("the ranges keep the product inside an i128")
 }

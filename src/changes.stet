@@ -1,0 +1,160 @@
+// Splits the difference between two versions of a section into its causes.
+import ./figures { Row }
+import ./numbers
+
+pub type Change = added(Row) | removed(Row) | edited(before: Row, after: Row)
+
+// Signed grams, by cause.
+pub data Parts { quantity: i128 = 0, factor: i128 = 0, added: i128 = 0, removed: i128 = 0 }
+
+spec fn Parts.net(self) -> Int { @quantity + @factor + @added + @removed }
+
+spec fn Parts.gross(self) -> Int {
+  max(@quantity, -@quantity)
+    + max(@factor, -@factor)
+    + max(@added, -@added)
+    + max(@removed, -@removed)
+}
+
+// Each part counts by its size, so a larger quantity can't hide behind a smaller factor.
+pub fn Parts.movement(self) -> i128 {
+  @quantity.abs() + @factor.abs() + @added.abs() + @removed.abs()
+}
+
+// An edited row goes to its new quantity at the reviewed factor, and then to its new factor. Each
+// part is a difference of two rounded figures, so rounding leaves nothing over.
+pub fn Change.parts(self) -> Parts {
+  // A part is only blamed on what changed.
+  claim if self is :edited(before, after) {
+    result.added == 0
+      and result.removed == 0
+      and (before.quantity != after.quantity or result.quantity == 0)
+      and (before.kg_per_unit != after.kg_per_unit or result.factor == 0)
+  }
+
+  match self {
+    :added(row) => Parts { added: row.grams() }
+    :removed(row) => Parts { removed: -row.grams() }
+    :edited(before, after) => {
+      between = numbers.grams(after.quantity, before.kg_per_unit)
+      Parts { quantity: between - before.grams(), factor: after.grams() - between }
+    }
+  }
+}
+
+pub data Explanation {
+  reviewed: i128,
+  current: i128,
+  changes: List<Change>,
+  parts: Parts,
+  movement: i128,  // This is what counts toward reopening.
+}
+
+// Both lists are sorted by id, as a Section's rows are.
+pub fn explain(before: [Row], after: [Row]) -> Explanation {
+  claim result.reviewed == before.sum(row => row.grams())
+  claim result.current == after.sum(row => row.grams())
+
+  // The explained parts add up exactly to the change.
+  claim result.parts.net() == result.current - result.reviewed
+
+  // Every increase and every decrease counts in full.
+  claim result.movement == result.changes.sum(change => change.parts().gross())
+  claim result.movement >= (result.current - result.reviewed).abs()
+
+  // Nothing that happens to other rows can make up for one row's change.
+  claim if is_by_id(before) and is_by_id(after) { covers_each_row(result.movement, before, after) }
+
+  // Rows that only have new places haven't moved.
+  claim if same_evidence(before, after) { result.movement == 0 and result.changes.is_empty() }
+
+  changes = differences(before, after)
+  var sum = Parts {}, movement: i128 = 0
+  for at, change in changes {
+    invariant sum.net() == changes[..at].sum(each => each.parts().net())
+    invariant movement == changes[..at].sum(each => each.parts().gross())
+    invariant movement >= sum.net().abs()
+
+    parts = change.parts()
+    sum.quantity += parts.quantity
+    sum.factor += parts.factor
+    sum.added += parts.added
+    sum.removed += parts.removed
+    movement += parts.movement()
+  }
+
+  Explanation {
+    reviewed: figures.total(before),
+    current: figures.total(after),
+    changes,
+    parts: sum,
+    movement,
+  }
+}
+
+spec fn is_by_id(rows: [Row]) -> Bool {
+  every j in 0..rows.size {
+    every i in 0..j { rows[i].id < rows[j].id }
+  }
+}
+
+spec fn covers_each_row(movement: Int, before: [Row], after: [Row]) -> Bool {
+  every was in before {
+    every now in after {
+      if was.id == now.id { movement >= (now.grams() - was.grams()).abs() }
+    }
+  }
+}
+
+spec fn same_evidence(before: [Row], after: [Row]) -> Bool {
+  before.size == after.size and every at in 0..before.size {
+    after[at] == Row { ..before[at], place: after[at].place, factor_place: after[at].factor_place }
+  }
+}
+
+fn is_edited(before: Row, after: Row) -> Bool {
+  before.quantity != after.quantity
+    or before.kg_per_unit != after.kg_per_unit
+    or before.factor != after.factor
+    or before.unit != after.unit
+}
+
+fn differences(before: [Row], after: [Row]) -> List<Change> {
+  claim result.sum(change => change.parts().net())
+    == after.sum(row => row.grams()) - before.sum(row => row.grams())
+  claim if same_evidence(before, after) { result.is_empty() }
+  claim if is_by_id(before) and is_by_id(after) {
+    covers_each_row(result.sum(change => change.parts().gross()), before, after)
+  }
+
+  var changes = List<Change>(), i = 0, j = 0
+  while i < before.size or j < after.size {
+    invariant changes.sum(change => change.parts().net())
+      == after[..j].sum(row => row.grams()) - before[..i].sum(row => row.grams())
+    invariant if same_evidence(before, after) { i == j and changes.is_empty() }
+    invariant if is_by_id(before) and is_by_id(after) {
+      every a in 0..before.size {
+        every b in 0..after.size {
+          if before[a].id == after[b].id and (a < i or b < j) {
+            changes.sum(change => change.parts().gross())
+              >= (after[b].grams() - before[a].grams()).abs()
+          }
+        }
+      }
+    }
+
+    if j == after.size or (i < before.size and before[i].id < after[j].id) {
+      changes.push(:removed(before[i]))
+      i += 1
+    } else if i == before.size or after[j].id < before[i].id {
+      changes.push(:added(after[j]))
+      j += 1
+    } else {
+      if is_edited(before[i], after[j]) { changes.push(:edited(before[i], after[j])) }
+      i += 1
+      j += 1
+    }
+  }
+
+  changes
+}
