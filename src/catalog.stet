@@ -1,0 +1,147 @@
+// Remembers which files each signed section relies on, and follows them by the rows that they hold.
+// Names can't tell a rename from a loss. Nor can inodes, which change at each save by an editor and
+// are reused after a removal.
+import ./figures { Row }
+import ./tables { Table }
+
+pub type Key = row(section: Text, id: Text) | factor(Text)
+
+// A file that signed sections rely on, as it was when it was last found.
+pub data Source { path: Text, keys: Set<Key>, sections: Set<Text>, is_missing: Bool = false }
+
+// A file that's there now.
+pub data Present { path: Text, keys: Set<Key> }
+
+pub fn present(source: Table) -> Present {
+  var keys = Set<Key>()
+  for row in source.activities {
+    if not row.section.is_empty() and not row.id.is_empty() { keys.add(:row(row.section, row.id)) }
+  }
+
+  for row in source.factors {
+    if not row.name.is_empty() { keys.add(:factor(row.name)) }
+  }
+
+  Present { path: source.path, keys }
+}
+
+pub data Catalog { sources: List<Source> = [] }
+
+// Finds each source among the files that are there now, or marks it as missing.
+pub fn Catalog.follow(edit self, files: [Present]) {
+  // No section stops relying on a source because it has changed or gone.
+  claim @sources.size == old @sources.size
+  claim every at in 0..@sources.size { @sources[at].sections == (old @sources)[at].sections }
+
+  // A source is missing unless some file still holds one of its rows.
+  claim every at in 0..@sources.size {
+    @sources[at].is_missing or any file in files { file.keys.has_any((old @sources)[at].keys) }
+  }
+
+  found = assign(@sources, files, candidates(@sources, files))
+  for at, edit source in @sources {
+    source.is_missing = found[at] is none
+    if found[at] is some(index) {
+      source.path = files[index].path
+      source.keys = files[index].keys
+    }
+  }
+}
+
+// Records that the section relies on the files behind these rows, as well as on its earlier ones.
+pub fn Catalog.rely(edit self, section: Str, rows: [Row], files: [Present]) {
+  var paths = Set<Text>()
+  for row in rows {
+    paths.add(row.place.path)
+    paths.add(row.factor_place.path)
+  }
+
+  for edit source in @sources {
+    if not source.is_missing and paths.swap_remove(source.path) { source.sections.add(section) }
+  }
+
+  for file in files {
+    if not paths.has(file.path) { continue }
+    @sources.push(Source { path: file.path, keys: file.keys, sections: Set.of([Text(section)]) })
+  }
+}
+
+// Forgets what the section relied on, as a new sign-off does.
+pub fn Catalog.release(edit self, section: Str) {
+  for edit source in @sources { _ = source.sections.swap_remove(section) }
+  @sources.retain(source => not source.sections.is_empty())
+}
+
+// The reasons to think that a file is a source, with the best first.
+type Likeness = same_rows | most_rows_and_name | most_rows | some_rows_and_name
+
+data Candidate { source: Size, file: Size, likeness: Likeness, common: Int }
+
+fn likeness(source: Source, file: Present, common: Int) -> Likeness? {
+  has_same_name = source.path == file.path
+  if common == source.keys.size and common == file.keys.size { return :same_rows }
+  if common * 2 > source.keys.size {
+    return if has_same_name { :most_rows_and_name } else { :most_rows }
+  }
+
+  if has_same_name { :some_rows_and_name } else { none }
+}
+
+// Returns the pairs that could be the same file, with the likeliest first.
+fn candidates(sources: [Source], files: [Present]) -> List<Candidate> {
+  var holders = Map<Key, List<Size>>(), found = List<Candidate>()
+  for at, source in sources {
+    for key in source.keys { holders.get_or_insert(key, []).push(at) }
+  }
+
+  for index, file in files {
+    var common_keys = Map<Size, Int>()
+    for key in file.keys {
+      for at in holders.get(key) else continue { common_keys.increment(at) }
+    }
+
+    for at, common in common_keys {
+      if likeness(sources[at], file, common) is some(kind) {
+        found.push(Candidate { source: at, file: index, likeness: kind, common })
+      }
+    }
+  }
+
+  // A source that went missing earlier chooses last, or it could take the file that it was merged
+  // into, and that file would seem to be lost.
+  found.sort_by(
+    each => (
+      sources[each.source].is_missing,
+      Int(each.likeness),
+      -each.common,
+      sources[each.source].path != files[each.file].path,
+    )
+  )
+  found
+}
+
+// Returns the position of each source's file.
+fn assign(sources: [Source], files: [Present], pairs: [Candidate]) -> List<Size?> {
+  claim result.size == sources.size
+  claim every at in 0..sources.size {
+    if result[at] is some(index) {
+      index < files.size and files[index].keys.has_any(sources[at].keys)
+    }
+  }
+
+  // One file never stands in for two, so with fewer files than sources, one is always missed.
+  claim every at in 0..result.size {
+    every earlier in 0..at { result[at] is none or result[at] != result[earlier] }
+  }
+
+  var found = List<Size?>.filled(sources.size, none)
+  for pair in pairs {
+    if found[pair.source] is none
+        and not found.has(pair.file)
+        and files[pair.file].keys.has_any(sources[pair.source].keys) {
+      found[pair.source] = pair.file
+    }
+  }
+
+  found
+}

@@ -1,0 +1,62 @@
+import ./helpers { activity_table, factor_table }
+
+// "a:123 b:45" is a file a that has the rows 1, 2 and 3, and a file b that has 4 and 5.
+fn folder(listing: Str) -> List<Present> {
+  listing.words().map(word => {
+    (path, ids) = word.cut(':')
+    Present { path, keys: Set.of((ids else "").char_list().map(id => Key.row("S", "{id}"))) }
+  })
+}
+
+// Starts with the first listing as the sources, and says where each is after the later ones.
+fn followed(listings: [Str]) -> Text {
+  var known = Catalog {
+    sources: folder(listings[0])
+      .map(file => { Source { path: file.path, keys: file.keys, sections: Set() } }),
+  }
+
+  for listing in listings[1..] { known.follow(folder(listing)) }
+  known.sources.map(source => if source.is_missing { "-" } else { source.path }).join(" ")
+}
+
+test "a file is followed through renames, sorts and edits" {
+  expect followed(["a:123 b:45", "b:321 a:54"]) == "b a"
+  expect followed(["a:123", "z:239"]) == "z"
+  expect followed(["a:123", "a:3"]) == "a"
+  expect followed(["a:123", "b:234", "c:345", "d:456"]) == "d"
+}
+
+test "a copy isn't the source until the original has gone" {
+  expect followed(["b:123", "a:123 b:123"]) == "b"
+  expect followed(["b:123", "a:123 b:123", "a:123"]) == "a"
+}
+
+test "a file is missing if it's removed, emptied or replaced" {
+  expect followed(["a:12 b:34", each("b:34", "a: b:34", "a:89 b:34", "b:34 z:1")]) == "- b"
+  expect followed(["a:12 b:34", "a:34"]) == "- a"
+}
+
+test "a file that's merged into another is missing, and the other isn't" {
+  expect followed(["a:1234 b:5", "b:12345"]) == "- b"
+  expect followed(["a:1234 b:5", "b:12345", "a:12345"]) == "- a"
+}
+
+test "a missing file is found when it comes back" { expect followed(["a:12", "", "z:12"]) == "z" }
+
+test "a section relies on its activity and factor files, until it's released" {
+  sources = [
+    activity_table("fuel", "1,S,1,L,diesel\n1,T,1,L,diesel"),
+    factor_table("factors", "diesel,L,2"),
+    factor_table("unused", "coal,t,2"),
+  ]
+  var known = Catalog {}
+  for name, section in figures.work_out(sources).sections {
+    known.rely(name, section.rows, sources.map(present))
+  }
+
+  known.release("S")
+  expect known.sources.map(source => "{source.path} {source.sections.keys().join("")}")
+    == ["fuel T", "factors T"]
+  known.release("T")
+  expect known.sources.is_empty()
+}
