@@ -1,0 +1,134 @@
+// Reads the tables in sources/ while the client may be changing them.
+import io
+import system
+import tasks
+import ./tables { Table }
+
+pub type Obstacle = being_written | failed(Text)
+
+// A file or folder that may hold evidence, and couldn't be read. The path "" is sources/ itself.
+pub data Unread { path: Text, obstacle: Obstacle }
+
+pub fn Unread.covers(self, path: Str) -> Bool {
+  @path.is_empty() or path == @path or path.starts_with("{@path}/")
+}
+
+pub Unread is Shown {
+  fn text(self) -> Text {
+    name = if @path.is_empty() { "sources/" } else { @path }
+    match @obstacle {
+      :being_written => "{name} is being written"
+      :failed(reason) => "{name} can't be read: {reason}"
+    }
+  }
+}
+
+// `warnings` names the files that look like evidence, but aren't used.
+pub data Reading { tables: List<Table> = [], unread: List<Unread> = [], warnings: List<Text> = [] }
+
+const attempts = 3
+const header_bytes = 1 << 16  // How much of a file is read to see whether it's a table.
+
+// Editors, sync tools and wastebaskets keep copies under such names.
+pub fn is_ignored(path: Str) -> Bool {
+  path.split('/').any(name => name.starts_with(".") or name.starts_with("#") or name.ends_with("~"))
+}
+
+// Reads each table that has stayed the same for `settle`, and that nobody has open for writing. It
+// waits a little for the others, but not forever, or one busy file could hide changes to the rest.
+pub fn read_settled(settle: Duration) -> Reading {
+  for _ in 1..attempts {
+    reading = read_once(settle)
+    if not reading.unread.any(file => file.obstacle is :being_written) { return reading }
+  }
+
+  read_once(settle)
+}
+
+data Listing { files: Map<Text, io.Stat> = Map(), failures: List<Unread> = [] }
+
+fn list() -> Listing {
+  var listing = Listing {}
+  entries = io.Folder.open_to_read("sources").walk(
+    enter: below => not is_ignored(below),
+    on_failure: (below, e) => listing.failures.push(failure(below, e)),
+  ) catch e {
+    if e.reason is not :missing | :not_folder { listing.failures.push(failure("", e)) }
+    return listing
+  }
+
+  for entry in entries {
+    if entry.stat.kind is :folder or is_ignored(entry.name) { continue }
+    listing.files[entry.name] = entry.stat
+  }
+
+  listing
+}
+
+fn failure(path: Str, e: io.Error) -> Unread { Unread { path, obstacle: :failed("{e.reason}") } }
+
+// What one look at a file found.
+type Look = table(Table) | blocked(Obstacle) | no_header | other_file
+
+fn read_once(settle: Duration) -> Reading {
+  before = list()
+  if tasks.sleep(settle) is not :woke { fail io.error("sources", :canceled) }
+  var looks = Map<Text, Look>()
+  for path, stat in before.files {
+    looks[path] = if stat.kind is :file {
+      look(path) catch e { Look.blocked(failure(path, e).obstacle) }
+    } else {
+      :no_header
+    }
+  }
+
+  // What was read counts only if the file is the same on both sides of the wait and the read.
+  after = list()
+  var reading = Reading { unread: before.failures }
+  for unread in after.failures { reading.unread.push_unique(unread) }
+  for path, _ in after.files {
+    if not before.files.has(path) {
+      reading.unread.push(Unread { path, obstacle: :being_written })
+    }
+  }
+
+  for path, found in take looks {
+    has_changed = after.files.get(path) != before.files.get(path)
+    reading.add(
+      path,
+      if has_changed and found is not :other_file { :blocked(:being_written) } else { found },
+    )
+  }
+
+  reading
+}
+
+fn Reading.add(edit self, path: Str, take found: Look) {
+  match take found {
+    :table(source) => @tables.push(source)
+    :blocked(obstacle) => @unread.push(Unread { path, obstacle })
+    :no_header | :other_file => if path.lower_ascii().ends_with(".csv") {
+      @warnings.push(
+        "{path} isn't used: it isn't a plain file with the columns {tables.expected_columns}"
+      )
+    }
+  }
+}
+
+fn look(path: Str) -> Look {
+  top = io.Folder.open_to_read("sources")
+  var start = List.filled(header_bytes, u8(0))
+  start.truncate(top.open(path).read_at(0, edit start))
+  is_table = tables.kind_of(start) is not none
+  if not is_table and start.has('\n') { return :other_file }
+
+  // A writer that has paused leaves the size and the time alone, but Linux knows that it's there.
+  // It only tells the file's owner or root, so for anyone else the wait has to do.
+  if top.is_open_for_writing(path) == true { return :blocked(:being_written) }
+  if not is_table { return :no_header }
+  parsed = tables.parse(path, top.read(path)) catch tables.Damaged(e) {
+    return :blocked(:failed(e.reason))
+  }
+
+  if parsed is some(source) { :table(source) } else { :no_header }
+}

@@ -1,0 +1,75 @@
+import file_details
+import system { FakeDisk }
+
+const fuel = "id,section,quantity,factor\n1,Fleet,5,diesel\n"
+
+with Fs, Disk, FileInfo, FileControl = FakeDisk.new()
+
+fn put(path: Str, text: Str) { Fs.files["sources/{path}"] = copy text.bytes }
+fn paths(reading: Reading) -> List<Text> { reading.tables.map(source => source.path) }
+fn unread(reading: Reading) -> List<Text> { reading.unread.map(file => "{file}") }
+
+test "tables are found at any depth and under any name, apart from hidden files and backups" {
+  for path in ["a.csv", "2026/b", ".trash/c.csv", "a.csv~", "#a.csv#"] { put(path, fuel) }
+  put("invoice.pdf", "%PDF\n")
+  reading = read_settled(1s)
+  expect paths(reading) == ["2026/b", "a.csv"]
+  expect reading.unread.is_empty() and reading.warnings.is_empty()
+}
+
+test "a missing folder has no tables" { expect read_settled(1s) == Reading {} }
+
+test "a CSV file that isn't a table, or is a link, gets a warning" {
+  put("typo.CSV", "id,section,quantiy,factor\n")
+  put("real", fuel)
+  file_details.make_symlink("real", "sources/link.csv")
+  reading = read_settled(1s)
+  expect paths(reading) == ["real"]
+  expect reading.warnings.map(warning => Text(warning.cut(':').0))
+    == ["link.csv isn't used", "typo.CSV isn't used"]
+}
+
+test "a file that can't be read doesn't stop the others" {
+  for path in ["a", "private", "shut/b"] { put(path, fuel) }
+  put("cut", fuel + "2,Fle")
+  file_details.chmod("sources/private", 0)
+  file_details.chmod("sources/shut", 0)
+  reading = read_settled(1s)
+  expect paths(reading) == ["a"]
+  expect reading.unread.map(file => file.path) == ["shut", "cut", "private"]
+  expect reading.unread[0].covers("shut/b") and not reading.unread[0].covers("shutter")
+}
+
+test "a file that's open for writing isn't read until it's closed" {
+  put("a", fuel)
+  file = io.open_to_write("sources/a")
+  expect unread(read_settled(1s)) == ["a is being written"]
+  file.close()
+  expect paths(read_settled(1s)) == ["a"]
+}
+
+test "a file that keeps changing isn't read, and the others are" {
+  for path in ["busy", "calm"] { put(path, fuel) }
+  reading = tasks.cancel_when(
+    () => read_settled(1s),
+    () => {
+      for id in 2..100 {
+        put("busy", fuel + "2,Fleet,1,diesel\n".repeat(id))
+        if tasks.sleep(300ms) is not :woke { return }
+      }
+    },
+  )
+  expect paths(reading) == ["calm"] and unread(reading) == ["busy is being written"]
+}
+
+test "a file isn't missed while an editor has moved it aside to save it" {
+  put("a~", fuel)
+  (reading, _) = tasks.all(
+    () => read_settled(1s),
+    () => {
+      _ = tasks.sleep(500ms)
+      put("a", fuel)
+    },
+  )
+  expect paths(reading) == ["a"] and reading.unread.is_empty()
+}
