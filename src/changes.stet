@@ -106,7 +106,7 @@ spec fn covers_each_row(movement: Int, before: [Row], after: [Row]) -> Bool {
   }
 }
 
-spec fn same_evidence(before: [Row], after: [Row]) -> Bool {
+pub spec fn same_evidence(before: [Row], after: [Row]) -> Bool {
   before.size == after.size and every at in 0..before.size {
     after[at] == Row { ..before[at], place: after[at].place, factor_place: after[at].factor_place }
   }

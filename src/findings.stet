@@ -1,0 +1,141 @@
+// Says where one section stands, and ranks the sections.
+import ./catalog { Source }
+import ./changes { Explanation }
+import ./figures { Row, Section }
+import ./folder { Unread }
+import ./review { Facts, State, Threshold }
+
+// Who signed a section, and on what terms. Sign-offs are numbered from 1, across the whole audit.
+pub data Signature { number: Int, by: Text, at: Moment, threshold: Threshold }
+
+pub data Reopening { at: Moment, reason: Text }
+
+// A signed section, with the rows that were reviewed.
+pub data Signed { signature: Signature, rows: List<Row>, reopening: Reopening? = none }
+
+pub data Comparison { signature: Signature, limit: i128, explanation: Explanation }
+
+pub data Finding {
+  section: Text,
+  state: State,
+  rows: List<Row>,
+  comparison: Comparison? = none,  // An unsigned section has none.
+  reasons: List<Text> = [],        // why it's reopened, starting with the first cause
+  doubts: List<Text>,              // why its figures are incomplete
+}
+
+pub fn unsigned(name: Str, section: Section) -> Finding {
+  Finding { section: name, state: :unsigned, rows: section.rows, doubts: section.doubts }
+}
+
+spec fn misses_a_file(name: Str, sources: [Source]) -> Bool {
+  any source in sources { source.is_missing and source.sections.has(name) }
+}
+
+pub fn assess(
+  name: Str,
+  signed: Signed,
+  section: Section,
+  sources: [Source],
+  unread: [Unread],
+) -> Finding {
+  // A missing file always puts its sections on the list. It reopens them unless it may be among the
+  // files that couldn't be read.
+  claim if misses_a_file(name, sources) {
+    result.state.needs_look and (result.state == :reopened or not unread.is_empty())
+  }
+
+  claim if signed.reopening is not none { result.state == :reopened }
+  claim if not section.doubts.is_empty() { result.state.needs_look }
+  claim result.comparison is some(compared)
+    and (compared.explanation.movement < compared.limit or result.state.needs_look)
+
+  // The same rows stay reviewed, whichever files and lines they're on.
+  claim if changes.same_evidence(signed.rows, section.rows)
+      and signed.reopening is none
+      and section.doubts.is_empty()
+      and not misses_a_file(name, sources) {
+    result.state == :reviewed
+  }
+
+  var losses = List<Text>(), doubts = List<Text>()
+  for at, source in sources {
+    invariant misses_a_file(name, sources[..at]) == (losses.size + doubts.size > 0)
+    invariant doubts.is_empty() or not unread.is_empty()
+
+    if not source.is_missing or not source.sections.has(name) { continue }
+    if hiding_place(source, sources, unread) is some(file) {
+      doubts.push(
+        if file.covers(source.path) { "{file}" } else { "{source.path} is missing, and {file}" }
+      )
+    } else {
+      losses.push("{source.path} is lost")
+    }
+  }
+
+  doubts.extend(section.doubts)
+  explanation = changes.explain(signed.rows, section.rows)
+  limit = signed.signature.threshold.limit(review.gross(signed.rows))
+  state = review.judge(Facts {
+    was_reopened: signed.reopening is not none,
+    has_lost_file: not losses.is_empty(),
+    has_doubts: not doubts.is_empty(),
+    movement: explanation.movement,
+    limit,
+  })
+
+  Finding {
+    section: name,
+    state,
+    rows: section.rows,
+    comparison: Comparison { signature: signed.signature, limit, explanation },
+    reasons: if state is :reopened { reasons(signed, losses) } else { [] },
+    doubts,
+  }
+}
+
+// Returns the unread file that a missing source may turn out to be. That's one at its own path, or
+// a new one that's being written, as when a sync tool carries out a rename.
+fn hiding_place(source: Source, sources: [Source], unread: [Unread]) -> read Unread? {
+  unread.first_where(file => file.covers(source.path)) else unread.first_where(file => {
+    file.obstacle is :being_written and not sources.any(known => known.path == file.path)
+  })
+}
+
+fn reasons(signed: Signed, losses: [Text]) -> List<Text> {
+  var found = List<Text>()
+  if signed.reopening is some(first) { found.push(first.reason) }
+  for loss in losses { found.push_unique(loss) }
+  if found.is_empty() {
+    found.push("the changes reached {signed.signature.threshold}")
+  }
+
+  found
+}
+
+pub fn Finding.movement(self) -> i128 { @comparison?.explanation.movement else 0 }
+
+table group(state: State) -> Int {
+  :reopened or :unclear => 0
+  :unsigned             => 1
+  :reviewed             => 2
+}
+
+// Puts the sections that need another look first, starting with the one that has moved furthest.
+pub fn rank(edit findings: List<Finding>) {
+  claim is_permutation(findings, old findings)
+  claim every later in 0..findings.size {
+    every earlier in 0..later {
+      if findings[later].state is :reopened | :unclear {
+        findings[earlier].state is :reopened | :unclear
+          and findings[earlier].movement() >= findings[later].movement()
+      }
+    }
+  }
+
+  findings.sort_by(finding => finding.section[..])
+  findings.sort_with((a, b) => {
+    group(a.state) < group(b.state)
+      or (group(a.state) == group(b.state) and a.movement() > b.movement())
+  })
+}

@@ -1,0 +1,62 @@
+import ./helpers { activity_table, factor_table }
+
+fn section_with(litres: Str) -> Section {
+  sources = [activity_table("fuel", "1,S,{litres},L,diesel"), factor_table("factors", "diesel,L,2")]
+  figures.work_out(sources).sections["S"]
+}
+
+fn finding(name: Str, litres: Str, sources: [Source] = [], unread: [Unread] = []) -> Finding {
+  signature = Signature {
+    number: 1,
+    by: "Ann",
+    at: Moment.epoch(),
+    threshold: review.default_threshold,
+  }
+
+  signed = Signed { signature, rows: section_with("100").rows }
+  assess(name, signed, section_with(litres), sources, unread)
+}
+
+fn source(path: Str, section: Str, is_missing: Bool) -> Source {
+  Source { path, keys: Set(), sections: Set.of([Text(section)]), is_missing }
+}
+
+test "a move in either direction reopens a section" {
+  expect finding("S", each("95.001", "104.999")).state == :reviewed
+  expect finding("S", each("95", "105")).reasons == ["the changes reached 5%"]
+}
+
+test "a lost file reopens only the sections that rely on it, even if nothing has moved" {
+  sources = [source("fuel", "S", true)]
+  expect finding("S", "100", sources).reasons == ["fuel is lost"]
+  expect finding("T", "100", sources).state == :reviewed
+}
+
+test "a missing file isn't lost while it may be one that can't be read" {
+  sources = [source("fuel", "S", true), source("power", "T", false)]
+  for (unread, doubt) in [
+    (Unread { path: "fuel", obstacle: :failed("no") }, "fuel can't be read: no"),
+    (Unread { path: "", obstacle: :failed("no") }, "sources/ can't be read: no"),
+    (Unread { path: "new", obstacle: :being_written }, "fuel is missing, and new is being written"),
+  ] {
+    found = finding("S", "0", sources, [unread])
+    expect found.state == :unclear and found.doubts == [doubt]
+  }
+
+  unrelated = [
+    Unread { path: "power", obstacle: :being_written },
+    Unread { path: "new", obstacle: :failed("no") },
+  ]
+  expect finding("S", "100", sources, unrelated).state == :reopened
+}
+
+test "sections are ranked by movement, and then by name" {
+  var all = List<Finding>()
+  for (name, litres) in [("a", "101"), ("c", "110"), ("b", "90"), ("d", "?"), ("e", "102")] {
+    all.push(finding(name, litres))
+  }
+
+  all.push(unsigned("new", section_with("1")))
+  rank(edit all)
+  expect all.map(found => found.section).join(" ") == "d b c new e a"
+}
