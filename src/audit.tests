@@ -1,0 +1,114 @@
+import random
+import ./helpers { activity_table, factor_table }
+import ./review { State }
+import ./tables { Table }
+
+fn reading_of(sources: [Table]) -> Reading {
+  Reading { tables: sources + [factor_table("factors", "diesel,L,2")] }
+}
+
+fn Audit.states(edit self, reading: Reading) -> Map<Text, State> {
+  Map.of(@check(reading, Moment.epoch()).findings, found => (found.section, found.state))
+}
+
+fn Audit.state(edit self, sources: [Table]) -> State { @states(reading_of(sources))["S"] }
+
+fn Audit.sign_all(edit self, reading: Reading, threshold: Str) {
+  for finding in @check(reading, Moment.epoch()).findings {
+    if not finding.doubts.is_empty() { panic("{finding.doubts}") }
+    @sign(finding, reading, "Ann", Threshold.read(threshold), Moment.epoch())
+  }
+}
+
+fn fuel(litres: Str) -> Table { activity_table("fuel", "1,S,{litres},L,diesel") }
+
+fn signed_audit(sources: [Table]) -> Audit {
+  var audit = Audit {}
+  audit.sign_all(reading_of(sources), "10%")
+  audit
+}
+
+test "small edits add up, and only a sign-off closes the section again" {
+  var audit = signed_audit([fuel("100")])
+  expect audit.state([fuel("104")]) == :reviewed and audit.state([fuel("108")]) == :reviewed
+  expect audit.state([fuel("112")]) == :reopened and audit.state([fuel("100")]) == :reopened
+  audit.sign_all(reading_of([fuel("112")]), "")
+  expect audit.state([fuel("120")]) == :reviewed
+  expect audit.history.size == 3 and audit.signed["S"].signature.number == 2
+}
+
+test "a typing mistake is listed only until it's mended" {
+  var audit = signed_audit([fuel("100")])
+  expect audit.state([fuel("1O0")]) == :unclear and audit.state([fuel("100")]) == :reviewed
+}
+
+test "losing a file that arrived after the sign-off reopens the section" {
+  var audit = signed_audit([fuel("100")])
+  expect audit.state([fuel("100"), activity_table("late", "2,S,1,L,diesel")]) == :reviewed
+  expect audit.state([fuel("100")]) == :reopened
+}
+
+test "a draft that replaces its original isn't a loss" {
+  var audit = signed_audit([fuel("100")])
+  rows = "1,S,100,L,diesel\n2,S,1,L,diesel"
+  expect audit.state([fuel("100"), activity_table("draft", rows)]) == :unclear
+  expect audit.state([activity_table("fuel", rows)]) == :reviewed
+}
+
+test "a sign-off accepts the loss of a file" {
+  var audit = signed_audit([fuel("100")])
+  expect audit.state([]) == :reopened
+  audit.sign_all(reading_of([]), "")
+  expect audit.states(Reading {})["S"] == :reviewed
+}
+
+type Third = Int where 0 <= it <= 2
+data Entry { file: Third, section: Third, factor: Third, quantity: i8 }
+
+// Files 0 to 2 have the entries, and files 3 to 5 have one factor each. The names of the files and
+// the order of their rows come from the seed.
+fn scattered(entries: [Entry], seed: u8, without: Int? = none) -> Reading {
+  var rng = random.new(seed), names: List<Text> = ["a", "b", "c", "d", "e", "f", "g"]
+  rng.shuffle(edit names)
+  var sources = List<Table>()
+  for file in 0..3 {
+    var lines = List<Text>()
+    for id, entry in entries {
+      if entry.file == file {
+        lines.push("{id},s{entry.section},{entry.quantity},L,f{entry.factor}\n")
+      }
+    }
+
+    rng.shuffle(edit lines)
+    if without != file { sources.push(activity_table(names[file], lines.join(""))) }
+    if without != file + 3 {
+      sources.push(factor_table(names[file + 3], "f{file},L,0.{file}335"))
+    }
+  }
+
+  rng.shuffle(edit sources)
+  Reading { tables: sources }
+}
+
+test "sorting and renaming reopen nothing, and a loss reopens just what used the file" (
+  entries: List<Entry>,
+  seeds: List<u8>,
+  lost: u8,
+  is_strict: Bool,
+) {
+  var audit = Audit {}
+  audit.sign_all(scattered(entries, 0), if is_strict { "0kg" } else { "999999kg" })
+  for seed in seeds.first_items(4) {
+    expect audit.check(scattered(entries, seed), Moment.epoch()).is_clear()
+  }
+
+  file = Int(lost) % 6
+  states = audit.states(scattered(entries, lost, without: file))
+  for entry in entries {
+    has_used_it = entries.any(other => {
+      other.section == entry.section and (other.file == file or other.factor + 3 == file)
+    })
+
+    expect states["s{entry.section}"] == if has_used_it { State.reopened } else { :reviewed }
+  }
+}
