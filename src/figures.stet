@@ -1,8 +1,11 @@
 // Joins each activity row to its factor, and groups the rows by section.
+import json { Json }
 import ./numbers { Number, RowGrams }
 import ./tables { ActivityRow, FactorRow, Table }
 
 pub data Place { path: Text, line: Int }
+
+pub Place is Json
 
 pub Place is Shown {
   fn text(self) -> Text { "{@path}:{@line}" }

@@ -1,0 +1,47 @@
+import system { FakeDisk }
+import ./folder { Reading }
+import ./helpers { activity_table, factor_table }
+
+with Fs, Disk, FileInfo, FileControl = FakeDisk.new()
+
+// Signs the one section at this quantity, and returns the audit that was saved.
+fn sign(litres: Str) -> Audit {
+  io.make_folders("sources")
+  reading = Reading {
+    tables: [activity_table("fuel", "1,S,{litres},L,diesel"), factor_table("f", "diesel,L,2.68")],
+  }
+
+  var (store, current) = open()
+  finding = current.check(reading, Moment.epoch()).findings[0]
+  store.save(current)
+  if not finding.doubts.is_empty() { panic("{finding.doubts}") }
+  current.sign(finding, reading, "Ann", none, Moment.epoch())
+  store.save(current)
+  current
+}
+
+test "an audit reads back, and an earlier sign-off keeps its rows" {
+  _ = sign("100.000000000000000001")
+  saved = sign("200")
+  expect open().1 == saved
+  expect io.read_text(sign_off_path(1)).contains(`"quantity":"100.000000000000000001"`)
+}
+
+test "a damaged audit is refused, and isn't started afresh" {
+  _ = sign("100")
+  path = each("audit/ledger.json", "audit/sign-offs/1.json")
+  if each(true, false) { Fs.files[path] = copy "\{".bytes } else { _ = Fs.files.swap_remove(path) }
+  expect open() fails _
+}
+
+test "a sign-off in the wrong place is refused" {
+  _ = sign("100")
+  _ = sign("200")
+  io.copy_file(sign_off_path(1), sign_off_path(2))
+  expect open() fails _
+}
+
+test "nothing is made in a folder that has no sources" {
+  expect open() fails _
+  expect not io.exists("audit")
+}
