@@ -7,7 +7,7 @@ import ./review { Threshold }
 
 pub type Outcome =
   | signed(signature: Signature, grams: i128)
-  | reopened(reason: Text, movement: i128)
+  | reopened(reasons: List<Text>, movement: i128)
 
 pub data Event { at: Moment, section: Text, outcome: Outcome }
 
@@ -39,12 +39,11 @@ pub fn Audit.check(edit self, reading: Reading, now: Moment) -> Report {
     section = current.sections.get(name) else no_rows
     finding = findings.assess(name, signed, section, @catalog.sources, reading.unread)
     if finding.state is :reopened and signed.reopening is none {
-      reason = finding.reasons.join(", and ")
-      signed.reopening = Reopening { at: now, reason }
+      signed.reopening = Reopening { at: now, reasons: finding.reasons }
       @history.push(Event {
         at: now,
         section: name,
-        outcome: :reopened(reason, finding.movement()),
+        outcome: :reopened(finding.reasons, finding.movement()),
       })
     }
 

@@ -8,7 +8,7 @@ import ./review { Facts, State, Threshold }
 // Who signed a section, and on what terms. Sign-offs are numbered from 1, across the whole audit.
 pub data Signature { number: Int, by: Text, at: Moment, threshold: Threshold }
 
-pub data Reopening { at: Moment, reason: Text }
+pub data Reopening { at: Moment, reasons: List<Text> }
 
 // A signed section, with the rows that were reviewed.
 pub data Signed { signature: Signature, rows: List<Row>, reopening: Reopening? = none }
@@ -103,8 +103,7 @@ fn hiding_place(source: Source, sources: [Source], unread: [Unread]) -> read Unr
 }
 
 fn reasons(signed: Signed, losses: [Text]) -> List<Text> {
-  var found = List<Text>()
-  if signed.reopening is some(first) { found.push(first.reason) }
+  var found = copy (signed.reopening?.reasons else [])
   for loss in losses { found.push_unique(loss) }
   if found.is_empty() {
     found.push("the changes reached {signed.signature.threshold}")

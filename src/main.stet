@@ -5,6 +5,8 @@ import cli
 import io
 import system
 import ./display
+import ./numbers
+import ./review { Threshold }
 import ./session
 
 // Traces edits in sources/ to emissions totals, and reopens reviewed sections that have moved.
@@ -16,8 +18,17 @@ data Options {
 type Settle = Duration where it >= 1ms
 
 type Command =
-  | status  // list the sections, with those that need another look first
+  | status                     // list the sections, with those that need another look first
+  | sign(section: Text, Sign)  // record that a section has been reviewed as it is now
 
+data Sign {
+  by: Name,               // who reviewed it
+  threshold: Threshold?,  // when to reopen it, such as 2% or 500kg (default: as before, or 5%)
+}
+
+type Name = Text where not it.is_blank(), "can't be blank"
+
+Sign is cli.Cli { by as "--by NAME", threshold as "--threshold AMOUNT" }
 Options is cli.Cli { settle as "--settle DURATION", command as "COMMAND" }
 
 const needs_look: u8 = 1
@@ -26,6 +37,7 @@ const failed: u8 = 2
 fn run(options: Options) -> u8 {
   match options.command {
     :status => status(options.settle)
+    :sign(section, terms) => sign(options.settle, section, terms)
   }
 }
 
@@ -36,7 +48,22 @@ fn status(settle: Duration) -> u8 {
   if report.is_clear() { 0 } else { needs_look }
 }
 
+fn sign(settle: Duration, section: Str, terms: Sign) -> u8 {
+  var current = session.begin(settle)
+  grams = current.sign(section, terms.by, terms.threshold) catch session.Refusal(e) {
+    return report_error(needs_look, "{section} isn't signed: {e.reason}")
+  }
+
+  _ = take current
+  io.write_stdout(display.line("{section} is signed at {numbers.kg_text(grams)} kg"))
+  0
+}
+
+fn report_error(code: u8, message: Str) -> u8 {
+  io.report(code, "evidence: {system.unquoted_line(message)}")
+}
+
 fn main() -> u8 {
   options = cli.read<Options>("evidence") catch e { return cli.report(e) }
-  run(options) catch e { io.report(failed, "evidence: {system.unquoted_line("{e}")}") }
+  run(options) catch e { report_error(failed, "{e}") }
 }

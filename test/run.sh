@@ -25,3 +25,15 @@ mkfifo client/pipe.csv
 ln -s fuel.csv client/link.csv
 expect 1 '^Fleet +unsigned .* 3,000.000$' status
 expect 1 "pipe.csv isn't used" status
+expect 0 'signed at 3,000.000 kg' sign Fleet --by Ann
+
+mkdir client/2026
+(head -1 client/fuel.csv; tail -n +2 client/fuel.csv | sort -r) > client/2026/sorted
+rm client/fuel.csv
+expect 0 '^Fleet +reviewed +0.000 ' status
+
+# Losing the whole folder is losing every file in it.
+mv client elsewhere
+for _ in first again; do
+  expect 1 '^Fleet +reopened .* 0.000  factors.csv is lost; 2026/sorted is lost$' status
+done
