@@ -1,4 +1,5 @@
 // An audit's state, and the two things that change it: a check and a sign-off.
+import error
 import ./catalog { Catalog }
 import ./figures { Section }
 import ./findings { Finding, Reopening, Signature, Signed }
@@ -22,6 +23,11 @@ pub data Report { findings: List<Finding>, unread: List<Unread>, warnings: List<
 
 pub fn Report.is_clear(self) -> Bool {
   @unread.is_empty() and not @findings.any(finding => finding.state.needs_look)
+}
+
+pub fn Report.finding(self, section: Str) -> read Finding {
+  @findings.first_where(finding => finding.section == section)
+    else fail error.other("there's no section named {section}")
 }
 
 // Compares the files with the sign-offs, and records each section that has to be reopened.

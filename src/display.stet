@@ -1,13 +1,17 @@
 // The text that the auditor reads. Names and cells come from the client, so nothing here lets a
 // control character through.
+import csv
 import printf
+import time
 import unicode
-import ./audit { Report }
+import ./audit { Event, Report }
 import ./figures
 import ./findings { Finding }
 import ./numbers { kg_text }
 
 pub fn line(text: Str) -> Text { "{printf.replace_control_chars(text)}\n" }
+
+pub fn time_text(at: Moment) -> Text { time.format(Moment.from_seconds(at.seconds())) }
 
 pub fn status(report: Report) -> Text {
   if report.findings.is_empty() { return "There are no sections yet.\n{warnings(report)}" }
@@ -42,4 +46,41 @@ pub fn warnings(report: Report) -> Text {
   for file in report.unread { text.add(line("warning: {file}")) }
   for warning in report.warnings { text.add(line("warning: {warning}")) }
   text
+}
+
+// The sections that need a look, in order, for a spreadsheet.
+pub fn worklist(report: Report) -> Text {
+  var sheet = csv.Writer.for_people(',', [:codes, :words])
+  sheet.write_row(["section", "state", "moved_g", "reviewed_g", "now_g", "why"])
+  for finding in report.findings {
+    if not finding.state.needs_look { continue }
+    sheet.write_row([
+      printf.replace_control_chars(finding.section),
+      finding.state.name,
+      finding.comparison.map(compared => "{compared.explanation.movement}") else "",
+      finding.comparison.map(compared => "{compared.explanation.reviewed}") else "",
+      "{figures.total(finding.rows)}",
+      printf.replace_control_chars(why(finding)),
+    ])
+  }
+
+  // Such a file may hold rows for any section, so the list isn't clear until it has been read.
+  for file in report.unread {
+    sheet.write_row(["", "unread", "", "", "", printf.replace_control_chars("{file}")])
+  }
+
+  "\u{feff}{sheet.take_text()}"
+}
+
+pub fn history(events: [Event]) -> Text {
+  rows: List<List<Text>> = events.map(event => {
+    what = match event.outcome {
+      :signed(signature, grams) => "signed by {signature.by} at {kg_text(grams)} kg, to reopen at {signature.threshold} (sign-off {signature.number})"
+      :reopened(reasons, movement) => "reopened, {kg_text(movement)} kg moved: {reasons.join("; ")}"
+    }
+
+    [time_text(event.at), event.section, what]
+  })
+
+  unicode.format_table(rows, [])
 }

@@ -1,5 +1,7 @@
 // Joins each activity row to its factor, and groups the rows by section.
+import codec
 import json { Json }
+import sha256
 import ./numbers { Number, RowGrams }
 import ./tables { ActivityRow, FactorRow, Table }
 
@@ -30,6 +32,17 @@ pub fn total(rows: [Row]) -> i128 {
   var grams: i128 = 0
   for row in rows { grams += row.grams() }
   grams
+}
+
+// Identifies what an auditor saw. It leaves out where the rows are, so it survives a sort or a
+// rename.
+pub fn fingerprint(rows: [Row]) -> Text {
+  var hash = sha256.Sha256.new()
+  for row in rows {
+    hash.add(json.encode((row.id, row.quantity, row.unit, row.factor, row.kg_per_unit)))
+  }
+
+  codec.hex(hash.digest()[..12])
 }
 
 // `rows` is sorted by id. Each row that has no figure is left out, and `doubts` says why.

@@ -5,9 +5,11 @@ import cli
 import io
 import system
 import ./display
+import ./explanation
 import ./numbers
 import ./review { Threshold }
 import ./session
+import ./store
 
 // Traces edits in sources/ to emissions totals, and reopens reviewed sections that have moved.
 data Options {
@@ -19,16 +21,22 @@ type Settle = Duration where it >= 1ms
 
 type Command =
   | status                     // list the sections, with those that need another look first
+  | explain(section: Text)     // trace a section's change to its rows, or list an unsigned one's
   | sign(section: Text, Sign)  // record that a section has been reviewed as it is now
+  | history                    // list every sign-off and reopening
 
 data Sign {
   by: Name,               // who reviewed it
   threshold: Threshold?,  // when to reopen it, such as 2% or 500kg (default: as before, or 5%)
+  seen: Text?,            // only sign if the rows still have this fingerprint, which explain prints
 }
 
 type Name = Text where not it.is_blank(), "can't be blank"
 
-Sign is cli.Cli { by as "--by NAME", threshold as "--threshold AMOUNT" }
+Sign is cli.Cli {
+  by as "--by NAME", threshold as "--threshold AMOUNT", seen as "--seen FINGERPRINT"
+}
+
 Options is cli.Cli { settle as "--settle DURATION", command as "COMMAND" }
 
 const needs_look: u8 = 1
@@ -37,25 +45,38 @@ const failed: u8 = 2
 fn run(options: Options) -> u8 {
   match options.command {
     :status => status(options.settle)
+    :explain(section) => explain(options.settle, section)
     :sign(section, terms) => sign(options.settle, section, terms)
+    :history => history()
   }
 }
 
 fn status(settle: Duration) -> u8 {
-  // The session ends first, so that a slow reader of the output can't keep the audit locked.
-  report = copy session.begin(settle).report
+  report = session.check(settle)
   io.write_stdout(display.status(report))
   if report.is_clear() { 0 } else { needs_look }
 }
 
+fn explain(settle: Duration, section: Str) -> u8 {
+  report = session.check(settle)
+  io.write_stdout(explanation.page(report.finding(section)) + display.warnings(report))
+  0
+}
+
 fn sign(settle: Duration, section: Str, terms: Sign) -> u8 {
   var current = session.begin(settle)
-  grams = current.sign(section, terms.by, terms.threshold) catch session.Refusal(e) {
+  grams = current.sign(section, terms.by, terms.threshold, terms.seen) catch session.Refusal(e) {
     return report_error(needs_look, "{section} isn't signed: {e.reason}")
   }
 
   _ = take current
   io.write_stdout(display.line("{section} is signed at {numbers.kg_text(grams)} kg"))
+  0
+}
+
+fn history() -> u8 {
+  text = display.history(store.open().1.history)
+  io.write_stdout(text)
   0
 }
 

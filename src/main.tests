@@ -1,6 +1,7 @@
 // These tests run the real main on a simulated machine.
 import server/scenarios {
-  CommandResult, check_all_or_nothing, check_concurrent, remove_file, run_command, write_file,
+  CommandResult, check_all_or_nothing, check_concurrent, read_file, remove_file, run_command,
+  write_file,
 }
 import ./helpers { activity_header, factor_header }
 
@@ -142,5 +143,104 @@ test "two commands at once act as if one ran after the other" (
   with_signed_client(() => {
     write_fuel("1,Fleet,5,L,diesel\n1,Boiler,5,L,diesel\n")
     check_concurrent(first.arguments, second.arguments, reads: ["status"])
+  })
+}
+
+fn fingerprint_in(page: Str) -> Text { page.words().list().last() else panic("the page is empty") }
+
+test "explain traces each part of a change to its line" with scenarios {
+  with_signed_client(() => {
+    write_fuel("3,Fleet,10,,diesel\n1,Fleet,1100,L,diesel\n")
+    write_factors("grid,kWh,0.2\ndiesel,L,2.4\n")
+    page = run_command("explain Fleet").stdout
+    expect page.lines()[2].starts_with("Sign-off 1, by Ann at 20")
+    expected = """
+      Fleet is reopened
+        the changes reached 5%
+      {page.lines()[2]}
+
+      Reviewed            3,000.000  kg
+        quantity changes   +250.000
+        factor changes     -110.000
+        additions           +24.000
+        removals           -500.000
+      Now                 2,664.000  kg
+      Moved, up or down     884.000  kg
+      Reopens at            150.000  kg (5%)
+
+      ROW  CAUSE           kg  DETAIL                          WHERE
+      2    removed   -500.000  200 L of diesel at 2.5          was fuel.csv:3
+      1    quantity  +250.000  1000 L -> 1100 L                fuel.csv:3
+      1    factor    -110.000  diesel at 2.5 -> diesel at 2.4  factors.csv:3
+      3    added      +24.000  10 of diesel at 2.4             fuel.csv:2
+
+      To sign just these rows, add --seen {fingerprint_in(page)}
+      """
+    expect page == "{expected}\n"
+  })
+}
+
+test "explain lists an unsigned section's rows, and all of its doubts" with scenarios {
+  with_client(() => {
+    write_fuel(fuel + ",Fleet,1,L,diesel\n9,Fleet,1,L,coal\n")
+    expected = """
+      Fleet is unsigned
+        fuel.csv:5: the row has no id
+        fuel.csv:6: no table has the factor coal
+
+      ROW    QUANTITY  FACTOR                kg  WHERE
+      1        1000 L  diesel at 2.5  2,500.000  fuel.csv:2, factors.csv:2
+      2         200 L  diesel at 2.5    500.000  fuel.csv:3, factors.csv:2
+      Total                           3,000.000
+
+      These figures leave out the rows that can't be worked out.
+      """
+    expect run_command("explain Fleet") == CommandResult { stdout: "{expected}\n" }
+  })
+}
+
+test "an edit between the look and the sign-off isn't signed unseen" with scenarios {
+  with_client(() => {
+    sign = "sign Fleet --by Ann --seen {fingerprint_in(run_command("explain Fleet").stdout)}"
+    write_fuel("1,Fleet,1001,L,diesel\n2,Fleet,199,L,diesel\n")
+    expect run_command(sign) == CommandResult {
+      exit_code: 1,
+      stderr: "evidence: Fleet isn't signed: its rows aren't the ones that you saw\n",
+    }
+
+    // Neither a sort nor another file's trouble changes what was seen.
+    write_fuel("2,Fleet,200.0,L,diesel\n1,Fleet,1000,L,diesel\n")
+    write_file("sources/power.csv", activity_header + "1,Off")
+    expect run_command(sign).exit_code == 0
+  })
+}
+
+test "the worklist is kept up to date, and can't run a client's formula" with scenarios {
+  with_signed_client(() => {
+    header = "\u{feff}section,state,moved_g,reviewed_g,now_g,why\r\n"
+    expect read_file("audit/worklist.csv") == header
+    write_fuel(fuel + "3,Fleet,-100,L,diesel\n1,=A1,1,L,diesel\n")
+    write_file("sources/new", concat([activity_header, [0xff]]))
+    _ = run_command("status")
+    expect read_file("audit/worklist.csv")
+      == header
+        + "Fleet,reopened,250000,3000000,2750000,the changes reached 5%\r\n"
+        + `"'=A1","unsigned","","","2500",""`
+        + "\r\n"
+        + ",unread,,,,new can't be read: it isn't UTF-8\r\n"
+  })
+}
+
+test "history lists each sign-off and reopening once" with scenarios {
+  with_client(() => {
+    _ = run_command("sign Office --by Ann")
+    remove_file("sources/power.csv")
+    _ = run_command("status")
+    _ = run_command("sign Office --by Bo --threshold 1kg")
+    expect run_command("history").stdout.lines().map(row => Text(row.cut(' ').1 else "")) == [
+      " Office  signed by Ann at 1,000.000 kg, to reopen at 5% (sign-off 1)",
+      " Office  reopened, 1,000.000 kg moved: power.csv is lost",
+      " Office  signed by Bo at 0.000 kg, to reopen at 1kg (sign-off 2)",
+    ]
   })
 }

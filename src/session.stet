@@ -1,13 +1,12 @@
 // One turn at the audit: lock it, read the client's files, and record what they show.
-import error
 import ./audit { Audit, Report }
+import ./display
 import ./figures
-import ./findings { Finding }
 import ./folder { Reading }
 import ./review { Threshold }
 import ./store { Store }
 
-pub type Session { store: Store, audit: Audit, reading: Reading, pub readonly report: Report }
+pub type Session { store: Store, audit: Audit, reading: Reading, report: Report }
 
 // The files are read under the lock. A reading from before it could be older than another run's
 // sign-off, and would reopen that section.
@@ -15,29 +14,38 @@ pub fn begin(settle: Duration) -> Session {
   var (opened, current) = store.open()
   reading = folder.read_settled(settle)
   report = current.check(reading, Clock.now())
-  opened.save(current)
-  Session { store: opened, audit: current, reading, report }
+  var session = Session { store: opened, audit: current, reading, report }
+  session.save()
+  session
 }
 
-pub fn Session.finding(self, section: Str) -> Finding {
-  @report.findings.first_where(finding => finding.section == section)
-    else fail error.other("there's no section named {section}")
+fn Session.save(edit self) {
+  @store.save(@audit)
+  @store.save_worklist(display.worklist(@report))
 }
+
+// Ends the session at once, so that a slow reader of the output can't keep the audit locked.
+pub fn check(settle: Duration) -> Report { begin(settle).report }
 
 // The section can't be signed as it stands.
 pub data Refusal { reason: Text }
 
-// Signs a section's rows as they are now, and returns their total.
-pub fn Session.sign(edit self, section: Str, by: Str, threshold: Threshold?) -> i128 {
-  finding = @finding(section)
+// Signs a section's rows as they are now, and returns their total. `seen` is the fingerprint of the
+// rows that the auditor looked at.
+pub fn Session.sign(edit self, section: Str, by: Str, threshold: Threshold?, seen: Str?) -> i128 {
+  finding = copy @report.finding(section)
   if finding.doubts.first() is some(doubt) { fail Refusal { reason: doubt } }
-  if @report.unread.first() is some(file) {
-    fail Refusal { reason: "some of its rows may be missing, since {file}" }
+  if seen is some(fingerprint) {
+    if fingerprint != figures.fingerprint(finding.rows) {
+      fail Refusal { reason: "its rows aren't the ones that you saw" }
+    }
+  } else if @report.unread.first() is some(file) {
+    fail Refusal { reason: "without --seen, some of its rows may be missing, since {file}" }
   }
 
   now = Clock.now()
   @audit.sign(finding, @reading, by, threshold, now)
   @report = @audit.check(@reading, now)
-  @store.save(@audit)
+  @save()
   figures.total(finding.rows)
 }

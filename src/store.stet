@@ -72,3 +72,10 @@ pub fn Store.save(edit self, current: Audit) {
   io.save("audit/ledger.json", json.encode(ledger))
   @saved = ledger
 }
+
+// The worklist is made afresh by every check, so one that can't be read is just replaced.
+pub fn Store.save_worklist(self, text: Str) {
+  path: Path = "audit/worklist.csv"
+  is_current = (io.read(path) == text.bytes) catch _ { false }
+  if not is_current { io.save(path, text) }
+}
