@@ -11,7 +11,7 @@ import ./numbers { kg_text }
 
 pub fn line(text: Str) -> Text { "{printf.replace_control_chars(text)}\n" }
 
-pub fn time_text(at: Moment) -> Text { time.format(Moment.from_seconds(at.seconds())) }
+pub fn time_text(at: Moment) -> Text { time.format(at).cut('.').0 + "Z" }
 
 pub fn status(report: Report) -> Text {
   if report.findings.is_empty() { return "There are no sections yet.\n{warnings(report)}" }

@@ -97,9 +97,15 @@ pub fn assess(
 // Returns the unread file that a missing source may turn out to be. That's one at its own path, or
 // a new one that's being written, as when a sync tool carries out a rename.
 fn hiding_place(source: Source, sources: [Source], unread: [Unread]) -> read Unread? {
-  unread.first_where(file => file.covers(source.path)) else unread.first_where(file => {
-    file.obstacle is :being_written and not sources.any(known => known.path == file.path)
-  })
+  unread.first_where(file => file.covers(source.path)) else unread.first_where(
+    file => may_become(file, source) and not sources.any(known => known.path == file.path)
+  )
+}
+
+fn may_become(file: Unread, source: Source) -> Bool {
+  :being_written(so_far) = file.obstacle else return false
+  keys = catalog.present(so_far else return true).keys
+  keys.is_empty() or keys.has_any(source.keys)
 }
 
 fn reasons(signed: Signed, losses: [Text]) -> List<Text> {

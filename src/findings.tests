@@ -18,7 +18,16 @@ fn finding(name: Str, litres: Str, sources: [Source] = [], unread: [Unread] = []
 }
 
 fn source(path: Str, section: Str, is_missing: Bool) -> Source {
-  Source { path, keys: Set(), sections: Set.of([Text(section)]), is_missing }
+  Source {
+    path,
+    keys: Set.of([catalog.Key.row(section, "1")]),
+    sections: Set.of([Text(section)]),
+    is_missing,
+  }
+}
+
+fn written_so_far(rows: Str) -> Unread {
+  Unread { path: "new", obstacle: :being_written(activity_table("new", rows)) }
 }
 
 test "a move in either direction reopens a section" {
@@ -37,14 +46,19 @@ test "a missing file isn't lost while it may be one that can't be read" {
   for (unread, doubt) in [
     (Unread { path: "fuel", obstacle: :failed("no") }, "fuel can't be read: no"),
     (Unread { path: "", obstacle: :failed("no") }, "sources/ can't be read: no"),
-    (Unread { path: "new", obstacle: :being_written }, "fuel is missing, and new is being written"),
+    (
+      Unread { path: "new", obstacle: :being_written(none) },
+      "fuel is missing, and new is being written",
+    ),
+    (written_so_far(each("", "1,S,1,L,diesel")), "fuel is missing, and new is being written"),
   ] {
     found = finding("S", "0", sources, [unread])
     expect found.state == :unclear and found.doubts == [doubt]
   }
 
   unrelated = [
-    Unread { path: "power", obstacle: :being_written },
+    Unread { path: "power", obstacle: :being_written(none) },
+    written_so_far("1,T,1,L,diesel"),
     Unread { path: "new", obstacle: :failed("no") },
   ]
   expect finding("S", "100", sources, unrelated).state == :reopened

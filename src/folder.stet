@@ -4,7 +4,8 @@ import system
 import tasks
 import ./tables { Table }
 
-pub type Obstacle = being_written | failed(Text)
+// The rows that a file has so far give no figures, but they show which source it could be.
+pub type Obstacle = being_written(so_far: Table?) | failed(Text)
 
 // A file or folder that may hold evidence, and couldn't be read. The path "" is sources/ itself.
 pub data Unread { path: Text, obstacle: Obstacle }
@@ -17,7 +18,7 @@ pub Unread is Shown {
   fn text(self) -> Text {
     name = if @path.is_empty() { "sources/" } else { @path }
     match @obstacle {
-      :being_written => "{name} is being written"
+      :being_written(_) => "{name} is being written"
       :failed(reason) => "{name} can't be read: {reason}"
     }
   }
@@ -39,7 +40,7 @@ pub fn is_ignored(path: Str) -> Bool {
 pub fn read_settled(settle: Duration) -> Reading {
   for _ in 1..attempts {
     reading = read_once(settle)
-    if not reading.unread.any(file => file.obstacle is :being_written) { return reading }
+    if not reading.unread.any(file => file.obstacle is :being_written(_)) { return reading }
   }
 
   read_once(settle)
@@ -88,19 +89,25 @@ fn read_once(settle: Duration) -> Reading {
   for unread in after.failures { reading.unread.push_unique(unread) }
   for path, _ in after.files {
     if not before.files.has(path) {
-      reading.unread.push(Unread { path, obstacle: :being_written })
+      reading.unread.push(Unread { path, obstacle: :being_written(none) })
     }
   }
 
   for path, found in take looks {
     has_changed = after.files.get(path) != before.files.get(path)
-    reading.add(
-      path,
-      if has_changed and found is not :other_file { :blocked(:being_written) } else { found },
-    )
+    reading.add(path, if has_changed { unsettled(found) } else { found })
   }
 
   reading
+}
+
+fn unsettled(take found: Look) -> Look {
+  match take found {
+    :table(so_far) => :blocked(:being_written(so_far))
+    :blocked(:being_written(so_far)) => :blocked(:being_written(so_far))
+    :blocked(:failed(_)) | :no_header => :blocked(:being_written(none))
+    :other_file => :other_file
+  }
 }
 
 fn Reading.add(edit self, path: Str, take found: Look) {
@@ -122,13 +129,14 @@ fn look(path: Str) -> Look {
   is_table = tables.kind_of(start) is not none
   if not is_table and start.has('\n') { return :other_file }
 
+  found = if is_table { parsed(path, top.read(path)) } else { Look.no_header }
+
   // A writer that has paused leaves the size and the time alone, but Linux knows that it's there.
   // It only tells the file's owner or root, so for anyone else the wait has to do.
-  if top.is_open_for_writing(path) == true { return :blocked(:being_written) }
-  if not is_table { return :no_header }
-  parsed = tables.parse(path, top.read(path)) catch tables.Damaged(e) {
-    return :blocked(:failed(e.reason))
-  }
+  if top.is_open_for_writing(path) == true { unsettled(found) } else { found }
+}
 
-  if parsed is some(source) { :table(source) } else { :no_header }
+fn parsed(path: Str, contents: [u8]) -> Look {
+  source = tables.parse(path, contents) catch e { return :blocked(:failed(e.reason)) }
+  if source is some(whole) { :table(whole) } else { :no_header }
 }

@@ -10,20 +10,26 @@ import ./numbers
 import ./review { Threshold }
 import ./session
 import ./store
+import ./watcher
 
 // Traces edits in sources/ to emissions totals, and reopens reviewed sections that have moved.
 data Options {
-  settle: Settle = 1s,  // how long a file has to stay the same before it's read
+  settle: Interval = 1s,  // how long a file has to stay the same before it's read
   command: Command,
 }
 
-type Settle = Duration where it >= 1ms
+type Interval = Duration where it >= 1ms
 
 type Command =
   | status                     // list the sections, with those that need another look first
   | explain(section: Text)     // trace a section's change to its rows, or list an unsigned one's
   | sign(section: Text, Sign)  // record that a section has been reviewed as it is now
   | history                    // list every sign-off and reopening
+  | watch(Watching)            // keep running, and print the list whenever it changes
+
+data Watching {
+  rescan: Interval = 1m,  // look this often anyway, since a network disk may not report changes
+}
 
 data Sign {
   by: Name,               // who reviewed it
@@ -37,6 +43,7 @@ Sign is cli.Cli {
   by as "--by NAME", threshold as "--threshold AMOUNT", seen as "--seen FINGERPRINT"
 }
 
+Watching is cli.Cli { rescan as "--rescan DURATION" }
 Options is cli.Cli { settle as "--settle DURATION", command as "COMMAND" }
 
 const needs_look: u8 = 1
@@ -48,6 +55,10 @@ fn run(options: Options) -> u8 {
     :explain(section) => explain(options.settle, section)
     :sign(section, terms) => sign(options.settle, section, terms)
     :history => history()
+    :watch(watch) => {
+      watcher.run(options.settle, watch.rescan)
+      0
+    }
   }
 }
 

@@ -1,7 +1,7 @@
 // These tests run the real main on a simulated machine.
 import server/scenarios {
-  CommandResult, check_all_or_nothing, check_concurrent, read_file, remove_file, run_command,
-  write_file,
+  CommandResult, HostProcess, becomes_true, main_host, start_command, wait, check_all_or_nothing,
+  check_concurrent, read_file, remove_file, run_command, write_file,
 }
 import ./helpers { activity_header, factor_header }
 
@@ -242,5 +242,41 @@ test "history lists each sign-off and reopening once" with scenarios {
       " Office  reopened, 1,000.000 kg moved: power.csv is lost",
       " Office  signed by Bo at 0.000 kg, to reopen at 1kg (sign-off 2)",
     ]
+  })
+}
+
+fn prints(watcher: HostProcess, text: Str) -> Bool {
+  becomes_true(10s, () => watcher.stdout().contains(text))
+}
+
+test "the watcher reopens a section, and notices another run's sign-off" with scenarios {
+  with_signed_client(() => {
+    watcher = start_command("watch --rescan 24h")
+    expect prints(watcher, "Fleet    reviewed")
+    write_factors("diesel,L,3\ngrid,kWh,0.2\n")
+    expect prints(watcher, "Fleet    reopened   600.000")
+    expect run_command("sign Fleet --by Ann").exit_code == 0
+    expect prints(watcher, "Fleet    reviewed     0.000     180.000")
+
+    // A check that finds nothing new prints nothing.
+    printed = watcher.stdout()
+    write_factors("grid,kWh,0.2\ndiesel,L,3\n")
+    wait(1m)
+    expect watcher.stdout() == printed and watcher.stderr() == ""
+  })
+}
+
+test "the watcher outlasts a full disk, and then records what it found" with scenarios {
+  with_signed_client(() => {
+    watcher = start_command("watch --rescan 24h")
+    expect prints(watcher, "Fleet    reviewed")
+    remove_file("sources/power.csv")
+    main_host().edit_disk((edit disk) => disk.free_bytes = 0)
+    wait(1m)
+    expect watcher.stderr().lines().size == 1
+    main_host().edit_disk((edit disk) => disk.free_bytes = 1 << 30)
+    expect prints(watcher, "power.csv is lost")
+    watcher.signal(:kill)
+    expect run_command("history").stdout.contains("power.csv is lost")
   })
 }

@@ -6,7 +6,7 @@ import ./folder { Reading }
 import ./review { Threshold }
 import ./store { Store }
 
-pub type Session { store: Store, audit: Audit, reading: Reading, report: Report }
+pub type Session { store: Store, audit: Audit, reading: Reading, pub readonly report: Report }
 
 // The files are read under the lock. A reading from before it could be older than another run's
 // sign-off, and would reopen that section.
