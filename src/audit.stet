@@ -36,8 +36,9 @@ pub fn Audit.check(edit self, reading: Reading, now: Moment) -> Report {
   claim every name, was in old @signed { @signed.get(name) is some(kept) and keeps(was, kept) }
 
   current = figures.work_out(reading.tables)
-  files = reading.tables.map(catalog.present)
+  var files = reading.tables.map(catalog.present)
   @catalog.follow(files)
+  @catalog.drop_drafts(edit files)
 
   var found = List<Finding>()
   no_rows = Section {}
@@ -53,9 +54,8 @@ pub fn Audit.check(edit self, reading: Reading, now: Moment) -> Report {
       })
     }
 
-    // A file that arrives after the sign-off is a source too. One that clashes with another may
-    // only be a draft that's about to replace it.
-    if finding.doubts.is_empty() { @catalog.rely(name, section.rows, files) }
+    // A file that arrives after the sign-off is a source too.
+    @catalog.rely(name, section.rows, files)
     found.push(finding)
   }
 

@@ -55,6 +55,14 @@ test "a draft that replaces its original isn't a loss" {
   expect audit.state([activity_table("fuel", rows)]) == :reviewed
 }
 
+test "a draft isn't a source, even for a section that it doesn't clash with" {
+  other = activity_table("other", "1,T,100,L,diesel")
+  var audit = signed_audit([fuel("100"), other])
+  rows = "1,S,100,L,diesel\n2,T,1,L,diesel"
+  expect audit.state([fuel("100"), other, activity_table("draft", rows)]) == :unclear
+  expect audit.check(reading_of([activity_table("fuel", rows), other]), Moment.epoch()).is_clear()
+}
+
 test "a sign-off accepts the loss of a file" {
   var audit = signed_audit([fuel("100")])
   expect audit.state([]) == :reopened

@@ -66,6 +66,19 @@ pub fn Catalog.rely(edit self, section: Str, rows: [Row], files: [Present]) {
   }
 }
 
+// Leaves out each new file that repeats a source's rows. It may be a draft that's about to replace
+// that source, and if both were relied on, one of them would then be lost.
+pub fn Catalog.drop_drafts(self, edit files: List<Present>) {
+  var paths = Set<Text>(), keys = Set<Key>()
+  for source in @sources {
+    if source.is_missing { continue }
+    paths.add(source.path)
+    keys.add_all(source.keys)
+  }
+
+  files.retain(file => paths.has(file.path) or not file.keys.any(key => keys.has(key)))
+}
+
 // Forgets what the section relied on, as a new sign-off does.
 pub fn Catalog.release(edit self, section: Str) {
   for edit source in @sources { _ = source.sections.swap_remove(section) }
