@@ -32,7 +32,11 @@ const header_bytes = 1 << 16  // How much of a file is read to see whether it's 
 
 // Editors, sync tools and wastebaskets keep copies under such names.
 pub fn is_ignored(path: Str) -> Bool {
-  path.split('/').any(name => name.starts_with(".") or name.starts_with("#") or name.ends_with("~"))
+  path.split('/').any(
+    name => name.starts_with(".")
+      or (name.starts_with("#") and name.ends_with("#"))
+      or name.ends_with("~")
+  )
 }
 
 // Reads each table that has stayed the same for `settle`, and that nobody has open for writing. It

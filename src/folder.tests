@@ -10,10 +10,13 @@ fn paths(reading: Reading) -> List<Text> { reading.tables.map(source => source.p
 fn unread(reading: Reading) -> List<Text> { reading.unread.map(file => "{file}") }
 
 test "tables are found at any depth and under any name, apart from hidden files and backups" {
-  for path in ["a.csv", "2026/b", ".trash/c.csv", "a.csv~", "#a.csv#"] { put(path, fuel) }
+  for path in ["a.csv", "#1 fuel", "2026/b", ".trash/c.csv", "a.csv~", "#a.csv#"] {
+    put(path, fuel)
+  }
+
   put("invoice.pdf", "%PDF\n")
   reading = read_settled(1s)
-  expect paths(reading) == ["2026/b", "a.csv"]
+  expect paths(reading) == ["#1 fuel", "2026/b", "a.csv"]
   expect reading.unread.is_empty() and reading.warnings.is_empty()
 }
 
