@@ -35,11 +35,17 @@ pub fn status(report: Report) -> Text {
 }
 
 fn why(finding: Finding) -> Text {
-  var parts = copy finding.reasons
-  if finding.doubts.first() is some(doubt) { parts.push(doubt) }
-  if finding.doubts.size > 1 { parts.push("and {finding.doubts.size - 1} more") }
-  parts.join("; ")
+  groups = [first_few(finding.reasons, 3), first_few(finding.doubts, 1)]
+  groups.filter(text => not text.is_empty()).join("; ")
 }
+
+// A lost folder can give thousands of reasons, and only explain lists them all.
+fn first_few(items: [Text], count: Size) -> Text {
+  text = items.first_items(count).join("; ")
+  if items.size > count { "{text}; and {items.size - count} more" } else { text }
+}
+
+expect first_few(["a", "b", "c"], 2) == "a; b; and 1 more"
 
 pub fn warnings(report: Report) -> Text {
   var text = ""
@@ -76,7 +82,8 @@ pub fn history(events: [Event]) -> Text {
   rows: List<List<Text>> = events.map(event => {
     what = match event.outcome {
       :signed(signature, grams) => "signed by {signature.by} at {kg_text(grams)} kg, to reopen at {signature.threshold} (sign-off {signature.number})"
-      :reopened(reasons, movement) => "reopened, {kg_text(movement)} kg moved: {reasons.join("; ")}"
+      :reopened(reasons, movement) =>
+        "reopened, {kg_text(movement)} kg moved: {first_few(reasons, 3)}"
     }
 
     [time_text(event.at), event.section, what]

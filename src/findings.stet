@@ -69,7 +69,7 @@ pub fn assess(
         if file.covers(source.path) { "{file}" } else { "{source.path} is missing, and {file}" }
       )
     } else {
-      losses.push("{source.path} is lost")
+      losses.push("{source.path} was lost")
     }
   }
 

@@ -37,7 +37,7 @@ test "a move in either direction reopens a section" {
 
 test "a lost file reopens only the sections that rely on it, even if nothing has moved" {
   sources = [source("fuel", "S", true)]
-  expect finding("S", "100", sources).reasons == ["fuel is lost"]
+  expect finding("S", "100", sources).reasons == ["fuel was lost"]
   expect finding("T", "100", sources).state == :reviewed
 }
 

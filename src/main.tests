@@ -95,7 +95,7 @@ test "a lost file reopens its sections, until they're signed again" with scenari
       write_file("sources/fuel.csv", "")
     }
 
-    expect run_command("status").stdout.contains("fuel.csv is lost")
+    expect run_command("status").stdout.contains("fuel.csv was lost")
     write_fuel(fuel)
     expect states() == "Boiler reopened, Fleet reopened, Office reviewed"
     expect run_command("sign Fleet --by Ann").exit_code == 0
@@ -239,7 +239,7 @@ test "history lists each sign-off and reopening once" with scenarios {
     _ = run_command("sign Office --by Bo --threshold 1kg")
     expect run_command("history").stdout.lines().map(row => Text(row.cut(' ').1 else "")) == [
       " Office  signed by Ann at 1,000.000 kg, to reopen at 5% (sign-off 1)",
-      " Office  reopened, 1,000.000 kg moved: power.csv is lost",
+      " Office  reopened, 1,000.000 kg moved: power.csv was lost",
       " Office  signed by Bo at 0.000 kg, to reopen at 1kg (sign-off 2)",
     ]
   })
@@ -275,8 +275,8 @@ test "the watcher outlasts a full disk, and then records what it found" with sce
     wait(1m)
     expect watcher.stderr().lines().size == 1
     main_host().edit_disk((edit disk) => disk.free_bytes = 1 << 30)
-    expect prints(watcher, "power.csv is lost")
+    expect prints(watcher, "power.csv was lost")
     watcher.signal(:kill)
-    expect run_command("history").stdout.contains("power.csv is lost")
+    expect run_command("history").stdout.contains("power.csv was lost")
   })
 }

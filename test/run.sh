@@ -35,5 +35,5 @@ expect 0 '^Fleet +reviewed +0.000 ' status
 # Losing the whole folder is losing every file in it.
 mv client elsewhere
 for _ in first again; do
-  expect 1 '^Fleet +reopened .* 0.000  factors.csv is lost; 2026/sorted is lost$' status
+  expect 1 '^Fleet +reopened .* 0.000  factors.csv was lost; 2026/sorted was lost$' status
 done

@@ -42,7 +42,7 @@ exec 3> sources/b/20
 printf '%s\n' $header 2,Fleet,200,L,diesel >&3
 wait_for '^Fleet,unclear,.*b/20 is being written' audit/worklist.csv
 rm sources/power.csv
-wait_for '^Office,reopened,.*power.csv is lost' audit/worklist.csv
+wait_for '^Office,reopened,.*power.csv was lost' audit/worklist.csv
 echo 1,Fleet,1001,L,diesel >&3
 exec 3>&-
 wait_for '^Fleet +reviewed +2.500 ' log
