@@ -11,6 +11,26 @@
 2. An increase never hides a decrease. Both count toward reopening, and small edits add up from the sign-off.
 3. Sorting rows or renaming a file reopens nothing.
 4. Losing a source file always reopens the sections that rely on it.
-5. A section never shows as reviewed while its figures can't be worked out, and only a sign-off closes a reopened one.
+5. A section never shows as reviewed while one of its rows or files can't be read, and only a sign-off closes a reopened one.
 6. A file that's still being written is never taken for the client's evidence.
 7. A sign-off is never lost or half saved, and the client's files are never changed.
+
+## Other rules
+- A row's emissions are rounded to whole grams, with halves away from zero, and a total is the sum of those.
+- If a row's quantity and factor both change, the quantity's part is priced at the reviewed factor, and the rest is the factor's. Naming a different factor is a factor change.
+- A row that changes its id or section is a removal and an addition. Changes to other columns, such as a date, aren't tracked.
+- Movement is measured from the sign-off to the files as they are now, so an edit that's undone no longer counts.
+- A section reopens when its movement equals its threshold or exceeds it, and never at no movement. A percentage is of the reviewed rows' sizes, so credits don't shrink it.
+- A section keeps its threshold when it's signed again, unless a new one is given. One that has no rows left can be signed at zero.
+- Numbers may be negative or have an exponent. They must be under a trillion, with at most 18 decimal places and no thousands separators. Any other puts its row in doubt.
+- Headings ignore case, and cells ignore the spaces around them. Ids, sections, factors and units are otherwise compared exactly.
+- A row in doubt is left out of the figures, and so shows as a removal. Movement doesn't reopen a section while it's unclear.
+- A row with no section, and a .csv file that isn't a table, get a warning and aren't counted.
+- A section relies on each file that has given it a row or a factor since it was signed. A new file that repeats a source's rows is taken for a draft, and isn't relied on.
+- A source is found under a new name if that file has more than half of the row ids or factor names that it had at the last check, or under its old name if it has any. Otherwise it's lost, so emptying a file loses it.
+- Names that begin with a dot, end in ~ or look like #name# are ignored, and links inside sources/ aren't followed. Renaming a source to such a name loses it.
+- A missing source leaves its sections unclear, and not yet reopened, while the file at its path can't be read, or while a new file that could be it is being written.
+- A file that no section relies on and that can't be read gets a warning, and `status` exits with 1. While any file can't be read, `sign` needs `--seen`.
+- Only what a check sees is recorded. A file that's removed and put back between two checks reopens nothing.
+- Each sign-off's rows stay in audit/sign-offs/, even after a later one. If the ledger or a current sign-off is missing or can't be read, commands fail and don't start afresh.
+- If a check fails after the watcher has started, as on a full disk, it says so and tries again every 5 seconds.
