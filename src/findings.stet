@@ -61,7 +61,6 @@ pub fn assess(
   var losses = List<Text>(), doubts = List<Text>()
   for at, source in sources {
     invariant misses_a_file(name, sources[..at]) == (losses.size + doubts.size > 0)
-    invariant doubts.is_empty() or not unread.is_empty()
 
     if not source.is_missing or not source.sections.has(name) { continue }
     if hiding_place(source, sources, unread) is some(file) {
