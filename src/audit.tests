@@ -37,6 +37,13 @@ test "small edits add up, and only a sign-off closes the section again" {
   expect audit.history.size == 3 and audit.signed["S"].signature.number == 2
 }
 
+test "a credit doesn't shrink the figure that a percentage is taken of" {
+  credit = activity_table("credit", "2,S,-100,L,diesel")
+  var audit = signed_audit([fuel("100"), credit])
+  expect audit.state([fuel("119.999"), credit]) == :reviewed
+  expect audit.state([fuel("120"), credit]) == :reopened
+}
+
 test "a typing mistake is listed only until it's mended" {
   var audit = signed_audit([fuel("100")])
   expect audit.state([fuel("1O0")]) == :unclear and audit.state([fuel("100")]) == :reviewed

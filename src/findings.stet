@@ -24,6 +24,11 @@ pub data Finding {
   doubts: List<Text>,              // why its figures are incomplete
 }
 
+// A percentage is of the reviewed rows' sizes, so neither a credit nor a later edit alters it.
+pub spec fn Signed.is_too_far(self, movement: Int) -> Bool {
+  @signature.threshold.is_reached(movement, @rows.sum(row => max(row.grams(), -row.grams())))
+}
+
 pub fn unsigned(name: Str, section: Section) -> Finding {
   Finding { section: name, state: :unsigned, rows: section.rows, doubts: section.doubts }
 }
@@ -49,6 +54,10 @@ pub fn assess(
   claim if not section.doubts.is_empty() { result.state.needs_look }
   claim result.comparison is some(compared)
     and (compared.explanation.movement < compared.limit or result.state.needs_look)
+
+  // The limit that's shown is the signed threshold.
+  claim result.comparison is some(compared)
+    and every movement: i128 { (movement >= compared.limit) == signed.is_too_far(movement) }
 
   // The same rows stay reviewed, whichever files and lines they're on.
   claim if changes.same_evidence(signed.rows, section.rows)

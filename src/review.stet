@@ -39,6 +39,8 @@ pub Threshold is Shown, FromText {
 // What a percentage is taken of. Credits count by their size, so that a section that nets to zero
 // still has a threshold.
 pub fn gross(rows: [Row]) -> i128 {
+  claim result == rows.sum(row => max(row.grams(), -row.grams()))
+
   var grams: i128 = 0
   for row in rows { grams += row.grams().abs() }
   grams
@@ -48,9 +50,7 @@ pub fn gross(rows: [Row]) -> i128 {
 pub fn Threshold.limit(self, gross_grams: i128) -> i128 {
   // A section that hasn't moved never reaches its limit, even if the threshold is 0.
   claim result >= 1
-  claim every movement: Int {
-    if movement >= 1 { (movement >= result) == @is_reached(movement, gross_grams) }
-  }
+  claim every movement: i128 { (movement >= result) == @is_reached(movement, gross_grams) }
 
   grams = match @measure {
     :percent => gross_grams.mul_div(@amount.units, 100 * numbers.one, :ceiling)
@@ -60,8 +60,9 @@ pub fn Threshold.limit(self, gross_grams: i128) -> i128 {
   max(grams else panic("a share is no larger than the whole"), 1)
 }
 
-spec fn Threshold.is_reached(self, movement: Int, gross_grams: Int) -> Bool {
-  match @measure {
+// The threshold's rule, with nothing rounded.
+pub spec fn Threshold.is_reached(self, movement: Int, gross_grams: Int) -> Bool {
+  movement >= 1 and match @measure {
     :percent => movement * 100 * numbers.one >= gross_grams * @amount.units
     :kilograms => movement * numbers.one >= @amount.units * 1000
   }
