@@ -44,3 +44,28 @@ test "a row with no section is reported" {
   expect figures_of("Total,,99,,")
     == Figures { warnings: ["fuel:2: the row has no section, so it isn't counted"] }
 }
+
+test "a fingerprint changes with each part of a row, apart from where it is" {
+  rows = figures_of("1,Fleet,10,L,diesel\n2,Fleet,20,L,diesel").sections["Fleet"].rows
+  at = each(0, 1)
+  row = rows[at]
+  elsewhere = Place { path: "other", line: 9 }
+  var changed = copy rows
+  changed[at] = Row { ..row, place: elsewhere, factor_place: elsewhere }
+  expect fingerprint(changed) == fingerprint(rows)
+
+  for other in [
+    Row { ..row, id: "{row.id}a" },
+    Row { ..row, quantity: Number { units: row.quantity.units + 1 } },
+    Row { ..row, unit: "" },
+    Row { ..row, factor: "petrol" },
+    Row { ..row, kg_per_unit: Number { units: row.kg_per_unit.units + 1 } },
+    Row { ..row, quantity: row.kg_per_unit, kg_per_unit: row.quantity },
+    Row { ..row, unit: "Ld", factor: "iesel" },
+  ] {
+    changed[at] = other
+    expect fingerprint(changed) != fingerprint(rows)
+  }
+
+  expect fingerprint([row]) != fingerprint(rows) and fingerprint([row]) != fingerprint([])
+}

@@ -202,13 +202,19 @@ test "explain lists an unsigned section's rows, and all of its doubts" with scen
 test "an edit between the look and the sign-off isn't signed unseen" with scenarios {
   with_client(() => {
     sign = "sign Fleet --by Ann --seen {fingerprint_in(run_command("explain Fleet").stdout)}"
-    write_fuel("1,Fleet,1001,L,diesel\n2,Fleet,199,L,diesel\n")
+    if each(true, false) {
+      write_fuel("1,Fleet,1001,L,diesel\n2,Fleet,199,L,diesel\n")
+    } else {
+      write_factors("diesel,L,2.500001\ngrid,kWh,0.2\n")
+    }
+
     expect run_command(sign) == CommandResult {
       exit_code: 1,
       stderr: "evidence: Fleet isn't signed: its rows aren't the ones that you saw\n",
     }
 
     // Neither a sort nor another file's trouble changes what was seen.
+    write_factors(factors)
     write_fuel("2,Fleet,200.0,L,diesel\n1,Fleet,1000,L,diesel\n")
     write_file("sources/power.csv", activity_header + "1,Off")
     expect run_command(sign).exit_code == 0
