@@ -22,6 +22,8 @@ pub data Audit {
 pub data Report { findings: List<Finding>, unread: List<Unread>, warnings: List<Text> }
 
 pub fn Report.is_clear(self) -> Bool {
+  claim result == (@unread.size == 0 and every finding in @findings { finding.state == :reviewed })
+
   @unread.is_empty() and not @findings.any(finding => finding.state.needs_look)
 }
 

@@ -63,6 +63,10 @@ fn run(options: Options) -> u8 {
 }
 
 fn status(settle: Duration) -> u8 {
+  claim if succeeds {
+    last session.check returned report and result == if report.is_clear() { 0 } else { 1 }
+  }
+
   report = session.check(settle)
   io.write_stdout(display.status(report))
   if report.is_clear() { 0 } else { needs_look }

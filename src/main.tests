@@ -103,6 +103,17 @@ test "a lost file reopens its sections, until they're signed again" with scenari
   })
 }
 
+test "status isn't clear while a file can't be read, even one that nothing relies on"
+    with scenarios {
+  with_signed_client(() => {
+    write_file("sources/torn.csv", activity_header + "5,Fl")
+    status = run_command("status")
+    expect status.exit_code == 1 and status.stdout.count(" reviewed ") == 3
+    remove_file("sources/torn.csv")
+    expect run_command("status").exit_code == 0
+  })
+}
+
 test "a section isn't signed while its figures are incomplete" with scenarios {
   with_client(() => {
     write_factors("grid,kWh,0.2\n")
