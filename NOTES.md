@@ -29,7 +29,8 @@
 - A section relies on each file that has given it a row or a factor since it was signed. A new file that repeats a source's rows is taken for a draft, and isn't relied on.
 - A source is found under a new name if that file has more than half of the row ids or factor names that it had at the last check, or under its old name if it has any. Otherwise it's lost, so emptying a file loses it.
 - Names that begin with a dot, end in ~ or look like #name# are ignored, and links inside sources/ aren't followed. Renaming a source to such a name loses it.
-- A missing source leaves its sections unclear, and not yet reopened, while the file at its path can't be read, or while a new file that could be it is being written.
+- While the file at a source's path can't be read, its sections are unclear, and no copy stands in for it.
+- A missing source leaves its sections unclear, and not yet reopened, while a new file that could be it is being written.
 - A file that no section relies on and that can't be read gets a warning, and `status` exits with 1. While any file can't be read, `sign` needs `--seen`.
 - Only what a check sees is recorded. A file that's removed and put back between two checks reopens nothing.
 - Each sign-off's rows stay in audit/sign-offs/, even after a later one. If the ledger or a current sign-off is missing or can't be read, commands fail and don't start afresh.

@@ -39,7 +39,7 @@ pub fn Audit.check(edit self, reading: Reading, now: Moment) -> Report {
 
   current = figures.work_out(reading.tables)
   var files = reading.tables.map(catalog.present)
-  @catalog.follow(files)
+  @catalog.follow(files, reading.unread)
   @catalog.drop_drafts(edit files)
 
   var found = List<Finding>()

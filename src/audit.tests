@@ -70,6 +70,26 @@ test "a draft isn't a source, even for a section that it doesn't clash with" {
   expect audit.check(reading_of([activity_table("fuel", rows), other]), Moment.epoch()).is_clear()
 }
 
+fn with_unread(sources: [Table], path: Str) -> Reading {
+  obstacle = each(folder.Obstacle.being_written(none), :failed("no"))
+  Reading { ..reading_of(sources), unread: [Unread { path, obstacle }] }
+}
+
+test "a copy doesn't stand in for a source that can't be read" {
+  var audit = signed_audit([fuel("100")])
+  backup = activity_table("backup", "1,S,{each(100, 50)},L,diesel")
+  expect audit.states(with_unread([backup], "fuel"))["S"] == :unclear
+  expect audit.state([fuel("100")]) == :reviewed
+}
+
+test "a merged file is the lost one, even if the other couldn't be read during the merge" {
+  other = activity_table("other", "1,T,100,L,diesel")
+  var audit = signed_audit([fuel("100"), other])
+  _ = audit.states(with_unread([other], "fuel"))
+  states = audit.states(reading_of([activity_table("fuel", "1,S,100,L,diesel\n1,T,100,L,diesel")]))
+  expect states["S"] == :reviewed and states["T"] == :reopened
+}
+
 test "a sign-off accepts the loss of a file" {
   var audit = signed_audit([fuel("100")])
   expect audit.state([]) == :reopened

@@ -2,12 +2,15 @@
 // Names can't tell a rename from a loss. Nor can inodes, which change at each save by an editor and
 // are reused after a removal.
 import ./figures { Row }
+import ./folder { Unread }
 import ./tables { Table }
 
 pub type Key = row(section: Text, id: Text) | factor(Text)
 
 // A file that signed sections rely on, as it was when it was last found.
 pub data Source { path: Text, keys: Set<Key>, sections: Set<Text>, is_missing: Bool = false }
+
+pub fn Source.is_unread(self, unread: [Unread]) -> Bool { unread.any(file => file.covers(@path)) }
 
 // A file that's there now.
 pub data Present { path: Text, keys: Set<Key> }
@@ -27,19 +30,27 @@ pub fn present(source: Table) -> Present {
 
 pub data Catalog { sources: List<Source> = [] }
 
-// Finds each source among the files that are there now, or marks it as missing.
-pub fn Catalog.follow(edit self, files: [Present]) {
+// Finds each source among the files that are there now, or marks it as missing. One that
+// can't be read at its own path hasn't gone, so it's left as it was, and no copy takes its place.
+pub fn Catalog.follow(edit self, files: [Present], unread: [Unread]) {
   // No section stops relying on a source because it has changed or gone.
   claim @sources.size == old @sources.size
   claim every at in 0..@sources.size { @sources[at].sections == (old @sources)[at].sections }
 
-  // A source is missing unless some file still holds one of its rows.
-  claim every at in 0..@sources.size {
-    @sources[at].is_missing or any file in files { file.keys.has_any((old @sources)[at].keys) }
+  // Any other source is missing unless some file still holds one of its rows.
+  claim every at, was in old @sources {
+    if was.is_unread(unread) {
+      identical(@sources[at], was)
+    } else {
+      @sources[at].is_missing or any file in files { file.keys.has_any(was.keys) }
+    }
   }
 
-  found = assign(@sources, files, candidates(@sources, files))
+  is_unread = @sources.map(source => source.is_unread(unread))
+  found =
+    assign(@sources, files, candidates(@sources, files).filter(pair => not is_unread[pair.source]))
   for at, edit source in @sources {
+    if is_unread[at] { continue }
     source.is_missing = found[at] is none
     if found[at] is some(index) {
       source.path = files[index].path

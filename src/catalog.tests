@@ -1,7 +1,7 @@
 import ./helpers { activity_table, factor_table }
 
 // "a:123 b:45" is a file a that has the rows 1, 2 and 3, and a file b that has 4 and 5.
-fn folder(listing: Str) -> List<Present> {
+fn files_in(listing: Str) -> List<Present> {
   listing.words().map(word => {
     (path, ids) = word.cut(':')
     Present { path, keys: Set.of((ids else "").char_list().map(id => Key.row("S", "{id}"))) }
@@ -11,11 +11,11 @@ fn folder(listing: Str) -> List<Present> {
 // Starts with the first listing as the sources, and says where each is after the later ones.
 fn followed(listings: [Str]) -> Text {
   var known = Catalog {
-    sources: folder(listings[0])
+    sources: files_in(listings[0])
       .map(file => { Source { path: file.path, keys: file.keys, sections: Set() } }),
   }
 
-  for listing in listings[1..] { known.follow(folder(listing)) }
+  for listing in listings[1..] { known.follow(files_in(listing), []) }
   known.sources.map(source => if source.is_missing { "-" } else { source.path }).join(" ")
 }
 

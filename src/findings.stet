@@ -37,6 +37,10 @@ spec fn misses_a_file(name: Str, sources: [Source]) -> Bool {
   any source in sources { source.is_missing and source.sections.has(name) }
 }
 
+spec fn has_unread_file(name: Str, sources: [Source], unread: [Unread]) -> Bool {
+  any source in sources { source.is_unread(unread) and source.sections.has(name) }
+}
+
 pub fn assess(
   name: Str,
   signed: Signed,
@@ -51,7 +55,10 @@ pub fn assess(
   }
 
   claim if signed.reopening is not none { result.state == :reopened }
-  claim if not section.doubts.is_empty() { result.state.needs_look }
+  claim if not section.doubts.is_empty() or has_unread_file(name, sources, unread) {
+    result.state.needs_look and not result.doubts.is_empty()
+  }
+
   claim result.comparison is some(compared)
     and (compared.explanation.movement < compared.limit or result.state.needs_look)
 
@@ -63,21 +70,25 @@ pub fn assess(
   claim if changes.same_evidence(signed.rows, section.rows)
       and signed.reopening is none
       and section.doubts.is_empty()
-      and not misses_a_file(name, sources) {
+      and not misses_a_file(name, sources)
+      and not has_unread_file(name, sources, unread) {
     result.state == :reviewed
   }
 
   var losses = List<Text>(), doubts = List<Text>()
   for at, source in sources {
-    invariant misses_a_file(name, sources[..at]) == (losses.size + doubts.size > 0)
+    invariant (misses_a_file(name, sources[..at]) or has_unread_file(name, sources[..at], unread))
+      == (losses.size + doubts.size > 0)
 
-    if not source.is_missing or not source.sections.has(name) { continue }
-    if hiding_place(source, sources, unread) is some(file) {
-      doubts.push(
-        if file.covers(source.path) { "{file}" } else { "{source.path} is missing, and {file}" }
-      )
-    } else {
-      losses.push("{source.path} was lost")
+    if not source.sections.has(name) { continue }
+    if unread.first_where(file => file.covers(source.path)) is some(file) {
+      doubts.push("{file}")
+    } else if source.is_missing {
+      if hiding_place(source, sources, unread) is some(file) {
+        doubts.push("{source.path} is missing, and {file}")
+      } else {
+        losses.push("{source.path} was lost")
+      }
     }
   }
 
@@ -102,10 +113,10 @@ pub fn assess(
   }
 }
 
-// Returns the unread file that a missing source may turn out to be. That's one at its own path, or
-// a new one that's being written, as when a sync tool carries out a rename.
+// Returns the unread file that a missing source may turn out to be. That's a new one that's being
+// written, as when a sync tool carries out a rename.
 fn hiding_place(source: Source, sources: [Source], unread: [Unread]) -> read Unread? {
-  unread.first_where(file => file.covers(source.path)) else unread.first_where(
+  unread.first_where(
     file => may_become(file, source) and not sources.any(known => known.path == file.path)
   )
 }

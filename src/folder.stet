@@ -11,7 +11,7 @@ pub type Obstacle = being_written(so_far: Table?) | failed(Text)
 pub data Unread { path: Text, obstacle: Obstacle }
 
 pub fn Unread.covers(self, path: Str) -> Bool {
-  @path.is_empty() or path == @path or path.starts_with("{@path}/")
+  @path.is_empty() or path == @path or (path.starts_with(@path) and path.get(@path.size) == '/')
 }
 
 pub Unread is Shown {
