@@ -4,6 +4,7 @@
 - **Does a reopened section close again if the client undoes the change?** The spec doesn't say. Here it doesn't: only a new sign-off closes it.
 - **How large is "large enough to matter"?** Here it's 5% of the reviewed figure, unless the auditor gives a percentage or a mass at sign-off.
 - **Is a file lost if it's merged into another source file?** Here it is, even if all its rows survive, since the spec says that losing a file always reopens.
+- **Is a source lost if it's renamed and can't be opened, as when its permissions forbid it?** Nothing shows which file it has become, so here it is.
 - **Is "how far they've moved" a mass or a share?** Here the list is ranked by mass, so a large section's 6% can come before a small one's 60%.
 
 ## What must always hold
@@ -30,7 +31,7 @@
 - A source is found under a new name if that file has more than half of the row ids or factor names that it had at the last check, or under its old name if it has any. Otherwise it's lost, so emptying a file loses it.
 - Names that begin with a dot, end in ~ or look like #name# are ignored, and links inside sources/ aren't followed. Renaming a source to such a name loses it.
 - While the file at a source's path can't be read, its sections are unclear, and no copy stands in for it.
-- A missing source leaves its sections unclear, and not yet reopened, while a new file that could be it is being written.
+- A missing source leaves its sections unclear, and not yet reopened, while a file that's damaged or being written shows one of its rows, or a new file is being written and has no rows yet.
 - A file that no section relies on and that can't be read gets a warning, and `status` exits with 1. While any file can't be read, `sign` needs `--seen`.
 - Only what a check sees is recorded. A file that's removed and put back between two checks reopens nothing.
 - Each sign-off's rows stay in audit/sign-offs/, even after a later one. If the ledger or a current sign-off is missing or can't be read, commands fail and don't start afresh.

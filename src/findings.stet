@@ -113,18 +113,17 @@ pub fn assess(
   }
 }
 
-// Returns the unread file that a missing source may turn out to be. That's a new one that's being
-// written, as when a sync tool carries out a rename.
+// Returns the unread file that a missing source may turn out to be, under a new name.
 fn hiding_place(source: Source, sources: [Source], unread: [Unread]) -> read Unread? {
-  unread.first_where(
-    file => may_become(file, source) and not sources.any(known => known.path == file.path)
-  )
+  unread.first_where(file => may_be(file, source, sources))
 }
 
-fn may_become(file: Unread, source: Source) -> Bool {
-  :being_written(so_far) = file.obstacle else return false
-  keys = catalog.present(so_far else return true).keys
-  keys.is_empty() or keys.has_any(source.keys)
+// A file is known by its rows. One that has none yet could become any source, as when a sync tool
+// carries out a rename, unless it's where a source already is.
+fn may_be(file: Unread, source: Source, sources: [Source]) -> Bool {
+  keys = file.legible.map(rows => catalog.present(rows).keys) else Set()
+  if not keys.is_empty() { return keys.has_any(source.keys) }
+  file.obstacle is :being_written and not sources.any(known => known.path == file.path)
 }
 
 fn reasons(signed: Signed, losses: [Text]) -> List<Text> {

@@ -26,8 +26,12 @@ fn source(path: Str, section: Str, is_missing: Bool) -> Source {
   }
 }
 
-fn written_so_far(rows: Str) -> Unread {
-  Unread { path: "new", obstacle: :being_written(activity_table("new", rows)) }
+fn written_so_far(rows: Str, path: Str = "new") -> Unread {
+  Unread { path, obstacle: :being_written, legible: activity_table(path, rows) }
+}
+
+fn damaged(rows: Str) -> Unread {
+  Unread { path: "new", obstacle: :failed("no"), legible: activity_table("new", rows) }
 }
 
 test "a move in either direction reopens a section" {
@@ -46,20 +50,21 @@ test "a missing file isn't lost while it may be one that can't be read" {
   for (unread, doubt) in [
     (Unread { path: "fuel", obstacle: :failed("no") }, "fuel can't be read: no"),
     (Unread { path: "", obstacle: :failed("no") }, "sources/ can't be read: no"),
-    (
-      Unread { path: "new", obstacle: :being_written(none) },
-      "fuel is missing, and new is being written",
-    ),
+    (Unread { path: "new", obstacle: :being_written }, "fuel is missing, and new is being written"),
     (written_so_far(each("", "1,S,1,L,diesel")), "fuel is missing, and new is being written"),
+    (written_so_far("1,S,1,L,diesel", "power"), "fuel is missing, and power is being written"),
+    (damaged("1,S,1,L,diesel"), "fuel is missing, and new can't be read: no"),
   ] {
     found = finding("S", "0", sources, [unread])
     expect found.state == :unclear and found.doubts == [doubt]
   }
 
   unrelated = [
-    Unread { path: "power", obstacle: :being_written(none) },
+    Unread { path: "power", obstacle: :being_written },
     written_so_far("1,T,1,L,diesel"),
     Unread { path: "new", obstacle: :failed("no") },
+    damaged(""),
+    damaged("1,T,1,L,diesel"),
   ]
   expect finding("S", "100", sources, unrelated).state == :reopened
 }

@@ -4,11 +4,11 @@ import system
 import tasks
 import ./tables { Table }
 
-// The rows that a file has so far give no figures, but they show which source it could be.
-pub type Obstacle = being_written(so_far: Table?) | failed(Text)
+pub type Obstacle = being_written | failed(Text)
 
 // A file or folder that may hold evidence, and couldn't be read. The path "" is sources/ itself.
-pub data Unread { path: Text, obstacle: Obstacle }
+// Any rows that are `legible` give no figures, but they show which source it could be.
+pub data Unread { path: Text, obstacle: Obstacle, legible: Table? = none }
 
 pub fn Unread.covers(self, path: Str) -> Bool {
   @path.is_empty() or path == @path or (path.starts_with(@path) and path.get(@path.size) == '/')
@@ -18,7 +18,7 @@ pub Unread is Shown {
   fn text(self) -> Text {
     name = if @path.is_empty() { "sources/" } else { @path }
     match @obstacle {
-      :being_written(_) => "{name} is being written"
+      :being_written => "{name} is being written"
       :failed(reason) => "{name} can't be read: {reason}"
     }
   }
@@ -44,7 +44,7 @@ pub fn is_ignored(path: Str) -> Bool {
 pub fn read_settled(settle: Duration) -> Reading {
   for _ in 1..attempts {
     reading = read_once(settle)
-    if not reading.unread.any(file => file.obstacle is :being_written(_)) { return reading }
+    if not reading.unread.any(file => file.obstacle is :being_written) { return reading }
   }
 
   read_once(settle)
@@ -73,7 +73,7 @@ fn list() -> Listing {
 fn failure(path: Str, e: io.Error) -> Unread { Unread { path, obstacle: :failed("{e.reason}") } }
 
 // What one look at a file found.
-type Look = table(Table) | blocked(Obstacle) | no_header | other_file
+type Look = table(Table) | blocked(Obstacle, legible: Table?) | no_header | other_file
 
 fn read_once(settle: Duration) -> Reading {
   before = list()
@@ -81,7 +81,7 @@ fn read_once(settle: Duration) -> Reading {
   var looks = Map<Text, Look>()
   for path, stat in before.files {
     looks[path] = if stat.kind is :file {
-      look(path) catch e { Look.blocked(failure(path, e).obstacle) }
+      look(path) catch e { Look.blocked(failure(path, e).obstacle, none) }
     } else {
       :no_header
     }
@@ -93,7 +93,7 @@ fn read_once(settle: Duration) -> Reading {
   for unread in after.failures { reading.unread.push_unique(unread) }
   for path, _ in after.files {
     if not before.files.has(path) {
-      reading.unread.push(Unread { path, obstacle: :being_written(none) })
+      reading.unread.push(Unread { path, obstacle: :being_written })
     }
   }
 
@@ -107,9 +107,9 @@ fn read_once(settle: Duration) -> Reading {
 
 fn unsettled(take found: Look) -> Look {
   match take found {
-    :table(so_far) => :blocked(:being_written(so_far))
-    :blocked(:being_written(so_far)) => :blocked(:being_written(so_far))
-    :blocked(:failed(_)) | :no_header => :blocked(:being_written(none))
+    :table(so_far) => :blocked(:being_written, so_far)
+    :blocked(_, legible) => :blocked(:being_written, legible)
+    :no_header => :blocked(:being_written, none)
     :other_file => :other_file
   }
 }
@@ -117,7 +117,7 @@ fn unsettled(take found: Look) -> Look {
 fn Reading.add(edit self, path: Str, take found: Look) {
   match take found {
     :table(source) => @tables.push(source)
-    :blocked(obstacle) => @unread.push(Unread { path, obstacle })
+    :blocked(obstacle, legible) => @unread.push(Unread { path, obstacle, legible })
     :no_header | :other_file => if path.lower_ascii().ends_with(".csv") {
       @warnings.push(
         "{path} isn't used: it isn't a plain file with the columns {tables.expected_columns}"
@@ -141,6 +141,6 @@ fn look(path: Str) -> Look {
 }
 
 fn parsed(path: Str, contents: [u8]) -> Look {
-  source = tables.parse(path, contents) catch e { return :blocked(:failed(e.reason)) }
+  source = tables.parse(path, contents) catch e { return :blocked(:failed(e.reason), e.legible) }
   if source is some(whole) { :table(whole) } else { :no_header }
 }

@@ -32,7 +32,8 @@ fn with_signed_client(scene: fn()) {
 
 // The first two columns of the status, as in "Fleet reopened, Boiler reviewed".
 fn states() -> Text {
-  run_command("status").stdout.lines()[1..].map(row => row.words().list()[..2].join(" ")).join(", ")
+  rows = run_command("status").stdout.lines()[1..].filter(row => not row.starts_with("warning: "))
+  rows.map(row => row.words().list()[..2].join(" ")).join(", ")
 }
 
 test "status lists each section's total, and what's wrong with the files" with scenarios {
@@ -83,6 +84,16 @@ test "a rename and a sort between runs reopen nothing" with scenarios {
   with_signed_client(() => {
     remove_file("sources/fuel.csv")
     write_file("sources/old/final.txt", activity_header + fuel.lines().reversed().join("\r\n"))
+    expect run_command("status").exit_code == 0
+  })
+}
+
+test "renaming a damaged file reopens nothing" with scenarios {
+  with_signed_client(() => {
+    remove_file("sources/fuel.csv")
+    write_file("sources/final.csv", activity_header + "3,Fl\n" + fuel)
+    expect states() == "Fleet unclear, Boiler unclear, Office reviewed"
+    write_file("sources/final.csv", activity_header + fuel)
     expect run_command("status").exit_code == 0
   })
 }

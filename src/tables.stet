@@ -19,8 +19,8 @@ pub data FactorRow { line: Int, name: Text, kg_per_unit: Text, unit: Text }
 // A table has only one kind of row.
 pub data Table { path: Text, activities: List<ActivityRow> = [], factors: List<FactorRow> = [] }
 
-// The file has a table's header, but its rows can't all be read.
-pub data Damaged { reason: Text }
+// The file has a table's header, but its rows can't all be read. `legible` has those that can.
+pub data Damaged { reason: Text, legible: Table }
 
 pub const expected_columns = "id, section, quantity and factor, or factor and kg_co2e_per_unit"
 
@@ -40,35 +40,54 @@ pub fn kind_of(start: [u8]) -> Kind? {
 // Returns none if the file isn't a table.
 pub fn parse(path: Str, contents: [u8]) -> Table? {
   kind = try kind_of(contents)
-  text = contents.utf8() else fail Damaged { reason: "it isn't UTF-8" }
-  read_rows(path, kind, text) catch csv.ParseError(e) { fail Damaged { reason: "{e}" } }
+  text = contents.utf8()
+    else fail Damaged { reason: "it isn't UTF-8", legible: salvage(path, kind, contents) }
+  read_rows(path, kind, text) catch csv.ParseError(e) {
+    fail Damaged { reason: "{e}", legible: salvage(path, kind, contents) }
+  }
 }
 
 fn read_rows(path: Str, kind: Kind, text: Str) -> Table {
   var reader = csv.named_reader(text, ','), parsed = Table { path }
   reader.rename_columns(column_name)
-  while reader.next() {
-    if reader.row.all(value => value.is_blank()) { continue }
-    match kind {
-      :activity => parsed.activities.push(ActivityRow {
-        line: reader.line,
-        section: cell(reader, "section"),
-        id: cell(reader, "id"),
-        quantity: cell(reader, "quantity"),
-        unit: cell(reader, "unit"),
-        factor: cell(reader, "factor"),
-      })
-      :factors => parsed.factors.push(FactorRow {
-        line: reader.line,
-        name: cell(reader, "factor"),
-        kg_per_unit: cell(reader, "kg_co2e_per_unit"),
-        unit: cell(reader, "unit"),
-      })
-    }
-  }
-
+  while reader.next() { parsed.add(kind, reader.line, reader.names, reader.row) }
   parsed
 }
 
+// Reads on past each row that can't be read.
+fn salvage(path: Str, kind: Kind, contents: [u8]) -> Table {
+  var reader = csv.named_line_reader(','), names = List<Text>(), legible = Table { path }
+  for line in contents.utf8_lossy().lines() {
+    if reader.add_line(line) is not :row { continue }
+    if names.is_empty() { names = reader.names.map(column_name) }
+    legible.add(kind, reader.line, names, reader.row)
+  }
+
+  legible
+}
+
+fn Table.add(edit self, kind: Kind, line: Int, names: [Text], cells: [Text]) {
+  if cells.all(value => value.is_blank()) { return }
+  match kind {
+    :activity => @activities.push(ActivityRow {
+      line,
+      section: cell(names, cells, "section"),
+      id: cell(names, cells, "id"),
+      quantity: cell(names, cells, "quantity"),
+      unit: cell(names, cells, "unit"),
+      factor: cell(names, cells, "factor"),
+    })
+    :factors => @factors.push(FactorRow {
+      line,
+      name: cell(names, cells, "factor"),
+      kg_per_unit: cell(names, cells, "kg_co2e_per_unit"),
+      unit: cell(names, cells, "unit"),
+    })
+  }
+}
+
 // A column that the table doesn't have, as it may not have a unit, is blank.
-fn cell(reader: csv.Reader, column: Str) -> Text { (reader.get(column) else "").trim() }
+fn cell(names: [Text], cells: [Text], column: Str) -> Text {
+  at = names.find_where(name => name == column) else return ""
+  cells[at].trim()
+}
