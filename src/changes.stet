@@ -62,6 +62,15 @@ pub fn explain(before: [Row], after: [Row]) -> Explanation {
   claim result.movement == result.changes.sum(change => change.parts().gross())
   claim result.movement >= (result.current - result.reviewed).abs()
 
+  // No change is left out, counted twice or put down to the wrong cause.
+  claim if is_by_id(before) and is_by_id(after) {
+    result.movement == movement_between(before, after)
+      and result.parts.quantity == before.sum(was => quantity_part(was, after))
+      and result.parts.factor == before.sum(was => factor_part(was, after))
+      and result.parts.added == after.sum(now => lone_grams(now, before))
+      and result.parts.removed == -before.sum(was => lone_grams(was, after))
+  }
+
   // Nothing that happens to other rows can make up for one row's change.
   claim if is_by_id(before) and is_by_id(after) { covers_each_row(result.movement, before, after) }
 
@@ -74,6 +83,10 @@ pub fn explain(before: [Row], after: [Row]) -> Explanation {
     invariant sum.net() == changes[..at].sum(each => each.parts().net())
     invariant movement == changes[..at].sum(each => each.parts().gross())
     invariant movement >= sum.net().abs()
+    invariant sum.quantity == changes[..at].sum(each => each.parts().quantity)
+    invariant sum.factor == changes[..at].sum(each => each.parts().factor)
+    invariant sum.added == changes[..at].sum(each => each.parts().added)
+    invariant sum.removed == changes[..at].sum(each => each.parts().removed)
 
     parts = change.parts()
     sum.quantity += parts.quantity
@@ -90,6 +103,30 @@ pub fn explain(before: [Row], after: [Row]) -> Explanation {
     parts: sum,
     movement,
   }
+}
+
+// The rule for movement, which looks up each row by its id and doesn't depend on their order.
+pub spec fn movement_between(before: [Row], after: [Row]) -> Int {
+  before.sum(was => row_movement(was, after)) + after.sum(now => lone_grams(now, before).abs())
+}
+
+spec fn row_movement(was: Row, after: [Row]) -> Int {
+  quantity_part(was, after).abs() + factor_part(was, after).abs() + lone_grams(was, after).abs()
+}
+
+spec fn quantity_part(was: Row, after: [Row]) -> Int {
+  at = after.find_where(row => row.id == was.id) else return 0
+  numbers.grams(after[at].quantity, was.kg_per_unit) - was.grams()
+}
+
+spec fn factor_part(was: Row, after: [Row]) -> Int {
+  at = after.find_where(row => row.id == was.id) else return 0
+  after[at].grams() - numbers.grams(after[at].quantity, was.kg_per_unit)
+}
+
+// All of a row's grams if the other version doesn't have it, and otherwise none.
+spec fn lone_grams(row: Row, others: [Row]) -> Int {
+  if others.find_where(other => other.id == row.id) is none { row.grams() } else { 0 }
 }
 
 spec fn is_by_id(rows: [Row]) -> Bool {
@@ -119,12 +156,33 @@ fn is_edited(before: Row, after: Row) -> Bool {
     or before.unit != after.unit
 }
 
+// These are the changes to the first i rows of one version, and the first j of the other.
+spec fn accounts_for(changes: [Change], before: [Row], i: Int, after: [Row], j: Int) -> Bool {
+  require 0 <= i <= before.size and 0 <= j <= after.size
+
+  changes.sum(change => change.parts().gross())
+      == before[..i].sum(was => row_movement(was, after))
+        + after[..j].sum(now => lone_grams(now, before).abs())
+    and changes.sum(change => change.parts().quantity)
+      == before[..i].sum(was => quantity_part(was, after))
+    and changes.sum(change => change.parts().factor)
+      == before[..i].sum(was => factor_part(was, after))
+    and changes.sum(change => change.parts().added)
+      == after[..j].sum(now => lone_grams(now, before))
+    and changes.sum(change => change.parts().removed)
+      == -before[..i].sum(was => lone_grams(was, after))
+}
+
 fn differences(before: [Row], after: [Row]) -> List<Change> {
   claim result.sum(change => change.parts().net())
     == after.sum(row => row.grams()) - before.sum(row => row.grams())
   claim if same_evidence(before, after) { result.is_empty() }
   claim if is_by_id(before) and is_by_id(after) {
     covers_each_row(result.sum(change => change.parts().gross()), before, after)
+  }
+
+  claim if is_by_id(before) and is_by_id(after) {
+    accounts_for(result, before, before.size, after, after.size)
   }
 
   var changes = List<Change>(), i = 0, j = 0
@@ -143,13 +201,33 @@ fn differences(before: [Row], after: [Row]) -> List<Change> {
       }
     }
 
+    invariant if is_by_id(before) and is_by_id(after) {
+      (i == before.size or every b in 0..j { after[b].id < before[i].id })
+        and (j == after.size or every a in 0..i { before[a].id < after[j].id })
+    }
+
+    invariant if is_by_id(before) and is_by_id(after) { accounts_for(changes, before, i, after, j) }
+
     if j == after.size or (i < before.size and before[i].id < after[j].id) {
+      prove if is_by_id(before) and is_by_id(after) {
+        after.find_where(row => row.id == before[i].id) is none
+      }
+
       changes.push(:removed(before[i]))
       i += 1
     } else if i == before.size or after[j].id < before[i].id {
+      prove if is_by_id(before) and is_by_id(after) {
+        before.find_where(row => row.id == after[j].id) is none
+      }
+
       changes.push(:added(after[j]))
       j += 1
     } else {
+      prove if is_by_id(before) and is_by_id(after) {
+        after.find_where(row => row.id == before[i].id) == j
+          and before.find_where(row => row.id == after[j].id) == i
+      }
+
       if is_edited(before[i], after[j]) { changes.push(:edited(before[i], after[j])) }
       i += 1
       j += 1
