@@ -1,5 +1,5 @@
 // Splits the difference between two versions of a section into its causes.
-import ./figures { Row }
+import ./figures { Row, is_by_id }
 import ./numbers
 
 pub type Change = added(Row) | removed(Row) | edited(before: Row, after: Row)
@@ -127,12 +127,6 @@ spec fn factor_part(was: Row, after: [Row]) -> Int {
 // All of a row's grams if the other version doesn't have it, and otherwise none.
 spec fn lone_grams(row: Row, others: [Row]) -> Int {
   if others.find_where(other => other.id == row.id) is none { row.grams() } else { 0 }
-}
-
-spec fn is_by_id(rows: [Row]) -> Bool {
-  every j in 0..rows.size {
-    every i in 0..j { rows[i].id < rows[j].id }
-  }
 }
 
 spec fn covers_each_row(movement: Int, before: [Row], after: [Row]) -> Bool {

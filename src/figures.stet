@@ -26,6 +26,12 @@ pub data Row {
 
 pub fn Row.grams(self) -> RowGrams { numbers.grams(@quantity, @kg_per_unit) }
 
+pub spec fn is_by_id(rows: [Row]) -> Bool {
+  every j in 0..rows.size {
+    every i in 0..j { rows[i].id < rows[j].id }
+  }
+}
+
 pub fn total(rows: [Row]) -> i128 {
   claim result == rows.sum(row => row.grams())
 
@@ -57,25 +63,50 @@ data NoFigure { reason: Text }
 const number_rule = "a plain number under a trillion, with at most 18 decimal places"
 
 pub fn work_out(sources: [Table]) -> Figures {
-  var factors = Map<Text, List<PlacedFactor>>(), id_counts = Map<(Text, Text), Int>()
-  for source in sources {
-    for row in source.factors {
-      place = Place { path: source.path, line: row.line }
-      factors.get_or_insert(row.name, []).push(PlacedFactor { place, row })
+  claim every _, section in result.sections { is_by_id(section.rows) }
+
+  var figures = collect(sources)
+  for _, edit section in figures.sections { sort_by_id(edit section.rows) }
+  figures
+}
+
+fn sort_by_id(edit rows: List<Row>) {
+  proved require rows.all_distinct(row => row.id)
+  claim is_by_id(rows)
+
+  rows.sort_with((a, b) => a.id < b.id)
+}
+
+fn collect(sources: [Table]) -> Figures {
+  claim every _, section in result.sections { section.rows.all_distinct(row => row.id) }
+
+  factors = index_factors(sources)
+  id_counts = count_ids(sources)
+  var figures = Figures {}
+  for done, source in sources {
+    invariant every _, section in figures.sections { section.rows.all_distinct(row => row.id) }
+    invariant every name, section in figures.sections {
+      every row in section.rows { id_count(sources[..done], name, row.id) >= 1 }
     }
 
-    for row in source.activities { id_counts.increment((row.section, row.id)) }
-  }
+    for at, activity in source.activities {
+      invariant every _, section in figures.sections { section.rows.all_distinct(row => row.id) }
+      invariant every name, section in figures.sections {
+        every row in section.rows {
+          id_count(sources[..done], name, row.id) + repeats(source.activities[..at], name, row.id)
+            >= 1
+        }
+      }
 
-  var figures = Figures {}
-  for source in sources {
-    for activity in source.activities {
       place = Place { path: source.path, line: activity.line }
       if activity.section.is_empty() {
         figures.warnings.push("{place}: the row has no section, so it isn't counted")
         continue
       }
 
+      prove id_count(sources, activity.section, activity.id)
+        > id_count(sources[..done], activity.section, activity.id)
+          + repeats(source.activities[..at], activity.section, activity.id)
       edit section = figures.sections.get_or_insert(activity.section, Section {})
       is_unique = id_counts[(activity.section, activity.id)] == 1
       row = resolve(activity, place, is_unique, factors) catch e {
@@ -87,8 +118,55 @@ pub fn work_out(sources: [Table]) -> Figures {
     }
   }
 
-  for _, edit section in figures.sections { section.rows.sort_with((a, b) => a.id < b.id) }
   figures
+}
+
+fn index_factors(sources: [Table]) -> Map<Text, List<PlacedFactor>> {
+  var factors = Map<Text, List<PlacedFactor>>()
+  for source in sources {
+    for row in source.factors {
+      place = Place { path: source.path, line: row.line }
+      factors.get_or_insert(row.name, []).push(PlacedFactor { place, row })
+    }
+  }
+
+  factors
+}
+
+spec fn repeats(rows: [ActivityRow], section: Str, id: Str) -> Int {
+  rows.count(row => row.section == section and row.id == id)
+}
+
+spec fn id_count(sources: [Table], section: Str, id: Str) -> Int {
+  claim result >= 0
+
+  sources.sum(source => repeats(source.activities, section, id))
+}
+
+fn count_ids(sources: [Table]) -> Map<(Text, Text), Int> {
+  claim every key: (Text, Text) {
+    (result.get(key) else 0) == min(id_count(sources, key.0, key.1), Int.max_value())
+  }
+
+  var counts = Map<(Text, Text), Int>()
+  for done, source in sources {
+    invariant every key: (Text, Text) {
+      (counts.get(key) else 0) == min(id_count(sources[..done], key.0, key.1), Int.max_value())
+    }
+
+    for at, row in source.activities {
+      invariant every key: (Text, Text) {
+        (counts.get(key) else 0) == min(
+          id_count(sources[..done], key.0, key.1) + repeats(source.activities[..at], key.0, key.1),
+          Int.max_value(),
+        )
+      }
+
+      counts.increment((row.section, row.id))
+    }
+  }
+
+  counts
 }
 
 // Where two rows have the same id or factor name, neither is used. Choosing one would make the
