@@ -62,8 +62,58 @@ data NoFigure { reason: Text }
 
 const number_rule = "a plain number under a trillion, with at most 18 decimal places"
 
+pub spec fn Row.has_cells(self, activity: ActivityRow) -> Bool {
+  @id == activity.id
+    and Number.read(activity.quantity) == @quantity
+    and @unit == activity.unit
+    and @factor == activity.factor
+}
+
+// The row and its factor are at the places that it gives, and no table has another value for that
+// factor.
+pub spec fn Row.is_traced(self, section: Str, sources: [Table]) -> Bool {
+  (any source in sources {
+    any activity in source.activities {
+      activity.section == section
+        and @has_cells(activity)
+        and @place.path == source.path
+        and @place.line == activity.line
+    }
+  })
+    and (any source in sources {
+      any factor in source.factors {
+        factor.name == @factor
+          and @factor_place.path == source.path
+          and @factor_place.line == factor.line
+      }
+    })
+    and every source in sources {
+      every factor in source.factors {
+        if factor.name == @factor { Number.read(factor.kg_per_unit) == @kg_per_unit }
+      }
+    }
+}
+
+// The row is counted, or else its section is in doubt.
+pub spec fn Figures.accounts_for(self, activity: ActivityRow) -> Bool {
+  activity.section.is_empty()
+    or @sections.get(activity.section) is some(section)
+      and (not section.doubts.is_empty() or any row in section.rows { row.has_cells(activity) })
+}
+
+// No figure is made up, and no row is silently dropped.
+pub spec fn Figures.matches(self, sources: [Table]) -> Bool {
+  (every name, section in @sections {
+    every row in section.rows { row.is_traced(name, sources) }
+  })
+    and every source in sources {
+      every activity in source.activities { @accounts_for(activity) }
+    }
+}
+
 pub fn work_out(sources: [Table]) -> Figures {
   claim every _, section in result.sections { is_by_id(section.rows) }
+  claim result.matches(sources)
 
   var figures = collect(sources)
   for _, edit section in figures.sections { sort_by_id(edit section.rows) }
@@ -72,13 +122,14 @@ pub fn work_out(sources: [Table]) -> Figures {
 
 fn sort_by_id(edit rows: List<Row>) {
   proved require rows.all_distinct(row => row.id)
-  claim is_by_id(rows)
+  claim is_by_id(rows) and is_permutation(rows, old rows)
 
   rows.sort_with((a, b) => a.id < b.id)
 }
 
 fn collect(sources: [Table]) -> Figures {
   claim every _, section in result.sections { section.rows.all_distinct(row => row.id) }
+  claim result.matches(sources)
 
   factors = index_factors(sources)
   id_counts = count_ids(sources)
@@ -89,7 +140,24 @@ fn collect(sources: [Table]) -> Figures {
       every row in section.rows { id_count(sources[..done], name, row.id) >= 1 }
     }
 
+    invariant every name, section in figures.sections {
+      every row in section.rows { row.is_traced(name, sources) }
+    }
+
+    invariant every earlier in sources[..done] {
+      every each in earlier.activities { figures.accounts_for(each) }
+    }
+
     for at, activity in source.activities {
+      invariant every name, section in figures.sections {
+        every row in section.rows { row.is_traced(name, sources) }
+      }
+
+      invariant every earlier in sources[..done] {
+        every each in earlier.activities { figures.accounts_for(each) }
+      }
+
+      invariant every each in source.activities[..at] { figures.accounts_for(each) }
       invariant every _, section in figures.sections { section.rows.all_distinct(row => row.id) }
       invariant every name, section in figures.sections {
         every row in section.rows {
@@ -114,6 +182,8 @@ fn collect(sources: [Table]) -> Figures {
         continue
       }
 
+      prove row.has_cells(activity)
+      prove row.is_traced(activity.section, sources)
       section.rows.push(row)
     }
   }
@@ -121,10 +191,45 @@ fn collect(sources: [Table]) -> Figures {
   figures
 }
 
+spec fn is_listed(factors: Map<Text, List<PlacedFactor>>, row: FactorRow) -> Bool {
+  factors.get(row.name) is some(listed) and any factor in listed { factor.row == row }
+}
+
+spec fn is_found_in(factor: PlacedFactor, sources: [Table]) -> Bool {
+  factor.place.line == factor.row.line and any source in sources {
+    source.path == factor.place.path and source.factors.has(factor.row)
+  }
+}
+
 fn index_factors(sources: [Table]) -> Map<Text, List<PlacedFactor>> {
+  claim every source in sources {
+    every row in source.factors { is_listed(result, row) }
+  }
+
+  claim every name, listed in result {
+    every factor in listed { factor.row.name == name and is_found_in(factor, sources) }
+  }
+
   var factors = Map<Text, List<PlacedFactor>>()
-  for source in sources {
-    for row in source.factors {
+  for done, source in sources {
+    invariant every earlier in sources[..done] {
+      every row in earlier.factors { is_listed(factors, row) }
+    }
+
+    invariant every name, listed in factors {
+      every factor in listed { factor.row.name == name and is_found_in(factor, sources) }
+    }
+
+    for at, row in source.factors {
+      invariant every earlier in sources[..done] {
+        every each in earlier.factors { is_listed(factors, each) }
+      }
+
+      invariant every each in source.factors[..at] { is_listed(factors, each) }
+      invariant every name, listed in factors {
+        every factor in listed { factor.row.name == name and is_found_in(factor, sources) }
+      }
+
       place = Place { path: source.path, line: row.line }
       factors.get_or_insert(row.name, []).push(PlacedFactor { place, row })
     }
@@ -177,6 +282,16 @@ fn resolve(
   is_unique: Bool,
   factors: Map<Text, List<PlacedFactor>>,
 ) -> Row {
+  claim if succeeds {
+    is_unique
+      and result.has_cells(row)
+      and result.place == place
+      and factors.get(row.factor) is some(listed)
+      and listed.size == 1
+      and result.factor_place == listed[0].place
+      and Number.read(listed[0].row.kg_per_unit) == result.kg_per_unit
+  }
+
   if row.id.is_empty() { fail NoFigure { reason: "the row has no id" } }
   if not is_unique {
     fail NoFigure { reason: "another row of the section has the id {row.id}" }
