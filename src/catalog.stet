@@ -59,29 +59,115 @@ pub fn Catalog.follow(edit self, files: [Present], unread: [Unread]) {
   }
 }
 
+pub spec fn is_behind(path: Str, rows: [Row]) -> Bool {
+  any row in rows { row.place.path == path or row.factor_place.path == path }
+}
+
+pub spec fn Catalog.relies_on(self, section: Str, path: Str) -> Bool {
+  any source in @sources {
+    source.path == path and not source.is_missing and source.sections.has(section)
+  }
+}
+
+// It's the same source, and at most one more section relies on it.
+spec fn Source.extends(self, was: Source, section: Str) -> Bool {
+  @path == was.path
+    and identical(@keys, was.keys)
+    and @is_missing == was.is_missing
+    and (every name in was.sections { @sections.has(name) })
+    and every name in @sections { name == section or was.sections.has(name) }
+}
+
 // Records that the section relies on the files behind these rows, as well as on its earlier ones.
 pub fn Catalog.rely(edit self, section: Str, rows: [Row], files: [Present]) {
+  claim every file in files {
+    if is_behind(file.path, rows) { @relies_on(section, file.path) }
+  }
+
+  // No source is dropped or moved, and no other section's sources change.
+  claim @sources.size >= old @sources.size
+  claim every at, was in old @sources { @sources[at].extends(was, section) }
+
+  // Nothing else is recorded, so losing another file costs the section nothing.
+  claim every at, source in @sources {
+    if at >= old @sources.size {
+      not source.is_missing
+        and is_behind(source.path, rows)
+        and (every name in source.sections { name == section })
+        and any file in files {
+          file.path == source.path and identical(file.keys, source.keys)
+        }
+    } else if source.sections.has(section) and not (old @sources)[at].sections.has(section) {
+      not source.is_missing and is_behind(source.path, rows)
+    }
+  }
+
   var paths = Set<Text>()
-  for row in rows {
+  for at, row in rows {
+    invariant every path: Text { paths.has(path) == is_behind(path, rows[..at]) }
+
     paths.add(row.place.path)
     paths.add(row.factor_place.path)
   }
 
-  for edit source in @sources {
+  for at, edit source in @sources {
+    invariant every path: Text {
+      if paths.has(path) { is_behind(path, rows) }
+    }
+
+    invariant every path: Text {
+      if is_behind(path, rows) and not paths.has(path) {
+        any i in 0..at {
+          @sources[i].path == path
+            and not @sources[i].is_missing
+            and @sources[i].sections.has(section)
+        }
+      }
+    }
+
     if not source.is_missing and paths.swap_remove(source.path) { source.sections.add(section) }
   }
 
-  for file in files {
+  for at, file in files {
+    invariant every path: Text {
+      if is_behind(path, rows) and not paths.has(path) { @relies_on(section, path) }
+    }
+
+    invariant every each in files[..at] {
+      if is_behind(each.path, rows) { @relies_on(section, each.path) }
+    }
+
     if not paths.has(file.path) { continue }
     @sources.push(Source { path: file.path, keys: file.keys, sections: Set.of([Text(section)]) })
   }
 }
 
+pub spec fn Catalog.is_draft(self, file: Present) -> Bool {
+  (every source in @sources { source.is_missing or source.path != file.path })
+    and any source in @sources { not source.is_missing and source.keys.has_any(file.keys) }
+}
+
 // Leaves out each new file that repeats a source's rows. It may be a draft that's about to replace
 // that source, and if both were relied on, one of them would then be lost.
 pub fn Catalog.drop_drafts(self, edit files: List<Present>) {
+  claim every file in old files {
+    @is_draft(file) or any kept in files { identical(kept, file) }
+  }
+
+  claim every kept in files {
+    not @is_draft(kept) and any file in old files { identical(kept, file) }
+  }
+
   var paths = Set<Text>(), keys = Set<Key>()
-  for source in @sources {
+  for at, source in @sources {
+    invariant every path: Text {
+      paths.has(path) == any known in @sources[..at] { not known.is_missing and known.path == path }
+    }
+
+    invariant every key: Key {
+      keys.has(key) == any known in @sources[..at] { not known.is_missing and known.keys.has(key) }
+    }
+
     if source.is_missing { continue }
     paths.add(source.path)
     keys.add_all(source.keys)
@@ -92,6 +178,13 @@ pub fn Catalog.drop_drafts(self, edit files: List<Present>) {
 
 // Forgets what the section relied on, as a new sign-off does.
 pub fn Catalog.release(edit self, section: Str) {
+  claim every source in @sources { not source.sections.has(section) }
+  claim every was in old @sources {
+    every other in was.sections {
+      other == section or any source in @sources { was.extends(source, section) }
+    }
+  }
+
   for edit source in @sources { _ = source.sections.swap_remove(section) }
   @sources.retain(source => not source.sections.is_empty())
 }
