@@ -1,6 +1,8 @@
 // Remembers which files each signed section relies on, and follows them by the rows that they hold.
 // Names can't tell a rename from a loss. Nor can inodes, which change at each save by an editor and
 // are reused after a removal.
+part matching
+
 import ./figures { Row }
 import ./folder { Unread }
 import ./tables { Table }
@@ -14,6 +16,10 @@ pub fn Source.is_unread(self, unread: [Unread]) -> Bool { unread.any(file => fil
 
 // A file that's there now.
 pub data Present { path: Text, keys: Set<Key> }
+
+pub spec fn Source.is_at(self, file: Present) -> Bool {
+  not @is_missing and @path == file.path and identical(@keys, file.keys)
+}
 
 pub fn present(source: Table) -> Present {
   var keys = Set<Key>()
@@ -29,6 +35,16 @@ pub fn present(source: Table) -> Present {
 }
 
 pub data Catalog { sources: List<Source> = [] }
+
+// No other source has just the same rows, apart from one that had already gone missing.
+pub spec fn is_distinct(sources: [Source], at: Int) -> Bool {
+  0 <= at < sources.size
+    and not sources[at].is_missing
+    and not sources[at].keys.is_empty()
+    and every other in 0..sources.size {
+      other == at or sources[other].is_missing or sources[other].keys != sources[at].keys
+    }
+}
 
 // Finds each source among the files that are there now, or marks it as missing. One that
 // can't be read at its own path hasn't gone, so it's left as it was, and no copy takes its place.
@@ -46,9 +62,34 @@ pub fn Catalog.follow(edit self, files: [Present], unread: [Unread]) {
     }
   }
 
+  // A source that's found takes its file's name and rows, and no two take the same file.
+  claim every at, was in old @sources {
+    was.is_unread(unread)
+      or @sources[at].is_missing
+      or any file in files { @sources[at].is_at(file) }
+  }
+
+  claim if files.all_distinct(file => file.path) {
+    every at, was in old @sources {
+      every earlier in 0..at {
+        was.is_unread(unread)
+          or (old @sources)[earlier].is_unread(unread)
+          or @sources[at].is_missing
+          or @sources[earlier].is_missing
+          or @sources[at].path != @sources[earlier].path
+      }
+    }
+  }
+
+  // A file that's only renamed or sorted is found, whatever has happened to the others.
+  claim every at, was in old @sources {
+    if is_distinct(old @sources, at) and any file in files { file.keys == was.keys } {
+      not @sources[at].is_missing and @sources[at].keys == was.keys
+    }
+  }
+
   is_unread = @sources.map(source => source.is_unread(unread))
-  found =
-    assign(@sources, files, candidates(@sources, files).filter(pair => not is_unread[pair.source]))
+  found = assign(@sources, files, candidates(@sources, files), is_unread)
   for at, edit source in @sources {
     if is_unread[at] { continue }
     source.is_missing = found[at] is none
@@ -91,12 +132,9 @@ pub fn Catalog.rely(edit self, section: Str, rows: [Row], files: [Present]) {
   // Nothing else is recorded, so losing another file costs the section nothing.
   claim every at, source in @sources {
     if at >= old @sources.size {
-      not source.is_missing
-        and is_behind(source.path, rows)
+      is_behind(source.path, rows)
         and (every name in source.sections { name == section })
-        and any file in files {
-          file.path == source.path and identical(file.keys, source.keys)
-        }
+        and any file in files { source.is_at(file) }
     } else if source.sections.has(section) and not (old @sources)[at].sections.has(section) {
       not source.is_missing and is_behind(source.path, rows)
     }
@@ -187,78 +225,4 @@ pub fn Catalog.release(edit self, section: Str) {
 
   for edit source in @sources { _ = source.sections.swap_remove(section) }
   @sources.retain(source => not source.sections.is_empty())
-}
-
-// The reasons to think that a file is a source, with the best first.
-type Likeness = same_rows | most_rows_and_name | most_rows | some_rows_and_name
-
-data Candidate { source: Size, file: Size, likeness: Likeness, common: Int }
-
-fn likeness(source: Source, file: Present, common: Int) -> Likeness? {
-  has_same_name = source.path == file.path
-  if common == source.keys.size and common == file.keys.size { return :same_rows }
-  if common * 2 > source.keys.size {
-    return if has_same_name { :most_rows_and_name } else { :most_rows }
-  }
-
-  if has_same_name { :some_rows_and_name } else { none }
-}
-
-// Returns the pairs that could be the same file, with the likeliest first.
-fn candidates(sources: [Source], files: [Present]) -> List<Candidate> {
-  var holders = Map<Key, List<Size>>(), found = List<Candidate>()
-  for at, source in sources {
-    for key in source.keys { holders.get_or_insert(key, []).push(at) }
-  }
-
-  for index, file in files {
-    var common_keys = Map<Size, Int>()
-    for key in file.keys {
-      for at in holders.get(key) else continue { common_keys.increment(at) }
-    }
-
-    for at, common in common_keys {
-      if likeness(sources[at], file, common) is some(kind) {
-        found.push(Candidate { source: at, file: index, likeness: kind, common })
-      }
-    }
-  }
-
-  // A source that went missing earlier chooses last, or it could take the file that it was merged
-  // into, and that file would seem to be lost.
-  found.sort_by(
-    each => (
-      sources[each.source].is_missing,
-      Int(each.likeness),
-      -each.common,
-      sources[each.source].path != files[each.file].path,
-    )
-  )
-  found
-}
-
-// Returns the position of each source's file.
-fn assign(sources: [Source], files: [Present], pairs: [Candidate]) -> List<Size?> {
-  claim result.size == sources.size
-  claim every at in 0..sources.size {
-    if result[at] is some(index) {
-      index < files.size and files[index].keys.has_any(sources[at].keys)
-    }
-  }
-
-  // One file never stands in for two, so with fewer files than sources, one is always missed.
-  claim every at in 0..result.size {
-    every earlier in 0..at { result[at] is none or result[at] != result[earlier] }
-  }
-
-  var found = List<Size?>.filled(sources.size, none)
-  for pair in pairs {
-    if found[pair.source] is none
-        and not found.has(pair.file)
-        and files[pair.file].keys.has_any(sources[pair.source].keys) {
-      found[pair.source] = pair.file
-    }
-  }
-
-  found
 }

@@ -31,6 +31,12 @@ test "a copy isn't the source until the original has gone" {
   expect followed(["b:123", "a:123 b:123", "a:123"]) == "a"
 }
 
+// The proof that a renamed file is found leaves out this case.
+test "two sources with the same rows are both followed" {
+  expect followed(["a:12 b:23", "a:123 b:123", "c:321 a:123"]) == "a c"
+  expect followed(["a:12 b:23", "a:123 b:123", "b:123"]) == "- b"
+}
+
 test "a file is missing if it's removed, emptied or replaced" {
   expect followed(["a:12 b:34", each("b:34", "a: b:34", "a:89 b:34", "b:34 z:1")]) == "- b"
   expect followed(["a:12 b:34", "a:34"]) == "- a"
