@@ -36,6 +36,7 @@ pub fn Report.finding(self, section: Str) -> read Finding {
 pub fn Audit.check(edit self, reading: Reading, now: Moment) -> Report {
   // A check never changes what was signed, and never closes a reopened section.
   claim every name, was in old @signed { @signed.get(name) is some(kept) and keeps(was, kept) }
+  claim every finding in result.findings { figures.is_by_id(finding.rows) }
 
   current = figures.work_out(reading.tables)
   var files = reading.tables.map(catalog.present)
@@ -45,6 +46,8 @@ pub fn Audit.check(edit self, reading: Reading, now: Moment) -> Report {
   var found = List<Finding>()
   no_rows = Section {}
   for name, edit signed in @signed {
+    invariant every finding in found { figures.is_by_id(finding.rows) }
+
     section = current.sections.get(name) else no_rows
     finding = findings.assess(name, signed, section, @catalog.sources, reading.unread)
     if finding.state is :reopened and signed.reopening is none {
@@ -62,6 +65,8 @@ pub fn Audit.check(edit self, reading: Reading, now: Moment) -> Report {
   }
 
   for name, section in current.sections {
+    invariant every finding in found { figures.is_by_id(finding.rows) }
+
     if not @signed.has(name) { found.push(findings.unsigned(name, section)) }
   }
 
@@ -85,7 +90,7 @@ pub fn Audit.sign(
   threshold: Threshold?,
   now: Moment,
 ) {
-  proved require finding.doubts.is_empty()
+  proved require finding.doubts.is_empty() and figures.is_by_id(finding.rows)
   claim @signed.get(finding.section) is some(signed)
     and signed.rows == finding.rows
     and signed.reopening is none
@@ -101,7 +106,7 @@ pub fn Audit.sign(
     threshold: threshold else @signed.get(name)?.signature.threshold else review.default_threshold,
   }
 
-  @signed[name] = Signed { signature, rows: finding.rows }
+  @signed[name] = Signed(signature, finding.rows)
   @catalog.release(name)
   @catalog.rely(name, finding.rows, reading.tables.map(catalog.present))
   @history.push(Event {

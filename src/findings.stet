@@ -1,7 +1,7 @@
 // Says where one section stands, and ranks the sections.
 import ./catalog { Source }
 import ./changes { Explanation }
-import ./figures { Row, Section }
+import ./figures { Row, Section, is_by_id }
 import ./folder { Unread }
 import ./review { Facts, State, Threshold }
 
@@ -11,7 +11,24 @@ pub data Signature { number: Int, by: Text, at: Moment, threshold: Threshold }
 pub data Reopening { at: Moment, reasons: List<Text> }
 
 // A signed section, with the rows that were reviewed.
-pub data Signed { signature: Signature, rows: List<Row>, reopening: Reopening? = none }
+pub type Signed {
+  pub readonly signature: Signature,
+  pub readonly rows: List<Row>,
+  pub reopening: Reopening?,
+}
+  claim is_by_id(@rows)
+
+pub fn Signed.new(
+  take signature: Signature,
+  take rows: List<Row>,
+  take reopening: Reopening? = none,
+) -> Signed {
+  proved require is_by_id(rows)
+
+  Signed { signature, rows, reopening }
+}
+
+pub Signed is Equal
 
 pub data Comparison { signature: Signature, limit: i128, explanation: Explanation }
 
@@ -48,6 +65,8 @@ pub fn assess(
   sources: [Source],
   unread: [Unread],
 ) -> Finding {
+  claim result.section == name and result.rows == section.rows
+
   // A missing file always puts its sections on the list. It reopens them unless it may be among the
   // files that couldn't be read.
   claim if misses_a_file(name, sources) {

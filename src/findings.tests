@@ -13,7 +13,7 @@ fn finding(name: Str, litres: Str, sources: [Source] = [], unread: [Unread] = []
     threshold: review.default_threshold,
   }
 
-  signed = Signed { signature, rows: section_with("100").rows }
+  signed = Signed(signature, section_with("100").rows)
   assess(name, signed, section_with(litres), sources, unread)
 }
 

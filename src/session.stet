@@ -7,6 +7,7 @@ import ./review { Threshold }
 import ./store { Store }
 
 pub type Session { store: Store, audit: Audit, reading: Reading, pub readonly report: Report }
+  claim every finding in @report.findings { figures.is_by_id(finding.rows) }
 
 // The files are read under the lock. A reading from before it could be older than another run's
 // sign-off, and would reopen that section.

@@ -44,7 +44,7 @@ pub fn open() -> (Store, Audit) {
       fail error.other("{sign_off_path(entry.sign_off).display()} doesn't fit the ledger")
     }
 
-    loaded.signed[name] = Signed { signature, rows, reopening: entry.reopening }
+    loaded.signed[name] = Signed(signature, rows, entry.reopening)
   }
 
   (Store { lock, saved: ledger }, loaded)
