@@ -1,7 +1,8 @@
 // An audit's state, and the two things that change it: a check and a sign-off.
 import error
-import ./catalog { Catalog }
-import ./figures { Section }
+import ./catalog { Catalog, Present, Source }
+import ./changes
+import ./figures { Figures, Section }
 import ./findings { Finding, Reopening, Signature, Signed }
 import ./folder { Reading, Unread }
 import ./review { Threshold }
@@ -34,44 +35,197 @@ pub fn Report.finding(self, section: Str) -> read Finding {
 
 // Compares the files with the sign-offs, and records each section that has to be reopened.
 pub fn Audit.check(edit self, reading: Reading, now: Moment) -> Report {
+  spec current = figures.work_out(reading.tables)
+  spec present = reading.tables.map(catalog.present)
+
   // A check never changes what was signed, and never closes a reopened section.
   claim every name, was in old @signed { @signed.get(name) is some(kept) and keeps(was, kept) }
+
+  // The report has every section and every unread file.
+  claim lists_all(result.findings, old @signed, current)
+  claim identical(result.unread, reading.unread) and findings.is_ranked(result.findings)
   claim every finding in result.findings { figures.is_by_id(finding.rows) }
 
-  current = figures.work_out(reading.tables)
-  var files = reading.tables.map(catalog.present)
-  @catalog.follow(files, reading.unread)
-  @catalog.drop_drafts(edit files)
-
-  var found = List<Finding>()
-  no_rows = Section {}
-  for name, edit signed in @signed {
-    invariant every finding in found { figures.is_by_id(finding.rows) }
-
-    section = current.sections.get(name) else no_rows
-    finding = findings.assess(name, signed, section, @catalog.sources, reading.unread)
-    if finding.state is :reopened and signed.reopening is none {
-      signed.reopening = Reopening { at: now, reasons: finding.reasons }
-      @history.push(Event {
-        at: now,
-        section: name,
-        outcome: :reopened(finding.reasons, finding.movement()),
-      })
+  // A section is reopened by a loss or by its movement, and by nothing else.
+  claim every finding in result.findings {
+    section = current.section(finding.section)
+    if (old @signed).get(finding.section) is some(was) {
+      is_fair(finding, was, section, old @catalog.sources, present, reading.unread)
+    } else {
+      finding == findings.unsigned(finding.section, section)
     }
-
-    // A file that arrives after the sign-off is a source too.
-    @catalog.rely(name, section.rows, files)
-    found.push(finding)
   }
 
-  for name, section in current.sections {
-    invariant every finding in found { figures.is_by_id(finding.rows) }
+  // Just the sections that the report shows as reopened are recorded as such.
+  claim every finding in result.findings { @has_recorded(finding, old self, now) }
+  claim (old @history).is_prefix_of(@history)
 
-    if not @signed.has(name) { found.push(findings.unsigned(name, section)) }
+  worked_out = figures.work_out(reading.tables)
+  var files = reading.tables.map(catalog.present)
+  @catalog.follow(files, reading.unread)
+  var found = assess_all(@signed, worked_out, @catalog.sources, reading.unread)
+  @record(found, now)
+
+  // A file that arrives after the sign-off is a source too.
+  @catalog.drop_drafts(edit files)
+  for finding in found {
+    if finding.state is not :unsigned { @catalog.rely(finding.section, finding.rows, files) }
   }
 
   findings.rank(edit found)
-  Report { findings: found, unread: reading.unread, warnings: reading.warnings + current.warnings }
+  Report {
+    findings: found,
+    unread: reading.unread,
+    warnings: reading.warnings + worked_out.warnings,
+  }
+}
+
+// What an auditor can count on, given the sources that were known before the check.
+spec fn is_fair(
+  finding: Finding,
+  was: Signed,
+  section: Section,
+  known: [Source],
+  files: [Present],
+  unread: [Unread],
+) -> Bool {
+  name = finding.section
+  movement = changes.movement_between(was.rows, section.rows)
+  is_too_far = was.is_too_far(movement)
+  has_lost_file = catalog.has_lost_file(name, known, files)
+  has_doubts = not finding.doubts.is_empty()
+
+  finding.rows == section.rows
+    and finding.movement() == movement
+    and finding.state != :unsigned
+    and (if not section.doubts.is_empty() or findings.has_unread_file(name, known, unread) {
+      has_doubts
+    })
+    and (if section.doubts.is_empty() and unread.is_empty() { not has_doubts })
+    and (if is_too_far or has_lost_file or has_doubts { finding.state != :reviewed })
+    and (if (is_too_far or has_lost_file) and not has_doubts { finding.state == :reopened })
+    and (if has_lost_file and unread.is_empty() { finding.state == :reopened })
+    and (if was.reopening is not none { finding.state == :reopened })
+    and (if was.reopening is none and catalog.has_every_file(name, known, files) {
+      finding.state
+        == if has_doubts { :unclear } else if is_too_far { :reopened } else { :reviewed }
+    })
+}
+
+spec fn lists_all(found: [Finding], signed: Map<Text, Signed>, current: Figures) -> Bool {
+  (every name, _ in signed {
+    any finding in found { finding.section == name }
+  })
+    and every name, _ in current.sections {
+      any finding in found { finding.section == name }
+    }
+}
+
+spec fn is_assessed(
+  finding: Finding,
+  signed: Map<Text, Signed>,
+  current: Figures,
+  sources: [Source],
+  unread: [Unread],
+) -> Bool {
+  section = current.section(finding.section)
+  if signed.get(finding.section) is some(was) {
+    finding.is_verdict_on(was, section, sources, unread)
+  } else {
+    finding == findings.unsigned(finding.section, section)
+  }
+}
+
+fn assess_all(
+  signed: Map<Text, Signed>,
+  current: Figures,
+  sources: [Source],
+  unread: [Unread],
+) -> List<Finding> {
+  proved require every _, section in current.sections { figures.is_by_id(section.rows) }
+  claim lists_all(result, signed, current) and result.all_distinct(finding => finding.section)
+  claim every finding in result { is_assessed(finding, signed, current, sources, unread) }
+
+  var found = List<Finding>()
+  for name, was in signed {
+    invariant every finding in found { is_assessed(finding, signed, current, sources, unread) }
+    invariant every finding in found {
+      signed.has(finding.section) and not _rest.has(finding.section)
+    }
+
+    invariant found.all_distinct(finding => finding.section)
+    invariant every each, _ in signed {
+      _rest.has(each) or any finding in found { finding.section == each }
+    }
+
+    found.push(findings.assess(name, was, current.section(name), sources, unread))
+  }
+
+  for name, section in current.sections {
+    invariant every finding in found { is_assessed(finding, signed, current, sources, unread) }
+    invariant every finding in found {
+      signed.has(finding.section) or not _rest.has(finding.section)
+    }
+
+    invariant found.all_distinct(finding => finding.section)
+    invariant every each, _ in signed {
+      any finding in found { finding.section == each }
+    }
+
+    invariant every each, _ in current.sections {
+      _rest.has(each) or any finding in found { finding.section == each }
+    }
+
+    if not signed.has(name) { found.push(findings.unsigned(name, section)) }
+  }
+
+  found
+}
+
+// The section is marked as reopened if the finding says so, with an event if that's new. Otherwise
+// it's as it was.
+spec fn Audit.has_recorded(self, finding: Finding, before: Audit, now: Moment) -> Bool {
+  was = before.signed.get(finding.section) else return not @signed.has(finding.section)
+  kept = @signed.get(finding.section) else return false
+  if finding.state != :reopened or was.reopening is not none {
+    return kept.reopening == was.reopening
+  }
+
+  kept.reopening is not none and any at in before.history.size..@history.size {
+    @history[at].section == finding.section
+      and @history[at].at == now
+      and @history[at].outcome is :reopened(_, moved)
+      and moved == finding.movement()
+  }
+}
+
+fn Audit.record(edit self, found: [Finding], now: Moment) {
+  proved require found.all_distinct(finding => finding.section)
+  claim every name, was in old @signed { @signed.get(name) is some(kept) and keeps(was, kept) }
+  claim every finding in found { @has_recorded(finding, old self, now) }
+  claim (old @history).is_prefix_of(@history) and identical(@catalog, old @catalog)
+
+  for done, finding in found {
+    invariant every name, was in old @signed {
+      @signed.get(name) is some(kept) and keeps(was, kept)
+    }
+
+    invariant every each in found[..done] { @has_recorded(each, old self, now) }
+    invariant every each in found[done..] {
+      @signed.get(each.section) == (old @signed).get(each.section)
+    }
+
+    invariant (old @history).is_prefix_of(@history)
+
+    edit signed = @signed.get(finding.section) else continue
+    if finding.state is not :reopened or signed.reopening is not none { continue }
+    signed.reopening = Reopening { at: now, reasons: finding.reasons }
+    @history.push(Event {
+      at: now,
+      section: finding.section,
+      outcome: :reopened(finding.reasons, finding.movement()),
+    })
+  }
 }
 
 spec fn keeps(was: Signed, now: Signed) -> Bool {

@@ -46,6 +46,22 @@ pub spec fn is_distinct(sources: [Source], at: Int) -> Bool {
     }
 }
 
+// The section relies on a source whose rows are in none of the files.
+pub spec fn has_lost_file(section: Str, sources: [Source], files: [Present]) -> Bool {
+  any source in sources {
+    source.sections.has(section) and every file in files { not file.keys.has_any(source.keys) }
+  }
+}
+
+// Each of the section's sources is there with just the rows that it had, under any name.
+pub spec fn has_every_file(section: Str, sources: [Source], files: [Present]) -> Bool {
+  every at, source in sources {
+    if source.sections.has(section) {
+      is_distinct(sources, at) and any file in files { file.keys == source.keys }
+    }
+  }
+}
+
 // Finds each source among the files that are there now, or marks it as missing. One that
 // can't be read at its own path hasn't gone, so it's left as it was, and no copy takes its place.
 pub fn Catalog.follow(edit self, files: [Present], unread: [Unread]) {

@@ -57,6 +57,10 @@ pub data Section { rows: List<Row> = [], doubts: List<Text> = [] }
 // `warnings` has the problems that belong to no section.
 pub data Figures { sections: Map<Text, Section> = Map(), warnings: List<Text> = [] }
 
+const no_rows = Section {}
+
+pub fn Figures.section(self, name: Str) -> read Section { @sections.get(name) else no_rows }
+
 data PlacedFactor { place: Place, row: FactorRow }
 data NoFigure { reason: Text }
 

@@ -50,12 +50,45 @@ pub fn unsigned(name: Str, section: Section) -> Finding {
   Finding { section: name, state: :unsigned, rows: section.rows, doubts: section.doubts }
 }
 
-spec fn misses_a_file(name: Str, sources: [Source]) -> Bool {
+pub spec fn misses_a_file(name: Str, sources: [Source]) -> Bool {
   any source in sources { source.is_missing and source.sections.has(name) }
 }
 
-spec fn has_unread_file(name: Str, sources: [Source], unread: [Unread]) -> Bool {
+pub spec fn has_unread_file(name: Str, sources: [Source], unread: [Unread]) -> Bool {
   any source in sources { source.is_unread(unread) and source.sections.has(name) }
+}
+
+// The whole rule for a signed section. It leaves open only whether a missing file is lost or not
+// yet read, and the section is on the list either way.
+pub spec fn Finding.is_verdict_on(
+  self,
+  signed: Signed,
+  section: Section,
+  sources: [Source],
+  unread: [Unread],
+) -> Bool {
+  movement = changes.movement_between(signed.rows, section.rows)
+  misses_file = misses_a_file(@section, sources)
+  is_incomplete = not section.doubts.is_empty() or has_unread_file(@section, sources, unread)
+  has_doubts = not @doubts.is_empty()
+
+  @rows == section.rows
+    and @movement() == movement
+    and (has_doubts == is_incomplete or (has_doubts and misses_file and not unread.is_empty()))
+    and if signed.reopening is not none or (misses_file and (unread.is_empty() or not has_doubts)) {
+      @state == :reopened
+    } else if misses_file {
+      @state == :reopened or @state == :unclear
+    } else {
+      @state
+        == if has_doubts {
+          :unclear
+        } else if signed.is_too_far(movement) {
+          :reopened
+        } else {
+          :reviewed
+        }
+    }
 }
 
 pub fn assess(
@@ -66,6 +99,7 @@ pub fn assess(
   unread: [Unread],
 ) -> Finding {
   claim result.section == name and result.rows == section.rows
+  claim if is_by_id(section.rows) { result.is_verdict_on(signed, section, sources, unread) }
 
   // A missing file always puts its sections on the list. It reopens them unless it may be among the
   // files that couldn't be read.
@@ -98,6 +132,9 @@ pub fn assess(
   for at, source in sources {
     invariant (misses_a_file(name, sources[..at]) or has_unread_file(name, sources[..at], unread))
       == (losses.size + doubts.size > 0)
+    invariant if losses.size > 0 { misses_a_file(name, sources[..at]) }
+    invariant if doubts.size > 0 { unread.size > 0 }
+    invariant if has_unread_file(name, sources[..at], unread) { doubts.size > 0 }
 
     if not source.sections.has(name) { continue }
     if unread.first_where(file => file.covers(source.path)) is some(file) {
@@ -163,10 +200,9 @@ table group(state: State) -> Int {
   :reviewed             => 2
 }
 
-// Puts the sections that need another look first, starting with the one that has moved furthest.
-pub fn rank(edit findings: List<Finding>) {
-  claim is_permutation(findings, old findings)
-  claim every later in 0..findings.size {
+// The sections that need another look are first, starting with the one that has moved furthest.
+pub spec fn is_ranked(findings: [Finding]) -> Bool {
+  every later in 0..findings.size {
     every earlier in 0..later {
       if findings[later].state is :reopened | :unclear {
         findings[earlier].state is :reopened | :unclear
@@ -174,6 +210,10 @@ pub fn rank(edit findings: List<Finding>) {
       }
     }
   }
+}
+
+pub fn rank(edit findings: List<Finding>) {
+  claim is_permutation(findings, old findings) and is_ranked(findings)
 
   findings.sort_by(finding => finding.section[..])
   findings.sort_with((a, b) => {
