@@ -60,18 +60,27 @@ pub fn Audit.check(edit self, reading: Reading, now: Moment) -> Report {
   claim every finding in result.findings { @has_recorded(finding, old self, now) }
   claim (old @history).is_prefix_of(@history)
 
+  // A signed section goes on relying on its sources, and on each new file that isn't a draft.
+  claim @catalog.remembers(old @catalog)
+  claim every finding in result.findings {
+    if finding.state != :unsigned { @catalog.covers(finding.section, finding.rows, present) }
+  }
+
+  // A source is recorded as its file is now. If it has no file, its sections are reopened.
+  claim if reading.unread.is_empty() {
+    @catalog.is_up_to_date(present) and every finding in result.findings {
+      if findings.misses_a_file(finding.section, @catalog.sources) {
+        finding.state is :reopened | :unsigned
+      }
+    }
+  }
+
   worked_out = figures.work_out(reading.tables)
-  var files = reading.tables.map(catalog.present)
+  files = reading.tables.map(catalog.present)
   @catalog.follow(files, reading.unread)
   var found = assess_all(@signed, worked_out, @catalog.sources, reading.unread)
   @record(found, now)
-
-  // A file that arrives after the sign-off is a source too.
-  @catalog.drop_drafts(edit files)
-  for finding in found {
-    if finding.state is not :unsigned { @catalog.rely(finding.section, finding.rows, files) }
-  }
-
+  note_sources(edit @catalog, found, files)
   findings.rank(edit found)
   Report {
     findings: found,
@@ -234,6 +243,28 @@ spec fn keeps(was: Signed, now: Signed) -> Bool {
     and (was.reopening is none or now.reopening == was.reopening)
 }
 
+// A file that arrives after the sign-off is a source too.
+fn note_sources(edit known: Catalog, found: [Finding], take files: List<Present>) {
+  claim known.only_adds_to(old known, old files)
+  claim every finding in found {
+    if finding.state != :unsigned { known.covers(finding.section, finding.rows, old files) }
+  }
+
+  known.drop_drafts(edit files)
+  for done, finding in found {
+    invariant known.only_adds_to(old known, old files)
+    invariant every each in found[..done] {
+      every file in files {
+        if each.state != :unsigned and catalog.is_behind(file.path, each.rows) {
+          known.relies_on(each.section, file.path)
+        }
+      }
+    }
+
+    if finding.state is not :unsigned { known.rely(finding.section, finding.rows, files) }
+  }
+}
+
 // Makes a finding's rows the reviewed ones. It has to come from a check of the same reading.
 // Without a threshold, the section keeps the one that it had.
 pub fn Audit.sign(
@@ -250,6 +281,23 @@ pub fn Audit.sign(
     and signed.reopening is none
   claim every other: Text {
     other == finding.section or @signed.get(other) == (old @signed).get(other)
+  }
+
+  claim if threshold is some(given) { @signed.get(finding.section)?.signature.threshold == given }
+
+  // The section relies on every file behind its rows, and the others keep their sources.
+  claim every source in reading.tables {
+    if catalog.is_behind(source.path, finding.rows) {
+      @catalog.relies_on(finding.section, source.path)
+    }
+  }
+
+  claim every was in old @catalog.sources {
+    every other in was.sections {
+      other == finding.section or any source in @catalog.sources {
+        source.is_same_file(was) and source.sections.has(other)
+      }
+    }
   }
 
   name = finding.section

@@ -5,7 +5,7 @@ part matching
 
 import ./figures { Row }
 import ./folder { Unread }
-import ./tables { Table }
+import ./tables { ActivityRow, FactorRow, Table }
 
 pub type Key = row(section: Text, id: Text) | factor(Text)
 
@@ -21,13 +21,33 @@ pub spec fn Source.is_at(self, file: Present) -> Bool {
   not @is_missing and @path == file.path and identical(@keys, file.keys)
 }
 
+pub spec fn holds(activities: [ActivityRow], factors: [FactorRow], key: Key) -> Bool {
+  match key {
+    :row(section, id) => not section.is_empty()
+      and not id.is_empty()
+      and any row in activities { row.section == section and row.id == id }
+    :factor(name) => not name.is_empty() and any row in factors { row.name == name }
+  }
+}
+
 pub fn present(source: Table) -> Present {
+  claim result.path == source.path
+  claim every key: Key {
+    result.keys.has(key) == holds(source.activities, source.factors, key)
+  }
+
   var keys = Set<Key>()
-  for row in source.activities {
+  for at, row in source.activities {
+    invariant every key: Key { keys.has(key) == holds(source.activities[..at], [], key) }
+
     if not row.section.is_empty() and not row.id.is_empty() { keys.add(:row(row.section, row.id)) }
   }
 
-  for row in source.factors {
+  for at, row in source.factors {
+    invariant every key: Key {
+      keys.has(key) == holds(source.activities, source.factors[..at], key)
+    }
+
     if not row.name.is_empty() { keys.add(:factor(row.name)) }
   }
 
@@ -126,11 +146,50 @@ pub spec fn Catalog.relies_on(self, section: Str, path: Str) -> Bool {
   }
 }
 
+// The section relies on each file behind its rows, apart from one that repeats a source's rows.
+pub spec fn Catalog.covers(self, section: Str, rows: [Row], files: [Present]) -> Bool {
+  every file in files {
+    if is_behind(file.path, rows) and not @relies_on(section, file.path) {
+      any source in @sources {
+        not source.is_missing and source.path != file.path and source.keys.has_any(file.keys)
+      }
+    }
+  }
+}
+
+// No section has stopped relying on a source.
+pub spec fn Catalog.remembers(self, before: Catalog) -> Bool {
+  @sources.size >= before.sources.size and every at, was in before.sources {
+    every name in was.sections { @sources[at].sections.has(name) }
+  }
+}
+
+pub spec fn Catalog.is_up_to_date(self, files: [Present]) -> Bool {
+  every source in @sources {
+    source.is_missing or any file in files { source.is_at(file) }
+  }
+}
+
+// More sections may rely on a source, and some of the files may have become sources.
+pub spec fn Catalog.only_adds_to(self, before: Catalog, files: [Present]) -> Bool {
+  @remembers(before) and every at, source in @sources {
+    if at < before.sources.size {
+      source.is_same_file(before.sources[at])
+        and (not source.is_missing
+          or every name in source.sections { before.sources[at].sections.has(name) })
+    } else {
+      any file in files { source.is_at(file) }
+    }
+  }
+}
+
+pub spec fn Source.is_same_file(self, other: Source) -> Bool {
+  @path == other.path and identical(@keys, other.keys) and @is_missing == other.is_missing
+}
+
 // It's the same source, and at most one more section relies on it.
 spec fn Source.extends(self, was: Source, section: Str) -> Bool {
-  @path == was.path
-    and identical(@keys, was.keys)
-    and @is_missing == was.is_missing
+  @is_same_file(was)
     and (every name in was.sections { @sections.has(name) })
     and every name in @sections { name == section or was.sections.has(name) }
 }
