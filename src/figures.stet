@@ -79,6 +79,7 @@ pub spec fn Row.is_traced(self, section: Str, sources: [Table]) -> Bool {
   (any source in sources {
     any activity in source.activities {
       activity.section == section
+        and not section.is_empty()
         and @has_cells(activity)
         and @place.path == source.path
         and @place.line == activity.line
