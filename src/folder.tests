@@ -51,6 +51,41 @@ test "a file that's open for writing isn't read until it's closed" {
   expect paths(read_settled(1s)) == ["a"]
 }
 
+test "an upload that stalls at any byte isn't read, and isn't taken for damage or a loss" {
+  size = each(0..fuel.size + 1)
+  put("a.csv", fuel[..size])
+  _file = io.open_to_write("sources/a.csv")
+  reading = read_settled(1s)
+  expect unread(reading) == ["a.csv is being written"]
+  expect reading.tables.is_empty() and reading.warnings.is_empty()
+  if size == fuel.size { expect reading.unread[0].legible?.activities.size == 1 }
+}
+
+test "a file isn't read while it changes, even if it's closed between writes and keeps its size" {
+  put("a.csv", each(fuel, fuel + "2,Fle", "id,sec"))
+  reading = tasks.cancel_when(
+    () => read_settled(1s),
+    () => {
+      while tasks.sleep(300ms) is :woke { io.open_to_write("sources/a.csv").write_at(0, "i") }
+    },
+  )
+  expect unread(reading) == ["a.csv is being written"]
+  expect reading.tables.is_empty() and reading.warnings.is_empty()
+}
+
+test "a folder that can't be read is reported, even if it arrives during the wait" {
+  put("a", fuel)
+  (reading, _) = tasks.all(
+    () => read_settled(1s),
+    () => {
+      _ = tasks.sleep(500ms)
+      put("shut/b", fuel)
+      file_details.chmod("sources/shut", 0)
+    },
+  )
+  expect paths(reading) == ["a"] and reading.unread.map(file => file.path) == ["shut"]
+}
+
 test "a file that keeps changing isn't read, and the others are" {
   for path in ["busy", "calm"] { put(path, fuel) }
   reading = tasks.cancel_when(
