@@ -12,6 +12,18 @@ pub type Session { store: Store, audit: Audit, reading: Reading, pub readonly re
 // The files are read under the lock. A reading from before it could be older than another run's
 // sign-off, and would reopen that section.
 pub fn begin(settle: Duration) -> Session {
+  claim before folder.read_settled(_) { store.open returned _ }
+
+  // What's reported is the check of these files, and the audit is saved after it.
+  claim before Audit.check(_, checked, _) {
+    last folder.read_settled returned files and identical(files, checked)
+  }
+
+  claim before Store.save(_, _) { Audit.check returned _ }
+  claim if succeeds {
+    last Audit.check returned found and identical(found, result.report) and Store.save returned _
+  }
+
   var (opened, current) = store.open()
   reading = folder.read_settled(settle)
   report = current.check(reading, Clock.now())
@@ -34,6 +46,17 @@ pub data Refusal { reason: Text }
 // Signs a section's rows as they are now, and returns their total. `seen` is the fingerprint of the
 // rows that the auditor looked at.
 pub fn Session.sign(edit self, section: Str, by: Str, threshold: Threshold?, seen: Str?) -> i128 {
+  claim before Audit.sign(_, signed, _, _, _, _) {
+    signed.section == section
+      and if seen is some(fingerprint) {
+        fingerprint == figures.fingerprint(signed.rows)
+      } else {
+        (old @report).unread.is_empty()
+      }
+  }
+
+  claim if succeeds { Audit.sign returned _ and Store.save returned _ }
+
   finding = copy @report.finding(section)
   if finding.doubts.first() is some(doubt) { fail Refusal { reason: doubt } }
   if seen is some(fingerprint) {

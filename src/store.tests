@@ -41,6 +41,19 @@ test "a sign-off in the wrong place is refused" {
   expect open() fails _
 }
 
+test "a sign-off for another section, or with its rows out of order, is refused" {
+  _ = sign("100")
+  saved = load<SignOff>(sign_off_path(1))
+  row = saved.rows[0]
+  altered = each(
+    SignOff { ..saved, section: "T" },
+    SignOff { ..saved, rows: [row, row] },
+    SignOff { ..saved, rows: [row, Row { ..row, id: "0" }] },
+  )
+  io.save(sign_off_path(1), json.encode(altered))
+  expect open() fails _
+}
+
 test "nothing is made in a folder that has no sources" {
   expect open() fails _
   expect not io.exists("audit")
