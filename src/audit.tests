@@ -90,6 +90,14 @@ test "a merged file is the lost one, even if the other couldn't be read during t
   expect states["S"] == :reviewed and states["T"] == :reopened
 }
 
+test "a later loss is added to the reasons, and isn't a second reopening" {
+  var audit = signed_audit([fuel("100")])
+  expect audit.state([fuel("200")]) == :reopened
+  expect audit.check(reading_of([]), Moment.epoch()).finding("S").reasons
+    == ["the changes reached 10%", "fuel was lost"]
+  expect audit.history.size == 2
+}
+
 test "a sign-off accepts the loss of a file" {
   var audit = signed_audit([fuel("100")])
   expect audit.state([]) == :reopened

@@ -34,6 +34,11 @@ test "a row with no figure is a doubt, and never a zero" {
     == ["fuel:2: the quantity is in gal, but the factor at factors:2 is per L"]
 }
 
+test "units are compared exactly, but only if both are given" {
+  expect doubts("1,Fleet,1,MWh,grid", "grid,mWh,1").size == 1
+  expect figures_of("1,Fleet,1,L,diesel", "diesel,,2.5").sections["Fleet"].doubts.is_empty()
+}
+
 test "neither of two rows with one name is chosen" {
   expect doubts("1,Fleet,1,L,diesel\n1,Fleet,2,L,diesel").size == 2
   expect doubts("1,Fleet,1,L,diesel", "diesel,L,1\ndiesel,L,2")

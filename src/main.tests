@@ -202,6 +202,20 @@ test "explain traces each part of a change to its line" with scenarios {
   })
 }
 
+test "explain lists a new unit or factor name, even if it moves nothing" with scenarios {
+  with_signed_client(() => {
+    write_fuel("1,Fleet,1000,,diesel\n2,Fleet,200,L,hvo\n")
+    write_factors(factors + "hvo,L,2.5\n")
+    expected = """
+      ROW  CAUSE        kg  DETAIL                       WHERE
+      1    quantity  0.000  1000 L -> 1000               fuel.csv:2
+      2    factor    0.000  diesel at 2.5 -> hvo at 2.5  fuel.csv:3
+      """
+    page = run_command("explain Fleet").stdout
+    expect page.starts_with("Fleet is reviewed\n") and page.contains("\n{expected}\n")
+  })
+}
+
 test "explain lists an unsigned section's rows, and all of its doubts" with scenarios {
   with_client(() => {
     write_fuel(fuel + ",Fleet,1,L,diesel\n9,Fleet,1,L,coal\n")
@@ -306,5 +320,35 @@ test "the watcher outlasts a full disk, and then records what it found" with sce
     expect prints(watcher, "power.csv was lost")
     watcher.signal(:kill)
     expect run_command("history").stdout.contains("power.csv was lost")
+  })
+}
+
+test "the watcher finds a change that no event reports" with scenarios {
+  with_signed_client(() => {
+    main_host().edit_disk((edit disk) => disk.max_watches = 0)
+    watcher = start_command("watch --rescan 24h")
+    expect prints(watcher, "Fleet    reviewed")
+    remove_file("sources/power.csv")
+    expect prints(watcher, "power.csv was lost")
+    expect watcher.stderr().contains("looking every few seconds instead")
+  })
+}
+
+test "the watcher looks again at each rescan, even if nothing wakes it" with scenarios {
+  with_signed_client(() => {
+    watcher = start_command("watch --rescan 1m")
+    expect prints(watcher, "Office   reviewed")
+    main_host().edit_disk((edit disk) => disk.denied = ["sources/power.csv"])
+    wait(30s)
+    expect not watcher.stdout().contains("unclear")
+    wait(30s)
+    expect prints(watcher, "Office   unclear")
+  })
+}
+
+test "the watcher doesn't start on a damaged audit" with scenarios {
+  with_signed_client(() => {
+    write_file("audit/ledger.json", "")
+    expect run_command("watch").exit_code == 2
   })
 }
