@@ -1,0 +1,185 @@
+// Plays a client and an auditor at random, through real files and saved records, and compares each
+// check with a plain model. The model knows which file is which, where the program has to guess.
+import system { FakeDisk }
+import ./helpers { activity_header, factor_header }
+import ./review { State }
+
+with Fs, Disk, FileInfo, FileControl = FakeDisk.new()
+
+type File = fuel | power | factors
+type Part = fleet | office
+type Factor = diesel | grid
+type Condition = whole | damaged | gone
+
+// The model's rows stay in their files and sections, and only their figures change.
+table Line | file: File | part: Part | factor: Factor {
+  van      | :fuel      | :fleet     | :diesel
+  truck    | :fuel      | :fleet     | :diesel
+  heater   | :fuel      | :office    | :diesel
+  charger  | :power     | :fleet     | :grid
+}
+
+type Step =
+  | set_quantity(Line, i8)
+  | set_factor(Factor, u8)
+  | sort(File)
+  | rename(File)
+  | swap_names(File, File)
+  | damage(File)
+  | remove(File)
+  | restore(File)
+  | sign(Part, percent: Percent)
+
+type Percent = Int where 0 <= it <= 100
+type Steps = List<Step> where it.size <= 12
+
+data ModelFile { name: Text, is_reversed: Bool = false, condition: Condition = :whole }
+data Priced { quantity: Int, grams_per_unit: Int }
+
+data ModelSignOff {
+  rows: Map<Line, Priced>,
+  percent: Int,
+  files: Set<File>,
+  is_reopened: Bool = false,
+}
+
+data Model {
+  files: Map<File, ModelFile> = Map.of(File.all, file => (file, ModelFile { name: file.name })),
+  quantities: Map<Line, Int> =
+    Map.of(Line.all, line => (line, if line == :truck { -40 } else { 100 })),
+  grams_per_unit: Map<Factor, Int> = Map.of(Factor.all, factor => (factor, 50)),
+  signed: Map<Part, ModelSignOff> = Map(),
+}
+
+fn Model.is_now(self, file: File, condition: Condition) -> Bool {
+  @files[file].condition == condition
+}
+
+fn Model.write(self) {
+  for path in Fs.files.keys() {
+    if path.starts_with("sources/") { _ = Fs.files.swap_remove(path) }
+  }
+
+  for file, ModelFile { name, is_reversed, condition } in @files {
+    if condition == :gone { continue }
+    var lines: List<Text> = if file == :factors {
+      @grams_per_unit.map((factor, grams) => "{factor.name},L,{grams}e-3\n")
+    } else {
+      Line.all
+        .filter(line => line.file == file)
+        .map(line => "{line.name},{line.part.name},{@quantities[line]},L,{line.factor.name}\n")
+    }
+
+    if condition == :damaged { lines.push("torn\n") }
+    if is_reversed { lines.reverse() }
+    header = if file == :factors { factor_header } else { activity_header }
+    Fs.files["sources/{name}"] = concat([header, lines.join("")])
+  }
+}
+
+fn Model.lines(self, part: Part) -> List<Line> {
+  Line.all.filter(line => line.part == part and @is_now(line.file, :whole))
+}
+
+fn Model.lacks_factors(self, part: Part) -> Bool {
+  not @is_now(:factors, :whole) and not @lines(part).is_empty()
+}
+
+fn Model.rows(self, part: Part) -> Map<Line, Priced> {
+  if @lacks_factors(part) { return Map() }
+  Map.of(
+    @lines(part),
+    line => (
+      line,
+      Priced { quantity: @quantities[line], grams_per_unit: @grams_per_unit[line.factor] },
+    ),
+  )
+}
+
+fn files_behind(rows: Map<Line, Priced>) -> Set<File> {
+  Set.of(rows.keys().flat_map(line => [line.file, File.factors]))
+}
+
+fn model_movement(before: Map<Line, Priced>, after: Map<Line, Priced>) -> Int {
+  Line.all.sum(line => match (before.get(line), after.get(line)) {
+    (some(was), some(now)) => ((now.quantity - was.quantity) * was.grams_per_unit).abs()
+      + (now.quantity * (now.grams_per_unit - was.grams_per_unit)).abs()
+    (some(row), none) | (none, some(row)) => (row.quantity * row.grams_per_unit).abs()
+    (none, none) => 0
+  })
+}
+
+// Returns the section's state and movement, or none if it has no rows and was never signed.
+fn Model.check(edit self, part: Part) -> (State, Int)? {
+  rows = @rows(part)
+  var signed = @signed.get(part)
+    else return if @lines(part).is_empty() { none } else { (:unsigned, 0) }
+  movement = model_movement(signed.rows, rows)
+  gross = signed.rows.values().sum(row => (row.quantity * row.grams_per_unit).abs())
+  is_too_far = movement > 0 and movement * 100 >= gross * signed.percent
+  is_unclear = @lacks_factors(part) or signed.files.any(file => @is_now(file, :damaged))
+  if signed.files.any(file => @is_now(file, :gone)) or (is_too_far and not is_unclear) {
+    signed.is_reopened = true
+  }
+
+  signed.files.add_all(files_behind(rows))
+  state: State = if signed.is_reopened {
+    :reopened
+  } else if is_unclear {
+    :unclear
+  } else {
+    :reviewed
+  }
+
+  @signed[part] = signed
+  (state, movement)
+}
+
+fn Model.sign(edit self, part: Part, percent: Percent) {
+  if @check(part) is none { return }
+  var current = begin(1s)
+  is_signed = (current.sign(part.name, "Ann", Threshold.read("{percent}%"), none)
+      is _) catch Refusal(_) {
+    false
+  }
+
+  expect is_signed == not (@lacks_factors(part) or File.all.any(file => @is_now(file, :damaged)))
+  rows = @rows(part)
+  if is_signed {
+    @signed[part] = ModelSignOff { rows, percent, files: files_behind(rows) }
+  }
+}
+
+fn Model.play(edit self, step: Step) {
+  match step {
+    :set_quantity(line, quantity) => @quantities[line] = quantity
+    :set_factor(factor, grams) => @grams_per_unit[factor] = grams
+    :sort(file) => @files[file].is_reversed = not @files[file].is_reversed
+    :rename(file) => @files[file].name += "2"
+    :swap_names(a, b) => {
+      // A damaged file that takes a source's name makes that source's sections unclear too.
+      if @is_now(a, :damaged) or @is_now(b, :damaged) { return }
+      name = @files[a].name
+      @files[a].name = @files[b].name
+      @files[b].name = name
+    }
+    :damage(file) => @files[file].condition = :damaged
+    :remove(file) => @files[file].condition = :gone
+    :restore(file) => @files[file].condition = :whole
+    :sign(part, percent) => @sign(part, percent)
+  }
+}
+
+test "every check agrees with a plain model" (steps: Steps) {
+  var model = Model {}
+  model.write()
+  for step in Part.all.map(part => Step.sign(part, 20)) + steps {
+    model.play(step)
+    model.write()
+    report = check(1s)
+    for part in Part.all {
+      found = report.findings.first_where(finding => finding.section == part.name)
+      expect found.map(finding => (finding.state, Int(finding.movement()))) == model.check(part)
+    }
+  }
+}
