@@ -252,7 +252,6 @@ fn note_sources(edit known: Catalog, found: [Finding], take files: List<Present>
 
   known.drop_drafts(edit files)
   for done, finding in found {
-    invariant known.only_adds_to(old known, old files)
     invariant every each in found[..done] {
       every file in files {
         if each.state != :unsigned and catalog.is_behind(file.path, each.rows) {

@@ -223,19 +223,9 @@ pub fn Catalog.rely(edit self, section: Str, rows: [Row], files: [Present]) {
     paths.add(row.factor_place.path)
   }
 
-  for at, edit source in @sources {
+  for edit source in @sources {
     invariant every path: Text {
       if paths.has(path) { is_behind(path, rows) }
-    }
-
-    invariant every path: Text {
-      if is_behind(path, rows) and not paths.has(path) {
-        any i in 0..at {
-          @sources[i].path == path
-            and not @sources[i].is_missing
-            and @sources[i].sections.has(section)
-        }
-      }
     }
 
     if not source.is_missing and paths.swap_remove(source.path) { source.sections.add(section) }

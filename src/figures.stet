@@ -140,17 +140,8 @@ fn collect(sources: [Table]) -> Figures {
   id_counts = count_ids(sources)
   var figures = Figures {}
   for done, source in sources {
-    invariant every _, section in figures.sections { section.rows.all_distinct(row => row.id) }
-    invariant every name, section in figures.sections {
-      every row in section.rows { id_count(sources[..done], name, row.id) >= 1 }
-    }
-
     invariant every name, section in figures.sections {
       every row in section.rows { row.is_traced(name, sources) }
-    }
-
-    invariant every earlier in sources[..done] {
-      every each in earlier.activities { figures.accounts_for(each) }
     }
 
     for at, activity in source.activities {
@@ -163,7 +154,6 @@ fn collect(sources: [Table]) -> Figures {
       }
 
       invariant every each in source.activities[..at] { figures.accounts_for(each) }
-      invariant every _, section in figures.sections { section.rows.all_distinct(row => row.id) }
       invariant every name, section in figures.sections {
         every row in section.rows {
           id_count(sources[..done], name, row.id) + repeats(source.activities[..at], name, row.id)
@@ -260,10 +250,6 @@ fn count_ids(sources: [Table]) -> Map<(Text, Text), Int> {
 
   var counts = Map<(Text, Text), Int>()
   for done, source in sources {
-    invariant every key: (Text, Text) {
-      (counts.get(key) else 0) == min(id_count(sources[..done], key.0, key.1), Int.max_value())
-    }
-
     for at, row in source.activities {
       invariant every key: (Text, Text) {
         (counts.get(key) else 0) == min(

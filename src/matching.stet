@@ -197,11 +197,7 @@ fn candidates(sources: [Source], files: [Present]) -> List<Candidate> {
 
   holders = holders_of(sources)
   var found = List<Candidate>()
-  for index, file in files {
-    invariant offers_exact_pairs(found, sources, files[..index])
-
-    found.append(candidates_for(sources, holders, file, index))
-  }
+  for index, file in files { found.append(candidates_for(sources, holders, file, index)) }
 
   // A source that went missing earlier chooses last, or it could take the file that it was merged
   // into, and that file would seem to be lost.

@@ -104,11 +104,6 @@ spec fn are_files_of(files: [Present], sources: [Table]) -> Bool {
   }
 }
 
-proof fn same_keys(a: Table, b: Table, key: Key) {
-  require has_rows_of(a, b), has_rows_of(b, a)
-  claim holds(a, key) == holds(b, key)
-}
-
 proof fn keys_carry_over(from: [Table], to: [Table], files: [Present], new_files: [Present]) {
   require has_tables_of(to, from), are_files_of(files, from), are_files_of(new_files, to)
   claim every file in files {
@@ -120,9 +115,7 @@ proof fn keys_carry_over(from: [Table], to: [Table], files: [Present], new_files
   } by {
     if to.find_where(other => has_rows_of(from[at], other) and has_rows_of(other, from[at]))
         is some(index) {
-      prove every key: Key { holds(from[at], key) == holds(to[index], key) } by {
-        same_keys(from[at], to[index], key)
-      }
+      prove every key: Key { holds(from[at], key) == holds(to[index], key) }
 
       prove new_files[index].keys == files[at].keys
     }
