@@ -76,8 +76,9 @@ pub fn Audit.check(edit self, reading: Reading, now: Moment) -> Report {
   }
 
   worked_out = figures.work_out(reading.tables)
-  files = reading.tables.map(catalog.present)
+  var files = reading.tables.map(catalog.present)
   @catalog.follow(files, reading.unread)
+  @catalog.drop_drafts(edit files)
   var found = assess_all(@signed, worked_out, @catalog.sources, reading.unread)
   @record(found, now)
   note_sources(edit @catalog, found, files)
@@ -243,22 +244,22 @@ spec fn keeps(was: Signed, now: Signed) -> Bool {
     and (was.reopening is none or now.reopening == was.reopening)
 }
 
-// A file that arrives after the sign-off is a source too.
-fn note_sources(edit known: Catalog, found: [Finding], take files: List<Present>) {
-  claim known.only_adds_to(old known, old files)
-  claim every finding in found {
-    if finding.state != :unsigned { known.covers(finding.section, finding.rows, old files) }
-  }
-
-  known.drop_drafts(edit files)
-  for done, finding in found {
-    invariant every each in found[..done] {
-      every file in files {
-        if each.state != :unsigned and catalog.is_behind(file.path, each.rows) {
-          known.relies_on(each.section, file.path)
-        }
+spec fn has_noted(known: Catalog, found: [Finding], files: [Present]) -> Bool {
+  every finding in found {
+    every file in files {
+      if finding.state != :unsigned and catalog.is_behind(file.path, finding.rows) {
+        known.relies_on(finding.section, file.path)
       }
     }
+  }
+}
+
+// A file that arrives after the sign-off is a source too.
+fn note_sources(edit known: Catalog, found: [Finding], files: [Present]) {
+  claim known.only_adds_to(old known, files) and has_noted(known, found, files)
+
+  for done, finding in found {
+    invariant has_noted(known, found[..done], files)
 
     if finding.state is not :unsigned { known.rely(finding.section, finding.rows, files) }
   }
