@@ -46,13 +46,23 @@ pub fn Audit.check(edit self, reading: Reading, now: Moment) -> Report {
   claim identical(result.unread, reading.unread) and findings.is_ranked(result.findings)
   claim every finding in result.findings { figures.is_by_id(finding.rows) }
 
-  // A section is reopened by a loss or by its movement, and by nothing else.
+  // A section is reopened by a loss or by its movement.
   claim every finding in result.findings {
     section = current.section(finding.section)
     if (old @signed).get(finding.section) is some(was) {
       is_fair(finding, was, section, old @catalog.sources, present, reading.unread)
     } else {
       finding == findings.unsigned(finding.section, section)
+    }
+  }
+
+  // Nothing else costs the auditor a sign-off.
+  claim every finding in result.findings {
+    if finding.state == :reopened {
+      (old @signed).get(finding.section) is some(was)
+        and (was.reopening is not none
+          or findings.misses_a_file(finding.section, @catalog.sources)
+          or (was.is_too_far(finding.movement()) and finding.doubts.is_empty()))
     }
   }
 

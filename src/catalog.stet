@@ -56,7 +56,7 @@ pub fn present(source: Table) -> Present {
 
 pub data Catalog { sources: List<Source> = [] }
 
-// No other source has just the same rows, apart from one that had already gone missing.
+// The source isn't missing, and no other that's still there has just the same keys.
 pub spec fn is_distinct(sources: [Source], at: Int) -> Bool {
   0 <= at < sources.size
     and not sources[at].is_missing
