@@ -28,7 +28,7 @@
 - A row in doubt is left out of the figures, and so shows as a removal. Movement doesn't reopen a section while it's unclear.
 - A row with no section, and a .csv file that isn't a table, get a warning and aren't counted.
 - A section relies on each file that has given it a row or a factor since it was signed. A new file that repeats a source's rows is taken for a draft, and isn't relied on.
-- A source is found under a new name if that file has more than half of the row ids or factor names that it had at the last check, or under its old name if it has any. Otherwise it's lost, so emptying a file loses it.
+- A source is found under a new name if that file has more than half of the row ids or factor names that it had at the last check, or under its old name if it has any. Otherwise it's lost, so emptying a file loses it. If two sources fit one file, the closer fit gets it.
 - Names that begin with a dot, end in ~ or look like #name# are ignored, and links inside sources/ aren't followed. Renaming a source to such a name loses it.
 - While the file at a source's path can't be read, its sections are unclear, and no copy stands in for it.
 - A missing source leaves its sections unclear, and not yet reopened, while a file that's damaged or being written shows one of its rows, or a new file is being written and has no rows yet.
