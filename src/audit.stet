@@ -89,9 +89,18 @@ pub fn Audit.check(edit self, reading: Reading, now: Moment) -> Report {
   var files = reading.tables.map(catalog.present)
   @catalog.follow(files, reading.unread)
   @catalog.drop_drafts(edit files)
+  spec followed = @catalog.sources
   var found = assess_all(@signed, worked_out, @catalog.sources, reading.unread)
   @record(found, now)
   note_sources(edit @catalog, found, files)
+
+  // Noting new sources leaves the missing ones missing. This step keeps the search short.
+  prove every finding in found {
+    if findings.misses_a_file(finding.section, followed) {
+      findings.misses_a_file(finding.section, @catalog.sources)
+    }
+  }
+
   findings.rank(edit found)
   Report {
     findings: found,

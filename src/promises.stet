@@ -4,6 +4,7 @@ import ./catalog { Key, Present }
 import ./changes { movement_between, same_evidence }
 import ./figures { Figures, Row, is_by_id }
 import ./folder { Reading }
+import ./numbers { Number }
 import ./review { State }
 import ./tables { ActivityRow, FactorRow, Table }
 
@@ -170,6 +171,22 @@ proof fn rows_carry_over(
   require has_tables_of(to, from), before.matches(from), after.matches(to)
   require after.section(section).doubts.is_empty()
   claim are_among(before.section(section).rows, after.section(section).rows)
+
+  // The row's cells and its factor are both still in the tables. These steps keep the search short.
+  prove every row in before.section(section).rows {
+    any other in after.section(section).rows { is_same_row(row, other) }
+  } by {
+    prove row.is_traced(section, from)
+    prove any source in to {
+      any activity in source.activities { activity.section == section and row.has_cells(activity) }
+    }
+
+    prove any source in to {
+      any factor in source.factors {
+        factor.name == row.factor and Number.read(factor.kg_per_unit) == row.kg_per_unit
+      }
+    }
+  }
 }
 
 proof fn line_up(a: [Row], b: [Row]) {
