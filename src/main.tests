@@ -55,6 +55,16 @@ test "status lists each section's total, and what's wrong with the files" with s
   })
 }
 
+test "a table can have two other columns with the same heading" with scenarios {
+  with_signed_client(() => {
+    write_file(
+      "sources/power.csv",
+      "id,section,quantity,Note,unit,factor,Note\n1,Office,5000,a,kWh,grid,b\n",
+    )
+    expect states() == "Boiler reviewed, Fleet reviewed, Office reviewed"
+  })
+}
+
 test "a folder with no sources is an error" with scenarios {
   scenarios.run(main, autostart: false, () => {
     expect run_command("status")
