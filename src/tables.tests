@@ -18,6 +18,44 @@ test "a factor table is known by its columns" {
     == Table { path: "f", factors: [row] }
 }
 
+// A column that a table doesn't use, as it's written in the file.
+table Other | heading: Str   | cell: Str {
+  note      | "Note"         | "checked"
+  shouted   | " NOTE"        | ""
+  untitled  | ""             | "7"
+  spaces    | " "            | " "
+  quoted    | `"Cost, net"`  | `"1,5"" pipe"`
+  lookalike | "quantity (t)" | "9"
+}
+
+test "other columns make no difference, whatever and wherever they are" (
+  others: List<(u8, Other)>,
+) {
+  (header, row) = each(
+    ("id,section,quantity,unit,factor", "1,Fleet,5,L,diesel"),
+    ("factor,unit,kg_co2e_per_unit", "diesel,L,2.5"),
+  )
+  var headings: List<Text> = header.split(',').map(name => Text(name))
+  var cells: List<Text> = row.split(',').map(value => Text(value))
+  for (position, other) in others {
+    at = Int(position) % (cells.size + 1)
+    headings.insert(at, other.heading)
+    cells.insert(at, other.cell)
+  }
+
+  expect parse("x", "{headings.join(",")}\n{cells.join(",")}") == parse("x", "{header}\n{row}")
+}
+
+test "a table is damaged if a column that it uses is there twice" {
+  header = each("id,section,quantity,unit,factor", "factor,unit,kg_co2e_per_unit")
+  for name in header.split(',') {
+    expect parse("x", "{header}, {name.upper_ascii()}\n") fails Damaged {
+      reason: "two columns have the same name, on line 1",
+      ..,
+    }
+  }
+}
+
 test "other files aren't tables" {
   expect parse("x.csv", each("", "%PDF-1.7\n", "id,section,quantity\n", "a\"b,c\n")) is none
 }
