@@ -4,6 +4,13 @@ import csv
 
 pub type Kind = activity | factors
 
+fn Kind.uses_column(self, name: Str) -> Bool {
+  match self {
+    :activity => name is "id" | "section" | "quantity" | "unit" | "factor"
+    :factors => name is "factor" | "unit" | "kg_co2e_per_unit"
+  }
+}
+
 // The cells are kept as text, since a bad cell is a problem only for the sections that use it.
 pub data ActivityRow {
   line: Int,
@@ -48,15 +55,28 @@ pub fn parse(path: Str, contents: [u8]) -> Table? {
 }
 
 fn read_rows(path: Str, kind: Kind, text: Str) -> Table {
-  var reader = csv.named_reader(text, ','), parsed = Table { path }
-  reader.rename_columns(column_name)
-  while reader.next() { parsed.add(kind, reader.line, reader.names, reader.row) }
+  var reader = csv.reader(text, ','), parsed = Table { path }
+  _ = reader.next()
+  names = reader.row.map(column_name)
+  if names.any(name => kind.uses_column(name) and names.count(other => other == name) > 1) {
+    fail csv.ParseError { line: reader.line, kind: :duplicate_column }
+  }
+
+  while reader.next() {
+    if reader.row.size != names.size {
+      fail csv.ParseError { line: reader.line, kind: :wrong_cell_count }
+    }
+
+    parsed.add(kind, reader.line, names, reader.row)
+  }
+
   parsed
 }
 
 // Reads on past each row that can't be read.
 fn salvage(path: Str, kind: Kind, contents: [u8]) -> Table {
-  var reader = csv.named_line_reader(','), names = List<Text>(), legible = Table { path }
+  options = csv.Options { header_rules: csv.HeaderRules { duplicate_names: :first } }
+  var reader = csv.named_line_reader_with(options), names = List<Text>(), legible = Table { path }
   for line in contents.utf8_lossy().lines() {
     if reader.add_line(line) is not :row { continue }
     if names.is_empty() { names = reader.names.map(column_name) }
