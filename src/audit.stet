@@ -2,6 +2,7 @@
 import error
 import ./catalog { Catalog, Present, Source }
 import ./changes
+import ./clues { Clues }
 import ./figures { Figures, Section }
 import ./findings { Finding, Reopening, Signature, Signed }
 import ./folder { Reading, Unread }
@@ -175,6 +176,7 @@ fn assess_all(
   claim lists_all(result, signed, current) and result.all_distinct(finding => finding.section)
   claim every finding in result { is_assessed(finding, signed, current, sources, unread) }
 
+  shown = Clues(sources, unread)
   var found = List<Finding>()
   for name, was in signed {
     invariant every finding in found { is_assessed(finding, signed, current, sources, unread) }
@@ -187,7 +189,7 @@ fn assess_all(
       _rest.has(each) or any finding in found { finding.section == each }
     }
 
-    found.push(findings.assess(name, was, current.section(name), sources, unread))
+    found.push(findings.assess(name, was, current.section(name), sources, unread, shown))
   }
 
   for name, section in current.sections {

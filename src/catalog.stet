@@ -5,9 +5,7 @@ part matching
 
 import ./figures { Row }
 import ./folder { Unread }
-import ./tables { ActivityRow, FactorRow, Table }
-
-pub type Key = row(section: Text, id: Text) | factor(Text)
+import ./tables { Key, Table }
 
 // A file that signed sections rely on, as it was when it was last found.
 pub data Source { path: Text, keys: Set<Key>, sections: Set<Text>, is_missing: Bool = false }
@@ -21,37 +19,13 @@ pub spec fn Source.is_at(self, file: Present) -> Bool {
   not @is_missing and @path == file.path and identical(@keys, file.keys)
 }
 
-pub spec fn holds(activities: [ActivityRow], factors: [FactorRow], key: Key) -> Bool {
-  match key {
-    :row(section, id) => not section.is_empty()
-      and not id.is_empty()
-      and any row in activities { row.section == section and row.id == id }
-    :factor(name) => not name.is_empty() and any row in factors { row.name == name }
-  }
-}
-
 pub fn present(source: Table) -> Present {
   claim result.path == source.path
   claim every key: Key {
-    result.keys.has(key) == holds(source.activities, source.factors, key)
+    result.keys.has(key) == tables.holds(source.activities, source.factors, key)
   }
 
-  var keys = Set<Key>()
-  for at, row in source.activities {
-    invariant every key: Key { keys.has(key) == holds(source.activities[..at], [], key) }
-
-    if not row.section.is_empty() and not row.id.is_empty() { keys.add(:row(row.section, row.id)) }
-  }
-
-  for at, row in source.factors {
-    invariant every key: Key {
-      keys.has(key) == holds(source.activities, source.factors[..at], key)
-    }
-
-    if not row.name.is_empty() { keys.add(:factor(row.name)) }
-  }
-
-  Present { path: source.path, keys }
+  Present { path: source.path, keys: source.keys() }
 }
 
 pub data Catalog { sources: List<Source> = [] }

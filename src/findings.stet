@@ -1,6 +1,7 @@
 // Says where one section stands, and ranks the sections.
 import ./catalog { Source }
 import ./changes { Explanation }
+import ./clues { Clues }
 import ./figures { Row, Section, is_by_id }
 import ./folder { Unread }
 import ./review { Facts, State, Threshold }
@@ -97,6 +98,7 @@ pub fn assess(
   section: Section,
   sources: [Source],
   unread: [Unread],
+  shown: Clues,
 ) -> Finding {
   claim result.section == name and result.rows == section.rows
   claim if is_by_id(section.rows) { result.is_verdict_on(signed, section, sources, unread) }
@@ -140,8 +142,8 @@ pub fn assess(
     if unread.first_where(file => file.covers(source.path)) is some(file) {
       doubts.push("{file}")
     } else if source.is_missing {
-      if hiding_place(source, sources, unread) is some(file) {
-        doubts.push("{source.path} is missing, and {file}")
+      if shown.hiding_places.get(at) is some(place) {
+        doubts.push("{source.path} is missing, and {unread[place]}")
       } else {
         losses.push("{source.path} was lost")
       }
@@ -167,19 +169,6 @@ pub fn assess(
     reasons: if state is :reopened { reasons(signed, losses) } else { [] },
     doubts,
   }
-}
-
-// Returns the unread file that a missing source may turn out to be, under a new name.
-fn hiding_place(source: Source, sources: [Source], unread: [Unread]) -> read Unread? {
-  unread.first_where(file => may_be(file, source, sources))
-}
-
-// A file is known by its rows. One that has none yet could become any source, as when a sync tool
-// carries out a rename, unless it's where a source already is.
-fn may_be(file: Unread, source: Source, sources: [Source]) -> Bool {
-  keys = file.legible.map(rows => catalog.present(rows).keys) else Set()
-  if not keys.is_empty() { return keys.has_any(source.keys) }
-  file.obstacle is :being_written and not sources.any(known => known.path == file.path)
 }
 
 fn reasons(signed: Signed, losses: [Text]) -> List<Text> {

@@ -1,4 +1,5 @@
 import ./helpers { activity_table, factor_table }
+import ./tables { Key }
 
 fn section_with(litres: Str) -> Section {
   sources = [activity_table("fuel", "1,S,{litres},L,diesel"), factor_table("factors", "diesel,L,2")]
@@ -14,24 +15,24 @@ fn finding(name: Str, litres: Str, sources: [Source] = [], unread: [Unread] = []
   }
 
   signed = Signed(signature, section_with("100").rows)
-  assess(name, signed, section_with(litres), sources, unread)
+  assess(name, signed, section_with(litres), sources, unread, Clues(sources, unread))
 }
 
 fn source(path: Str, section: Str, is_missing: Bool) -> Source {
   Source {
     path,
-    keys: Set.of([catalog.Key.row(section, "1")]),
+    keys: Set.of([Key.row(section, "1")]),
     sections: Set.of([Text(section)]),
     is_missing,
   }
 }
 
 fn written_so_far(rows: Str, path: Str = "new") -> Unread {
-  Unread { path, obstacle: :being_written, legible: activity_table(path, rows) }
+  Unread { path, obstacle: :being_written, legible: activity_table(path, rows).keys() }
 }
 
 fn damaged(rows: Str) -> Unread {
-  Unread { path: "new", obstacle: :failed("no"), legible: activity_table("new", rows) }
+  Unread { path: "new", obstacle: :failed("no"), legible: activity_table("new", rows).keys() }
 }
 
 test "a move in either direction reopens a section" {

@@ -2,13 +2,13 @@
 import io
 import system
 import tasks
-import ./tables { Table }
+import ./tables { Key, Table }
 
 pub type Obstacle = being_written | failed(Text)
 
 // A file or folder that may hold evidence, and couldn't be read. The path "" is sources/ itself.
 // Any rows that are `legible` give no figures, but they show which source it could be.
-pub data Unread { path: Text, obstacle: Obstacle, legible: Table? = none }
+pub data Unread { path: Text, obstacle: Obstacle, legible: Set<Key> = Set() }
 
 pub fn Unread.covers(self, path: Str) -> Bool {
   @path.is_empty() or path == @path or (path.starts_with(@path) and path.get(@path.size) == '/')
@@ -73,7 +73,7 @@ fn list() -> Listing {
 fn failure(path: Str, e: io.Error) -> Unread { Unread { path, obstacle: :failed("{e.reason}") } }
 
 // What one look at a file found.
-type Look = table(Table) | blocked(Obstacle, legible: Table?) | no_header | other_file
+type Look = table(Table) | blocked(Obstacle, legible: Set<Key>) | no_header | other_file
 
 fn read_once(settle: Duration) -> Reading {
   before = list()
@@ -81,7 +81,7 @@ fn read_once(settle: Duration) -> Reading {
   var looks = Map<Text, Look>()
   for path, stat in before.files {
     looks[path] = if stat.kind is :file {
-      look(path) catch e { Look.blocked(failure(path, e).obstacle, none) }
+      look(path) catch e { Look.blocked(failure(path, e).obstacle, Set()) }
     } else {
       :no_header
     }
@@ -107,9 +107,9 @@ fn read_once(settle: Duration) -> Reading {
 
 fn unsettled(take found: Look) -> Look {
   match take found {
-    :table(so_far) => :blocked(:being_written, so_far)
+    :table(so_far) => :blocked(:being_written, so_far.keys())
     :blocked(_, legible) => :blocked(:being_written, legible)
-    :no_header => :blocked(:being_written, none)
+    :no_header => :blocked(:being_written, Set())
     :other_file => :other_file
   }
 }

@@ -58,7 +58,7 @@ test "an upload that stalls at any byte isn't read, and isn't taken for damage o
   reading = read_settled(1s)
   expect unread(reading) == ["a.csv is being written"]
   expect reading.tables.is_empty() and reading.warnings.is_empty()
-  if size == fuel.size { expect reading.unread[0].legible?.activities.size == 1 }
+  if size == fuel.size { expect reading.unread[0].legible.size == 1 }
 }
 
 test "a file isn't read while it changes, even if it's closed between writes and keeps its size" {

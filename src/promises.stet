@@ -1,12 +1,12 @@
 // The brief's two promises about files, which each take two checks to state. Nothing runs this.
 import ./audit { Audit, Report }
-import ./catalog { Key, Present }
+import ./catalog { Present }
 import ./changes { movement_between, same_evidence }
 import ./figures { Figures, Row, is_by_id }
 import ./folder { Reading }
 import ./numbers { Number }
 import ./review { State }
-import ./tables { ActivityRow, FactorRow, Table }
+import ./tables { ActivityRow, FactorRow, Key, Table }
 
 // Sorting rows or renaming files reopens nothing. It leaves out a section that relies on one of two
 // sources with just the same ids.
@@ -128,7 +128,7 @@ spec fn shows(report: Report, section: Str, state: State) -> Bool {
 }
 
 spec fn holds(source: Table, key: Key) -> Bool {
-  catalog.holds(source.activities, source.factors, key)
+  tables.holds(source.activities, source.factors, key)
 }
 
 // Each of the others is among these, under any name and with its rows in any order.

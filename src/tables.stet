@@ -26,8 +26,39 @@ pub data FactorRow { line: Int, name: Text, kg_per_unit: Text, unit: Text }
 // A table has only one kind of row.
 pub data Table { path: Text, activities: List<ActivityRow> = [], factors: List<FactorRow> = [] }
 
-// The file has a table's header, but its rows can't all be read. `legible` has those that can.
-pub data Damaged { reason: Text, legible: Table }
+// What a row is known by, whichever file it's in.
+pub type Key = row(section: Text, id: Text) | factor(Text)
+
+pub spec fn holds(activities: [ActivityRow], factors: [FactorRow], key: Key) -> Bool {
+  match key {
+    :row(section, id) => not section.is_empty()
+      and not id.is_empty()
+      and any row in activities { row.section == section and row.id == id }
+    :factor(name) => not name.is_empty() and any row in factors { row.name == name }
+  }
+}
+
+pub fn Table.keys(self) -> Set<Key> {
+  claim every key: Key { result.has(key) == holds(@activities, @factors, key) }
+
+  var keys = Set<Key>()
+  for at, row in @activities {
+    invariant every key: Key { keys.has(key) == holds(@activities[..at], [], key) }
+
+    if not row.section.is_empty() and not row.id.is_empty() { keys.add(:row(row.section, row.id)) }
+  }
+
+  for at, row in @factors {
+    invariant every key: Key { keys.has(key) == holds(@activities, @factors[..at], key) }
+
+    if not row.name.is_empty() { keys.add(:factor(row.name)) }
+  }
+
+  keys
+}
+
+// The file has a table's header, but its rows can't all be read. `legible` says which they are.
+pub data Damaged { reason: Text, legible: Set<Key> }
 
 pub const expected_columns = "id, section, quantity and factor, or factor and kg_co2e_per_unit"
 
@@ -74,7 +105,7 @@ fn read_rows(path: Str, kind: Kind, text: Str) -> Table {
 }
 
 // Reads on past each row that can't be read.
-fn salvage(path: Str, kind: Kind, contents: [u8]) -> Table {
+fn salvage(path: Str, kind: Kind, contents: [u8]) -> Set<Key> {
   options = csv.Options { header_rules: csv.HeaderRules { duplicate_names: :first } }
   var reader = csv.named_line_reader_with(options), names = List<Text>(), legible = Table { path }
   for line in contents.utf8_lossy().lines() {
@@ -83,7 +114,7 @@ fn salvage(path: Str, kind: Kind, contents: [u8]) -> Table {
     legible.add(kind, reader.line, names, reader.row)
   }
 
-  legible
+  legible.keys()
 }
 
 fn Table.add(edit self, kind: Kind, line: Int, names: [Text], cells: [Text]) {

@@ -70,15 +70,16 @@ test "a table that can't be read to its end is damaged, and gives no rows" {
   expect parse("x", "id,ID,section,quantity,factor\n") fails Damaged { .. }
 }
 
+fn legible(contents: [u8]) -> Set<Key> {
+  _ = parse("x", contents) catch e { return e.legible }
+  panic("the table isn't damaged")
+}
+
 test "a damaged table still shows which rows it has" {
   bad_row: List<u8> = each(concat(["2,Fleet"]), concat(["2,Fl\"eet,5,diesel"]), [0xe9])
   contents =
     concat(["\u{feff}ID,section,quantity,factor\r\n1,A,5,diesel\r\n", bad_row, "\r\n3,B,,"])
-  ids = (parse("x", contents).map(_ => "none of it")) catch e {
-    e.legible.activities.map(row => "{row.section}{row.id}").join(" ")
-  }
-
-  expect ids == "A1 B3"
+  expect legible(contents) == Set.of([Key.row("A", "1"), :row("B", "3")])
 }
 
 test "no byte makes the reader panic" (position: u8, byte: u8) {
