@@ -108,6 +108,19 @@ test "renaming a damaged file reopens nothing" with scenarios {
   })
 }
 
+test "renaming a file reopens nothing, even if its only row is the damaged one" with scenarios {
+  with_signed_client(() => {
+    damaged = activity_header + "1,Office,5,000,kWh,grid\n"
+    write_file("sources/power.csv", damaged)
+    expect states() == "Office unclear, Boiler reviewed, Fleet reviewed"
+    remove_file("sources/power.csv")
+    write_file("sources/final.csv", damaged)
+    expect states() == "Office unclear, Boiler reviewed, Fleet reviewed"
+    write_file("sources/final.csv", damaged.replace("5,000", "5000"))
+    expect run_command("status").exit_code == 0
+  })
+}
+
 test "a lost file reopens its sections, until they're signed again" with scenarios {
   with_signed_client(() => {
     if each(true, false) {
