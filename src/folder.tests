@@ -59,6 +59,9 @@ test "an upload that stalls at any byte isn't read, and isn't taken for damage o
   expect unread(reading) == ["a.csv is being written"]
   expect reading.tables.is_empty() and reading.warnings.is_empty()
   if size == fuel.size { expect reading.unread[0].legible.size == 1 }
+
+  // Part of an id would make it look like some other file.
+  expect reading.unread[0].legible.all(key => key == :row("Fleet", "1"))
 }
 
 test "a file isn't read while it changes, even if it's closed between writes and keeps its size" {

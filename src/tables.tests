@@ -1,3 +1,5 @@
+import random
+
 test "columns are found by name, however a spreadsheet saved them" {
   text = "\u{feff}Note, Quantity ,ID,Section,Factor\r\n\"a,\nb\", 5 ,7,Fleet,diesel\r\n,,,,\r\n"
   row = ActivityRow {
@@ -80,6 +82,58 @@ test "a damaged table still shows which rows it has" {
   contents =
     concat(["\u{feff}ID,section,quantity,factor\r\n1,A,5,diesel\r\n", bad_row, "\r\n3,B,,"])
   expect legible(contents) == Set.of([Key.row("A", "1"), :row("B", "3")])
+}
+
+// What can go wrong with one of a row's cells, and still leave a person able to tell which row it
+// is.
+type Slip = comma | dropped | open_quote | stray_quote | latin1
+data SlippedRow { slip: Slip, column: u8 }
+
+test "a damaged row still shows which row it is" (rows: List<SlippedRow>, seed: u8) {
+  kind = each(Kind.all)
+  var names: List<Text> = match kind {
+    :activity => ["id", "section", "quantity", "factor", "note"]
+    :factors => ["factor", "unit", "kg_co2e_per_unit", "note"]
+  }
+
+  var rng = random.new(seed)
+  rng.shuffle(edit names)
+  others = names.filter(name => if kind == :activity {
+    name is not "id" | "section"
+  } else {
+    name != "factor"
+  })
+
+  var contents = concat([names.join(","), "\r\n"]), keys = Set<Key>()
+  for number, row in rows {
+    id = "nº{number}"
+    keys.add(if kind == :activity { :row("Büro", id) } else { :factor(id) })
+    spoiled = others[Int(row.column) % others.size]
+    cells: List<Text> = names.filter_map(name => {
+      if name != spoiled {
+        return if name == "section" { "Büro" } else if others.has(name) { "1" } else { id }
+      }
+
+      match row.slip {
+        :comma => "1,200"
+        :dropped => none
+        :open_quote => "\"about 5"
+        :stray_quote => "5\" pipe"
+        :latin1 => "1"
+      }
+    })
+
+    line = cells.join(",") + "\r\n"
+    contents.extend(
+      if row.slip == :latin1 {
+        line.char_list().map(char => u8(Int(char)))
+      } else {
+        copy line.bytes
+      }
+    )
+  }
+
+  if not rows.is_empty() { expect legible(contents).has_all(keys) }
 }
 
 test "no byte makes the reader panic" (position: u8, byte: u8) {
