@@ -1,6 +1,7 @@
 // Reads the client's CSV tables. A table is known by its columns and never by its file's name, so
 // that a rename can't change what it means.
 import csv
+import system { no_limit }
 
 pub type Kind = activity | factors
 
@@ -64,12 +65,17 @@ pub const expected_columns = "id, section, quantity and factor, or factor and kg
 
 fn column_name(heading: Str) -> Text { heading.trim().lower_ascii() }
 
-// Says what kind of table a file is, from its first bytes. Returns none for any other file.
-pub fn kind_of(start: [u8]) -> Kind? {
+// Returns the names in the first row, or none at all if it isn't CSV.
+fn headings(start: [u8]) -> List<Text> {
   text = start.utf8_lossy()
   var reader = csv.reader(text, ',')
-  _ = reader.next() catch _ { return none }
-  names = reader.row.map(column_name)
+  _ = reader.next() catch _ { return [] }
+  reader.row.map(column_name)
+}
+
+// Says what kind of table a file is, from its first bytes. Returns none for any other file.
+pub fn kind_of(start: [u8]) -> Kind? {
+  names = headings(start)
   if ["id", "section", "quantity", "factor"].all(name => names.has(name)) { return :activity }
   if names.has("factor") and names.has("kg_co2e_per_unit") { return :factors }
   none
@@ -79,9 +85,9 @@ pub fn kind_of(start: [u8]) -> Kind? {
 pub fn parse(path: Str, contents: [u8]) -> Table? {
   kind = try kind_of(contents)
   text = contents.utf8()
-    else fail Damaged { reason: "it isn't UTF-8", legible: salvage(path, kind, contents) }
+    else fail Damaged { reason: "it isn't UTF-8", legible: salvage(kind, contents) }
   read_rows(path, kind, text) catch csv.ParseError(e) {
-    fail Damaged { reason: "{e}", legible: salvage(path, kind, contents) }
+    fail Damaged { reason: "{e}", legible: salvage(kind, contents) }
   }
 }
 
@@ -104,17 +110,62 @@ fn read_rows(path: Str, kind: Kind, text: Str) -> Table {
   parsed
 }
 
-// Reads on past each row that can't be read.
-fn salvage(path: Str, kind: Kind, contents: [u8]) -> Set<Key> {
-  options = csv.Options { header_rules: csv.HeaderRules { duplicate_names: :first } }
-  var reader = csv.named_line_reader_with(options), names = List<Text>(), legible = Table { path }
-  for line in contents.utf8_lossy().lines() {
-    if reader.add_line(line) is not :row { continue }
-    if names.is_empty() { names = reader.names.map(column_name) }
-    legible.add(kind, reader.line, names, reader.row)
+// Makes out which rows a damaged table has, including the damaged ones, which may be all of them.
+fn salvage(kind: Kind, contents: [u8]) -> Set<Key> {
+  var names = List<Text>(), keys = Set<Key>()
+  each_rough_row(without_stump(contents), cells => {
+    if names.is_empty() {
+      names = cells.map(column_name)
+      return
+    }
+
+    match kind {
+      :activity => for section in likely_cells(names, cells, "section") {
+        for id in likely_cells(names, cells, "id") { keys.add(:row(section, id)) }
+      }
+      :factors => for name in likely_cells(names, cells, "factor") { keys.add(:factor(name)) }
+    }
+  })
+
+  keys
+}
+
+// Leaves out a last line that's cut off, since it may have only part of its id.
+fn without_stump(contents: [u8]) -> [u8] {
+  (whole_lines, some(last)) = contents.cut_last('\n') else return contents
+  if last.split(',').count() < headings(contents).size { whole_lines } else { contents }
+}
+
+// Splits anything into rows. A line that isn't UTF-8 is taken for Latin-1, and lines whose quotes
+// make no sense are split at every comma.
+fn each_rough_row(contents: [u8], handle: fn([Text])) {
+  var reader = csv.line_reader(',')
+  reader.max_row_bytes = no_limit
+  for bytes in (contents.strip_prefix("\u{feff}") else contents).split('\n') {
+    line: Text = if bytes.utf8() is some(text) { text } else { Text.from_latin1(bytes) }
+    match reader.add_line(line.trim_suffix("\r")) {
+      :row => handle(reader.row)
+      :invalid(_) => split_at_commas(reader.raw_lines(), handle)
+      :need_input => {}
+    }
   }
 
-  legible.keys()
+  split_at_commas(reader.unfinished_lines(), handle)
+}
+
+fn split_at_commas(lines: [u8], handle: fn([Text])) {
+  for line in lines.utf8_lossy().lines() {
+    handle(line.split(',').map(value => Text(value.trim_chars("\""))))
+  }
+}
+
+// A row with too many or too few cells may have gone wrong before the column or after it, so the
+// column is counted from both ends.
+fn likely_cells(names: [Text], cells: [Text], column: Str) -> List<Text> {
+  at = names.find_where(name => name == column) else return []
+  [at, at + cells.size - names.size]
+    .filter_map(position => cells.get(position).map(value => Text(value.trim())))
+    .filter(value => not value.is_empty())
 }
 
 fn Table.add(edit self, kind: Kind, line: Int, names: [Text], cells: [Text]) {

@@ -78,10 +78,20 @@ fn legible(contents: [u8]) -> Set<Key> {
 }
 
 test "a damaged table still shows which rows it has" {
-  bad_row: List<u8> = each(concat(["2,Fleet"]), concat(["2,Fl\"eet,5,diesel"]), [0xe9])
+  (bad_row, section) = each(
+    (concat(["2,Fleet"]), "Fleet"),
+    (concat(["2,Fl\"eet,5,diesel"]), "Fl\"eet"),
+    (concat(["2,", [0xe9]]), "é"),
+  )
   contents =
     concat(["\u{feff}ID,section,quantity,factor\r\n1,A,5,diesel\r\n", bad_row, "\r\n3,B,,"])
-  expect legible(contents) == Set.of([Key.row("A", "1"), :row("B", "3")])
+  keys = Set.of([Key.row("A", "1"), :row(section, "2"), :row("B", "3")])
+  expect legible(contents) == keys
+}
+
+test "a line with no id, a cell's second line and a row that's cut off aren't taken for rows" {
+  rows = concat(["1,A,5,\"diesel\n2,B,5,diesel\"\n", [0xe9], "\n3,Fle"])
+  expect legible(concat(["id,section,quantity,factor\n", rows])) == Set.of([Key.row("A", "1")])
 }
 
 // What can go wrong with one of a row's cells, and still leave a person able to tell which row it
