@@ -148,6 +148,28 @@ test "status isn't clear while a file can't be read, even one that nothing relie
   })
 }
 
+test "a section isn't reviewed or signed while a new file has rows for it that can't be read"
+    with scenarios {
+  with_signed_client(() => {
+    seen = fingerprint_in(run_command("explain Fleet").stdout)
+    write_file("sources/late.csv", activity_header + "3,Fleet,99999,L,diesel\nTotal,99999\n")
+    expect states() == "Fleet unclear, Boiler reviewed, Office reviewed"
+    expect run_command("sign Fleet --by Ann --seen {seen}").stderr
+      .contains("late.csv can't be read")
+  })
+}
+
+test "a row that moves to a file that can't be read doesn't cost a sign-off" with scenarios {
+  with_signed_client(() => {
+    moved = "2,Fleet,200,L,diesel\n"
+    write_fuel(fuel.replace(moved, ""))
+    write_file("sources/vans.csv", activity_header + moved + "Total,200\n")
+    expect states() == "Fleet unclear, Boiler reviewed, Office reviewed"
+    write_file("sources/vans.csv", activity_header + moved)
+    expect run_command("status").exit_code == 0
+  })
+}
+
 test "a section isn't signed while its figures are incomplete" with scenarios {
   with_client(() => {
     write_factors("grid,kWh,0.2\n")
