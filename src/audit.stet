@@ -57,6 +57,13 @@ pub fn Audit.check(edit self, reading: Reading, now: Moment) -> Report {
     }
   }
 
+  // A section is in doubt while any unread file shows a row or a factor of its own.
+  claim every finding in result.findings {
+    if findings.has_unread_row(finding.section, finding.rows, reading.unread) {
+      finding.state != :reviewed and not finding.doubts.is_empty()
+    }
+  }
+
   // Nothing else costs the auditor a sign-off.
   claim every finding in result.findings {
     if finding.state == :reopened {

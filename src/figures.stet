@@ -3,7 +3,7 @@ import codec
 import json { Json }
 import sha256
 import ./numbers { Number, RowGrams }
-import ./tables { ActivityRow, FactorRow, Table }
+import ./tables { ActivityRow, FactorRow, Key, Table }
 
 pub data Place { path: Text, line: Int }
 
@@ -29,6 +29,14 @@ pub fn Row.grams(self) -> RowGrams { numbers.grams(@quantity, @kg_per_unit) }
 pub spec fn is_by_id(rows: [Row]) -> Bool {
   every j in 0..rows.size {
     every i in 0..j { rows[i].id < rows[j].id }
+  }
+}
+
+// The key is one of the section's rows, or a factor that these rows name.
+pub spec fn is_used(key: Key, section: Str, rows: [Row]) -> Bool {
+  match key {
+    :row(owner, _) => owner == section
+    :factor(name) => any row in rows { row.factor == name }
   }
 }
 

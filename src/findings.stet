@@ -59,6 +59,10 @@ pub spec fn has_unread_file(name: Str, sources: [Source], unread: [Unread]) -> B
   any source in sources { source.is_unread(unread) and source.sections.has(name) }
 }
 
+pub spec fn has_unread_row(name: Str, rows: [Row], unread: [Unread]) -> Bool {
+  any file in unread { any key in file.legible { figures.is_used(key, name, rows) } }
+}
+
 // The whole rule for a signed section. It leaves open only whether a missing file is lost or not
 // yet read, and the section is on the list either way.
 pub spec fn Finding.is_verdict_on(

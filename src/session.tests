@@ -117,7 +117,9 @@ fn Model.check(edit self, part: Part) -> (State, Int)? {
   movement = model_movement(signed.rows, rows)
   gross = signed.rows.values().sum(row => (row.quantity * row.grams_per_unit).abs())
   is_too_far = movement > 0 and movement * 100 >= gross * signed.percent
-  is_unclear = @lacks_factors(part) or signed.files.any(file => @is_now(file, :damaged))
+  is_unclear = @lacks_factors(part)
+    or signed.files.any(file => @is_now(file, :damaged))
+    or Line.all.any(line => line.part == part and @is_now(line.file, :damaged))
   if signed.files.any(file => @is_now(file, :gone)) or (is_too_far and not is_unclear) {
     signed.is_reopened = true
   }
