@@ -53,13 +53,13 @@ pub fn Audit.check(edit self, reading: Reading, now: Moment) -> Report {
     if (old @signed).get(finding.section) is some(was) {
       is_fair(finding, was, section, old @catalog.sources, present, reading.unread)
     } else {
-      finding == findings.unsigned(finding.section, section)
+      finding.is_unsigned(section, reading.unread)
     }
   }
 
   // A section is in doubt while any unread file shows a row or a factor of its own.
   claim every finding in result.findings {
-    if findings.has_unread_row(finding.section, finding.rows, reading.unread) {
+    if clues.has_unread_row(finding.section, finding.rows, reading.unread) {
       finding.state != :reviewed and not finding.doubts.is_empty()
     }
   }
@@ -169,7 +169,7 @@ spec fn is_assessed(
   if signed.get(finding.section) is some(was) {
     finding.is_verdict_on(was, section, sources, unread)
   } else {
-    finding == findings.unsigned(finding.section, section)
+    finding.is_unsigned(section, unread)
   }
 }
 
@@ -214,7 +214,7 @@ fn assess_all(
       _rest.has(each) or any finding in found { finding.section == each }
     }
 
-    if not signed.has(name) { found.push(findings.unsigned(name, section)) }
+    if not signed.has(name) { found.push(findings.unsigned(name, section, unread, shown)) }
   }
 
   found

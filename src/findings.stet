@@ -1,7 +1,7 @@
 // Says where one section stands, and ranks the sections.
 import ./catalog { Source }
 import ./changes { Explanation }
-import ./clues { Clues }
+import ./clues { Clues, has_unread_row }
 import ./figures { Row, Section, is_by_id }
 import ./folder { Unread }
 import ./review { Facts, State, Threshold }
@@ -47,8 +47,23 @@ pub spec fn Signed.is_too_far(self, movement: Int) -> Bool {
   @signature.threshold.is_reached(movement, @rows.sum(row => max(row.grams(), -row.grams())))
 }
 
-pub fn unsigned(name: Str, section: Section) -> Finding {
-  Finding { section: name, state: :unsigned, rows: section.rows, doubts: section.doubts }
+pub spec fn Finding.is_unsigned(self, section: Section, unread: [Unread]) -> Bool {
+  @state == :unsigned
+    and @rows == section.rows
+    and @comparison is none
+    and @reasons.is_empty()
+    and section.doubts.is_prefix_of(@doubts)
+    and @doubts.is_empty()
+      == (section.doubts.is_empty() and not has_unread_row(@section, section.rows, unread))
+}
+
+pub fn unsigned(name: Str, section: Section, unread: [Unread], shown: Clues) -> Finding {
+  proved require shown.are_from(unread)
+  claim result.section == name and result.is_unsigned(section, unread)
+
+  var doubts = copy section.doubts
+  if shown.file_for(name, section.rows, unread) is some(file) { doubts.push("{file}") }
+  Finding { section: name, state: :unsigned, rows: section.rows, doubts }
 }
 
 pub spec fn misses_a_file(name: Str, sources: [Source]) -> Bool {
@@ -57,10 +72,6 @@ pub spec fn misses_a_file(name: Str, sources: [Source]) -> Bool {
 
 pub spec fn has_unread_file(name: Str, sources: [Source], unread: [Unread]) -> Bool {
   any source in sources { source.is_unread(unread) and source.sections.has(name) }
-}
-
-pub spec fn has_unread_row(name: Str, rows: [Row], unread: [Unread]) -> Bool {
-  any file in unread { any key in file.legible { figures.is_used(key, name, rows) } }
 }
 
 // The whole rule for a signed section. It leaves open only whether a missing file is lost or not
@@ -74,7 +85,9 @@ pub spec fn Finding.is_verdict_on(
 ) -> Bool {
   movement = changes.movement_between(signed.rows, section.rows)
   misses_file = misses_a_file(@section, sources)
-  is_incomplete = not section.doubts.is_empty() or has_unread_file(@section, sources, unread)
+  is_incomplete = not section.doubts.is_empty()
+    or has_unread_file(@section, sources, unread)
+    or has_unread_row(@section, section.rows, unread)
   has_doubts = not @doubts.is_empty()
 
   @rows == section.rows
@@ -104,6 +117,7 @@ pub fn assess(
   unread: [Unread],
   shown: Clues,
 ) -> Finding {
+  proved require shown.are_from(unread)
   claim result.section == name and result.rows == section.rows
   claim if is_by_id(section.rows) { result.is_verdict_on(signed, section, sources, unread) }
 
@@ -130,7 +144,8 @@ pub fn assess(
       and signed.reopening is none
       and section.doubts.is_empty()
       and not misses_a_file(name, sources)
-      and not has_unread_file(name, sources, unread) {
+      and not has_unread_file(name, sources, unread)
+      and not has_unread_row(name, section.rows, unread) {
     result.state == :reviewed
   }
 
@@ -152,6 +167,11 @@ pub fn assess(
         losses.push("{source.path} was lost")
       }
     }
+  }
+
+  // A file that it doesn't rely on may have new rows for it, or ones that have been moved there.
+  if doubts.is_empty() and shown.file_for(name, section.rows, unread) is some(file) {
+    doubts.push("{file}")
   }
 
   doubts.extend(section.doubts)

@@ -70,13 +70,29 @@ test "a missing file isn't lost while it may be one that can't be read" {
   expect finding("S", "100", sources, unrelated).state == :reopened
 }
 
+test "a section is in doubt if an unread file shows its row or its factor, and not another's" {
+  (key, is_its_own) = each(
+    (Key.row("S", "9"), true),
+    (Key.factor("diesel"), true),
+    (Key.row("T", "1"), false),
+    (Key.factor("coal"), false),
+  )
+  unread = [
+    damaged("1,U,1,L,diesel"),
+    Unread { path: "late", obstacle: :being_written, legible: Set.of([key]) },
+  ]
+  doubts: List<Text> = if is_its_own { ["late is being written"] } else { [] }
+  expect finding("S", "100", [], unread).doubts == doubts
+  expect unsigned("S", section_with("1"), unread, Clues([], unread)).doubts == doubts
+}
+
 test "sections are ranked by movement, and then by name" {
   var all = List<Finding>()
   for (name, litres) in [("a", "101"), ("c", "110"), ("b", "90"), ("d", "?"), ("e", "102")] {
     all.push(finding(name, litres))
   }
 
-  all.push(unsigned("new", section_with("1")))
+  all.push(unsigned("new", section_with("1"), [], Clues([], [])))
   rank(edit all)
   expect all.map(found => found.section).join(" ") == "d b c new e a"
 }
