@@ -1,5 +1,6 @@
 // Plays a client and an auditor at random, through real files and saved records, and compares each
 // check with a plain model. The model knows which file is which, where the program has to guess.
+import io
 import system { FakeDisk }
 import ./helpers { activity_header, factor_header }
 import ./review { State }
@@ -184,4 +185,24 @@ test "every check agrees with a plain model" (steps: Steps) {
       expect found.map(finding => (finding.state, Int(finding.movement()))) == model.check(part)
     }
   }
+}
+
+// Signs the fleet, and checks it while a writer has left these contents in one of its sources.
+fn check_stalled_rewrite(file: File, so_far: [u8]) {
+  var model = Model {}
+  model.write()
+  model.sign(:fleet, 5)
+  path = "sources/{file.name}"
+  whole = copy Fs.files[path]
+  Fs.files[path] = so_far
+  writer = io.open_to_write("sources/{file.name}")
+  expect check(1s).finding("fleet").doubts.first() == "{file.name} is being written"
+  writer.write_at(0, whole)
+  writer.resize(whole.size)
+  writer.close()
+  expect check(1s).finding("fleet").state == :reviewed
+}
+
+test "a source isn't lost while an upload has written its rows, and not yet its headings" {
+  check_stalled_rewrite(:fuel, concat([[0; 32], "van,fleet,100,L,diesel\n"]))
 }
