@@ -206,3 +206,10 @@ fn check_stalled_rewrite(file: File, so_far: [u8]) {
 test "a source isn't lost while an upload has written its rows, and not yet its headings" {
   check_stalled_rewrite(:fuel, concat([[0; 32], "van,fleet,100,L,diesel\n"]))
 }
+
+test "a source that's open for writing is never judged by what it holds so far" (
+  lines: List<List<u8>>,
+) {
+  header = each("", activity_header, factor_header)
+  check_stalled_rewrite(each(File.all), concat([header, lines.join([u8('\n')])]))
+}
