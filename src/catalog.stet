@@ -30,6 +30,11 @@ pub fn present(source: Table) -> Present {
 
 pub data Catalog { sources: List<Source> = [] }
 
+// Where the sources were at the last check.
+pub fn Catalog.paths(self) -> Set<Text> {
+  Set.of(@sources.filter_map(source => if source.is_missing { none } else { source.path }))
+}
+
 // The source isn't missing, and no other that's still there has just the same keys.
 pub spec fn is_distinct(sources: [Source], at: Int) -> Bool {
   0 <= at < sources.size

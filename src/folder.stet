@@ -41,13 +41,14 @@ pub fn is_ignored(path: Str) -> Bool {
 
 // Reads each table that has stayed the same for `settle`, and that nobody has open for writing. It
 // waits a little for the others, but not forever, or one busy file could hide changes to the rest.
-pub fn read_settled(settle: Duration) -> Reading {
+// A file at one of the `expected` paths is waited for even if it doesn't look like a table yet.
+pub fn read_settled(settle: Duration, expected: Set<Text> = Set()) -> Reading {
   for _ in 1..attempts {
-    reading = read_once(settle)
+    reading = read_once(settle, expected)
     if not reading.unread.any(file => file.obstacle is :being_written) { return reading }
   }
 
-  read_once(settle)
+  read_once(settle, expected)
 }
 
 data Listing { files: Map<Text, io.Stat> = Map(), failures: List<Unread> = [] }
@@ -75,13 +76,13 @@ fn failure(path: Str, e: io.Error) -> Unread { Unread { path, obstacle: :failed(
 // What one look at a file found.
 type Look = table(Table) | blocked(Obstacle, legible: Set<Key>) | no_header | other_file
 
-fn read_once(settle: Duration) -> Reading {
+fn read_once(settle: Duration, expected: Set<Text>) -> Reading {
   before = list()
   if tasks.sleep(settle) is not :woke { fail io.error("sources", :canceled) }
   var looks = Map<Text, Look>()
   for path, stat in before.files {
     looks[path] = if stat.kind is :file {
-      look(path) catch e { Look.blocked(failure(path, e).obstacle, Set()) }
+      look(path, expected.has(path)) catch e { Look.blocked(failure(path, e).obstacle, Set()) }
     } else {
       :no_header
     }
@@ -126,12 +127,12 @@ fn Reading.add(edit self, path: Str, take found: Look) {
   }
 }
 
-fn look(path: Str) -> Look {
+fn look(path: Str, is_expected: Bool) -> Look {
   top = io.Folder.open_to_read("sources")
   var start = List.filled(header_bytes, u8(0))
   start.truncate(top.open(path).read_at(0, edit start))
   is_table = tables.kind_of(start) is not none
-  if not is_table and start.has('\n') { return :other_file }
+  if not is_table and not is_expected and start.has('\n') { return :other_file }
 
   found = if is_table { parsed(path, top.read(path)) } else { Look.no_header }
 

@@ -51,6 +51,13 @@ test "a file that's open for writing isn't read until it's closed" {
   expect paths(read_settled(1s)) == ["a"]
 }
 
+test "a log that's kept open holds nothing up, unless it's where a table is expected" {
+  put("log", "started\n")
+  _file = io.open_to_write("sources/log")
+  expect read_settled(1s) == Reading {}
+  expect unread(read_settled(1s, Set.of([Text("log")]))) == ["log is being written"]
+}
+
 test "an upload that stalls at any byte isn't read, and isn't taken for damage or a loss" {
   size = each(0..fuel.size + 1)
   put("a.csv", fuel[..size])

@@ -12,7 +12,7 @@ pub type Session { store: Store, audit: Audit, reading: Reading, pub readonly re
 // The files are read under the lock. A reading from before it could be older than another run's
 // sign-off, and would reopen that section.
 pub fn begin(settle: Duration) -> Session {
-  claim before folder.read_settled(_) { store.open returned _ }
+  claim before folder.read_settled(_, _) { store.open returned _ }
 
   // What's reported is the check of these files, and the audit is saved after it.
   claim before Audit.check(_, checked, _) {
@@ -25,7 +25,7 @@ pub fn begin(settle: Duration) -> Session {
   }
 
   var (opened, current) = store.open()
-  reading = folder.read_settled(settle)
+  reading = folder.read_settled(settle, current.catalog.paths())
   report = current.check(reading, Clock.now())
   var session = Session { store: opened, audit: current, reading, report }
   session.save()
