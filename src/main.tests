@@ -137,6 +137,19 @@ test "a lost file reopens its sections, until they're signed again" with scenari
   })
 }
 
+test "a file is lost even if another has most of the rows that it had for other sections"
+    with scenarios {
+  with_client(() => {
+    depot = "1,Depot,5,L,diesel\n2,Depot,5,L,diesel\n"
+    write_file("sources/yard.csv", activity_header + depot + "3,Fleet,10,L,diesel\n")
+    write_file("sources/depot.csv", activity_header + depot)
+    expect run_command("sign Fleet --by Ann").exit_code == 0
+    remove_file("sources/yard.csv")
+    page = run_command("explain Fleet").stdout
+    expect page.lines()[..2] == ["Fleet is reopened", "  yard.csv was lost"]
+  })
+}
+
 test "status isn't clear while a file can't be read, even one that nothing relies on"
     with scenarios {
   with_signed_client(() => {
