@@ -57,6 +57,15 @@ pub fn Audit.check(edit self, reading: Reading, now: Moment) -> Report {
     }
   }
 
+  // No file stands in for a source unless it has something that the source gave the section.
+  claim every finding in result.findings {
+    if (old @signed).get(finding.section) is some(was) and any source in old @catalog.sources {
+      source.is_lost_to(finding.section, was.rows, present)
+    } {
+      finding.state == :reopened or (finding.state == :unclear and not reading.unread.is_empty())
+    }
+  }
+
   // A section is in doubt while any unread file shows a row or a factor of its own.
   claim every finding in result.findings {
     if clues.has_unread_row(finding.section, finding.rows, reading.unread) {

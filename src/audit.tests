@@ -90,6 +90,17 @@ test "a merged file is the lost one, even if the other couldn't be read during t
   expect states["S"] == :reviewed and states["T"] == :reopened
 }
 
+test "a factor table is lost even if another has most of its unused names" {
+  unused = "coal,t,1\npeat,t,2\n"
+  us = factor_table("us", unused + "gas,L,1")
+  var audit = Audit {}
+  reading = Reading { tables: [fuel("100"), factor_table("uk", unused + "diesel,L,2"), us] }
+  audit.sign_all(reading, "10%")
+  expect audit.check(Reading { tables: [fuel("100"), us] }, Moment.epoch()).finding("S").reasons
+    == ["uk was lost"]
+  expect audit.states(reading)["S"] == :reopened
+}
+
 test "a later loss is added to the reasons, and isn't a second reopening" {
   var audit = signed_audit([fuel("100")])
   expect audit.state([fuel("200")]) == :reopened

@@ -52,6 +52,17 @@ pub spec fn has_lost_file(section: Str, sources: [Source], files: [Present]) -> 
   }
 }
 
+// The source has gone, and so has all that it gave the section, whatever became of its other rows.
+pub spec fn Source.is_lost_to(self, section: Str, signed: [Row], files: [Present]) -> Bool {
+  @sections.has(section)
+    and (any key in @keys { figures.is_used(key, section, signed) })
+    and every file in files {
+      file.path != @path and every key in @keys {
+        if figures.is_used(key, section, signed) { not file.keys.has(key) }
+      }
+    }
+}
+
 // Each of the section's sources is there with just the rows that it had, under any name.
 pub spec fn has_every_file(section: Str, sources: [Source], files: [Present]) -> Bool {
   every at, source in sources {
