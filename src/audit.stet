@@ -6,6 +6,7 @@ import ./clues { Clues }
 import ./figures { Figures, Section }
 import ./findings { Finding, Reopening, Signature, Signed }
 import ./folder { Reading, Unread }
+import ./losses
 import ./review { Threshold }
 
 pub type Outcome =
@@ -59,9 +60,7 @@ pub fn Audit.check(edit self, reading: Reading, now: Moment) -> Report {
 
   // No file stands in for a source unless it has something that the source gave the section.
   claim every finding in result.findings {
-    if (old @signed).get(finding.section) is some(was) and any source in old @catalog.sources {
-      source.is_lost_to(finding.section, was.rows, present)
-    } {
+    if losses.has_lost_share(finding.section, old @catalog.sources, old @signed, present) {
       finding.state == :reopened or (finding.state == :unclear and not reading.unread.is_empty())
     }
   }
@@ -104,7 +103,7 @@ pub fn Audit.check(edit self, reading: Reading, now: Moment) -> Report {
 
   worked_out = figures.work_out(reading.tables)
   var files = reading.tables.map(catalog.present)
-  @catalog.follow(files, reading.unread)
+  losses.track(edit @catalog, @signed, files, reading.unread)
   @catalog.drop_drafts(edit files)
   spec followed = @catalog.sources
   var found = assess_all(@signed, worked_out, @catalog.sources, reading.unread)

@@ -101,6 +101,31 @@ test "a factor table is lost even if another has most of its unused names" {
   expect audit.states(reading)["S"] == :reopened
 }
 
+test "a file that's renamed and edited at once is lost only to a section that it has dropped" {
+  others = "1,T,100,L,diesel\n2,T,100,L,diesel\n3,T,100,L,diesel\n"
+  yard = activity_table("yard", others + "2,S,1,L,diesel\n3,S,1,L,diesel")
+  var audit = signed_audit([fuel("100"), yard])
+  kept = "2,S,1,L,diesel"
+  (name, rows, moved, state) = each(
+    ("depot", "", "", State.reopened),
+    ("depot", kept, "", State.reviewed),
+    ("depot", "", kept, State.reviewed),
+    ("yard", "", "", State.reviewed),
+  )
+  now = [fuel("100"), activity_table(name, others + rows), activity_table("vans", moved)]
+  states = audit.states(reading_of(now))
+  expect states["S"] == state and states["T"] == :reviewed
+}
+
+test "a split file isn't lost to a section whose part can't be read yet" {
+  others = "1,T,100,L,diesel\n2,T,100,L,diesel\n"
+  var audit = signed_audit([activity_table("yard", others + "1,S,100,L,diesel")])
+  depot = activity_table("depot", others)
+  unread = Unread { path: "fuel", obstacle: :being_written, legible: fuel("100").keys() }
+  expect audit.states(Reading { ..reading_of([depot]), unread: [unread] })["S"] == :unclear
+  expect audit.check(reading_of([depot, fuel("100")]), Moment.epoch()).is_clear()
+}
+
 test "a later loss is added to the reasons, and isn't a second reopening" {
   var audit = signed_audit([fuel("100")])
   expect audit.state([fuel("200")]) == :reopened

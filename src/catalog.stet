@@ -74,7 +74,8 @@ pub spec fn has_every_file(section: Str, sources: [Source], files: [Present]) ->
 
 // Finds each source among the files that are there now, or marks it as missing. One that
 // can't be read at its own path hasn't gone, so it's left as it was, and no copy takes its place.
-pub fn Catalog.follow(edit self, files: [Present], unread: [Unread]) {
+// Returns those that were found with another name and other rows, as they were before.
+pub fn Catalog.follow(edit self, files: [Present], unread: [Unread]) -> List<Source> {
   // No section stops relying on a source because it has changed or gone.
   claim @sources.size == old @sources.size
   claim every at in 0..@sources.size { @sources[at].sections == (old @sources)[at].sections }
@@ -114,16 +115,32 @@ pub fn Catalog.follow(edit self, files: [Present], unread: [Unread]) {
     }
   }
 
-  is_unread = @sources.map(source => source.is_unread(unread))
-  found = assign(@sources, files, candidates(@sources, files), is_unread)
-  for at, edit source in @sources {
-    if is_unread[at] { continue }
-    source.is_missing = found[at] is none
-    if found[at] is some(index) {
-      source.path = files[index].path
-      source.keys = files[index].keys
+  claim every each in result {
+    any was in old @sources { identical(each, was) }
+  }
+
+  claim every at, was in old @sources {
+    if @sources[at].path != was.path and @sources[at].keys != was.keys {
+      any each in result { identical(each, was) }
     }
   }
+
+  is_unread = @sources.map(source => source.is_unread(unread))
+  found = assign(@sources, files, candidates(@sources, files), is_unread)
+  var replaced = List<Source>()
+  for at, edit source in @sources {
+    if is_unread[at] { continue }
+    if found[at] is some(index) {
+      file = files[index]
+      if file.path != source.path and file.keys != source.keys { replaced.push(source) }
+      source.path = file.path
+      source.keys = file.keys
+    }
+
+    source.is_missing = found[at] is none
+  }
+
+  replaced
 }
 
 pub spec fn is_behind(path: Str, rows: [Row]) -> Bool {

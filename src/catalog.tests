@@ -15,7 +15,7 @@ fn followed(listings: [Str]) -> Text {
       .map(file => { Source { path: file.path, keys: file.keys, sections: Set() } }),
   }
 
-  for listing in listings[1..] { known.follow(files_in(listing), []) }
+  for listing in listings[1..] { _ = known.follow(files_in(listing), []) }
   known.sources.map(source => if source.is_missing { "-" } else { source.path }).join(" ")
 }
 
