@@ -55,6 +55,14 @@ pub fn Session.sign(edit self, section: Str, by: Str, threshold: Threshold?, see
       }
   }
 
+  // What's signed is what the check found, on the auditor's terms, and it's saved afterward.
+  claim before Audit.sign(_, signed, _, name, terms, _) {
+    name == by
+      and terms == threshold
+      and any finding in (old @report).findings { identical(finding, signed) }
+  }
+
+  claim before Store.save(_, _) { Audit.sign returned _ }
   claim if succeeds { Audit.sign returned _ and Store.save returned _ }
 
   finding = copy @report.finding(section)
