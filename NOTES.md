@@ -5,6 +5,11 @@
 - **How large is "large enough to matter"?** Here it's 5% of the reviewed figure, unless the auditor gives a percentage or a mass at sign-off.
 - **Is a file lost if it's merged into another source file?** Here it is, even if all its rows survive, since the spec says that losing a file always reopens.
 - **Is a source lost if it's renamed and can't be opened, as when its permissions forbid it?** Nothing shows which file it has become, so here it is.
+- **Should data that's left out make `status` exit with 1?** A new row with no section, or a new .csv file with semicolons, UTF-16 or a misspelled heading, only gets a warning, however large it is. It isn't in the worklist, and the exit code can be 0. A linked folder, or such a file under another ending, gets no warning. Counting them would also flag every total line and unrelated CSV file.
+- **Is a source lost if its first row is no longer the headings?** Here it is, as after a plain `sort` of the whole file or a save with semicolons. It could be unclear until it's mended instead.
+- **How long may an unreadable file put off a loss?** Here there's no limit. A damaged backup, or an empty lock file that's held open, may be the missing source under a new name, so its sections stay unclear. If the source comes back first, they're reviewed again, and the history shows nothing. A limit would let a stalled upload cost a sign-off.
+- **Is a draft a source?** Here it isn't, so that it can replace its original. A new file that repeats even one of a source's ids or factor names can give a signed section rows, and then be removed without counting as a loss.
+- **Should a large change reopen a section that's unclear?** Here it doesn't, since a row that can't be read looks like a removal. The section is on the list, but if the change is undone before the row is mended, the history shows nothing.
 - **Is "how far they've moved" a mass or a share?** Here the list is ranked by mass, so a large section's 6% can come before a small one's 60%.
 
 ## What must always hold
@@ -24,15 +29,18 @@
 - A section reopens when its movement equals its threshold or exceeds it, and never at no movement. A percentage is of the reviewed rows' sizes, so credits don't shrink it.
 - A section keeps its threshold when it's signed again, unless a new one is given. One that has no rows left can be signed at zero.
 - Numbers may be negative or have an exponent. They must be under a trillion, with at most 18 decimal places and no thousands separators. Any other puts its row in doubt.
-- Headings ignore case, and cells ignore the spaces around them. Ids, sections, factors and units are otherwise compared exactly.
+- A table can't be read if a column that it uses is there twice. Headings ignore case, and cells ignore the spaces around them. Ids, sections, factors and units are otherwise compared exactly.
 - A row in doubt is left out of the figures, and so shows as a removal. Movement doesn't reopen a section while it's unclear.
 - A row with no section, and a .csv file that isn't a table, get a warning and aren't counted.
 - A section relies on each file that has given it a row or a factor since it was signed. A new file that repeats a source's rows is taken for a draft, and isn't relied on.
 - A source is found under a new name if that file has more than half of the row ids or factor names that it had at the last check, or under its old name if it has any. Otherwise it's lost, so emptying a file loses it. If two sources fit one file, the closer fit gets it.
+- A source that's found under a new name is still lost to a section if no file has any of the rows that it gave that section, or any of the factors that it gave the signed rows.
 - Names that begin with a dot, end in ~ or look like #name# are ignored, and links inside sources/ aren't followed. Renaming a source to such a name loses it.
 - While the file at a source's path can't be read, its sections are unclear, and no copy stands in for it.
 - A missing source leaves its sections unclear, and not yet reopened, while a file that's damaged or being written shows one of its rows, or a new file is being written and has no rows yet.
-- A file that no section relies on and that can't be read gets a warning, and `status` exits with 1. While any file can't be read, `sign` needs `--seen`.
+- A file that's damaged or being written puts a section in doubt if it shows one of that section's rows or a factor that they name, even if the section doesn't rely on it.
+- A damaged row gives no figure, but still shows which row it is. With too many or too few cells it's counted from both ends, and if it isn't UTF-8 it's taken for Latin-1. A last line that's cut off shows nothing.
+- Any file that can't be read gets a warning, and `status` exits with 1. While any file can't be read, `sign` needs `--seen`.
 - Only what a check sees is recorded. A file that's removed and put back between two checks reopens nothing.
 - Each sign-off's rows stay in audit/sign-offs/, even after a later one. If the ledger or a current sign-off is missing or can't be read, commands fail and don't start afresh.
 - If a check fails after the watcher has started, as on a full disk, it says so and tries again every 5 seconds.
