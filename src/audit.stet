@@ -294,9 +294,7 @@ spec fn has_noted(known: Catalog, found: [Finding], files: [Present]) -> Bool {
 fn note_sources(edit known: Catalog, found: [Finding], files: [Present]) {
   claim known.only_adds_to(old known, files) and has_noted(known, found, files)
 
-  for done, finding in found {
-    invariant has_noted(known, found[..done], files)
-
+  for finding in found {
     if finding.state is not :unsigned { known.rely(finding.section, finding.rows, files) }
   }
 }

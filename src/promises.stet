@@ -116,8 +116,6 @@ proof fn keys_carry_over(from: [Table], to: [Table], files: [Present], new_files
   } by {
     if to.find_where(other => has_rows_of(from[at], other) and has_rows_of(other, from[at]))
         is some(index) {
-      prove every key: Key { holds(from[at], key) == holds(to[index], key) }
-
       prove new_files[index].keys == files[at].keys
     }
   }
