@@ -5,6 +5,7 @@
 - **How large is "large enough to matter"?** Here it's 5% of the reviewed figure, unless the auditor gives a percentage or a mass at sign-off.
 - **Is a file lost if it's merged into another source file?** Here it is, even if all its rows survive, since the spec says that losing a file always reopens.
 - **Is a source lost if it's renamed and can't be opened, as when its permissions forbid it?** Nothing shows which file it has become, so here it is.
+- **Is a source lost if it's renamed to an ignored name, such as .fuel.csv or fuel.csv~?** Here it is, although renaming should reopen nothing, since that's also how a file goes into a wastebasket.
 - **Should data that's left out make `status` exit with 1?** A new row with no section, or a new .csv file with semicolons, UTF-16 or a misspelled heading, only gets a warning, however large it is. It isn't in the worklist, and the exit code can be 0. A linked folder, or such a file under another ending, gets no warning. Counting them would also flag every total line and unrelated CSV file.
 - **Is a source lost if its first row is no longer the headings?** Here it is, as after a plain `sort` of the whole file or a save with semicolons. It could be unclear until it's mended instead.
 - **How long may an unreadable file put off a loss?** Here there's no limit. A damaged backup, or an empty lock file that's held open, may be the missing source under a new name, so its sections stay unclear. If the source comes back first, they're reviewed again, and the history shows nothing. A limit would let a stalled upload cost a sign-off.
