@@ -1,4 +1,5 @@
 // These tests run the real main on a simulated machine.
+import file_details
 import server/scenarios {
   CommandResult, HostProcess, becomes_true, main_host, start_command, wait, check_all_or_nothing,
   check_concurrent, read_file, remove_file, run_command, write_file,
@@ -7,6 +8,7 @@ import ./helpers { activity_header, factor_header }
 
 const fuel = "1,Fleet,1000,L,diesel\n2,Fleet,200,L,diesel\n1,Boiler,400,L,diesel\n"
 const factors = "diesel,L,2.5\ngrid,kWh,0.2\n"
+const worklist_header = "\u{feff}section,state,moved_g,reviewed_g,now_g,why\r\n"
 
 fn write_fuel(rows: Str) { write_file("sources/fuel.csv", activity_header + rows) }
 fn write_factors(rows: Str) { write_file("sources/factors.csv", factor_header + rows) }
@@ -317,17 +319,75 @@ test "an edit between the look and the sign-off isn't signed unseen" with scenar
 
 test "the worklist is kept up to date, and can't run a client's formula" with scenarios {
   with_signed_client(() => {
-    header = "\u{feff}section,state,moved_g,reviewed_g,now_g,why\r\n"
-    expect read_file("audit/worklist.csv") == header
+    expect read_file("audit/worklist.csv") == worklist_header
     write_fuel(fuel + "3,Fleet,-100,L,diesel\n1,=A1,1,L,diesel\n")
     write_file("sources/new", concat([activity_header, [0xff]]))
     _ = run_command("status")
     expect read_file("audit/worklist.csv")
-      == header
+      == worklist_header
         + "Fleet,reopened,250000,3000000,2750000,the changes reached 5%\r\n"
         + `"'=A1","unsigned","","","2500",""`
         + "\r\n"
         + ",unread,,,,new can't be read: it isn't UTF-8\r\n"
+  })
+}
+
+const fleet_rows = "1,Fleet,1000,L,diesel\n2,Fleet,200,L,diesel\n"
+const fleet_is_signed = CommandResult { stdout: "Fleet is signed at 3,000.000 kg\n" }
+const fleet_is_reviewed = """
+  SECTION  STATE     MOVED kg  REOPENS AT  REVIEWED kg     NOW kg  WHY
+  Fleet    reviewed     0.000     150.000    3,000.000  3,000.000
+  """
+const no_section = "the row has no section, so it isn't counted"
+const not_a_table = "isn't used: it isn't a plain file with the columns id, section, quantity and factor, or factor and kg_co2e_per_unit"
+
+fn with_signed_fleet(scene: fn()) {
+  scenarios.run(main, autostart: false, () => {
+    write_fuel(fleet_rows)
+    write_factors("diesel,L,2.5\n")
+    expect run_command("sign Fleet --by Ann") == fleet_is_signed
+    scene()
+  })
+}
+
+fn write_link(name: Str, target: Path) {
+  main_host().run_function(() => {
+    file_details.make_symlink(target, "sources/{name}") catch e { panic("{e}") }
+  })
+}
+
+test "a row with no section, or a file with semicolons, is on the list and doesn't stop a sign-off"
+    with scenarios {
+  with_signed_fleet(() => {
+    (march, warning) = each(
+      (activity_header + "3,,99999,L,diesel\n", "march.csv:2: {no_section}"),
+      ("id;section;quantity;unit;factor\n3;Fleet;99999;L;diesel\n", "march.csv {not_a_table}"),
+    )
+    write_file("sources/march.csv", march)
+    expect run_command("status")
+      == CommandResult { exit_code: 1, stdout: "{fleet_is_reviewed}\nwarning: {warning}\n" }
+    expect run_command("sign Fleet --by Ann") == fleet_is_signed
+    expect read_file("audit/worklist.csv") == worklist_header + ",left out,,,,\"{warning}\"\r\n"
+  })
+}
+
+test "a linked folder is on the list" with scenarios {
+  with_signed_fleet(() => {
+    write_file("elsewhere/march.csv", activity_header + "3,Fleet,99999,L,diesel\n")
+    write_link("2026", "../elsewhere")
+    warning = "2026 isn't used: links aren't followed"
+    expect run_command("status")
+      == CommandResult { exit_code: 1, stdout: "{fleet_is_reviewed}\nwarning: {warning}\n" }
+    expect read_file("audit/worklist.csv") == worklist_header + ",left out,,,,{warning}\r\n"
+  })
+}
+
+test "a total line gets only a warning" with scenarios {
+  with_signed_fleet(() => {
+    write_fuel("2,Fleet,200,L,diesel\n1,Fleet,1000,L,diesel\nTotal,,1200,,\n")
+    expect run_command("status")
+      == CommandResult { stdout: "{fleet_is_reviewed}\nwarning: fuel.csv:4: {no_section}\n" }
+    expect read_file("audit/worklist.csv") == worklist_header
   })
 }
 
