@@ -6,7 +6,6 @@
 - **Is a file lost if it's merged into another source file?** Here it is, even if all its rows survive, since the spec says that losing a file always reopens.
 - **Is a source lost if it's renamed and can't be opened, as when its permissions forbid it?** Nothing shows which file it has become, so here it is.
 - **Is a source lost if it's renamed to an ignored name, such as .fuel.csv or fuel.csv~?** Here it is, although renaming should reopen nothing, since that's also how a file goes into a wastebasket.
-- **Should data that's left out make `status` exit with 1?** A new row with no section, or a new .csv file with semicolons, UTF-16 or a misspelled heading, only gets a warning, however large it is. It isn't in the worklist, and the exit code can be 0. A linked folder, or such a file under another ending, gets no warning. Counting them would also flag every total line and unrelated CSV file.
 - **Is a source lost if its first row is no longer the headings?** Here it is, as after a plain `sort` of the whole file or a save with semicolons. It could be unclear until it's mended instead.
 - **How long may an unreadable file put off a loss?** Here there's no limit. A damaged backup, or an empty lock file that's held open, may be the missing source under a new name, so its sections stay unclear. If the source comes back first, they're reviewed again, and the history shows nothing. A limit would let a stalled upload cost a sign-off.
 - **Is a draft a source?** Here it isn't, so that it can replace its original. A new file that repeats even one of a source's ids or factor names can give a signed section rows, and then be removed without counting as a loss.
@@ -21,6 +20,7 @@
 5. A section never shows as reviewed while one of its rows or files can't be read, and only a sign-off closes a reopened one.
 6. A file that's still being written is never taken for the client's evidence.
 7. A sign-off is never lost or half saved, and the client's files are never changed.
+8. `status` never exits with 0 while anything is left out, and all of it is in the worklist.
 
 ## Other rules
 - A row's emissions are rounded to whole grams, with halves away from zero, and a total is the sum of those.
@@ -32,7 +32,8 @@
 - Numbers may be negative or have an exponent. They must be under a trillion, with at most 18 decimal places and no thousands separators. Any other puts its row in doubt.
 - A table can't be read if a column that it uses is there twice. Headings ignore case, and cells ignore the spaces around them. Ids, sections, factors and units are otherwise compared exactly.
 - A row in doubt is left out of the figures, and so shows as a removal. Movement doesn't reopen a section while it's unclear.
-- A row with no section, and a .csv file that isn't a table, get a warning and aren't counted.
+- What's left out comes after the unread files in the worklist, in the warnings' order. A pipe or a device whose name ends in .csv is left out too, since it can't be seen to be blank.
+- White space includes Unicode's spaces, and a file with a UTF-16 or UTF-32 byte order mark can be blank.
 - A section relies on each file that has given it a row or a factor since it was signed. A new file that repeats a source's rows is taken for a draft, and isn't relied on.
 - A source is found under a new name if that file has more than half of the row ids or factor names that it had at the last check, or under its old name if it has any. Otherwise it's lost, so emptying a file loses it. If two sources fit one file, the closer fit gets it.
 - A source that's found under a new name is still lost to a section if no file has any of the rows that it gave that section, or any of the factors that it gave the signed rows.

@@ -8,6 +8,7 @@ import ./findings { Finding, Reopening, Signature, Signed }
 import ./folder { Reading, Unread }
 import ./losses
 import ./review { Threshold }
+import ./warnings { Warning }
 
 pub type Outcome =
   | signed(signature: Signature, grams: i128)
@@ -22,12 +23,17 @@ pub data Audit {
 }
 
 // `findings` is ranked.
-pub data Report { findings: List<Finding>, unread: List<Unread>, warnings: List<Text> }
+pub data Report { findings: List<Finding>, unread: List<Unread>, warnings: List<Warning> }
 
 pub fn Report.is_clear(self) -> Bool {
-  claim result == (@unread.size == 0 and every finding in @findings { finding.state == :reviewed })
+  claim result
+    == (@unread.size == 0
+      and (every warning in @warnings { not warning.is_left_out() })
+      and every finding in @findings { finding.state == :reviewed })
 
-  @unread.is_empty() and not @findings.any(finding => finding.state.needs_look)
+  @unread.is_empty()
+    and not @warnings.any(warning => warning.is_left_out())
+    and not @findings.any(finding => finding.state.needs_look)
 }
 
 pub fn Report.finding(self, section: Str) -> read Finding {

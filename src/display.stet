@@ -75,6 +75,11 @@ pub fn worklist(report: Report) -> Text {
     sheet.write_row(["", "unread", "", "", "", printf.replace_control_chars("{file}")])
   }
 
+  for warning in report.warnings {
+    if not warning.is_left_out() { continue }
+    sheet.write_row(["", "left out", "", "", "", printf.replace_control_chars("{warning}")])
+  }
+
   "\u{feff}{sheet.take_text()}"
 }
 

@@ -4,6 +4,7 @@ import json { Json }
 import sha256
 import ./numbers { Number, RowGrams }
 import ./tables { ActivityRow, FactorRow, Key, Table }
+import ./warnings { Warning }
 
 pub data Place { path: Text, line: Int }
 
@@ -63,7 +64,7 @@ pub fn fingerprint(rows: [Row]) -> Text {
 pub data Section { rows: List<Row> = [], doubts: List<Text> = [] }
 
 // `warnings` has the problems that belong to no section.
-pub data Figures { sections: Map<Text, Section> = Map(), warnings: List<Text> = [] }
+pub data Figures { sections: Map<Text, Section> = Map(), warnings: List<Warning> = [] }
 
 const no_rows = Section {}
 
@@ -171,7 +172,7 @@ fn collect(sources: [Table]) -> Figures {
 
       place = Place { path: source.path, line: activity.line }
       if activity.section.is_empty() {
-        figures.warnings.push("{place}: the row has no section, so it isn't counted")
+        figures.warnings.push(:no_section(place.path, place.line, not activity.factor.is_empty()))
         continue
       }
 

@@ -46,8 +46,8 @@ test "neither of two rows with one name is chosen" {
 }
 
 test "a row with no section is reported" {
-  expect figures_of("Total,,99,,")
-    == Figures { warnings: ["fuel:2: the row has no section, so it isn't counted"] }
+  expect figures_of("Total,,99,,") == Figures { warnings: [:no_section("fuel", 2, false)] }
+  expect figures_of("1,,99,L,coal") == Figures { warnings: [:no_section("fuel", 2, true)] }
 }
 
 test "a fingerprint changes with each part of a row, apart from where it is" {

@@ -3,6 +3,7 @@ import io
 import system
 import tasks
 import ./tables { Key, Table }
+import ./warnings { Warning }
 
 pub type Obstacle = being_written | failed(Text)
 
@@ -25,7 +26,11 @@ pub Unread is Shown {
 }
 
 // `warnings` names the files that look like evidence, but aren't used.
-pub data Reading { tables: List<Table> = [], unread: List<Unread> = [], warnings: List<Text> = [] }
+pub data Reading {
+  tables: List<Table> = [],
+  unread: List<Unread> = [],
+  warnings: List<Warning> = [],
+}
 
 const attempts = 3
 const header_bytes = 1 << 16  // How much of a file is read to see whether it's a table.
@@ -74,17 +79,24 @@ fn list() -> Listing {
 fn failure(path: Str, e: io.Error) -> Unread { Unread { path, obstacle: :failed("{e.reason}") } }
 
 // What one look at a file found.
-type Look = table(Table) | blocked(Obstacle, legible: Set<Key>) | no_header | other_file
+type Look =
+  | table(Table)
+  | blocked(Obstacle, legible: Set<Key>)
+  | link
+  | no_header(is_blank: Bool)  // It could still become a table.
+  | other_file(is_blank: Bool)
 
 fn read_once(settle: Duration, expected: Set<Text>) -> Reading {
   before = list()
   if tasks.sleep(settle) is not :woke { fail io.error("sources", :canceled) }
   var looks = Map<Text, Look>()
   for path, stat in before.files {
-    looks[path] = if stat.kind is :file {
-      look(path, expected.has(path)) catch e { Look.blocked(failure(path, e).obstacle, Set()) }
-    } else {
-      :no_header
+    looks[path] = match stat.kind {
+      :file => look(path, expected.has(path)) catch e {
+        Look.blocked(failure(path, e).obstacle, Set())
+      }
+      :link => :link
+      else => :no_header(is_blank: false)
     }
   }
 
@@ -110,8 +122,8 @@ fn unsettled(take found: Look) -> Look {
   match take found {
     :table(so_far) => :blocked(:being_written, so_far.keys())
     :blocked(_, legible) => :blocked(:being_written, legible)
-    :no_header => :blocked(:being_written, Set())
-    :other_file => :other_file
+    :link | :no_header(_) => :blocked(:being_written, Set())
+    :other_file(is_blank) => :other_file(is_blank)
   }
 }
 
@@ -119,10 +131,9 @@ fn Reading.add(edit self, path: Str, take found: Look) {
   match take found {
     :table(source) => @tables.push(source)
     :blocked(obstacle, legible) => @unread.push(Unread { path, obstacle, legible })
-    :no_header | :other_file => if path.lower_ascii().ends_with(".csv") {
-      @warnings.push(
-        "{path} isn't used: it isn't a plain file with the columns {tables.expected_columns}"
-      )
+    :link => @warnings.push(:link(path))
+    :no_header(is_blank) | :other_file(is_blank) => if path.lower_ascii().ends_with(".csv") {
+      @warnings.push(:not_a_table(path, is_blank))
     }
   }
 }
@@ -132,9 +143,11 @@ fn look(path: Str, is_expected: Bool) -> Look {
   var start = List.filled(header_bytes, u8(0))
   start.truncate(top.open(path).read_at(0, edit start))
   is_table = tables.kind_of(start) is not none
-  if not is_table and not is_expected and start.has('\n') { return :other_file }
+  is_blank = (tables.is_blank(start) or tables.is_blank(start.trim_partial_char()))
+    and tables.is_blank(top.read(path))
+  if not is_table and not is_expected and start.has('\n') { return :other_file(is_blank) }
 
-  found = if is_table { parsed(path, top.read(path)) } else { Look.no_header }
+  found = if is_table { parsed(path, top.read(path)) } else { Look.no_header(is_blank) }
 
   // A writer that has paused leaves the size and the time alone, but Linux knows that it's there.
   // It only tells the file's owner or root, so for anyone else the wait has to do.
@@ -143,5 +156,5 @@ fn look(path: Str, is_expected: Bool) -> Look {
 
 fn parsed(path: Str, contents: [u8]) -> Look {
   source = tables.parse(path, contents) catch e { return :blocked(:failed(e.reason), e.legible) }
-  if source is some(whole) { :table(whole) } else { :no_header }
+  if source is some(whole) { :table(whole) } else { :no_header(tables.is_blank(contents)) }
 }

@@ -28,8 +28,7 @@ test "a CSV file that isn't a table, or is a link, gets a warning" {
   file_details.make_symlink("real", "sources/link.csv")
   reading = read_settled(1s)
   expect paths(reading) == ["real"]
-  expect reading.warnings.map(warning => Text(warning.cut(':').0))
-    == ["link.csv isn't used", "typo.CSV isn't used"]
+  expect reading.warnings == [:link("link.csv"), :not_a_table("typo.CSV", is_blank: false)]
 }
 
 test "a file that can't be read doesn't stop the others" {

@@ -81,6 +81,26 @@ pub fn kind_of(start: [u8]) -> Kind? {
   none
 }
 
+// Says whether a file has nothing but white space and a byte order mark, in the encoding that the
+// mark gives.
+pub fn is_blank(contents: [u8]) -> Bool {
+  if contents.utf8() is some(text) { return text.is_blank() }
+  is_blank_in(contents, 2, at => contents.le16(at).map(unit => u32(unit)))
+    or is_blank_in(contents, 2, at => contents.be16(at).map(unit => u32(unit)))
+    or is_blank_in(contents, 4, at => contents.le32(at))
+    or is_blank_in(contents, 4, at => contents.be32(at))
+}
+
+fn is_blank_in(contents: [u8], width: Int, unit_at: fn(Int) -> u32?) -> Bool {
+  if unit_at(0) != 0xfeff { return false }
+  for at in width..contents.size by width {
+    unit = unit_at(at) else return false
+    if not (Char.of(unit) is some(char) and char.is_space()) { return false }
+  }
+
+  true
+}
+
 // Returns none if the file isn't a table.
 pub fn parse(path: Str, contents: [u8]) -> Table? {
   kind = try kind_of(contents)

@@ -25,7 +25,14 @@ mkfifo client/pipe.csv
 ln -s fuel.csv client/link.csv
 expect 1 '^Fleet +unsigned .* 3,000.000$' status
 expect 1 "pipe.csv isn't used" status
+expect 1 "link.csv isn't used: links aren't followed" status
 expect 0 'signed at 3,000.000 kg' sign Fleet --by Ann
+
+# They're left out until they're set aside.
+expect 1 '^Fleet +reviewed ' status
+test "$(grep -cE '^,left out,,,,"?(link|pipe)\.csv ' audit/worklist.csv)" = 2
+mv client/pipe.csv client/.pipe.csv
+mv client/link.csv client/link.csv~
 
 mkdir client/2026
 (head -1 client/fuel.csv; tail -n +2 client/fuel.csv | sort -r) > client/2026/sorted
