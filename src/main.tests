@@ -476,6 +476,92 @@ test "status is clear only if nothing is left out, and the worklist has all that
   with_signed_fleet(() => check_additions(additions, has_torn_file))
 }
 
+const no_headings = "can't be read: its first row isn't the headings"
+
+test "a slip in the headings leaves a section unclear, until it's mended" with scenarios {
+  with_signed_fleet(() => {
+    whole = activity_header + fleet_rows
+    write_file(
+      "sources/fuel.csv",
+      each(
+        fleet_rows + activity_header,
+        whole.replace("quantity", "qty"),
+        "Fuel in 2026\n{whole}",
+        whole.replace(",", ";"),
+      ),
+    )
+    expected = """
+      SECTION  STATE     MOVED kg  REOPENS AT  REVIEWED kg  NOW kg  WHY
+      Fleet    unclear  3,000.000     150.000    3,000.000   0.000  fuel.csv {no_headings}
+      warning: fuel.csv {no_headings}
+      """
+    expect run_command("status") == CommandResult { exit_code: 1, stdout: "{expected}\n" }
+    expect read_file("audit/worklist.csv")
+      == worklist_header
+        + "Fleet,unclear,3000000,3000000,0,fuel.csv {no_headings}\r\n"
+        + ",unread,,,,fuel.csv {no_headings}\r\n"
+    expect run_command("sign Fleet --by Ann") == CommandResult {
+      exit_code: 1,
+      stderr: "evidence: Fleet isn't signed: fuel.csv {no_headings}\n",
+    }
+
+    write_fuel(fleet_rows)
+    write_file("sources/factors.csv", "factor,unit,kgCO2e\ndiesel,L,2.5\n")
+    expected_next = """
+      SECTION  STATE     MOVED kg  REOPENS AT  REVIEWED kg  NOW kg  WHY
+      Fleet    unclear  3,000.000     150.000    3,000.000   0.000  factors.csv {no_headings}; and 2 more
+      warning: factors.csv {no_headings}
+      """
+    expect run_command("status") == CommandResult { exit_code: 1, stdout: "{expected_next}\n" }
+
+    write_factors("diesel,L,2.5\n")
+    expect run_command("status") == CommandResult { stdout: "{fleet_is_reviewed}\n" }
+  })
+}
+
+test "a source that's emptied is lost, whether or not it had lost its headings" with scenarios {
+  with_signed_fleet(() => {
+    if each(false, true) {
+      write_file("sources/fuel.csv", fleet_rows + activity_header)
+      expect states() == "Fleet unclear"
+    }
+
+    write_file("sources/fuel.csv", each("\n", "", "\u{feff} \r\n"))
+    write_file("sources/march.csv", activity_header)
+    expected = """
+      SECTION  STATE      MOVED kg  REOPENS AT  REVIEWED kg  NOW kg  WHY
+      Fleet    reopened  3,000.000     150.000    3,000.000   0.000  fuel.csv was lost
+      warning: fuel.csv {not_a_table}
+      """
+    expect run_command("status") == CommandResult { exit_code: 1, stdout: "{expected}\n" }
+  })
+}
+
+test "a source is lost if it's renamed as it loses its headings, or a link takes its place"
+    with scenarios {
+  with_signed_fleet(() => {
+    remove_file("sources/fuel.csv")
+    write_file("sources/final.csv", fleet_rows + activity_header)
+    if each(false, true) { write_link("fuel.csv", "final.csv") }
+    expect run_command("explain Fleet").stdout
+      .starts_with("Fleet is reopened\n  fuel.csv was lost\n")
+  })
+}
+
+test "a source that's found under another name leaves its old name to any other file"
+    with scenarios {
+  with_signed_fleet(() => {
+    write_file("sources/final.csv", activity_header + fleet_rows)
+    write_file("sources/fuel.csv", each("See final.csv\n", fleet_rows + activity_header))
+    expect run_command("status") == CommandResult {
+      exit_code: 1,
+      stdout: "{fleet_is_reviewed}\nwarning: fuel.csv {not_a_table}\n",
+    }
+
+    expect run_command("sign Fleet --by Ann") == fleet_is_signed
+  })
+}
+
 test "history lists each sign-off and reopening once" with scenarios {
   with_client(() => {
     _ = run_command("sign Office --by Ann")
