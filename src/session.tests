@@ -1,6 +1,7 @@
 // Plays a client and an auditor at random, through real files and saved records, and compares each
 // check with a plain model. The model knows which file is which, where the program has to guess.
 import io
+import random
 import system { FakeDisk }
 import ./helpers { activity_header, factor_header }
 import ./review { State }
@@ -10,7 +11,8 @@ with Fs, Disk, FileInfo, FileControl = FakeDisk.new()
 type File = fuel | power | factors
 type Part = fleet | office
 type Factor = diesel | grid
-type Condition = whole | damaged | gone
+type Slip = sorted | title | misspelled | semicolons
+type Condition = whole | damaged | slipped(Slip) | blank | gone
 
 // The model's rows stay in their files and sections, and only their figures change.
 table Line | file: File | part: Part | factor: Factor {
@@ -27,6 +29,8 @@ type Step =
   | rename(File)
   | swap_names(File, File)
   | damage(File)
+  | slip(File, Slip)
+  | empty(File)
   | remove(File)
   | restore(File)
   | sign(Part, percent: Percent)
@@ -34,7 +38,13 @@ type Step =
 type Percent = Int where 0 <= it <= 100
 type Steps = List<Step> where it.size <= 12
 
-data ModelFile { name: Text, is_reversed: Bool = false, condition: Condition = :whole }
+data ModelFile {
+  name: Text,
+  known_as: Text = "",  // its name when it was last whole
+  is_reversed: Bool = false,
+  condition: Condition = :whole,
+}
+
 data Priced { quantity: Int, grams_per_unit: Int }
 
 data ModelSignOff {
@@ -52,8 +62,26 @@ data Model {
   signed: Map<Part, ModelSignOff> = Map(),
 }
 
+// A file with a slip in its headings counts as damaged if it has a source's name, and else as gone.
 fn Model.is_now(self, file: File, condition: Condition) -> Bool {
-  @files[file].condition == condition
+  has_source_name = @signed.any((_, signed) => {
+    signed.files.any(source => @files[source].known_as == @files[file].name)
+  })
+
+  condition == match @files[file].condition {
+    :slipped(_) if has_source_name => Condition.damaged
+    :slipped(_) | :blank => :gone
+    else => @files[file].condition
+  }
+}
+
+fn with_slip(header: Str, rows: Str, slip: Slip) -> Text {
+  match slip {
+    :sorted => rows + header
+    :title => "Figures for 2026\n{header}{rows}"
+    :misspelled => header.replace("quantity", "qty").replace("kg_co2e_per_unit", "kg") + rows
+    :semicolons => (header + rows).replace(",", ";")
+  }
 }
 
 fn Model.write(self) {
@@ -61,7 +89,7 @@ fn Model.write(self) {
     if path.starts_with("sources/") { _ = Fs.files.swap_remove(path) }
   }
 
-  for file, ModelFile { name, is_reversed, condition } in @files {
+  for file, ModelFile { name, is_reversed, condition, .. } in @files {
     if condition == :gone { continue }
     var lines: List<Text> = if file == :factors {
       @grams_per_unit.map((factor, grams) => "{factor.name},L,{grams}e-3\n")
@@ -74,7 +102,13 @@ fn Model.write(self) {
     if condition == :damaged { lines.push("torn\n") }
     if is_reversed { lines.reverse() }
     header = if file == :factors { factor_header } else { activity_header }
-    Fs.files["sources/{name}"] = concat([header, lines.join("")])
+    text: Text = match condition {
+      :slipped(slip) => with_slip(header, lines.join(""), slip)
+      :blank => "\r\n"
+      else => header + lines.join("")
+    }
+
+    Fs.files["sources/{name}"] = text.into_bytes()
   }
 }
 
@@ -112,6 +146,10 @@ fn model_movement(before: Map<Line, Priced>, after: Map<Line, Priced>) -> Int {
 
 // Returns the section's state and movement, or none if it has no rows and was never signed.
 fn Model.check(edit self, part: Part) -> (State, Int)? {
+  for _, edit file in @files {
+    if file.condition == :whole { file.known_as = file.name }
+  }
+
   rows = @rows(part)
   var signed = @signed.get(part)
     else return if @lines(part).is_empty() { none } else { (:unsigned, 0) }
@@ -161,12 +199,14 @@ fn Model.play(edit self, step: Step) {
     :rename(file) => @files[file].name += "2"
     :swap_names(a, b) => {
       // A damaged file that takes a source's name makes that source's sections unclear too.
-      if @is_now(a, :damaged) or @is_now(b, :damaged) { return }
+      if [a, b].any(file => @files[file].condition is :damaged | :slipped(_)) { return }
       name = @files[a].name
       @files[a].name = @files[b].name
       @files[b].name = name
     }
     :damage(file) => @files[file].condition = :damaged
+    :slip(file, slip) => @files[file].condition = :slipped(slip)
+    :empty(file) => @files[file].condition = :blank
     :remove(file) => @files[file].condition = :gone
     :restore(file) => @files[file].condition = :whole
     :sign(part, percent) => @sign(part, percent)
@@ -185,6 +225,53 @@ test "every check agrees with a plain model" (steps: Steps) {
       expect found.map(finding => (finding.state, Int(finding.movement()))) == model.check(part)
     }
   }
+}
+
+fn put(name: Str, header: Str, rows: [Text]) {
+  Fs.files["sources/{name}"] = concat([header, rows.join("")])
+}
+
+// What else the client may do at the time of a sort, none of which reopens anything by itself.
+type Meanwhile = nothing | stale_copy | partial_copy | other_rows_copied | row_moved_in
+
+test "no order of a source's rows and headings reopens a section" (seeds: List<u8>) {
+  meanwhile = each(Meanwhile.all)
+  fleet: List<Text> = ["1,fleet,100,L,diesel\n", "2,fleet,100,L,diesel\n"]
+  depot: List<Text> = ["1,depot,1,L,diesel\n", "2,depot,1,L,diesel\n", "3,depot,1,L,diesel\n"]
+  office: List<Text> = ["1,office,100,L,diesel\n", "2,office,100,L,diesel\n"]
+  var rows = fleet + depot
+  put("fuel", activity_header, rows)
+  put("power", activity_header, office)
+  put("factors", factor_header, ["diesel,L,2\n"])
+  for section in ["fleet", "office"] {
+    var current = begin(1s)
+    _ = current.sign(section, "Ann", none, none)
+  }
+
+  match meanwhile {
+    :nothing => {}
+    :stale_copy => put("copy", activity_header, rows.map(row => row.replace("100", "50")))
+    :partial_copy => put("copy", activity_header, rows[1..])
+    :other_rows_copied => put("copy", activity_header, depot)
+    :row_moved_in => {
+      put("power", activity_header, office[..1])
+      rows.push(office[1])
+    }
+  }
+
+  // A spreadsheet's byte order mark is sorted along with the headings.
+  var lines = rows + ["{each("", "\u{feff}")}{activity_header}"]
+  for seed in seeds.first_items(3) {
+    var rng = random.new(seed)
+    rng.shuffle(edit lines)
+    put("fuel", "", lines)
+    expect check(1s).findings.all(finding => finding.state != :reopened)
+  }
+
+  put("fuel", activity_header, rows)
+  _ = Fs.files.swap_remove("sources/copy")
+  report = check(1s)
+  expect ["fleet", "office"].all(section => report.finding(section).state == :reviewed)
 }
 
 // Signs the fleet, and checks it while a writer has left these contents in one of its sources.
