@@ -1,12 +1,12 @@
 # Notes
 
 ## Open questions
+- **Is a source lost if it loses its headings, and is renamed later, before they're mended?** Here it is, just as if both had happened at once, since a file with no headings is only known by its path.
 - **Does a reopened section close again if the client undoes the change?** The spec doesn't say. Here it doesn't: only a new sign-off closes it.
 - **How large is "large enough to matter"?** Here it's 5% of the reviewed figure, unless the auditor gives a percentage or a mass at sign-off.
 - **Is a file lost if it's merged into another source file?** Here it is, even if all its rows survive, since the spec says that losing a file always reopens.
 - **Is a source lost if it's renamed and can't be opened, as when its permissions forbid it?** Nothing shows which file it has become, so here it is.
 - **Is a source lost if it's renamed to an ignored name, such as .fuel.csv or fuel.csv~?** Here it is, although renaming should reopen nothing, since that's also how a file goes into a wastebasket.
-- **Is a source lost if its first row is no longer the headings?** Here it is, as after a plain `sort` of the whole file or a save with semicolons. It could be unclear until it's mended instead.
 - **How long may an unreadable file put off a loss?** Here there's no limit. A damaged backup, or an empty lock file that's held open, may be the missing source under a new name, so its sections stay unclear. If the source comes back first, they're reviewed again, and the history shows nothing. A limit would let a stalled upload cost a sign-off.
 - **Is a draft a source?** Here it isn't, so that it can replace its original. A new file that repeats even one of a source's ids or factor names can give a signed section rows, and then be removed without counting as a loss.
 - **Should a large change reopen a section that's unclear?** Here it doesn't, since a row that can't be read looks like a removal. The section is on the list, but if the change is undone before the row is mended, the history shows nothing.
@@ -15,8 +15,8 @@
 ## What must always hold
 1. The explained parts add up exactly to the change in a section's total, in whole grams.
 2. An increase never hides a decrease. Both count toward reopening, and small edits add up from the sign-off.
-3. Sorting rows or renaming a file reopens nothing.
-4. Losing a source file always reopens the sections that rely on it.
+3. Sorting rows or renaming a file reopens nothing. While a source keeps its name, that goes for any order, headings included.
+4. Losing a source file, as by deleting or emptying it, always reopens the sections that rely on it.
 5. A section never shows as reviewed while one of its rows or files can't be read, and only a sign-off closes a reopened one.
 6. A file that's still being written is never taken for the client's evidence.
 7. A sign-off is never lost or half saved, and the client's files are never changed.
@@ -39,9 +39,11 @@
 - A source that's found under a new name is still lost to a section if no file has any of the rows that it gave that section, or any of the factors that it gave the signed rows.
 - Names that begin with a dot, end in ~ or look like #name# are ignored, and links inside sources/ aren't followed. Renaming a source to such a name loses it.
 - While the file at a source's path can't be read, its sections are unclear, and no copy stands in for it.
+- A file with no headings at a source's path is that source, unless the source is found under another name. One that's lost to any of its sections isn't found. If the file still has some of its rows, and the headings in a later row, another file stands in for it only if all its sections are then reviewed, so that a stale copy can't turn a sort into a reopening.
 - A missing source leaves its sections unclear, and not yet reopened, while a file that's damaged or being written shows one of its rows, or a new file is being written and has no rows yet.
 - A file that's damaged or being written puts a section in doubt if it shows one of that section's rows or a factor that they name, even if the section doesn't rely on it.
 - A damaged row gives no figure, but still shows which row it is. With too many or too few cells it's counted from both ends, and if it isn't UTF-8 it's taken for Latin-1. A last line that's cut off shows nothing.
+- A source that has lost its headings counts as damaged. Its rows are made out from whichever row has the most column names, with commas or else semicolons.
 - Any file that can't be read gets a warning, and `status` exits with 1. While any file can't be read, `sign` needs `--seen`.
 - Only what a check sees is recorded. A file that's removed and put back between two checks reopens nothing.
 - Each sign-off's rows stay in audit/sign-offs/, even after a later one. If the ledger or a current sign-off is missing or can't be read, commands fail and don't start afresh.

@@ -8,6 +8,7 @@ import ./findings { Finding, Reopening, Signature, Signed }
 import ./folder { Reading, Unread }
 import ./losses
 import ./review { Threshold }
+import ./tables { Key }
 import ./warnings { Warning }
 
 pub type Outcome =
@@ -39,6 +40,54 @@ pub fn Report.is_clear(self) -> Bool {
 pub fn Report.finding(self, section: Str) -> read Finding {
   @findings.first_where(finding => finding.section == section)
     else fail error.other("there's no section named {section}")
+}
+
+// Decides what each file is that's at a source's path and has no headings. Either it's that source,
+// and can't be read, or the source has moved away, and it's a file that isn't used.
+pub fn Audit.identify(self, take reading: Reading) -> Reading {
+  if not reading.unread.any(file => file.has_no_headings()) { return reading }
+  unmoved = @unmoved_sources(reading)
+  reading.unread.retain(file => not file.has_no_headings() or unmoved.has(file.path))
+  reading.warnings.retain(each => not (each is :not_a_table(path, _) and unmoved.has(path)))
+  reading
+}
+
+// Tries a check without the files that have no headings, and returns the paths of those that it
+// can't do without.
+fn Audit.unmoved_sources(self, reading: Reading) -> Set<Text> {
+  unread = reading.unread.filter(file => not file.has_no_headings())
+  var followed = @catalog
+  losses.track(edit followed, @signed, reading.tables.map(catalog.present), unread)
+  missing = followed.missing_paths()
+
+  var unmoved = Set<Text>(), sorted = Map<Text, Set<Key>>()
+  for file in reading.unread {
+    :no_headings(are_in_later_row) = file.obstacle else continue
+    if missing.has(file.path) {
+      unmoved.add(file.path)
+    } else if are_in_later_row {
+      sorted[file.path] = file.legible
+    }
+  }
+
+  // A source may only have been sorted, and what was found may be an old copy. That mustn't cost a
+  // sign-off, so the copy stands in for it only if all its sections are then reviewed.
+  if sorted.is_empty() { return unmoved }
+  found = assess_all(@signed, figures.work_out(reading.tables), followed.sources, unread)
+  listed = Set.of(found.filter_map(finding => if finding.state.needs_look {
+    finding.section
+  } else {
+    none
+  }))
+
+  for source in @catalog.sources {
+    keys = sorted.get(source.path) else continue
+    if keys.has_any(source.keys) and source.sections.any(name => listed.has(name)) {
+      unmoved.add(source.path)
+    }
+  }
+
+  unmoved
 }
 
 // Compares the files with the sign-offs, and records each section that has to be reopened.

@@ -30,9 +30,11 @@ pub fn present(source: Table) -> Present {
 
 pub data Catalog { sources: List<Source> = [] }
 
-// Where the sources were at the last check.
-pub fn Catalog.paths(self) -> Set<Text> {
-  Set.of(@sources.filter_map(source => if source.is_missing { none } else { source.path }))
+// Where each source was when it was last found.
+pub fn Catalog.paths(self) -> Set<Text> { Set.of(@sources.map(source => source.path)) }
+
+pub fn Catalog.missing_paths(self) -> Set<Text> {
+  Set.of(@sources.filter_map(source => if source.is_missing { source.path } else { none }))
 }
 
 // The source isn't missing, and no other that's still there has just the same keys.

@@ -5,7 +5,10 @@ import tasks
 import ./tables { Key, Table }
 import ./warnings { Warning }
 
-pub type Obstacle = being_written | failed(Text)
+pub type Obstacle =
+  | being_written
+  | failed(Text)
+  | no_headings(are_in_later_row: Bool)  // It's where a source was, and isn't blank or a table.
 
 // A file or folder that may hold evidence, and couldn't be read. The path "" is sources/ itself.
 // Any rows that are `legible` give no figures, but they show which source it could be.
@@ -15,12 +18,15 @@ pub fn Unread.covers(self, path: Str) -> Bool {
   @path.is_empty() or path == @path or (path.starts_with(@path) and path.get(@path.size) == '/')
 }
 
+pub fn Unread.has_no_headings(self) -> Bool { @obstacle is :no_headings(_) }
+
 pub Unread is Shown {
   fn text(self) -> Text {
     name = if @path.is_empty() { "sources/" } else { @path }
     match @obstacle {
       :being_written => "{name} is being written"
       :failed(reason) => "{name} can't be read: {reason}"
+      :no_headings(_) => "{name} can't be read: its first row isn't the headings"
     }
   }
 }
@@ -46,7 +52,8 @@ pub fn is_ignored(path: Str) -> Bool {
 
 // Reads each table that has stayed the same for `settle`, and that nobody has open for writing. It
 // waits a little for the others, but not forever, or one busy file could hide changes to the rest.
-// A file at one of the `expected` paths is waited for even if it doesn't look like a table yet.
+// A file at one of the `expected` paths is waited for even if it doesn't look like a table yet. If
+// it has no headings, it's both unread and unused, until `Audit.identify` decides which.
 pub fn read_settled(settle: Duration, expected: Set<Text> = Set()) -> Reading {
   for _ in 1..attempts {
     reading = read_once(settle, expected)
@@ -130,12 +137,17 @@ fn unsettled(take found: Look) -> Look {
 fn Reading.add(edit self, path: Str, take found: Look) {
   match take found {
     :table(source) => @tables.push(source)
-    :blocked(obstacle, legible) => @unread.push(Unread { path, obstacle, legible })
-    :link => @warnings.push(:link(path))
-    :no_header(is_blank) | :other_file(is_blank) => if path.lower_ascii().ends_with(".csv") {
-      @warnings.push(:not_a_table(path, is_blank))
+    :blocked(obstacle, legible) => {
+      if obstacle is :no_headings(_) { @warn_if_csv(path, false) }
+      @unread.push(Unread { path, obstacle, legible })
     }
+    :link => @warnings.push(:link(path))
+    :no_header(is_blank) | :other_file(is_blank) => @warn_if_csv(path, is_blank)
   }
+}
+
+fn Reading.warn_if_csv(edit self, path: Str, is_blank: Bool) {
+  if path.lower_ascii().ends_with(".csv") { @warnings.push(:not_a_table(path, is_blank)) }
 }
 
 fn look(path: Str, is_expected: Bool) -> Look {
@@ -147,14 +159,22 @@ fn look(path: Str, is_expected: Bool) -> Look {
     and tables.is_blank(top.read(path))
   if not is_table and not is_expected and start.has('\n') { return :other_file(is_blank) }
 
-  found = if is_table { parsed(path, top.read(path)) } else { Look.no_header(is_blank) }
+  found = if is_table or is_expected {
+    parsed(path, top.read(path), is_expected)
+  } else {
+    Look.no_header(is_blank)
+  }
 
   // A writer that has paused leaves the size and the time alone, but Linux knows that it's there.
   // It only tells the file's owner or root, so for anyone else the wait has to do.
   if top.is_open_for_writing(path) == true { unsettled(found) } else { found }
 }
 
-fn parsed(path: Str, contents: [u8]) -> Look {
+fn parsed(path: Str, contents: [u8], is_expected: Bool) -> Look {
   source = tables.parse(path, contents) catch e { return :blocked(:failed(e.reason), e.legible) }
-  if source is some(whole) { :table(whole) } else { :no_header(tables.is_blank(contents)) }
+  if source is some(whole) { return :table(whole) }
+  is_blank = tables.is_blank(contents)
+  if is_blank or not is_expected { return :no_header(is_blank) }
+  remains = tables.remains(contents)
+  :blocked(:no_headings(remains.has_later_headings), remains.legible)
 }

@@ -15,8 +15,12 @@ pub fn begin(settle: Duration) -> Session {
   claim before folder.read_settled(_, _) { store.open returned _ }
 
   // What's reported is the check of these files, and the audit is saved after it.
+  claim before Audit.identify(_, given) {
+    last folder.read_settled returned files and identical(files, given)
+  }
+
   claim before Audit.check(_, checked, _) {
-    last folder.read_settled returned files and identical(files, checked)
+    last Audit.identify returned files and identical(files, checked)
   }
 
   claim before Store.save(_, _) { Audit.check returned _ }
@@ -25,7 +29,7 @@ pub fn begin(settle: Duration) -> Session {
   }
 
   var (opened, current) = store.open()
-  reading = folder.read_settled(settle, current.catalog.paths())
+  reading = current.identify(folder.read_settled(settle, current.catalog.paths()))
   report = current.check(reading, Clock.now())
   var session = Session { store: opened, audit: current, reading, report }
   session.save()

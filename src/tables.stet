@@ -74,8 +74,9 @@ fn headings(start: [u8]) -> List<Text> {
 }
 
 // Says what kind of table a file is, from its first bytes. Returns none for any other file.
-pub fn kind_of(start: [u8]) -> Kind? {
-  names = headings(start)
+pub fn kind_of(start: [u8]) -> Kind? { kind_with(headings(start)) }
+
+fn kind_with(names: [Text]) -> Kind? {
   if ["id", "section", "quantity", "factor"].all(name => names.has(name)) { return :activity }
   if names.has("factor") and names.has("kg_co2e_per_unit") { return :factors }
   none
@@ -103,11 +104,12 @@ fn is_blank_in(contents: [u8], width: Int, unit_at: fn(Int) -> u32?) -> Bool {
 
 // Returns none if the file isn't a table.
 pub fn parse(path: Str, contents: [u8]) -> Table? {
-  kind = try kind_of(contents)
+  first = Headings { names: headings(contents), row: 0 }
+  kind = try kind_with(first.names)
   text = contents.utf8()
-    else fail Damaged { reason: "it isn't UTF-8", legible: salvage(kind, contents) }
+    else fail Damaged { reason: "it isn't UTF-8", legible: salvage(kind, first, contents) }
   read_rows(path, kind, text) catch csv.ParseError(e) {
-    fail Damaged { reason: "{e}", legible: salvage(kind, contents) }
+    fail Damaged { reason: "{e}", legible: salvage(kind, first, contents) }
   }
 }
 
@@ -130,15 +132,46 @@ fn read_rows(path: Str, kind: Kind, text: Str) -> Table {
   parsed
 }
 
-// Makes out which rows a damaged table has, including the damaged ones, which may be all of them.
-fn salvage(kind: Kind, contents: [u8]) -> Set<Key> {
-  var names = List<Text>(), keys = Set<Key>()
-  each_rough_row(without_stump(contents), cells => {
-    if names.is_empty() {
-      names = cells.map(column_name)
-      return
+// What shows in a file whose first row isn't the headings. They may be in a later row.
+pub data Remains { legible: Set<Key> = Set(), has_later_headings: Bool = false }
+
+pub fn remains(contents: [u8]) -> Remains {
+  if remains_with_commas(contents) is some(found) { return found }
+  found = remains_with_commas(contents.replace(";", ",")) else return Remains {}
+  Remains { legible: found.legible }
+}
+
+// Takes the row that has the most column names for the headings. Returns none if no row has any.
+fn remains_with_commas(contents: [u8]) -> Remains? {
+  var likeliest: Headings? = none, most = 0, row = 0
+  each_rough_row(contents, cells => {
+    names = cells.map(column_name)
+    count = names.count(name => Kind.all.any(kind => kind.uses_column(name)))
+    if count > most {
+      likeliest = Headings { names, row }
+      most = count
     }
 
+    row += 1
+  })
+
+  found = try likeliest
+  exact_kind = kind_with(found.names)
+  is_like_activity = found.names.any(name => name is "section" | "quantity")
+  kind = exact_kind else if is_like_activity { Kind.activity } else { Kind.factors }
+  Remains { legible: salvage(kind, found, contents), has_later_headings: exact_kind is not none }
+}
+
+// `row` counts from 0.
+data Headings { names: List<Text>, row: Int }
+
+// Makes out which rows a damaged table has, including the damaged ones, which may be all of them.
+fn salvage(kind: Kind, header: Headings, contents: [u8]) -> Set<Key> {
+  names = header.names
+  var keys = Set<Key>(), row = -1
+  each_rough_row(without_stump(contents, names.size), cells => {
+    row += 1
+    if row == header.row { return }
     match kind {
       :activity => for section in likely_cells(names, cells, "section") {
         for id in likely_cells(names, cells, "id") { keys.add(:row(section, id)) }
@@ -151,17 +184,18 @@ fn salvage(kind: Kind, contents: [u8]) -> Set<Key> {
 }
 
 // Leaves out a last line that's cut off, since it may have only part of its id.
-fn without_stump(contents: [u8]) -> [u8] {
+fn without_stump(contents: [u8], columns: Int) -> [u8] {
   (whole_lines, some(last)) = contents.cut_last('\n') else return contents
-  if last.split(',').count() < headings(contents).size { whole_lines } else { contents }
+  if last.split(',').count() < columns { whole_lines } else { contents }
 }
 
 // Splits anything into rows. A line that isn't UTF-8 is taken for Latin-1, and lines whose quotes
-// make no sense are split at every comma.
+// make no sense are split at every comma. A sort may have moved the byte order mark to any line.
 fn each_rough_row(contents: [u8], handle: fn([Text])) {
   var reader = csv.line_reader(',')
   reader.max_row_bytes = no_limit
-  for bytes in (contents.strip_prefix("\u{feff}") else contents).split('\n') {
+  for marked in contents.split('\n') {
+    bytes = marked.strip_prefix("\u{feff}") else marked
     line: Text = if bytes.utf8() is some(text) { text } else { Text.from_latin1(bytes) }
     match reader.add_line(line.trim_suffix("\r")) {
       :row => handle(reader.row)

@@ -108,6 +108,22 @@ test "a line with no id, a cell's second line and a row that's cut off aren't ta
   expect legible(concat(["id,section,quantity,factor\n", rows])) == Set.of([Key.row("A", "1")])
 }
 
+test "a file that has lost its headings still shows which rows it has" {
+  (header, row, key) = each(
+    ("id,section,quantity,factor", "1,Fleet,5,diesel", Key.row("Fleet", "1")),
+    ("factor,kg_co2e_per_unit", "diesel,2.5", Key.factor("diesel")),
+  )
+  legible = Set.of([key])
+  expect remains("{row}\r\n\u{feff}{header}\r\n") == Remains { legible, has_later_headings: true }
+  misspelled = header.replace("quantity", "qty").replace("kg_co2e", "co2")
+  for text in ["{misspelled}\n{row}", "{header}\n{row}".replace(",", ";").replace(".", ",")] {
+    found = remains(text)
+    expect found.legible.has(key) and not found.has_later_headings
+  }
+
+  expect remains("Dear Ann,\n{row}\n") == Remains {}
+}
+
 // What can go wrong with one of a row's cells, and still leave a person able to tell which row it
 // is.
 type Slip = comma | dropped | open_quote | stray_quote | latin1
@@ -164,4 +180,5 @@ test "no byte makes the reader panic" (position: u8, byte: u8) {
   var contents = copy "id,section,quantity,factor\n1,\"Fleet\",5,diesel\n".bytes
   contents[Int(position) % contents.size] = byte
   _ = parse("x", contents) catch _ { none }
+  _ = remains(contents)
 }
