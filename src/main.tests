@@ -213,6 +213,16 @@ test "whatever fails, a sign-off is saved whole or not at all" with scenarios {
   })
 }
 
+test "sign says that it has signed, even if it can't print" with scenarios {
+  with_client(() => {
+    signer = start_command("sign Fleet --by Ann")
+    signer.close_output()
+    expect signer.wait_for_exit(1m) == 2
+    expect signer.stderr().starts_with("evidence: Fleet is signed at 3,000.000 kg, but ")
+    expect states() == "Boiler unsigned, Office unsigned, Fleet reviewed"
+  })
+}
+
 table Concurrent | arguments: Str {
   status         | "status"
   sign_fleet     | "sign Fleet --by Ann"

@@ -39,6 +39,12 @@ mkdir client/2026
 rm client/fuel.csv
 expect 0 '^Fleet +reviewed +0.000 ' status
 
+# A sign-off that can't be printed has still been made.
+code=0
+"$PROGRAM" --settle 10ms sign Fleet --by Bo > /dev/full 2> out || code=$?
+test "$code" = 2
+grep -q 'Fleet is signed at 3,000.000 kg' out
+
 # Losing the whole folder is losing every file in it.
 mv client elsewhere
 for _ in first again; do
