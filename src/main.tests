@@ -223,6 +223,23 @@ test "sign says that it has signed, even if it can't print" with scenarios {
   })
 }
 
+test "whichever write fails, sign says that it has signed just if it has" with scenarios {
+  with_client(() => {
+    if each(false, true) { _ = run_command("status") }
+    writes_that_work = each(0..30)
+    main_host().edit_disk((edit disk) => disk.failing_changes = [writes_that_work])
+    CommandResult { exit_code, stdout, stderr } = run_command("sign Fleet --by Ann")
+    has_failed = main_host().edit_disk((edit disk) => disk.failing_changes.pop() is none)
+    is_signed = run_command("history").stdout.contains("signed by Ann")
+    expect (stdout + stderr).contains("Fleet is signed at 3,000.000 kg") == is_signed
+    expect exit_code == if stdout.is_empty() { 2 } else { 0 }
+    expect has_failed or exit_code == 0
+
+    // The last case comes after every write.
+    if writes_that_work == 29 { expect not has_failed }
+  })
+}
+
 table Concurrent | arguments: Str {
   status         | "status"
   sign_fleet     | "sign Fleet --by Ann"
