@@ -2,15 +2,6 @@
 
 ## Open questions
 - **Is a source lost if it loses its headings, and is renamed later, before they're mended?** Here it is, just as if both had happened at once, since a file with no headings is only known by its path.
-- **Does a reopened section close again if the client undoes the change?** The spec doesn't say. Here it doesn't: only a new sign-off closes it.
-- **How large is "large enough to matter"?** Here it's 5% of the reviewed figure, unless the auditor gives a percentage or a mass at sign-off.
-- **Is a file lost if it's merged into another source file?** Here it is, even if all its rows survive, since the spec says that losing a file always reopens.
-- **Is a source lost if it's renamed and can't be opened, as when its permissions forbid it?** Nothing shows which file it has become, so here it is.
-- **Is a source lost if it's renamed to an ignored name, such as .fuel.csv or fuel.csv~?** Here it is, although renaming should reopen nothing, since that's also how a file goes into a wastebasket.
-- **How long may an unreadable file put off a loss?** Here there's no limit. A damaged backup, or an empty lock file that's held open, may be the missing source under a new name, so its sections stay unclear. If the source comes back first, they're reviewed again, and the history shows nothing. A limit would let a stalled upload cost a sign-off.
-- **Is a draft a source?** Here it isn't, so that it can replace its original. A new file that repeats even one of a source's ids or factor names can give a signed section rows, and then be removed without counting as a loss.
-- **Should a large change reopen a section that's unclear?** Here it doesn't, since a row that can't be read looks like a removal. The section is on the list, but if the change is undone before the row is mended, the history shows nothing.
-- **Is "how far they've moved" a mass or a share?** Here the list is ranked by mass, so a large section's 6% can come before a small one's 60%.
 
 ## What must always hold
 1. The explained parts add up exactly to the change in a section's total, in whole grams.
@@ -28,19 +19,22 @@
 - A row that changes its id or section is a removal and an addition. Changes to other columns, such as a date, aren't tracked.
 - Movement is measured from the sign-off to the files as they are now, so an edit that's undone no longer counts.
 - A section reopens when its movement equals its threshold or exceeds it, and never at no movement. A percentage is of the reviewed rows' sizes, so credits don't shrink it.
-- A section keeps its threshold when it's signed again, unless a new one is given. One that has no rows left can be signed at zero.
+- A reopened section doesn't close if the client undoes the change.
+- The list is ranked by mass, so a large section's 6% can come before a small one's 60%.
+- The threshold is 5%, unless the auditor gives a share or a mass. A section keeps its threshold when it's signed again, unless a new one is given. One that has no rows left can be signed at zero.
 - Numbers may be negative or have an exponent. They must be under a trillion, with at most 18 decimal places and no thousands separators. Any other puts its row in doubt.
 - A table can't be read if a column that it uses is there twice. Headings ignore case, and cells ignore the spaces around them. Ids, sections, factors and units are otherwise compared exactly.
-- A row in doubt is left out of the figures, and so shows as a removal. Movement doesn't reopen a section while it's unclear.
+- A row in doubt is left out of the figures, and so shows as a removal. Movement doesn't reopen a section while it's unclear, however large it is, so if it's undone before the row is mended, the history shows nothing.
 - What's left out comes after the unread files in the worklist, in the warnings' order. A pipe or a device whose name ends in .csv is left out too, since it can't be seen to be blank.
 - White space includes Unicode's spaces, and a file with a UTF-16 or UTF-32 byte order mark can be blank.
-- A section relies on each file that has given it a row or a factor since it was signed. A new file that repeats a source's rows is taken for a draft, and isn't relied on.
+- A section relies on each file that has given it a row or a factor since it was signed. A new file that repeats even one of a source's ids or factor names is taken for a draft, and isn't relied on. So it can replace its original, and removing it isn't a loss, even if it gave a signed section a row.
 - A source is found under a new name if that file has more than half of the row ids or factor names that it had at the last check, or under its old name if it has any. Otherwise it's lost, so emptying a file loses it. If two sources fit one file, the closer fit gets it.
+- A source that's merged into another source is lost, even if all its rows survive.
 - A source that's found under a new name is still lost to a section if no file has any of the rows that it gave that section, or any of the factors that it gave the signed rows.
-- Names that begin with a dot, end in ~ or look like #name# are ignored, and links inside sources/ aren't followed. Renaming a source to such a name loses it.
+- Renaming a source to an ignored name loses it, and so does renaming it if the new file can't be opened.
 - While the file at a source's path can't be read, its sections are unclear, and no copy stands in for it.
-- A file with no headings at a source's path is that source, unless the source is found under another name. One that's lost to any of its sections isn't found. If the file still has some of its rows, and the headings in a later row, another file stands in for it only if all its sections are then reviewed, so that a stale copy can't turn a sort into a reopening.
-- A missing source leaves its sections unclear, and not yet reopened, while a file that's damaged or being written shows one of its rows, or a new file is being written and has no rows yet.
+- A file with no headings at a source's path is that source, unless the source is found under another name. It doesn't count as found if it would be lost to any of its sections. If the file still has some of the source's rows, and the headings in a later row, another file stands in only if all the source's sections are then reviewed, so that a stale copy can't turn a sort into a reopening.
+- A missing source leaves its sections unclear, and not yet reopened, while a file that's damaged or being written shows one of its rows, or a new file is being written and has no rows yet. There's no limit on how long that puts off a loss. If the source comes back first, its sections are judged by their movement, and the history shows no loss.
 - A file that's damaged or being written puts a section in doubt if it shows one of that section's rows or a factor that they name, even if the section doesn't rely on it.
 - A damaged row gives no figure, but still shows which row it is. With too many or too few cells it's counted from both ends, and if it isn't UTF-8 it's taken for Latin-1. A last line that's cut off shows nothing.
 - A source that has lost its headings counts as damaged. Its rows are made out from whichever row has the most column names, with commas or else semicolons.

@@ -80,13 +80,26 @@ fn explain(settle: Duration, section: Str) -> u8 {
 
 fn sign(settle: Duration, section: Str, terms: Sign) -> u8 {
   var current = session.begin(settle)
-  grams = current.sign(section, terms.by, terms.threshold, terms.seen) catch session.Refusal(e) {
-    return report_error(needs_look, "{section} isn't signed: {e.reason}")
+  grams = current.sign(section, terms.by, terms.threshold, terms.seen) catch e {
+    return match e {
+      session.Refusal(refusal) =>
+        report_error(needs_look, "{section} isn't signed: {refusal.reason}")
+      session.Unfinished(late) =>
+        report_error(failed, "{signed_text(section, late.grams)}, but {late.reason}")
+      else => fail e
+    }
   }
 
   _ = take current
-  io.write_stdout(display.line("{section} is signed at {numbers.kg_text(grams)} kg"))
+  io.write_stdout(display.line(signed_text(section, grams))) catch e {
+    return report_error(failed, "{signed_text(section, grams)}, but {e}")
+  }
+
   0
+}
+
+fn signed_text(section: Str, grams: i128) -> Text {
+  "{section} is signed at {numbers.kg_text(grams)} kg"
 }
 
 fn history() -> u8 {

@@ -226,7 +226,7 @@ test "sign says that it has signed, even if it can't print" with scenarios {
 test "whichever write fails, sign says that it has signed just if it has" with scenarios {
   with_client(() => {
     if each(false, true) { _ = run_command("status") }
-    writes_that_work = each(0..30)
+    writes_that_work = each(0..=40)
     main_host().edit_disk((edit disk) => disk.failing_changes = [writes_that_work])
     CommandResult { exit_code, stdout, stderr } = run_command("sign Fleet --by Ann")
     has_failed = main_host().edit_disk((edit disk) => disk.failing_changes.pop() is none)
@@ -236,7 +236,7 @@ test "whichever write fails, sign says that it has signed just if it has" with s
     expect has_failed or exit_code == 0
 
     // The last case comes after every write.
-    if writes_that_work == 29 { expect not has_failed }
+    if writes_that_work == 40 { expect not has_failed }
   })
 }
 

@@ -47,6 +47,9 @@ pub fn check(settle: Duration) -> Report { begin(settle).report }
 // The section can't be signed as it stands.
 pub data Refusal { reason: Text }
 
+// The section has been signed at this total, but something failed afterward.
+pub data Unfinished { grams: i128, reason: Text }
+
 // Signs a section's rows as they are now, and returns their total. `seen` is the fingerprint of the
 // rows that the auditor looked at.
 pub fn Session.sign(edit self, section: Str, by: Str, threshold: Threshold?, seen: Str?) -> i128 {
@@ -82,6 +85,11 @@ pub fn Session.sign(edit self, section: Str, by: Str, threshold: Threshold?, see
   now = Clock.now()
   @audit.sign(finding, @reading, by, threshold, now)
   @report = @audit.check(@reading, now)
-  @save()
-  figures.total(finding.rows)
+  grams = figures.total(finding.rows)
+  @save() catch e {
+    if not @store.has_sign_off(section, @audit.signed[section].signature.number) { fail e }
+    fail Unfinished { grams, reason: "{e}" }
+  }
+
+  grams
 }

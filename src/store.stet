@@ -73,6 +73,14 @@ pub fn Store.save(edit self, current: Audit) {
   @saved = ledger
 }
 
+// Says whether the ledger on the disk has this sign-off. It may although saving it failed, if only
+// the last sync did. If the disk won't say, the last save that succeeded decides.
+pub fn Store.has_sign_off(self, section: Str, number: Int) -> Bool {
+  if @saved?.sections.get(section)?.sign_off == number { return true }
+  ledger = load<Ledger>("audit/ledger.json") catch _ { return false }
+  ledger.sections.get(section)?.sign_off == number
+}
+
 // The worklist is made afresh by every check, so one that can't be read is just replaced.
 pub fn Store.save_worklist(self, text: Str) {
   path: Path = "audit/worklist.csv"

@@ -34,16 +34,16 @@ test "$(grep -cE '^,left out,,,,"?(link|pipe)\.csv ' audit/worklist.csv)" = 2
 mv client/pipe.csv client/.pipe.csv
 mv client/link.csv client/link.csv~
 
-mkdir client/2026
-(head -1 client/fuel.csv; tail -n +2 client/fuel.csv | sort -r) > client/2026/sorted
-rm client/fuel.csv
-expect 0 '^Fleet +reviewed +0.000 ' status
-
 # A sign-off that can't be printed has still been made.
 code=0
 "$PROGRAM" --settle 10ms sign Fleet --by Bo > /dev/full 2> out || code=$?
 test "$code" = 2
 grep -q 'Fleet is signed at 3,000.000 kg' out
+
+mkdir client/2026
+(head -1 client/fuel.csv; tail -n +2 client/fuel.csv | sort -r) > client/2026/sorted
+rm client/fuel.csv
+expect 0 '^Fleet +reviewed +0.000 ' status
 
 # Losing the whole folder is losing every file in it.
 mv client elsewhere
