@@ -32,6 +32,11 @@ pub fn Report.is_clear(self) -> Bool {
       and (every warning in @warnings { not warning.is_left_out() })
       and every finding in @findings { finding.state == :reviewed })
 
+  // No link, file or row that may be evidence is passed over.
+  claim if result {
+    every warning in @warnings { warning is :not_a_table(_, true) | :no_section(_, _, false) }
+  }
+
   @unread.is_empty()
     and not @warnings.any(warning => warning.is_left_out())
     and not @findings.any(finding => finding.state.needs_look)
@@ -45,6 +50,25 @@ pub fn Report.finding(self, section: Str) -> read Finding {
 // Decides what each file is that's at a source's path and has no headings. Either it's that source,
 // and can't be read, or the source has moved away, and it's a file that isn't used.
 pub fn Audit.identify(self, take reading: Reading) -> Reading {
+  spec given = old reading
+  claim identical(result.tables, given.tables)
+  claim every file in result.unread { given.unread.has(file) }
+
+  // A file stays unread unless it has no headings, and some table has a row of each source that was
+  // at its path.
+  claim every file in given.unread {
+    if not file.has_no_headings()
+        or @has_lost_source_at(file.path, given.tables.map(catalog.present)) {
+      result.unread.has(file)
+    }
+  }
+
+  // A warning only goes if its file is unread.
+  claim every warning in given.warnings {
+    result.warnings.has(warning)
+      or (warning is :not_a_table(path, _) and any file in result.unread { file.path == path })
+  }
+
   if not reading.unread.any(file => file.has_no_headings()) { return reading }
   unmoved = @unmoved_sources(reading)
   reading.unread.retain(file => not file.has_no_headings() or unmoved.has(file.path))
@@ -52,42 +76,63 @@ pub fn Audit.identify(self, take reading: Reading) -> Reading {
   reading
 }
 
+spec fn Audit.has_lost_source_at(self, path: Str, files: [Present]) -> Bool {
+  any source in @catalog.sources {
+    source.path == path and every file in files { not file.keys.has_any(source.keys) }
+  }
+}
+
 // Tries a check without the files that have no headings, and returns the paths of those that it
 // can't do without.
 fn Audit.unmoved_sources(self, reading: Reading) -> Set<Text> {
+  claim every path in result {
+    any file in reading.unread { file.path == path }
+  }
+
+  claim every file in reading.unread {
+    if file.has_no_headings()
+        and @has_lost_source_at(file.path, reading.tables.map(catalog.present)) {
+      result.has(file.path)
+    }
+  }
+
   unread = reading.unread.filter(file => not file.has_no_headings())
   var followed = @catalog
   losses.track(edit followed, @signed, reading.tables.map(catalog.present), unread)
-  missing = followed.missing_paths()
-
-  var unmoved = Set<Text>(), sorted = Map<Text, Set<Key>>()
-  for file in reading.unread {
-    :no_headings(are_in_later_row) = file.obstacle else continue
-    if missing.has(file.path) {
-      unmoved.add(file.path)
-    } else if are_in_later_row {
-      sorted[file.path] = file.legible
+  paths = followed.paths()
+  sorted = @only_sorted(reading, followed, unread)
+  Set.of(reading.unread.filter_map(file => {
+    if file.has_no_headings() and (paths.has(file.path) or sorted.has(file.path)) {
+      file.path
+    } else {
+      none
     }
-  }
-
-  // A source may only have been sorted, and what was found may be an old copy. That mustn't cost a
-  // sign-off, so the copy stands in for it only if all its sections are then reviewed.
-  if sorted.is_empty() { return unmoved }
-  found = assess_all(@signed, figures.work_out(reading.tables), followed.sources, unread)
-  listed = Set.of(found.filter_map(finding => if finding.state.needs_look {
-    finding.section
-  } else {
-    none
   }))
+}
 
-  for source in @catalog.sources {
-    keys = sorted.get(source.path) else continue
-    if keys.has_any(source.keys) and source.sections.any(name => listed.has(name)) {
-      unmoved.add(source.path)
+// A source that was followed to another name may only have been sorted, with an old copy nearby.
+// That mustn't cost a sign-off, so this returns its path unless the copy leaves all its sections
+// reviewed.
+fn Audit.only_sorted(self, reading: Reading, followed: Catalog, unread: [Unread]) -> Set<Text> {
+  paths = followed.paths()
+  var shown = Map<Text, Set<Key>>(), sorted = Set<Text>()
+  for file in reading.unread {
+    if file.obstacle is :no_headings(true) and not paths.has(file.path) {
+      shown[file.path] = file.legible
     }
   }
 
-  unmoved
+  if shown.is_empty() { return sorted }
+  found = assess_all(@signed, figures.work_out(reading.tables), followed.sources, unread)
+  states = Map.of(found, finding => (finding.section, finding.state))
+  for source in @catalog.sources {
+    keys = shown.get(source.path) else continue
+    if keys.has_any(source.keys) and source.sections.any(name => states.get(name) != :reviewed) {
+      sorted.add(source.path)
+    }
+  }
+
+  sorted
 }
 
 // Compares the files with the sign-offs, and records each section that has to be reopened.
@@ -102,6 +147,12 @@ pub fn Audit.check(edit self, reading: Reading, now: Moment) -> Report {
   claim lists_all(result.findings, old @signed, current)
   claim identical(result.unread, reading.unread) and findings.is_ranked(result.findings)
   claim every finding in result.findings { figures.is_by_id(finding.rows) }
+
+  // It has every warning, and isn't clear while a row has a factor and no section.
+  claim reading.warnings.is_prefix_of(result.warnings)
+  claim every source in reading.tables {
+    figures.are_flagged(source.path, source.activities, result.warnings)
+  }
 
   // A section is reopened by a loss or by its movement.
   claim every finding in result.findings {

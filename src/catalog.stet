@@ -31,10 +31,10 @@ pub fn present(source: Table) -> Present {
 pub data Catalog { sources: List<Source> = [] }
 
 // Where each source was when it was last found.
-pub fn Catalog.paths(self) -> Set<Text> { Set.of(@sources.map(source => source.path)) }
+pub fn Catalog.paths(self) -> Set<Text> {
+  claim every source in @sources { result.has(source.path) }
 
-pub fn Catalog.missing_paths(self) -> Set<Text> {
-  Set.of(@sources.filter_map(source => if source.is_missing { source.path } else { none }))
+  Set.of(@sources.map(source => source.path))
 }
 
 // The source isn't missing, and no other that's still there has just the same keys.
@@ -89,6 +89,10 @@ pub fn Catalog.follow(edit self, files: [Present], unread: [Unread]) -> List<Sou
     } else {
       @sources[at].is_missing or any file in files { file.keys.has_any(was.keys) }
     }
+  }
+
+  claim every at, was in old @sources {
+    if @sources[at].is_missing { @sources[at].path == was.path }
   }
 
   // A source that's found takes its file's name and rows, and no two take the same file.

@@ -125,9 +125,21 @@ pub spec fn Figures.matches(self, sources: [Table]) -> Bool {
     }
 }
 
+// Each of the rows that has a factor and no section is left out, by its file and line.
+pub spec fn are_flagged(path: Str, rows: [ActivityRow], found: [Warning]) -> Bool {
+  every row in rows {
+    if row.section.is_empty() and not row.factor.is_empty() {
+      any warning in found {
+        warning is :no_section(file, line, true) and file == path and line == row.line
+      }
+    }
+  }
+}
+
 pub fn work_out(sources: [Table]) -> Figures {
   claim every _, section in result.sections { is_by_id(section.rows) }
   claim result.matches(sources)
+  claim every source in sources { are_flagged(source.path, source.activities, result.warnings) }
 
   var figures = collect(sources)
   for _, edit section in figures.sections { sort_by_id(edit section.rows) }
@@ -144,6 +156,7 @@ fn sort_by_id(edit rows: List<Row>) {
 fn collect(sources: [Table]) -> Figures {
   claim every _, section in result.sections { section.rows.all_distinct(row => row.id) }
   claim result.matches(sources)
+  claim every source in sources { are_flagged(source.path, source.activities, result.warnings) }
 
   factors = index_factors(sources)
   id_counts = count_ids(sources)
@@ -163,6 +176,11 @@ fn collect(sources: [Table]) -> Figures {
       }
 
       invariant every each in source.activities[..at] { figures.accounts_for(each) }
+      invariant every earlier in sources[..done] {
+        are_flagged(earlier.path, earlier.activities, figures.warnings)
+      }
+
+      invariant are_flagged(source.path, source.activities[..at], figures.warnings)
       invariant every name, section in figures.sections {
         every row in section.rows {
           id_count(sources[..done], name, row.id) + repeats(source.activities[..at], name, row.id)

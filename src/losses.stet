@@ -24,6 +24,11 @@ pub fn track(edit known: Catalog, signed: Map<Text, Signed>, files: [Present], u
     if catalog.has_every_file(name, before, files) { not misses_a_file(name, known.sources) }
   }
 
+  // A source keeps its path unless some file has one of its rows.
+  claim every at, was in before {
+    known.sources[at].path == was.path or any file in files { file.keys.has_any(was.keys) }
+  }
+
   replaced = known.follow(files, unread)
   known.sources.append(lost_shares(replaced, signed, files))
 }
