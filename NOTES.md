@@ -1,7 +1,7 @@
 # Notes
 
 ## Open questions
-- **Is a source lost if it loses its headings, and is renamed later, before they're mended?** Here it is, just as if both had happened at once, since a file with no headings is only known by its path.
+- **Should a new export that fits no layout be left out, if its name doesn't end in .csv?** Here it gets no warning, like any other such file, so a new rates.txt with a title line is passed over. One at a source's path has lost its headings, whatever its name.
 
 ## What must always hold
 1. The explained parts add up exactly to the change in a section's total, in whole grams.
@@ -12,6 +12,9 @@
 6. A file that's still being written is never taken for the client's evidence.
 7. A sign-off is never lost or half saved, and the client's files are never changed.
 8. `status` never exits with 0 while anything is left out, and all of it is in the worklist.
+9. A table that's read through a layout gives exactly the figures and states that the same rows would in the standard form.
+10. Nothing is guessed: a file that fits two layouts, or a number that doesn't fit its form, is never counted.
+11. No change of layout alters a sign-off, closes a reopened section or goes missing from the history.
 
 ## Other rules
 - A row's emissions are rounded to whole grams, with halves away from zero, and a total is the sum of those.
@@ -22,8 +25,8 @@
 - A reopened section doesn't close if the client undoes the change.
 - The list is ranked by mass, so a large section's 6% can come before a small one's 60%.
 - The threshold is 5%, unless the auditor gives a share or a mass. A section keeps its threshold when it's signed again, unless a new one is given. One that has no rows left can be signed at zero.
-- Numbers may be negative or have an exponent. They must be under a trillion, with at most 18 decimal places and no thousands separators. Any other puts its row in doubt.
-- A table can't be read if a column that it uses is there twice. Headings ignore case, and cells ignore the spaces around them. Ids, sections, factors and units are otherwise compared exactly.
+- Numbers may be negative, and must be under a trillion, with at most 18 decimal places. Without a layout's `--numbers`, they may have an exponent, and no thousands separators. Any other puts its row in doubt. With `--times`, the limits hold for the cell, for N and for their product.
+- A table can't be read if a column that it uses is there twice. Headings ignore case, even in letters such as Ä, and cells ignore the spaces around them. Ids, sections, factors, units and a layout's `--total` word are otherwise compared exactly.
 - A row in doubt is left out of the figures, and so shows as a removal. Movement doesn't reopen a section while it's unclear, however large it is, so if it's undone before the row is mended, the history shows nothing.
 - What's left out comes after the unread files in the worklist, in the warnings' order. A pipe or a device whose name ends in .csv is left out too, since it can't be seen to be blank.
 - White space includes Unicode's spaces, and a file with a UTF-16 or UTF-32 byte order mark can be blank.
@@ -37,7 +40,10 @@
 - A missing source leaves its sections unclear, and not yet reopened, while a file that's damaged or being written shows one of its rows, or a new file is being written and has no rows yet. There's no limit on how long that puts off a loss. If the source comes back first, its sections are judged by their movement, and the history shows no loss.
 - A file that's damaged or being written puts a section in doubt if it shows one of that section's rows or a factor that they name, even if the section doesn't rely on it.
 - A damaged row gives no figure, but still shows which row it is. With too many or too few cells it's counted from both ends, and if it isn't UTF-8 it's taken for Latin-1. A last line that's cut off shows nothing.
-- A source that has lost its headings counts as damaged. Its rows are made out from whichever row has the most column names, with commas or else semicolons.
+- A source that has lost its headings counts as damaged. Its rows are made out from whichever row has the most column names, with commas or else semicolons. Each layout is tried in the same way, with every separator, and counts if a later row fits it or it makes out one of the source's rows. The standard columns count on those terms too, or if no layout does.
+- A source that's renamed before its headings are mended is lost.
+- A file whose headings fit a layout when they're taken for Latin-1 fits it, and can't be read, since it isn't UTF-8.
+- `layout` refuses a blank heading or word, a fixed word where only a heading may go, `--total` in a factor layout, `--remove` with any option but `--by`, and a repeat of any option but `--id`, `--section` and `--factor`. Recording a layout again as it was is still a change in the history.
 - Any file that can't be read gets a warning, and `status` exits with 1. While any file can't be read, `sign` needs `--seen`.
 - Only what a check sees is recorded. A file that's removed and put back between two checks reopens nothing.
 - Each sign-off's rows stay in audit/sign-offs/, even after a later one. If the ledger or a current sign-off is missing or can't be read, commands fail and don't start afresh.
