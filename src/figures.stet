@@ -73,11 +73,9 @@ pub fn Figures.section(self, name: Str) -> read Section { @sections.get(name) el
 data PlacedFactor { place: Place, row: FactorRow }
 data NoFigure { reason: Text }
 
-const number_rule = "a plain number under a trillion, with at most 18 decimal places"
-
 pub spec fn Row.has_cells(self, activity: ActivityRow) -> Bool {
   @id == activity.id
-    and Number.read(activity.quantity) == @quantity
+    and activity.notation.read(activity.quantity) == :number(@quantity)
     and @unit == activity.unit
     and @factor == activity.factor
 }
@@ -103,7 +101,9 @@ pub spec fn Row.is_traced(self, section: Str, sources: [Table]) -> Bool {
     })
     and every source in sources {
       every factor in source.factors {
-        if factor.name == @factor { Number.read(factor.kg_per_unit) == @kg_per_unit }
+        if factor.name == @factor {
+          factor.notation.read(factor.kg_per_unit) == :number(@kg_per_unit)
+        }
       }
     }
 }
@@ -307,7 +307,7 @@ fn resolve(
       and factors.get(row.factor) is some(listed)
       and listed.size == 1
       and result.factor_place == listed[0].place
-      and Number.read(listed[0].row.kg_per_unit) == result.kg_per_unit
+      and listed[0].row.notation.read(listed[0].row.kg_per_unit) == :number(result.kg_per_unit)
   }
 
   if row.id.is_empty() { fail NoFigure { reason: "the row has no id" } }
@@ -316,8 +316,11 @@ fn resolve(
   }
 
   if row.factor.is_empty() { fail NoFigure { reason: "the row has no factor" } }
-  quantity = Number.read(row.quantity)
-    else fail NoFigure { reason: "the quantity \"{row.quantity}\" isn't {number_rule}" }
+  quantity = match row.notation.read(row.quantity) {
+    :number(number) => number
+    :faulty(fault) => fail NoFigure { reason: "the quantity \"{row.quantity}\" {fault}" }
+  }
+
   candidates = factors.get(row.factor)
     else fail NoFigure { reason: "no table has the factor {row.factor}" }
   factor = candidates[0]
@@ -325,8 +328,16 @@ fn resolve(
     fail NoFigure { reason: "the factor {row.factor} is at both {factor.place} and {second.place}" }
   }
 
-  kg_per_unit = Number.read(factor.row.kg_per_unit)
-    else fail NoFigure { reason: "the factor at {factor.place} isn't {number_rule}" }
+  kg_per_unit = match factor.row.notation.read(factor.row.kg_per_unit) {
+    :number(number) => number
+    :faulty(:not_a_number) => fail NoFigure {
+      reason: "the factor at {factor.place} isn't {numbers.rule}",
+    }
+    :faulty(fault) => fail NoFigure {
+      reason: "the factor at {factor.place} can't be used: the value \"{factor.row.kg_per_unit}\" {fault}",
+    }
+  }
+
   if not units_agree(row.unit, factor.row.unit) {
     fail NoFigure {
       reason: "the quantity is in {row.unit}, but the factor at {factor.place} is per {factor.row.unit}",

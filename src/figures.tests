@@ -1,4 +1,5 @@
-import ./helpers { activity_table, factor_table }
+import ./helpers { activity_table, factor_table, number }
+import ./notations { Notation }
 
 fn figures_of(activities: Str, factors: Str = "diesel,L,2.5\n") -> Figures {
   work_out([activity_table("fuel", activities), factor_table("factors", factors)])
@@ -26,12 +27,30 @@ test "rows are joined to their factors, and grouped by section across files" {
 test "a row with no figure is a doubt, and never a zero" {
   expect doubts(",Fleet,1,L,diesel") == ["fuel:2: the row has no id"]
   expect doubts("1,Fleet,1,L,", ",L,1") == ["fuel:2: the row has no factor"]
-  expect doubts("1,Fleet,,L,diesel") == ["fuel:2: the quantity \"\" isn't {number_rule}"]
+  expect doubts("1,Fleet,,L,diesel") == ["fuel:2: the quantity \"\" isn't {numbers.rule}"]
   expect doubts("1,Fleet,1,L,coal") == ["fuel:2: no table has the factor coal"]
   expect doubts("1,Fleet,1,L,diesel", "diesel,L,tbc")
-    == ["fuel:2: the factor at factors:2 isn't {number_rule}"]
+    == ["fuel:2: the factor at factors:2 isn't {numbers.rule}"]
   expect doubts("1,Fleet,1,gal,diesel")
     == ["fuel:2: the quantity is in gal, but the factor at factors:2 is per L"]
+}
+
+fn german_fleet(quantity: Str, value: Str) -> Section {
+  var fuel = activity_table("fuel", `1,Fleet,"` + quantity + `",L,diesel`)
+  var factors = factor_table("factors", `diesel,L,"` + value + `"`)
+  fuel.activities[0].notation = Notation { form: :decimal_comma, times: number("1000") }
+  factors.factors[0].notation = Notation { form: :decimal_comma, times: number("0.001") }
+  work_out([fuel, factors]).sections["Fleet"]
+}
+
+test "a quantity and a value are each read in their own table's notation" {
+  expect total(german_fleet("1,5", "2.500").rows) == 3_750_000
+  expect german_fleet("12.5", "1").doubts
+    == [`fuel:2: the quantity "12.5" isn't written like 1.234,5`]
+  expect german_fleet("1.000.000.000", "1").doubts
+    == [`fuel:2: the quantity "1.000.000.000" times 1000 isn't ` + numbers.rule]
+  expect german_fleet("1", "2.5").doubts
+    == [`fuel:2: the factor at factors:2 can't be used: the value "2.5" isn't written like 1.234,5`]
 }
 
 test "units are compared exactly, but only if both are given" {

@@ -11,6 +11,8 @@ const product_units_per_gram: i128 = one * one / 1000
 pub type Units = i128 where -trillion < it < trillion
 pub data Number { units: Units }
 
+pub const rule = "a plain number under a trillion, with at most 18 decimal places"
+
 const max_row_grams: i128 = 1_000_000_000_000_000_000_000_000_000
 pub type RowGrams = i128 where -max_row_grams <= it <= max_row_grams
 
@@ -51,6 +53,13 @@ fn scaled(digits: Str, power: Int) -> i128? {
   if value == 0 { return 0 }
   for _ in 0..max(power, 0) { value = try value.checked_mul(10) }
   value
+}
+
+// Returns none if the product is too large, or would have to be rounded.
+pub fn Number.times(self, other: Number) -> Number? {
+  units = try @units.mul_div(other.units, one, :floor)
+  if @units.mul_div(other.units, one, :ceiling) != units { return none }
+  Number { units: try Units.of(units) }
 }
 
 // Multiplies a quantity by a factor in kilograms per unit. A half gram rounds away from zero.

@@ -4,7 +4,6 @@ import ./catalog { Present }
 import ./changes { movement_between, same_evidence }
 import ./figures { Figures, Row, is_by_id }
 import ./folder { Reading }
-import ./numbers { Number }
 import ./review { State }
 import ./tables { ActivityRow, FactorRow, Key, Table }
 
@@ -181,7 +180,8 @@ proof fn rows_carry_over(
 
     prove any source in to {
       any factor in source.factors {
-        factor.name == row.factor and Number.read(factor.kg_per_unit) == row.kg_per_unit
+        factor.name == row.factor
+          and factor.notation.read(factor.kg_per_unit) == :number(row.kg_per_unit)
       }
     }
   }

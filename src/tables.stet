@@ -2,6 +2,7 @@
 // that a rename can't change what it means.
 import csv
 import system { no_limit }
+import ./notations { Notation }
 
 pub type Kind = activity | factors
 
@@ -20,9 +21,16 @@ pub data ActivityRow {
   quantity: Text,
   unit: Text,
   factor: Text,
+  notation: Notation = Notation {},
 }
 
-pub data FactorRow { line: Int, name: Text, kg_per_unit: Text, unit: Text }
+pub data FactorRow {
+  line: Int,
+  name: Text,
+  kg_per_unit: Text,
+  unit: Text,
+  notation: Notation = Notation {},
+}
 
 // A table has only one kind of row.
 pub data Table { path: Text, activities: List<ActivityRow> = [], factors: List<FactorRow> = [] }
