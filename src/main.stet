@@ -6,6 +6,7 @@ import io
 import system
 import ./display
 import ./explanation
+import ./layout_options { Name }
 import ./numbers
 import ./review { Threshold }
 import ./session
@@ -36,8 +37,6 @@ data Sign {
   threshold: Threshold?,  // when to reopen it, such as 2% or 500kg (default: as before, or 5%)
   seen: Text?,            // only sign if the rows still have this fingerprint, which explain prints
 }
-
-type Name = Text where not it.is_blank(), "can't be blank"
 
 Sign is cli.Cli {
   by as "--by NAME", threshold as "--threshold AMOUNT", seen as "--seen FINGERPRINT"

@@ -2,12 +2,11 @@
 // that a rename can't change what it means.
 import csv
 import system { no_limit }
+import ./layouts { Kind, column_name }
 import ./notations { Notation }
 
-pub type Kind = activity | factors
-
-fn Kind.uses_column(self, name: Str) -> Bool {
-  match self {
+fn uses_column(kind: Kind, name: Str) -> Bool {
+  match kind {
     :activity => name is "id" | "section" | "quantity" | "unit" | "factor"
     :factors => name is "factor" | "unit" | "kg_co2e_per_unit"
   }
@@ -71,8 +70,6 @@ pub data Damaged { reason: Text, legible: Set<Key> }
 
 pub const expected_columns = "id, section, quantity and factor, or factor and kg_co2e_per_unit"
 
-fn column_name(heading: Str) -> Text { heading.trim().lower_ascii() }
-
 // Returns the names in the first row, or none at all if it isn't CSV.
 fn headings(start: [u8]) -> List<Text> {
   text = start.utf8_lossy()
@@ -125,7 +122,7 @@ fn read_rows(path: Str, kind: Kind, text: Str) -> Table {
   var reader = csv.reader(text, ','), parsed = Table { path }
   _ = reader.next()
   names = reader.row.map(column_name)
-  if names.any(name => kind.uses_column(name) and names.count(other => other == name) > 1) {
+  if names.any(name => uses_column(kind, name) and names.count(other => other == name) > 1) {
     fail csv.ParseError { line: reader.line, kind: :duplicate_column }
   }
 
@@ -154,7 +151,7 @@ fn remains_with_commas(contents: [u8]) -> Remains? {
   var likeliest: Headings? = none, most = 0, row = 0
   each_rough_row(contents, cells => {
     names = cells.map(column_name)
-    count = names.count(name => Kind.all.any(kind => kind.uses_column(name)))
+    count = names.count(name => Kind.all.any(kind => uses_column(kind, name)))
     if count > most {
       likeliest = Headings { names, row }
       most = count

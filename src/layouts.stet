@@ -1,0 +1,39 @@
+// Says how to read one kind of the client's exports: which columns are which, and how its cells and
+// numbers are written.
+import csv
+import unicode
+import ./notations { Notation }
+
+pub type Kind = activity | factors
+
+pub table Separator | word: Str | mark: csv.Separator {
+  comma             | ","       | ','
+  semicolon         | ";"       | ';'
+  tab               | "tab"     | '\t'
+}
+
+// Where one part of each row comes from. With no columns, it's empty.
+pub type Field = columns(headings: List<Text>) | fixed(word: Text)
+
+pub data Layout {
+  kind: Kind,
+  separator: Separator = :comma,
+  notation: Notation = Notation {},
+  id: Field = :columns([]),
+  section: Field = :columns([]),
+  factor: Field,
+  amount: Field,  // the quantity, or a factor's value
+  unit: Field = :columns([]),
+  total: Text? = none,
+}
+
+// What a heading is compared by.
+pub fn column_name(heading: Str) -> Text { unicode.lower(heading.trim()) }
+
+pub fn Field.column_names(self) -> List<Text> {
+  if self is :columns(headings) { headings.map(column_name) } else { [] }
+}
+
+pub fn Layout.column_names(self) -> List<Text> {
+  [@id, @section, @factor, @amount, @unit].flat_map(field => field.column_names())
+}
