@@ -154,7 +154,7 @@ fn look(path: Str, is_expected: Bool) -> Look {
   top = io.Folder.open_to_read("sources")
   var start = List.filled(header_bytes, u8(0))
   start.truncate(top.open(path).read_at(0, edit start))
-  is_table = tables.kind_of(start) is not none
+  is_table = tables.fit(start, Map()).is_table()
   is_blank = (tables.is_blank(start) or tables.is_blank(start.trim_partial_char()))
     and tables.is_blank(top.read(path))
   if not is_table and not is_expected and start.has('\n') { return :other_file(is_blank) }

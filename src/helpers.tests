@@ -1,3 +1,7 @@
+import cli
+import shlex
+import ./layout_options { LayoutOptions }
+import ./layouts { Layout }
 import ./numbers { Number }
 import ./tables { Table }
 
@@ -12,4 +16,14 @@ pub fn factor_table(path: Str, rows: Str) -> Table { parsed(path, factor_header 
 fn parsed(path: Str, text: Str) -> Table {
   found = tables.parse(path, text) catch e { panic("{path}: {e.reason}") }
   found else panic("{path} isn't a table")
+}
+
+// Makes a layout from its options, as they'd be typed.
+pub fn layout(options: Str) -> Layout {
+  words = shlex.split("--by Ann {options}") else panic("a quote isn't closed")
+  made = cli.parse<LayoutOptions>("layout", words.map(word => word[..])).layout() catch e {
+    panic("{e}")
+  }
+
+  made else panic("{options} is a removal")
 }

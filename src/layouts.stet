@@ -27,6 +27,9 @@ pub data Layout {
   total: Text? = none,
 }
 
+// The layouts that the auditor has recorded, by name.
+pub type Layouts = Map<Text, Layout>
+
 // What a heading is compared by.
 pub fn column_name(heading: Str) -> Text { unicode.lower(heading.trim()) }
 
@@ -36,4 +39,24 @@ pub fn Field.column_names(self) -> List<Text> {
 
 pub fn Layout.column_names(self) -> List<Text> {
   [@id, @section, @factor, @amount, @unit].flat_map(field => field.column_names())
+}
+
+// The standard tables, in which the unit is optional.
+pub fn standard(kind: Kind) -> Layout {
+  match kind {
+    :activity => Layout {
+      kind,
+      id: :columns(["id"]),
+      section: :columns(["section"]),
+      factor: :columns(["factor"]),
+      amount: :columns(["quantity"]),
+      unit: :columns(["unit"]),
+    }
+    :factors => Layout {
+      kind,
+      factor: :columns(["factor"]),
+      amount: :columns(["kg_co2e_per_unit"]),
+      unit: :columns(["unit"]),
+    }
+  }
 }

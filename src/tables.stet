@@ -2,15 +2,9 @@
 // that a rename can't change what it means.
 import csv
 import system { no_limit }
-import ./layouts { Kind, column_name }
+import ./columns { Columns }
+import ./layouts { Kind, Layout, Layouts, Separator, column_name }
 import ./notations { Notation }
-
-fn uses_column(kind: Kind, name: Str) -> Bool {
-  match kind {
-    :activity => name is "id" | "section" | "quantity" | "unit" | "factor"
-    :factors => name is "factor" | "unit" | "kg_co2e_per_unit"
-  }
-}
 
 // The cells are kept as text, since a bad cell is a problem only for the sections that use it.
 pub data ActivityRow {
@@ -71,15 +65,32 @@ pub data Damaged { reason: Text, legible: Set<Key> }
 pub const expected_columns = "id, section, quantity and factor, or factor and kg_co2e_per_unit"
 
 // Returns the names in the first row, or none at all if it isn't CSV.
-fn headings(start: [u8]) -> List<Text> {
-  text = start.utf8_lossy()
-  var reader = csv.reader(text, ',')
+fn headings(text: Str, separator: Separator) -> List<Text> {
+  var reader = csv.reader(text, separator.mark)
   _ = reader.next() catch _ { return [] }
   reader.row.map(column_name)
 }
 
-// Says what kind of table a file is, from its first bytes. Returns none for any other file.
-pub fn kind_of(start: [u8]) -> Kind? { kind_with(headings(start)) }
+// What a file's first row says that it is. `layouts` is in order of name.
+pub data Fit { standard: Kind? = none, layouts: List<Text> = [] }
+
+pub fn Fit.is_table(self) -> Bool { @standard is not none or not @layouts.is_empty() }
+
+// Only needs the file's first bytes.
+pub fn fit(start: [u8], known: Layouts) -> Fit {
+  text = rough_text(start.trim_partial_char())
+  if kind_with(headings(text, :comma)) is some(kind) { return Fit { standard: kind } }
+  var names = List<Text>()
+  for name, layout in known {
+    if has_columns(layout, headings(text, layout.separator)) { names.push(name) }
+  }
+
+  Fit { layouts: names.sorted() }
+}
+
+fn has_columns(layout: Layout, names: [Text]) -> Bool {
+  layout.column_names().all(name => names.has(name))
+}
 
 fn kind_with(names: [Text]) -> Kind? {
   if ["id", "section", "quantity", "factor"].all(name => names.has(name)) { return :activity }
@@ -108,30 +119,47 @@ fn is_blank_in(contents: [u8], width: Int, unit_at: fn(Int) -> u32?) -> Bool {
 }
 
 // Returns none if the file isn't a table.
-pub fn parse(path: Str, contents: [u8]) -> Table? {
-  first = Headings { names: headings(contents), row: 0 }
-  kind = try kind_with(first.names)
-  text = contents.utf8()
-    else fail Damaged { reason: "it isn't UTF-8", legible: salvage(kind, first, contents) }
-  read_rows(path, kind, text) catch csv.ParseError(e) {
-    fail Damaged { reason: "{e}", legible: salvage(kind, first, contents) }
+pub fn parse(path: Str, contents: [u8], known: Layouts = Map()) -> Table? {
+  found = fit(contents, known)
+  if found.layouts is [first, second, ..] {
+    fail damage(
+      "it fits the layouts {first} and {second}",
+      found.layouts.map(name => known[name]),
+      contents,
+    )
   }
+
+  layout = found.standard.map(layouts.standard) else known[try found.layouts.first()]
+  text = contents.utf8() else fail damage("it isn't UTF-8", [layout], contents)
+  read_rows(path, layout, text) catch csv.ParseError(e) { fail damage("{e}", [layout], contents) }
 }
 
-fn read_rows(path: Str, kind: Kind, text: Str) -> Table {
-  var reader = csv.reader(text, ','), parsed = Table { path }
+fn damage(reason: Str, fitting: [Layout], contents: [u8]) -> Damaged {
+  text = rough_text(contents)
+  var legible = Set<Key>()
+  for layout in fitting {
+    first = Headings { names: headings(text, layout.separator), row: 0 }
+    legible.add_all(salvage(layout, first, contents))
+  }
+
+  Damaged { reason, legible }
+}
+
+fn read_rows(path: Str, layout: Layout, text: Str) -> Table {
+  var reader = csv.reader(text, layout.separator.mark), parsed = Table { path }
   _ = reader.next()
   names = reader.row.map(column_name)
-  if names.any(name => uses_column(kind, name) and names.count(other => other == name) > 1) {
+  if layout.column_names().any(name => names.count(other => other == name) > 1) {
     fail csv.ParseError { line: reader.line, kind: :duplicate_column }
   }
 
+  at = Columns(layout, names)
   while reader.next() {
     if reader.row.size != names.size {
       fail csv.ParseError { line: reader.line, kind: :wrong_cell_count }
     }
 
-    parsed.add(kind, reader.line, names, reader.row)
+    parsed.add(layout, at, reader.line, reader.row)
   }
 
   parsed
@@ -149,9 +177,10 @@ pub fn remains(contents: [u8]) -> Remains {
 // Takes the row that has the most column names for the headings. Returns none if no row has any.
 fn remains_with_commas(contents: [u8]) -> Remains? {
   var likeliest: Headings? = none, most = 0, row = 0
-  each_rough_row(contents, cells => {
+  wanted = Kind.all.flat_map(kind => layouts.standard(kind).column_names())
+  each_rough_row(contents, :comma, cells => {
     names = cells.map(column_name)
-    count = names.count(name => Kind.all.any(kind => uses_column(kind, name)))
+    count = names.count(name => wanted.has(name))
     if count > most {
       likeliest = Headings { names, row }
       most = count
@@ -164,24 +193,27 @@ fn remains_with_commas(contents: [u8]) -> Remains? {
   exact_kind = kind_with(found.names)
   is_like_activity = found.names.any(name => name is "section" | "quantity")
   kind = exact_kind else if is_like_activity { Kind.activity } else { Kind.factors }
-  Remains { legible: salvage(kind, found, contents), has_later_headings: exact_kind is not none }
+  Remains {
+    legible: salvage(layouts.standard(kind), found, contents),
+    has_later_headings: exact_kind is not none,
+  }
 }
 
 // `row` counts from 0.
 data Headings { names: List<Text>, row: Int }
 
 // Makes out which rows a damaged table has, including the damaged ones, which may be all of them.
-fn salvage(kind: Kind, header: Headings, contents: [u8]) -> Set<Key> {
-  names = header.names
+fn salvage(layout: Layout, header: Headings, contents: [u8]) -> Set<Key> {
+  at = Columns(layout, header.names)
   var keys = Set<Key>(), row = -1
-  each_rough_row(without_stump(contents, names.size), cells => {
+  each_rough_row(without_stump(contents, layout.separator, at.count), layout.separator, cells => {
     row += 1
-    if row == header.row { return }
-    match kind {
-      :activity => for section in likely_cells(names, cells, "section") {
-        for id in likely_cells(names, cells, "id") { keys.add(:row(section, id)) }
+    if row == header.row or (cells.size == at.count and at.is_total(cells)) { return }
+    match layout.kind {
+      :activity => for section in at.likely_values(at.section, cells) {
+        for id in at.likely_values(at.id, cells) { keys.add(:row(section, id)) }
       }
-      :factors => for name in likely_cells(names, cells, "factor") { keys.add(:factor(name)) }
+      :factors => for name in at.likely_values(at.factor, cells) { keys.add(:factor(name)) }
     }
   })
 
@@ -189,66 +221,70 @@ fn salvage(kind: Kind, header: Headings, contents: [u8]) -> Set<Key> {
 }
 
 // Leaves out a last line that's cut off, since it may have only part of its id.
-fn without_stump(contents: [u8], columns: Int) -> [u8] {
+fn without_stump(contents: [u8], separator: Separator, count: Int) -> [u8] {
   (whole_lines, some(last)) = contents.cut_last('\n') else return contents
-  if last.split(',').count() < columns { whole_lines } else { contents }
+  if last.split(separator.mark).count() < count { whole_lines } else { contents }
 }
 
-// Splits anything into rows. A line that isn't UTF-8 is taken for Latin-1, and lines whose quotes
-// make no sense are split at every comma. A sort may have moved the byte order mark to any line.
-fn each_rough_row(contents: [u8], handle: fn([Text])) {
-  var reader = csv.line_reader(',')
+// A line that isn't UTF-8 is taken for Latin-1. A sort may have moved the byte order mark to any
+// line.
+fn rough_line(marked: [u8]) -> Text {
+  bytes = marked.strip_prefix("\u{feff}") else marked
+  if bytes.utf8() is some(text) { text } else { Text.from_latin1(bytes) }
+}
+
+fn rough_text(contents: [u8]) -> Text {
+  if contents.utf8() is some(text) { return text }
+  contents.split('\n').map(rough_line).join("\n")
+}
+
+// Splits anything into rows. Lines whose quotes make no sense are split at every separator.
+fn each_rough_row(contents: [u8], separator: Separator, handle: fn([Text])) {
+  var reader = csv.line_reader(separator.mark)
   reader.max_row_bytes = no_limit
-  for marked in contents.split('\n') {
-    bytes = marked.strip_prefix("\u{feff}") else marked
-    line: Text = if bytes.utf8() is some(text) { text } else { Text.from_latin1(bytes) }
-    match reader.add_line(line.trim_suffix("\r")) {
+  for line in contents.split('\n') {
+    match reader.add_line(rough_line(line).trim_suffix("\r")) {
       :row => handle(reader.row)
-      :invalid(_) => split_at_commas(reader.raw_lines(), handle)
+      :invalid(_) => split_at(separator, reader.raw_lines(), handle)
       :need_input => {}
     }
   }
 
-  split_at_commas(reader.unfinished_lines(), handle)
+  split_at(separator, reader.unfinished_lines(), handle)
 }
 
-fn split_at_commas(lines: [u8], handle: fn([Text])) {
+fn split_at(separator: Separator, lines: [u8], handle: fn([Text])) {
   for line in lines.utf8_lossy().lines() {
-    handle(line.split(',').map(value => Text(value.trim_chars("\""))))
+    handle(line.split(separator.mark).map(value => Text(value.trim_chars("\""))))
   }
 }
 
-// A row with too many or too few cells may have gone wrong before the column or after it, so the
-// column is counted from both ends.
-fn likely_cells(names: [Text], cells: [Text], column: Str) -> List<Text> {
-  at = names.find_where(name => name == column) else return []
-  [at, at + cells.size - names.size]
-    .filter_map(position => cells.get(position).map(value => Text(value.trim())))
-    .filter(value => not value.is_empty())
-}
-
-fn Table.add(edit self, kind: Kind, line: Int, names: [Text], cells: [Text]) {
+fn Table.add(edit self, layout: Layout, at: Columns, line: Int, cells: [Text]) {
   if cells.all(value => value.is_blank()) { return }
-  match kind {
+  match layout.kind {
+    :activity if at.is_total(cells) => @activities.push(ActivityRow {
+      line,
+      section: "",
+      id: "",
+      quantity: at.amount.read(cells),
+      unit: "",
+      factor: "",
+    })
     :activity => @activities.push(ActivityRow {
       line,
-      section: cell(names, cells, "section"),
-      id: cell(names, cells, "id"),
-      quantity: cell(names, cells, "quantity"),
-      unit: cell(names, cells, "unit"),
-      factor: cell(names, cells, "factor"),
+      section: at.section.read(cells),
+      id: at.id.read(cells),
+      quantity: at.amount.read(cells),
+      unit: at.unit.read(cells),
+      factor: at.factor.read(cells),
+      notation: layout.notation,
     })
     :factors => @factors.push(FactorRow {
       line,
-      name: cell(names, cells, "factor"),
-      kg_per_unit: cell(names, cells, "kg_co2e_per_unit"),
-      unit: cell(names, cells, "unit"),
+      name: at.factor.read(cells),
+      kg_per_unit: at.amount.read(cells),
+      unit: at.unit.read(cells),
+      notation: layout.notation,
     })
   }
-}
-
-// A column that the table doesn't have, as it may not have a unit, is blank.
-fn cell(names: [Text], cells: [Text], column: Str) -> Text {
-  at = names.find_where(name => name == column) else return ""
-  cells[at].trim()
 }

@@ -1,4 +1,5 @@
 import random
+import ./helpers { layout }
 
 test "columns are found by name, however a spreadsheet saved them" {
   text = "\u{feff}Note, Quantity ,ID,Section,Factor\r\n\"a,\nb\", 5 ,7,Fleet,diesel\r\n,,,,\r\n"
@@ -181,4 +182,102 @@ test "no byte makes the reader panic" (position: u8, byte: u8) {
   contents[Int(position) % contents.size] = byte
   _ = parse("x", contents) catch _ { none }
   _ = remains(contents)
+}
+
+const card =
+  "--separator ; --id Beleg --section Gebäude --quantity Liter --factor Sorte --total Summe"
+
+const meters = "--id Meter --id Month --section =Power --quantity MWh --factor =grid --unit =kWh"
+
+// Names them a, b and c, but records them in the opposite order.
+fn named(options: [Str]) -> Layouts {
+  var known: Layouts = Map()
+  for at, each in reverse options { known[["a", "b", "c"][at]] = layout(each) }
+  known
+}
+
+// Each row, as "line section id quantity unit factor".
+fn rows_through(options: Str, contents: [u8]) -> List<Text> {
+  found = parse("x", contents, named([options])) else panic("it doesn't fit")
+  found.activities.map(
+    row => "{row.line} {row.section} {row.id} {row.quantity} {row.unit} {row.factor}"
+  )
+}
+
+fn damage_through(options: [Str], contents: [u8]) -> Damaged {
+  _ = parse("x", contents, named(options)) catch e { return e }
+  panic("the table isn't damaged")
+}
+
+test "a layout's headings are found in any order and case, at its own separator" {
+  text = "\u{feff}Sorte;Net;Net; LITER ;GEBÄUDE;\"beleg\"\r\ndiesel;1,5;; 5 ;\"A;B\";7\r\n"
+  expect rows_through(card, text) == ["2 A;B 7 5  diesel"]
+  misfit = each(text.replace(";", ","), text.replace("Sorte", "Art"), "Januar\n{text}")
+  expect parse("x", misfit, named([card])) is none
+}
+
+test "cells are joined in the options' order, and are empty only if all are" {
+  expect rows_through(meters, "Month,Meter,MWh\n01, M1 ,1\n,M1,2\n01,,3\n , ,4\n,,\n") == [
+    "2 Power M1/01 1 kWh grid",
+    "3 Power M1/ 2 kWh grid",
+    "4 Power /01 3 kWh grid",
+    "5 Power  4 kWh grid",
+  ]
+
+  rates = named(["--separator tab --factor Fuel --factor Year --value kg --unit =L"])
+  expect parse("x", "kg\tYear\tFuel\n2\t26\tdiesel\n", rates)?.factors
+    == [FactorRow { line: 2, name: "diesel/26", kg_per_unit: "2", unit: "L" }]
+}
+
+test "a total line has only its word or nothing in each cell, and takes no fixed words" {
+  lines = "Total,,1\n Total ,Total,2\n,,3\nTotal,01,4\ntotal,,5\n"
+  expect rows_through("{meters} --total Total", "Meter,Month,MWh\n{lines}")
+    == ["2   1  ", "3   2  ", "4   3  ", "5 Power Total/01 4 kWh grid", "6 Power total/ 5 kWh grid"]
+
+  lines_of_card = ";Summe;1;Summe\nSumme;;2;diesel\n;A;3;Summe\n"
+  expect rows_through(card, "Beleg;Gebäude;Liter;Sorte\n{lines_of_card}")
+    == ["2   1  ", "3  Summe 2  diesel", "4 A  3  Summe"]
+}
+
+test "a standard table fits no layout, unless it has another separator" {
+  options = "--id id --section =All --quantity quantity --factor factor"
+  text = "id,section,quantity,factor\n1,Fleet,5,diesel\n"
+  expect fit(text, named([options, options])) == Fit { standard: :activity }
+  expect rows_through(options, text) == ["2 Fleet 1 5  diesel"]
+  expect rows_through("{options} --separator ;", text.replace(",", ";")) == ["2 All 1 5  diesel"]
+}
+
+test "a file that fits several layouts gives no figures, and shows the rows of each" {
+  options = [
+    meters,
+    "--id Month --section Meter --quantity MWh --factor =x",
+    "--factor Meter --value MWh",
+  ]
+  expect damage_through(options, "Meter,Month,MWh\nM1,01,5") == Damaged {
+    reason: "it fits the layouts a and b",
+    legible: Set.of([Key.row("Power", "M1/01"), :row("M1", "01"), :factor("M1")]),
+  }
+}
+
+test "a damaged export shows its rows, and not its total or a line that's cut off" {
+  text = "Beleg;Gebäude;Liter;Sorte\n1;Büro;1,5;diesel\n;Summe;1,5;\nSumme;Summe;1,5;\n2;Bü"
+  legible = Set.of([Key.row("Büro", "1")])
+  expect damage_through([card], text).legible == legible
+  expect damage_through([card], text.char_list().map(char => u8(Int(char))))
+    == Damaged { reason: "it isn't UTF-8", legible }
+  expect damage_through([card], "Beleg;Gebäude;Liter;Sorte;LITER\n").reason
+    == "two columns have the same name, on line 1"
+}
+
+test "a row with a joined id shows which it is, wherever it has gained or lost a cell" {
+  row = each(
+    "1,5,M1,b,01,5",
+    "a,M1,1,5,01,5",
+    "a,M1,b,01,1,5",
+    "M1,b,01,5",
+    "a,M1,01,5",
+    "a,M1,b,01",
+  )
+  expect damage_through([meters], "A,Meter,B,Month,MWh\n{row}\n").legible
+    .has(:row("Power", "M1/01"))
 }
