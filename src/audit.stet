@@ -1,11 +1,14 @@
-// An audit's state, and the two things that change it: a check and a sign-off.
+// An audit's state, and the three things that change it: a check, a sign-off and a change of
+// layout.
 import error
+import json { Json }
 import ./catalog { Catalog, Present, Source }
 import ./changes
 import ./clues { Clues }
 import ./figures { Figures, Section }
 import ./findings { Finding, Reopening, Signature, Signed }
 import ./folder { Reading, Unread }
+import ./layouts { Layout, Layouts }
 import ./losses
 import ./review { Threshold }
 import ./tables { Key }
@@ -14,8 +17,12 @@ import ./warnings { Warning }
 pub type Outcome =
   | signed(signature: Signature, grams: i128)
   | reopened(reasons: List<Text>, movement: i128)
+  | layout_changed(by: Text, layout: Layout?)  // With none, it was removed.
 
-pub data Event { at: Moment, section: Text, outcome: Outcome }
+// The subject is a section's name, or a layout's.
+pub data Event { at: Moment, subject: Text, outcome: Outcome }
+
+pub Event is Json { subject as "section" }
 
 pub data Audit {
   signed: Map<Text, Signed> = Map(),
@@ -344,7 +351,7 @@ spec fn Audit.has_recorded(self, finding: Finding, before: Audit, now: Moment) -
   }
 
   kept.reopening is not none and any at in before.history.size..@history.size {
-    @history[at].section == finding.section
+    @history[at].subject == finding.section
       and @history[at].at == now
       and @history[at].outcome is :reopened(_, moved)
       and moved == finding.movement()
@@ -374,7 +381,7 @@ fn Audit.record(edit self, found: [Finding], now: Moment) {
     signed.reopening = Reopening { at: now, reasons: finding.reasons }
     @history.push(Event {
       at: now,
-      section: finding.section,
+      subject: finding.section,
       outcome: :reopened(finding.reasons, finding.movement()),
     })
   }
@@ -453,7 +460,31 @@ pub fn Audit.sign(
   @catalog.rely(name, finding.rows, reading.tables.map(catalog.present))
   @history.push(Event {
     at: now,
-    section: name,
+    subject: name,
     outcome: :signed(signature, figures.total(finding.rows)),
   })
+}
+
+// The history is the only record of the layouts, so no change to them can be missing from it.
+pub fn Audit.layouts(self) -> Layouts {
+  var known: Layouts = Map()
+  for event in @history {
+    :layout_changed(_, change) = event.outcome else continue
+    if change is some(layout) {
+      known[event.subject] = layout
+    } else {
+      _ = known.swap_remove(event.subject)
+    }
+  }
+
+  known
+}
+
+// Records a layout in place of any of that name, or with none, removes it.
+pub fn Audit.change_layout(edit self, name: Str, layout: Layout?, by: Str, now: Moment) {
+  if layout is none and not @layouts().has(name) {
+    fail error.other("there's no layout named {name}")
+  }
+
+  @history.push(Event { at: now, subject: name, outcome: :layout_changed(by, layout) })
 }

@@ -7,6 +7,8 @@ import unicode
 import ./audit { Event, Report }
 import ./figures
 import ./findings { Finding }
+import ./layout_options
+import ./layouts { Layouts }
 import ./numbers { kg_text }
 
 pub fn line(text: Str) -> Text { "{printf.replace_control_chars(text)}\n" }
@@ -89,10 +91,19 @@ pub fn history(events: [Event]) -> Text {
       :signed(signature, grams) => "signed by {signature.by} at {kg_text(grams)} kg, to reopen at {signature.threshold} (sign-off {signature.number})"
       :reopened(reasons, movement) =>
         "reopened, {kg_text(movement)} kg moved: {first_few(reasons, 3)}"
+      :layout_changed(by, some(layout)) => "layout set by {by}: {layout_options.text(layout)}"
+      :layout_changed(by, none) => "layout removed by {by}: --remove"
     }
 
-    [time_text(event.at), event.section, what]
+    [time_text(event.at), event.subject, what]
   })
 
   unicode.format_table(rows, [])
+}
+
+pub fn layout_list(known: Layouts) -> Text {
+  known.keys()
+    .sorted()
+    .map(name => line("{layout_options.quoted(name)} {layout_options.text(known[name])}"))
+    .join("")
 }

@@ -2,6 +2,7 @@
 import io
 import system
 import tasks
+import ./layouts { Layouts }
 import ./tables { Key, Table }
 import ./warnings { Warning }
 
@@ -36,6 +37,7 @@ pub data Reading {
   tables: List<Table> = [],
   unread: List<Unread> = [],
   warnings: List<Warning> = [],
+  fits: Map<Text, Int> = Map(),  // how many files fit each layout, whether or not they can be read
 }
 
 const attempts = 3
@@ -54,13 +56,17 @@ pub fn is_ignored(path: Str) -> Bool {
 // waits a little for the others, but not forever, or one busy file could hide changes to the rest.
 // A file at one of the `expected` paths is waited for even if it doesn't look like a table yet. If
 // it has no headings, it's both unread and unused, until `Audit.identify` decides which.
-pub fn read_settled(settle: Duration, expected: Set<Text> = Set()) -> Reading {
+pub fn read_settled(
+  settle: Duration,
+  expected: Set<Text> = Set(),
+  known: Layouts = Map(),
+) -> Reading {
   for _ in 1..attempts {
-    reading = read_once(settle, expected)
+    reading = read_once(settle, expected, known)
     if not reading.unread.any(file => file.obstacle is :being_written) { return reading }
   }
 
-  read_once(settle, expected)
+  read_once(settle, expected, known)
 }
 
 data Listing { files: Map<Text, io.Stat> = Map(), failures: List<Unread> = [] }
@@ -93,13 +99,13 @@ type Look =
   | no_header(is_blank: Bool)  // It could still become a table.
   | other_file(is_blank: Bool)
 
-fn read_once(settle: Duration, expected: Set<Text>) -> Reading {
+fn read_once(settle: Duration, expected: Set<Text>, known: Layouts) -> Reading {
   before = list()
   if tasks.sleep(settle) is not :woke { fail io.error("sources", :canceled) }
-  var looks = Map<Text, Look>()
+  var looks = Map<Text, Look>(), fits = Map<Text, Int>()
   for path, stat in before.files {
     looks[path] = match stat.kind {
-      :file => look(path, expected.has(path)) catch e {
+      :file => look(path, expected.has(path), known, edit fits) catch e {
         Look.blocked(failure(path, e).obstacle, Set())
       }
       :link => :link
@@ -109,7 +115,7 @@ fn read_once(settle: Duration, expected: Set<Text>) -> Reading {
 
   // What was read counts only if the file is the same on both sides of the wait and the read.
   after = list()
-  var reading = Reading { unread: before.failures }
+  var reading = Reading { unread: before.failures, fits }
   for unread in after.failures { reading.unread.push_unique(unread) }
   for path, _ in after.files {
     if not before.files.has(path) {
@@ -150,17 +156,19 @@ fn Reading.warn_if_csv(edit self, path: Str, is_blank: Bool) {
   if path.lower_ascii().ends_with(".csv") { @warnings.push(:not_a_table(path, is_blank)) }
 }
 
-fn look(path: Str, is_expected: Bool) -> Look {
+fn look(path: Str, is_expected: Bool, known: Layouts, edit fits: Map<Text, Int>) -> Look {
   top = io.Folder.open_to_read("sources")
   var start = List.filled(header_bytes, u8(0))
   start.truncate(top.open(path).read_at(0, edit start))
-  is_table = tables.fit(start, Map()).is_table()
+  fit = tables.fit(start, known)
+  for name in fit.layouts { fits.increment(name) }
+  is_table = fit.is_table()
   is_blank = (tables.is_blank(start) or tables.is_blank(start.trim_partial_char()))
     and tables.is_blank(top.read(path))
   if not is_table and not is_expected and start.has('\n') { return :other_file(is_blank) }
 
   found = if is_table or is_expected {
-    parsed(path, top.read(path), is_expected)
+    parsed(path, top.read(path), is_expected, known)
   } else {
     Look.no_header(is_blank)
   }
@@ -170,8 +178,11 @@ fn look(path: Str, is_expected: Bool) -> Look {
   if top.is_open_for_writing(path) == true { unsettled(found) } else { found }
 }
 
-fn parsed(path: Str, contents: [u8], is_expected: Bool) -> Look {
-  source = tables.parse(path, contents) catch e { return :blocked(:failed(e.reason), e.legible) }
+fn parsed(path: Str, contents: [u8], is_expected: Bool, known: Layouts) -> Look {
+  source = tables.parse(path, contents, known) catch e {
+    return :blocked(:failed(e.reason), e.legible)
+  }
+
   if source is some(whole) { return :table(whole) }
   is_blank = tables.is_blank(contents)
   if is_blank or not is_expected { return :no_header(is_blank) }

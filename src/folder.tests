@@ -1,5 +1,6 @@
 import file_details
 import system { FakeDisk }
+import ./helpers { layout }
 
 const fuel = "id,section,quantity,factor\n1,Fleet,5,diesel\n"
 
@@ -119,4 +120,19 @@ test "a file isn't missed while an editor has moved it aside to save it" {
     },
   )
   expect paths(reading) == ["a"] and reading.unread.is_empty()
+}
+
+test "the files that fit a layout are counted, even those that can't be read" {
+  known = Map.of_pairs([
+    (Text("gases"), layout("--factor Gas --value GWP")),
+    (Text("fuels"), layout("--factor Fuel --value GWP")),
+  ])
+  for path in ["whole", "open", ".hidden"] { put(path, "Gas,GWP\nCH4,28\n") }
+  put("torn", "Gas,GWP\nCH4\n")
+  put("both", "Gas,Fuel,GWP\n")
+  put("standard", "Gas,GWP,factor,kg_co2e_per_unit\n")
+  _file = io.open_to_write("sources/open")
+  reading = read_settled(1s, known: known)
+  expect reading.fits["gases"] == 4 and reading.fits["fuels"] == 1
+  expect paths(reading) == ["standard", "whole"]
 }

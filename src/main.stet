@@ -6,7 +6,7 @@ import io
 import system
 import ./display
 import ./explanation
-import ./layout_options { Name }
+import ./layout_options { LayoutOptions, Name }
 import ./numbers
 import ./review { Threshold }
 import ./session
@@ -22,11 +22,13 @@ data Options {
 type Interval = Duration where it >= 1ms
 
 type Command =
-  | status                     // list the sections, with those that need another look first
-  | explain(section: Text)     // trace a section's change to its rows, or list an unsigned one's
+  | status  // list the sections, with those that need another look first
+  | explain(section: Text)  // trace a section's change to its rows, or list an unsigned one's
   | sign(section: Text, Sign)  // record that a section has been reviewed as it is now
-  | history                    // list every sign-off and reopening
-  | watch(Watching)            // keep running, and print the list whenever it changes
+  | history  // list every sign-off, reopening and change of layout
+  | layout(name: Name, LayoutOptions)  // record how to read one kind of the client's exports
+  | layouts  // list the layouts, with the options that make them
+  | watch(Watching)  // keep running, and print the list whenever it changes
 
 data Watching {
   rescan: Interval = 1m,  // look this often anyway, since a network disk may not report changes
@@ -54,6 +56,8 @@ fn run(options: Options) -> u8 {
     :explain(section) => explain(options.settle, section)
     :sign(section, terms) => sign(options.settle, section, terms)
     :history => history()
+    :layout(name, terms) => change_layout(options.settle, name, terms)
+    :layouts => list_layouts()
     :watch(watch) => {
       watcher.run(options.settle, watch.rescan)
       0
@@ -107,11 +111,37 @@ fn history() -> u8 {
   0
 }
 
+fn change_layout(settle: Duration, name: Str, terms: LayoutOptions) -> u8 {
+  layout = terms.layout()
+  done = if layout is none { "Layout {name} is removed" } else { "Layout {name} is saved" }
+  files = session.change_layout(settle, name, layout, terms.by) catch session.Unchecked(late) {
+    return report_error(failed, "{done}, but {late.reason}")
+  }
+
+  noun = if files == 1 { "file" } else { "files" }
+  text = if layout is none { done } else { "Layout {name} fits {files} {noun}" }
+  io.write_stdout(display.line(text)) catch e { return report_error(failed, "{done}, but {e}") }
+  0
+}
+
+fn list_layouts() -> u8 {
+  text = display.layout_list(store.open().1.layouts())
+  io.write_stdout(text)
+  0
+}
+
 fn report_error(code: u8, message: Str) -> u8 {
   io.report(code, "evidence: {system.unquoted_line(message)}")
 }
 
+// If an option is repeated, the other commands take the last. In a layout, that would be a guess.
+fn read_options() -> Options {
+  options = cli.read<Options>("evidence")
+  if options.command is not :layout(_, _) { return options }
+  cli.read<Options>("evidence", reject_repeats: true)
+}
+
 fn main() -> u8 {
-  options = cli.read<Options>("evidence") catch e { return cli.report(e) }
+  options = read_options() catch e { return cli.report(e) }
   run(options) catch e { report_error(failed, "{e}") }
 }

@@ -668,3 +668,113 @@ test "the watcher doesn't start on a damaged audit" with scenarios {
     expect run_command("watch").exit_code == 2
   })
 }
+
+const rates = "--separator tab --factor Fuel --value 'kg CO2e' --unit Per"
+const card = "--separator ';' --numbers 1.234,5 --id Receipt --section Depot --quantity Litres --factor Product --unit =L --total Summe"
+const meters = "--id Meter --id Month --section =Power --quantity MWh --factor =grid --unit =kWh --times 1000 --total Total"
+const january = "Receipt;Date;Depot;Product;Litres\nR1;03.01.2026;Fleet;diesel;1.000,5\nR2;09.01.2026;Fleet;diesel;199,5\n;Summe;;;1.200,0\n"
+const readings = "Meter,Month,MWh\nM1,2026-01,12.345\nM1,2026-02,7.655\n"
+
+fn check_layout(name: Str, options: Str, outcome: Str) {
+  expect run_command("layout {name} --by Ann {options}")
+    == CommandResult { stdout: "Layout {name} {outcome}\n" }
+}
+
+// The fleet is signed, and the power isn't.
+fn with_exports(scene: fn()) {
+  scenarios.run(main, autostart: false, () => {
+    write_file("sources/jan.csv", january)
+    write_file("sources/feb.csv", "LITRES;Product;Depot;Receipt;Net\n400;petrol;Fleet;R3;612,00\n")
+    write_file("sources/power.csv", readings + "Total,,20\n")
+    write_file(
+      "sources/rates.txt",
+      "Fuel\tPer\tkg CO2e\ndiesel\tL\t2.5\npetrol\tL\t2\ngrid\tkWh\t0.2\n",
+    )
+    check_layout("rates", rates, "fits 1 file")
+    check_layout("card", card, "fits 2 files")
+    check_layout("meters", meters, "fits 1 file")
+    expect run_command("sign Fleet --by Ann")
+      == CommandResult { stdout: "Fleet is signed at 3,800.000 kg\n" }
+    scene()
+  })
+}
+
+fn history_lines() -> List<Text> {
+  run_command("history").stdout.lines().map(row => row.words().list()[1..].join(" "))
+}
+
+test "the client's exports are followed through edits, and nothing is guessed" with scenarios {
+  with_exports(() => {
+    header = "Product;Litres;Receipt;Depot\n"
+    write_file("sources/jan.csv", header + "diesel;189,5;R2;Fleet\ndiesel;1010,5;R1;Fleet\n")
+    write_file("sources/feb.csv", activity_header + "R3,Fleet,400,L,petrol\n")
+    expected = """
+      SECTION  STATE     MOVED kg  REOPENS AT  REVIEWED kg     NOW kg  WHY
+      Power    unsigned         -           -            -  4,000.000
+      Fleet    reviewed    50.000     190.000    3,800.000  3,800.000
+      warning: power.csv:4: {no_section}
+      """
+    expect run_command("status") == CommandResult { exit_code: 1, stdout: "{expected}\n" }
+
+    write_file("sources/jan.csv", header + "diesel;199.5;R2;Fleet\ndiesel;1.000,5;R1;Fleet\n")
+    write_file("sources/power.csv", readings)
+    write_file(
+      "sources/march.csv",
+      "Invoice,Site,Meter,Month,MWh,Tariff\nV1,Power,M1,2026-03,9,grid\n",
+    )
+    check_layout(
+      "invoices",
+      "--id Invoice --section Site --quantity MWh --factor Tariff",
+      "fits 1 file",
+    )
+    expected_next = """
+      SECTION  STATE     MOVED kg  REOPENS AT  REVIEWED kg     NOW kg  WHY
+      Fleet    unclear    498.750     190.000    3,800.000  3,301.250  jan.csv:2: the quantity "199.5" isn't written like 1.234,5
+      Power    unsigned         -           -            -  4,000.000  march.csv can't be read: it fits the layouts invoices and meters
+      warning: march.csv can't be read: it fits the layouts invoices and meters
+      """
+    expect run_command("status") == CommandResult { exit_code: 1, stdout: "{expected_next}\n" }
+  })
+}
+
+test "explain gives the client's lines, and plain numbers after --times" with scenarios {
+  with_exports(() => {
+    expect run_command("explain Power").stdout
+      .contains("M1/2026-01  12345 kWh  grid at 0.2  2,469.000  power.csv:2, rates.txt:4\n")
+    write_file("sources/jan.csv", january.replace("1.000,5", "1.001,5"))
+    expect run_command("explain Fleet").stdout.contains("1000.5 L -> 1001.5 L  jan.csv:2\n")
+  })
+}
+
+test "layouts lists those in force, and history lists every change" with scenarios {
+  with_exports(() => {
+    other = "--factor Gas --value GWP"
+    check_layout("meters", "--remove", "is removed")
+    check_layout("card", other, "fits 0 files")
+    expect run_command("layouts") == CommandResult { stdout: "card {other}\nrates {rates}\n" }
+    expect history_lines() == [
+      "rates layout set by Ann: {rates}",
+      "card layout set by Ann: {card}",
+      "meters layout set by Ann: {meters}",
+      "Fleet signed by Ann at 3,800.000 kg, to reopen at 5% (sign-off 1)",
+      "meters layout removed by Ann: --remove",
+      "card layout set by Ann: {other}",
+    ]
+  })
+}
+
+test "a layout that's refused says why, and changes nothing" with scenarios {
+  with_exports(() => {
+    (arguments, reason) = each(
+      ("meters --by Ann {meters.replace("=kWh", "Unit")}", "--times can't go with a --unit column"),
+      ("meters --by Ann {meters} --quantity kWh", "--quantity was given twice"),
+      ("meters {meters}", "--by is needed"),
+      ("gas --by Ann --remove", "there's no layout named gas"),
+    )
+    ledger = read_file("audit/ledger.json")
+    remove_file("sources/jan.csv")
+    refusal = run_command("layout {arguments}")
+    expect refusal.exit_code == 2 and refusal.stdout == "" and refusal.stderr.contains(reason)
+    expect read_file("audit/ledger.json") == ledger
+  })
+}

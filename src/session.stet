@@ -3,6 +3,7 @@ import ./audit { Audit, Report }
 import ./display
 import ./figures
 import ./folder { Reading }
+import ./layouts { Layout }
 import ./review { Threshold }
 import ./store { Store }
 
@@ -12,7 +13,7 @@ pub type Session { store: Store, audit: Audit, reading: Reading, pub readonly re
 // The files are read under the lock. A reading from before it could be older than another run's
 // sign-off, and would reopen that section.
 pub fn begin(settle: Duration) -> Session {
-  claim before folder.read_settled(_, _) { store.open returned _ }
+  claim before folder.read_settled(_, _, _) { store.open returned _ }
 
   // What's reported is the check of these files, and the audit is saved after it.
   claim before Audit.identify(_, given) {
@@ -28,8 +29,13 @@ pub fn begin(settle: Duration) -> Session {
     last Audit.check returned found and identical(found, result.report) and Store.save returned _
   }
 
-  var (opened, current) = store.open()
-  reading = current.identify(folder.read_settled(settle, current.catalog.paths()))
+  (opened, current) = store.open()
+  read_and_check(opened, current, settle)
+}
+
+fn read_and_check(take opened: Store, take current: Audit, settle: Duration) -> Session {
+  reading =
+    current.identify(folder.read_settled(settle, current.catalog.paths(), current.layouts()))
   report = current.check(reading, Clock.now())
   var session = Session { store: opened, audit: current, reading, report }
   session.save()
@@ -92,4 +98,20 @@ pub fn Session.sign(edit self, section: Str, by: Str, threshold: Threshold?, see
   }
 
   grams
+}
+
+// The change of layout has been saved, but something failed afterward.
+pub data Unchecked { reason: Text }
+
+// Saves the change, and then checks the files by it. Returns how many of them fit the layout.
+pub fn change_layout(settle: Duration, name: Str, layout: Layout?, by: Str) -> Int {
+  var (opened, current) = store.open()
+  current.change_layout(name, layout, by, Clock.now())
+  opened.save(current) catch e {
+    if not opened.has_history(current.history) { fail e }
+    fail Unchecked { reason: "{e}" }
+  }
+
+  checked = read_and_check(opened, current, settle) catch e { fail Unchecked { reason: "{e}" } }
+  checked.reading.fits.get(name) else 0
 }

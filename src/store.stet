@@ -81,6 +81,12 @@ pub fn Store.has_sign_off(self, section: Str, number: Int) -> Bool {
   ledger.sections.get(section)?.sign_off == number
 }
 
+// The same for a change of layout, which is only in the history.
+pub fn Store.has_history(self, events: [Event]) -> Bool {
+  ledger = load<Ledger>("audit/ledger.json") catch _ { return false }
+  ledger.history == events
+}
+
 // The worklist is made afresh by every check, so one that can't be read is just replaced.
 pub fn Store.save_worklist(self, text: Str) {
   path: Path = "audit/worklist.csv"

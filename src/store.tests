@@ -58,3 +58,15 @@ test "nothing is made in a folder that has no sources" {
   expect open() fails _
   expect not io.exists("audit")
 }
+
+test "an audit from before there were layouts still opens, and is saved as it was" {
+  ledger = `{"sections":{"S":{"sign_off":1,"reopening":{"at":"2027-01-07T22:15:19.476058Z","reasons":["the changes reached 5%"]}}},"history":[{"at":"2027-01-07T22:15:19.466961Z","section":"S","outcome":{"signed":[{"number":1,"by":"Ann","at":"2027-01-07T22:15:19.466961Z","threshold":"5%"},"200000"]}},{"at":"2027-01-07T22:15:19.476058Z","section":"S","outcome":{"reopened":[["the changes reached 5%"],"200000"]}}],"catalog":{"sources":[{"path":"f","keys":[{"factor":"diesel"}],"sections":["S"],"is_missing":false},{"path":"fuel","keys":[{"row":["S","1"]}],"sections":["S"],"is_missing":false}]}}`
+  sign_off = `{"section":"S","signature":{"number":1,"by":"Ann","at":"2027-01-07T22:15:19.466961Z","threshold":"5%"},"rows":[{"id":"1","quantity":"100","unit":"","factor":"diesel","kg_per_unit":"2","place":{"path":"fuel","line":2},"factor_place":{"path":"f","line":2}}]}`
+  io.make_folders("audit/sign-offs")
+  io.save("audit/ledger.json", ledger)
+  io.save(sign_off_path(1), sign_off)
+  (store, current) = open()
+  expect current.history.map(event => event.subject) == ["S", "S"]
+  expect current.signed["S"].reopening is not none and current.layouts().is_empty()
+  expect store.saved.map(saved => json.encode(saved)) == ledger
+}
