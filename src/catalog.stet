@@ -37,6 +37,16 @@ pub fn Catalog.paths(self) -> Set<Text> {
   Set.of(@sources.map(source => source.path))
 }
 
+// The rows of the sources that were last found at this path.
+pub fn Catalog.keys_at(self, path: Str) -> Set<Key> {
+  var keys = Set<Key>()
+  for source in @sources {
+    if source.path == path { keys.add_all(source.keys) }
+  }
+
+  keys
+}
+
 // The source isn't missing, and no other that's still there has just the same keys.
 pub spec fn is_distinct(sources: [Source], at: Int) -> Bool {
   0 <= at < sources.size

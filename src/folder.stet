@@ -2,6 +2,7 @@
 import io
 import system
 import tasks
+import ./catalog { Catalog }
 import ./layouts { Layouts }
 import ./tables { Key, Table }
 import ./warnings { Warning }
@@ -54,19 +55,19 @@ pub fn is_ignored(path: Str) -> Bool {
 
 // Reads each table that has stayed the same for `settle`, and that nobody has open for writing. It
 // waits a little for the others, but not forever, or one busy file could hide changes to the rest.
-// A file at one of the `expected` paths is waited for even if it doesn't look like a table yet. If
+// A file at a source's path is waited for even if it doesn't look like a table yet. If
 // it has no headings, it's both unread and unused, until `Audit.identify` decides which.
 pub fn read_settled(
   settle: Duration,
-  expected: Set<Text> = Set(),
+  sources: Catalog = Catalog {},
   known: Layouts = Map(),
 ) -> Reading {
   for _ in 1..attempts {
-    reading = read_once(settle, expected, known)
+    reading = read_once(settle, sources, known)
     if not reading.unread.any(file => file.obstacle is :being_written) { return reading }
   }
 
-  read_once(settle, expected, known)
+  read_once(settle, sources, known)
 }
 
 data Listing { files: Map<Text, io.Stat> = Map(), failures: List<Unread> = [] }
@@ -99,13 +100,14 @@ type Look =
   | no_header(is_blank: Bool)  // It could still become a table.
   | other_file(is_blank: Bool)
 
-fn read_once(settle: Duration, expected: Set<Text>, known: Layouts) -> Reading {
+fn read_once(settle: Duration, sources: Catalog, known: Layouts) -> Reading {
+  expected = sources.paths()
   before = list()
   if tasks.sleep(settle) is not :woke { fail io.error("sources", :canceled) }
   var looks = Map<Text, Look>(), fits = Map<Text, Int>()
   for path, stat in before.files {
     looks[path] = match stat.kind {
-      :file => look(path, expected.has(path), known, edit fits) catch e {
+      :file => look(path, expected.has(path), sources, known, edit fits) catch e {
         Look.blocked(failure(path, e).obstacle, Set())
       }
       :link => :link
@@ -156,7 +158,13 @@ fn Reading.warn_if_csv(edit self, path: Str, is_blank: Bool) {
   if path.lower_ascii().ends_with(".csv") { @warnings.push(:not_a_table(path, is_blank)) }
 }
 
-fn look(path: Str, is_expected: Bool, known: Layouts, edit fits: Map<Text, Int>) -> Look {
+fn look(
+  path: Str,
+  is_expected: Bool,
+  sources: Catalog,
+  known: Layouts,
+  edit fits: Map<Text, Int>,
+) -> Look {
   top = io.Folder.open_to_read("sources")
   var start = List.filled(header_bytes, u8(0))
   start.truncate(top.open(path).read_at(0, edit start))
@@ -168,7 +176,7 @@ fn look(path: Str, is_expected: Bool, known: Layouts, edit fits: Map<Text, Int>)
   if not is_table and not is_expected and start.has('\n') { return :other_file(is_blank) }
 
   found = if is_table or is_expected {
-    parsed(path, top.read(path), is_expected, known)
+    parsed(path, top.read(path), is_expected, sources, known)
   } else {
     Look.no_header(is_blank)
   }
@@ -178,7 +186,7 @@ fn look(path: Str, is_expected: Bool, known: Layouts, edit fits: Map<Text, Int>)
   if top.is_open_for_writing(path) == true { unsettled(found) } else { found }
 }
 
-fn parsed(path: Str, contents: [u8], is_expected: Bool, known: Layouts) -> Look {
+fn parsed(path: Str, contents: [u8], is_expected: Bool, sources: Catalog, known: Layouts) -> Look {
   source = tables.parse(path, contents, known) catch e {
     return :blocked(:failed(e.reason), e.legible)
   }
@@ -186,6 +194,6 @@ fn parsed(path: Str, contents: [u8], is_expected: Bool, known: Layouts) -> Look 
   if source is some(whole) { return :table(whole) }
   is_blank = tables.is_blank(contents)
   if is_blank or not is_expected { return :no_header(is_blank) }
-  remains = tables.remains(contents)
+  remains = tables.remains(contents, known, sources.keys_at(path))
   :blocked(:no_headings(remains.has_later_headings), remains.legible)
 }

@@ -55,7 +55,8 @@ test "a log that's kept open holds nothing up, unless it's where a table is expe
   put("log", "started\n")
   _file = io.open_to_write("sources/log")
   expect read_settled(1s) == Reading {}
-  expect unread(read_settled(1s, Set.of([Text("log")]))) == ["log is being written"]
+  source = catalog.Source { path: "log", keys: Set(), sections: Set() }
+  expect unread(read_settled(1s, Catalog { sources: [source] })) == ["log is being written"]
 }
 
 test "an upload that stalls at any byte isn't read, and isn't taken for damage or a loss" {

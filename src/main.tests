@@ -778,3 +778,33 @@ test "a layout that's refused says why, and changes nothing" with scenarios {
     expect read_file("audit/ledger.json") == ledger
   })
 }
+
+test "a source that fits no layout any more has lost its headings, until one fits again"
+    with scenarios {
+  with_exports(() => {
+    expect run_command("sign Power --by Ann").exit_code == 0
+    check_layout("gas", meters.replace("MWh", "m3").replace("Power", "Fleet"), "fits 0 files")
+    if each(true, false) {
+      check_layout("meters", "--remove", "is removed")
+    } else {
+      check_layout("meters", meters.replace("MWh", "kWh"), "fits 0 files")
+    }
+
+    expect states() == "Power unclear, Fleet reviewed"
+    expect read_file("audit/worklist.csv")?.contains(",unread,,,,power.csv {no_headings}") == true
+    check_layout("power", meters, "fits 1 file")
+    expect run_command("status").exit_code == 0
+  })
+}
+
+test "a source is lost if it's renamed before its headings are mended" with scenarios {
+  with_exports(() => {
+    sorted = january.lines().reversed().join("\n")
+    write_file("sources/jan.csv", sorted)
+    expect states() == "Fleet unclear, Power unsigned"
+    remove_file("sources/jan.csv")
+    write_file("sources/final.csv", sorted)
+    expect run_command("explain Fleet").stdout
+      .starts_with("Fleet is reopened\n  jan.csv was lost\n")
+  })
+}

@@ -34,8 +34,7 @@ pub fn begin(settle: Duration) -> Session {
 }
 
 fn read_and_check(take opened: Store, take current: Audit, settle: Duration) -> Session {
-  reading =
-    current.identify(folder.read_settled(settle, current.catalog.paths(), current.layouts()))
+  reading = current.identify(folder.read_settled(settle, current.catalog, current.layouts()))
   report = current.check(reading, Clock.now())
   var session = Session { store: opened, audit: current, reading, report }
   session.save()

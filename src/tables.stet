@@ -138,7 +138,7 @@ fn damage(reason: Str, fitting: [Layout], contents: [u8]) -> Damaged {
   text = rough_text(contents)
   var legible = Set<Key>()
   for layout in fitting {
-    first = Headings { names: headings(text, layout.separator), row: 0 }
+    first = Headings { names: headings(text, layout.separator) }
     legible.add_all(salvage(layout, first, contents))
   }
 
@@ -168,39 +168,103 @@ fn read_rows(path: Str, layout: Layout, text: Str) -> Table {
 // What shows in a file whose first row isn't the headings. They may be in a later row.
 pub data Remains { legible: Set<Key> = Set(), has_later_headings: Bool = false }
 
-pub fn remains(contents: [u8]) -> Remains {
-  if remains_with_commas(contents) is some(found) { return found }
-  found = remains_with_commas(contents.replace(";", ",")) else return Remains {}
-  Remains { legible: found.legible }
+// `had` is the rows that the source at its path had. Exports often share a heading or two, so
+// those rows tell which of the layouts was the file's own.
+pub fn remains(contents: [u8], known: Layouts = Map(), had: Set<Key> = Set()) -> Remains {
+  standard = standard_guess(contents)
+  if standard.remains.has_later_headings { return standard.remains }
+  guesses = layout_guesses(contents, known.values())
+  if guesses.all(guess => guess.matches <= standard.matches and not guess.is_borne_out(had)) {
+    return standard.remains
+  }
+
+  var found = Remains {}
+  for guess in guesses + [standard] {
+    if not guess.is_borne_out(had) { continue }
+    found.legible.add_all(guess.remains.legible)
+    if guess.remains.has_later_headings { found.has_later_headings = true }
+  }
+
+  found
 }
 
-// Takes the row that has the most column names for the headings. Returns none if no row has any.
-fn remains_with_commas(contents: [u8]) -> Remains? {
-  var likeliest: Headings? = none, most = 0, row = 0
+// What one way of reading a file makes out, and how many of its column names it found.
+data Guess { remains: Remains = Remains {}, matches: Int = 0 }
+
+fn Guess.is_borne_out(self, had: Set<Key>) -> Bool {
+  @remains.has_later_headings or @remains.legible.has_any(had)
+}
+
+fn standard_guess(contents: [u8]) -> Guess {
+  with_commas = guess_with_commas(contents)
+  if with_commas.matches > 0 { return with_commas }
+  var found = guess_with_commas(contents.replace(";", ","))
+  found.remains.has_later_headings = false
+  found
+}
+
+fn guess_with_commas(contents: [u8]) -> Guess {
   wanted = Kind.all.flat_map(kind => layouts.standard(kind).column_names())
-  each_rough_row(contents, :comma, cells => {
+  found = likeliest_headings(contents, :comma, [wanted])[0]
+  if found.matches == 0 { return Guess {} }
+  exact_kind = kind_with(found.names)
+  is_like_activity = found.names.any(name => name is "section" | "quantity")
+  kind = exact_kind else if is_like_activity { Kind.activity } else { Kind.factors }
+  legible = salvage(layouts.standard(kind), found, contents)
+  Guess {
+    remains: Remains { legible, has_later_headings: exact_kind is not none },
+    matches: found.matches,
+  }
+}
+
+// The file may have been saved with another separator, so each layout takes the one that shows the
+// most of its headings.
+fn layout_guesses(contents: [u8], known: [Layout]) -> List<Guess> {
+  if known.is_empty() { return [] }
+  wanted = known.map(layout => layout.column_names())
+  found = Map.of(Separator.all, each => (each, likeliest_headings(contents, each, wanted)))
+  var guesses = List<Guess>()
+  for at, layout in known {
+    var separator = layout.separator
+    for other in Separator.all {
+      if found[other][at].matches > found[separator][at].matches { separator = other }
+    }
+
+    header = found[separator][at]
+    if header.matches == 0 { continue }
+    legible = salvage(Layout { ..layout, separator }, header, contents)
+    has_later_headings = separator == layout.separator and has_columns(layout, header.names)
+    guesses.push(Guess {
+      remains: Remains { legible, has_later_headings },
+      matches: header.matches,
+    })
+  }
+
+  guesses
+}
+
+// `row` counts from 0.
+data Headings { names: List<Text> = [], row: Int = 0, matches: Int = 0 }
+
+// For each list of column names, returns the first row that has the most of them.
+fn likeliest_headings(
+  contents: [u8],
+  separator: Separator,
+  wanted: [List<Text>],
+) -> List<Headings> {
+  var likeliest = List.filled(wanted.size, Headings {}), row = 0
+  each_rough_row(contents, separator, cells => {
     names = cells.map(column_name)
-    count = names.count(name => wanted.has(name))
-    if count > most {
-      likeliest = Headings { names, row }
-      most = count
+    for at, edit best in likeliest {
+      matches = names.count(name => wanted[at].has(name))
+      if matches > best.matches { best = Headings { names, row, matches } }
     }
 
     row += 1
   })
 
-  found = try likeliest
-  exact_kind = kind_with(found.names)
-  is_like_activity = found.names.any(name => name is "section" | "quantity")
-  kind = exact_kind else if is_like_activity { Kind.activity } else { Kind.factors }
-  Remains {
-    legible: salvage(layouts.standard(kind), found, contents),
-    has_later_headings: exact_kind is not none,
-  }
+  likeliest
 }
-
-// `row` counts from 0.
-data Headings { names: List<Text>, row: Int }
 
 // Makes out which rows a damaged table has, including the damaged ones, which may be all of them.
 fn salvage(layout: Layout, header: Headings, contents: [u8]) -> Set<Key> {

@@ -281,3 +281,35 @@ test "a row with a joined id shows which it is, wherever it has gained or lost a
   expect damage_through([meters], "A,Meter,B,Month,MWh\n{row}\n").legible
     .has(:row("Power", "M1/01"))
 }
+
+const gas = "--id Meter --id Month --section =Heating --quantity m3 --factor =gas"
+
+test "an export that has lost its headings shows its rows, and not those of a layout that's like it" {
+  (header, row) = ("Meter,Month,MWh\n", "M1,01,5\nM1,02,5\n")
+  (text, has_later_headings) = each(
+    (row + header, true),
+    ("Power in 2026\n{header}{row}", true),
+    (header.replace("MWh", "MW") + row, false),
+    ((header + row).replace(",", each(";", "\t")), false),
+  )
+  had = Set.of([Key.row("Power", "M1/01")])
+  legible = Set.of([Key.row("Power", "M1/01"), :row("Power", "M1/02")])
+  expect remains(text, named([gas, meters]), had) == Remains { legible, has_later_headings }
+  expect remains(text, named([gas]), had) == Remains {}
+}
+
+test "an export isn't taken for a factor table because it has a column named factor" {
+  known = named(["--id Ref --section Site --quantity Litres --factor Factor"])
+  had = Set.of([Key.row("Fleet", "1")])
+  expect remains("Ref,Site,L,Factor\n1,Fleet,5,diesel\n", known, had).legible == had
+  expect remains("Rf,Site,Litres,Factor\n1,Fleet,5,diesel\n", known, had) == Remains {}
+}
+
+test "a layout doesn't hide the rows of a standard table that has lost its headings" {
+  known = named(["--id id --section =Fleet --quantity quantity --factor factor --unit Per"])
+  (header, rows) = ("id,section,quantity,factor\n", "1,Fleet,5,diesel\n2,Depot,5,diesel\n")
+  text = each(rows + header, header.replace("quantity", "qty") + rows)
+  found = remains(text, known, Set.of([Key.row("Fleet", "1")]))
+  expect found.legible.has_all(remains(text).legible)
+  expect found.has_later_headings == remains(text).has_later_headings
+}
