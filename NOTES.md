@@ -40,7 +40,7 @@
 - A missing source leaves its sections unclear, and not yet reopened, while a file that's damaged or being written shows one of its rows, or a new file is being written and has no rows yet. There's no limit on how long that puts off a loss. If the source comes back first, its sections are judged by their movement, and the history shows no loss.
 - A file that's damaged or being written puts a section in doubt if it shows one of that section's rows or a factor that they name, even if the section doesn't rely on it.
 - A damaged row gives no figure, but still shows which row it is. With too many or too few cells it's counted from both ends, and if it isn't UTF-8 it's taken for Latin-1. A last line that's cut off shows nothing.
-- A source that has lost its headings counts as damaged. Its rows are made out from whichever row has the most column names, with commas or else semicolons. Each layout is tried in the same way, with every separator, and counts if a later row fits it or it makes out one of the source's rows. The standard columns count on those terms too, or if no layout does.
+- A source that has lost its headings counts as damaged. Its rows are made out from whichever row has the most column names, with commas or else semicolons. Each layout is tried in the same way, with every separator, even one that's been replaced or removed. It counts if it makes out one of the source's rows, or is in force and fits a later row. The standard columns count on those terms too, or if no layout counts or finds more column names. If they're all in a later row, only they count.
 - A source that's renamed before its headings are mended is lost.
 - A file whose headings fit a layout when they're taken for Latin-1 fits it, and can't be read, since it isn't UTF-8.
 - `layout` refuses a blank heading or word, a fixed word where only a heading may go, `--total` in a factor layout, `--remove` with any option but `--by`, and a repeat of any option but `--id`, `--section` and `--factor`. Recording a layout again as it was is still a change in the history.

@@ -467,14 +467,9 @@ pub fn Audit.sign(
 
 // The history is the only record of the layouts, so no change to them can be missing from it.
 pub fn Audit.layouts(self) -> Layouts {
-  var known: Layouts = Map()
+  var known = Layouts {}
   for event in @history {
-    :layout_changed(_, change) = event.outcome else continue
-    if change is some(layout) {
-      known[event.subject] = layout
-    } else {
-      _ = known.swap_remove(event.subject)
-    }
+    if event.outcome is :layout_changed(_, layout) { known.change(event.subject, layout) }
   }
 
   known
@@ -482,7 +477,7 @@ pub fn Audit.layouts(self) -> Layouts {
 
 // Records a layout in place of any of that name, or with none, removes it.
 pub fn Audit.change_layout(edit self, name: Str, layout: Layout?, by: Str, now: Moment) {
-  if layout is none and not @layouts().has(name) {
+  if layout is none and not @layouts().by_name.has(name) {
     fail error.other("there's no layout named {name}")
   }
 

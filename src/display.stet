@@ -102,8 +102,8 @@ pub fn history(events: [Event]) -> Text {
 }
 
 pub fn layout_list(known: Layouts) -> Text {
-  known.keys()
+  known.by_name.keys()
     .sorted()
-    .map(name => line("{layout_options.quoted(name)} {layout_options.text(known[name])}"))
+    .map(name => line("{layout_options.quoted(name)} {layout_options.text(known.by_name[name])}"))
     .join("")
 }

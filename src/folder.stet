@@ -60,7 +60,7 @@ pub fn is_ignored(path: Str) -> Bool {
 pub fn read_settled(
   settle: Duration,
   sources: Catalog = Catalog {},
-  known: Layouts = Map(),
+  known: Layouts = Layouts {},
 ) -> Reading {
   for _ in 1..attempts {
     reading = read_once(settle, sources, known)

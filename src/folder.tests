@@ -124,10 +124,9 @@ test "a file isn't missed while an editor has moved it aside to save it" {
 }
 
 test "the files that fit a layout are counted, even those that can't be read" {
-  known = Map.of_pairs([
-    (Text("gases"), layout("--factor Gas --value GWP")),
-    (Text("fuels"), layout("--factor Fuel --value GWP")),
-  ])
+  var known = Layouts {}
+  known.change("gases", layout("--factor Gas --value GWP"))
+  known.change("fuels", layout("--factor Fuel --value GWP"))
   for path in ["whole", "open", ".hidden"] { put(path, "Gas,GWP\nCH4,28\n") }
   put("torn", "Gas,GWP\nCH4\n")
   put("both", "Gas,Fuel,GWP\n")

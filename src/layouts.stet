@@ -27,8 +27,15 @@ pub data Layout {
   total: Text? = none,
 }
 
-// The layouts that the auditor has recorded, by name.
-pub type Layouts = Map<Text, Layout>
+// The layouts that the auditor has recorded. Those that have been replaced or removed give no
+// figures, but they can still show which rows a source has.
+pub data Layouts { by_name: Map<Text, Layout> = Map(), former: List<Layout> = [] }
+
+// With none, it removes the layout of that name.
+pub fn Layouts.change(edit self, name: Str, layout: Layout?) {
+  if @by_name.swap_remove(name) is some(was) { @former.push_unique(was) }
+  if layout is some(new) { @by_name[name] = new }
+}
 
 // What a heading is compared by.
 pub fn column_name(heading: Str) -> Text { unicode.lower(heading.trim()) }

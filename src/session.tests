@@ -3,12 +3,18 @@
 import io
 import random
 import system { FakeDisk }
-import ./helpers { activity_header, factor_header }
+import ./helpers { activity_header, factor_header, layout }
 import ./review { State }
 
 with Fs, Disk, FileInfo, FileControl = FakeDisk.new()
 
-type File = fuel | power | factors
+// Each file may be a standard table, or the client's own export with this header and layout.
+table File | header: Str                      | separator: Str | options: Str {
+  fuel     | "Depot;Litres;Van;Year;Factor\n" | ";"            | "--separator ; --numbers 1.234,5 --id Van --id Year --section Depot --quantity Litres --factor Factor --total Sum"
+  power    | "Van,Year,MWh\n"                 | ","            | "--id Van --id Year --section =fleet --quantity MWh --times 1000 --factor =grid --total Sum"
+  factors  | "Factor\tmg\n"                   | "\t"           | "--separator tab --numbers 1,234.5 --factor Factor --value mg --times 0.000001 --unit =L"
+}
+
 type Part = fleet | office
 type Factor = diesel | grid
 type Slip = sorted | title | misspelled | semicolons
@@ -43,6 +49,17 @@ data ModelFile {
   known_as: Text = "",  // its name when it was last whole
   is_reversed: Bool = false,
   condition: Condition = :whole,
+  is_export: Bool = false,
+  has_layout: Bool = false,
+}
+
+// Without its layout, an export is as if the client had misspelled a heading.
+fn ModelFile.apparent_condition(self) -> Condition {
+  if @is_export and not @has_layout and @condition is :whole | :damaged {
+    :slipped(:misspelled)
+  } else {
+    @condition
+  }
 }
 
 data Priced { quantity: Int, grams_per_unit: Int }
@@ -68,10 +85,10 @@ fn Model.is_now(self, file: File, condition: Condition) -> Bool {
     signed.files.any(source => @files[source].known_as == @files[file].name)
   })
 
-  condition == match @files[file].condition {
+  condition == match @files[file].apparent_condition() {
     :slipped(_) if has_source_name => Condition.damaged
     :slipped(_) | :blank => :gone
-    else => @files[file].condition
+    else => @files[file].apparent_condition()
   }
 }
 
@@ -84,25 +101,57 @@ fn with_slip(header: Str, rows: Str, slip: Slip) -> Text {
   }
 }
 
+fn export_with_slip(file: File, rows: Str, slip: Slip) -> Text {
+  match slip {
+    :misspelled => file.header.replace("Litres", "L").replace("MWh", "MW").replace("mg", "g") + rows
+    :semicolons =>
+      (file.header + rows).replace(file.separator, if file == :fuel { "\t" } else { ";" })
+    else => with_slip(file.header, rows, slip)
+  }
+}
+
+fn Model.standard_lines(self, file: File) -> List<Text> {
+  if file == :factors {
+    return @grams_per_unit.map((factor, grams) => "{factor.name},L,{grams}e-3\n")
+  }
+
+  Line.all
+    .filter(line => line.file == file)
+    .map(line => "{line.name}/26,{line.part.name},{@quantities[line]},L,{line.factor.name}\n")
+}
+
+fn Model.export_lines(self, file: File) -> List<Text> {
+  match file {
+    :fuel => Line.all
+        .filter(line => line.file == file)
+        .map(line => "{line.part.name};{@quantities[line]},00;{line.name};26;{line.factor.name}\n")
+      + [Text("Sum;1.000;;;\n")]
+    :power => ["charger,26,{@quantities[:charger]}e-3\n", "Sum,,9\n"]
+    :factors =>
+      @grams_per_unit.map((factor, grams) => "{factor.name}\t{(grams * 1000).with_commas()}\n")
+  }
+}
+
 fn Model.write(self) {
   for path in Fs.files.keys() {
     if path.starts_with("sources/") { _ = Fs.files.swap_remove(path) }
   }
 
-  for file, ModelFile { name, is_reversed, condition, .. } in @files {
+  for file, ModelFile { name, is_reversed, condition, is_export, .. } in @files {
     if condition == :gone { continue }
-    var lines: List<Text> = if file == :factors {
-      @grams_per_unit.map((factor, grams) => "{factor.name},L,{grams}e-3\n")
-    } else {
-      Line.all
-        .filter(line => line.file == file)
-        .map(line => "{line.name},{line.part.name},{@quantities[line]},L,{line.factor.name}\n")
-    }
-
+    var lines = if is_export { @export_lines(file) } else { @standard_lines(file) }
     if condition == :damaged { lines.push("torn\n") }
     if is_reversed { lines.reverse() }
-    header = if file == :factors { factor_header } else { activity_header }
+    header = if is_export {
+      file.header
+    } else if file == :factors {
+      factor_header
+    } else {
+      activity_header
+    }
+
     text: Text = match condition {
+      :slipped(slip) if is_export => export_with_slip(file, lines.join(""), slip)
       :slipped(slip) => with_slip(header, lines.join(""), slip)
       :blank => "\r\n"
       else => header + lines.join("")
@@ -147,7 +196,7 @@ fn model_movement(before: Map<Line, Priced>, after: Map<Line, Priced>) -> Int {
 // Returns the section's state and movement, or none if it has no rows and was never signed.
 fn Model.check(edit self, part: Part) -> (State, Int)? {
   for _, edit file in @files {
-    if file.condition == :whole { file.known_as = file.name }
+    if file.apparent_condition() == :whole { file.known_as = file.name }
   }
 
   rows = @rows(part)
@@ -199,7 +248,7 @@ fn Model.play(edit self, step: Step) {
     :rename(file) => @files[file].name += "2"
     :swap_names(a, b) => {
       // A damaged file that takes a source's name makes that source's sections unclear too.
-      if [a, b].any(file => @files[file].condition is :damaged | :slipped(_)) { return }
+      if [a, b].any(file => @files[file].apparent_condition() is :damaged | :slipped(_)) { return }
       name = @files[a].name
       @files[a].name = @files[b].name
       @files[b].name = name
@@ -213,17 +262,68 @@ fn Model.play(edit self, step: Step) {
   }
 }
 
+fn Model.compare(edit self) {
+  @write()
+  report = check(1s)
+  for part in Part.all {
+    found = report.findings.first_where(finding => finding.section == part.name)
+    expect found.map(finding => (finding.state, Int(finding.movement()))) == @check(part)
+  }
+}
+
 test "every check agrees with a plain model" (steps: Steps) {
   var model = Model {}
   model.write()
   for step in Part.all.map(part => Step.sign(part, 20)) + steps {
     model.play(step)
-    model.write()
-    report = check(1s)
-    for part in Part.all {
-      found = report.findings.first_where(finding => finding.section == part.name)
-      expect found.map(finding => (finding.state, Int(finding.movement()))) == model.check(part)
+    model.compare()
+  }
+}
+
+fn saved_audit() -> Audit { store.open().1 }
+
+fn Model.switch_layout(edit self, file: File) {
+  @files[file].has_layout = not @files[file].has_layout
+  before = saved_audit()
+  _ = change_layout(
+    1s,
+    file.name,
+    if @files[file].has_layout { layout(file.options) } else { none },
+    "Bo",
+  )
+  after = saved_audit()
+  expect after.history[..before.history.size] == before.history
+  expect after.history[before.history.size].outcome is :layout_changed("Bo", _)
+  for name, was in before.signed {
+    kept = after.signed[name]
+    expect kept.signature == was.signature and kept.rows == was.rows
+    expect was.reopening is none or kept.reopening == was.reopening
+  }
+}
+
+// What follows a step. Usually it's nothing, so that the files aren't mostly without their layouts.
+type Sequel = Int where 0 <= it < 6
+data Turn { step: Step, sequel: Sequel, file: File }
+type Turns = List<Turn> where it.size <= 10
+
+test "the same model holds for exports, and as they're retyped and their layouts come and go" (
+  turns: Turns,
+) {
+  var model = Model {}
+  for _, edit file in model.files { file.is_export = true }
+  model.write()
+  for file in File.all { model.switch_layout(file) }
+  for part in Part.all { model.sign(part, 20) }
+  for Turn { step, sequel, file } in turns {
+    model.play(step)
+    model.compare()
+    match sequel {
+      4 => model.files[file].is_export = not model.files[file].is_export
+      5 => model.switch_layout(file)
+      else => continue
     }
+
+    model.compare()
   }
 }
 

@@ -67,6 +67,6 @@ test "an audit from before there were layouts still opens, and is saved as it wa
   io.save(sign_off_path(1), sign_off)
   (store, current) = open()
   expect current.history.map(event => event.subject) == ["S", "S"]
-  expect current.signed["S"].reopening is not none and current.layouts().is_empty()
+  expect current.signed["S"].reopening is not none and current.layouts().by_name.is_empty()
   expect store.saved.map(saved => json.encode(saved)) == ledger
 }

@@ -81,7 +81,7 @@ pub fn fit(start: [u8], known: Layouts) -> Fit {
   text = rough_text(start.trim_partial_char())
   if kind_with(headings(text, :comma)) is some(kind) { return Fit { standard: kind } }
   var names = List<Text>()
-  for name, layout in known {
+  for name, layout in known.by_name {
     if has_columns(layout, headings(text, layout.separator)) { names.push(name) }
   }
 
@@ -119,17 +119,17 @@ fn is_blank_in(contents: [u8], width: Int, unit_at: fn(Int) -> u32?) -> Bool {
 }
 
 // Returns none if the file isn't a table.
-pub fn parse(path: Str, contents: [u8], known: Layouts = Map()) -> Table? {
+pub fn parse(path: Str, contents: [u8], known: Layouts = Layouts {}) -> Table? {
   found = fit(contents, known)
   if found.layouts is [first, second, ..] {
     fail damage(
       "it fits the layouts {first} and {second}",
-      found.layouts.map(name => known[name]),
+      found.layouts.map(name => known.by_name[name]),
       contents,
     )
   }
 
-  layout = found.standard.map(layouts.standard) else known[try found.layouts.first()]
+  layout = found.standard.map(layouts.standard) else known.by_name[try found.layouts.first()]
   text = contents.utf8() else fail damage("it isn't UTF-8", [layout], contents)
   read_rows(path, layout, text) catch csv.ParseError(e) { fail damage("{e}", [layout], contents) }
 }
@@ -170,10 +170,10 @@ pub data Remains { legible: Set<Key> = Set(), has_later_headings: Bool = false }
 
 // `had` is the rows that the source at its path had. Exports often share a heading or two, so
 // those rows tell which of the layouts was the file's own.
-pub fn remains(contents: [u8], known: Layouts = Map(), had: Set<Key> = Set()) -> Remains {
+pub fn remains(contents: [u8], known: Layouts = Layouts {}, had: Set<Key> = Set()) -> Remains {
   standard = standard_guess(contents)
   if standard.remains.has_later_headings { return standard.remains }
-  guesses = layout_guesses(contents, known.values())
+  guesses = layout_guesses(contents, known)
   if guesses.all(guess => guess.matches <= standard.matches and not guess.is_borne_out(had)) {
     return standard.remains
   }
@@ -219,12 +219,13 @@ fn guess_with_commas(contents: [u8]) -> Guess {
 
 // The file may have been saved with another separator, so each layout takes the one that shows the
 // most of its headings.
-fn layout_guesses(contents: [u8], known: [Layout]) -> List<Guess> {
-  if known.is_empty() { return [] }
-  wanted = known.map(layout => layout.column_names())
+fn layout_guesses(contents: [u8], known: Layouts) -> List<Guess> {
+  all = known.by_name.values() + known.former
+  if all.is_empty() { return [] }
+  wanted = all.map(layout => layout.column_names())
   found = Map.of(Separator.all, each => (each, likeliest_headings(contents, each, wanted)))
   var guesses = List<Guess>()
-  for at, layout in known {
+  for at, layout in all {
     var separator = layout.separator
     for other in Separator.all {
       if found[other][at].matches > found[separator][at].matches { separator = other }
@@ -233,7 +234,9 @@ fn layout_guesses(contents: [u8], known: [Layout]) -> List<Guess> {
     header = found[separator][at]
     if header.matches == 0 { continue }
     legible = salvage(Layout { ..layout, separator }, header, contents)
-    has_later_headings = separator == layout.separator and has_columns(layout, header.names)
+    is_in_force = at < known.by_name.size
+    has_later_headings =
+      is_in_force and separator == layout.separator and has_columns(layout, header.names)
     guesses.push(Guess {
       remains: Remains { legible, has_later_headings },
       matches: header.matches,

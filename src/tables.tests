@@ -191,8 +191,8 @@ const meters = "--id Meter --id Month --section =Power --quantity MWh --factor =
 
 // Names them a, b and c, but records them in the opposite order.
 fn named(options: [Str]) -> Layouts {
-  var known: Layouts = Map()
-  for at, each in reverse options { known[["a", "b", "c"][at]] = layout(each) }
+  var known = Layouts {}
+  for at, each in reverse options { known.change(["a", "b", "c"][at], layout(each)) }
   known
 }
 
@@ -303,6 +303,15 @@ test "an export isn't taken for a factor table because it has a column named fac
   had = Set.of([Key.row("Fleet", "1")])
   expect remains("Ref,Site,L,Factor\n1,Fleet,5,diesel\n", known, had).legible == had
   expect remains("Rf,Site,Litres,Factor\n1,Fleet,5,diesel\n", known, had) == Remains {}
+}
+
+test "a layout that's been removed or replaced gives no figures, and still shows a source's rows" {
+  var known = named(["--id Ref --section Site --quantity Litres --factor Factor"])
+  known.change("a", if each(true, false) { layout(meters) } else { none })
+  text = "Ref,Site,Litres,Factor\n1,Fleet,5,diesel\n"
+  had = Set.of([Key.row("Fleet", "1")])
+  expect parse("x", text, known) is none
+  expect remains(text, known, had) == Remains { legible: had }
 }
 
 test "a layout doesn't hide the rows of a standard table that has lost its headings" {
