@@ -808,3 +808,72 @@ test "a source is lost if it's renamed before its headings are mended" with scen
       .starts_with("Fleet is reopened\n  jan.csv was lost\n")
   })
 }
+
+test "a change of layout is judged like an edit, and only a sign-off closes what it reopens"
+    with scenarios {
+  with_exports(() => {
+    sign_off = read_file("audit/sign-offs/1.json")
+    check_layout("card", "{card} --times 1.01", "fits 2 files")
+    expect states() == "Power unsigned, Fleet reviewed"
+    (options, reason) = each(
+      ("{card} --times 1.05", "190.001 kg moved: the changes reached 5%"),
+      ("{card} --id Depot", "7,600.000 kg moved: feb.csv was lost; jan.csv was lost"),
+    )
+    check_layout("card", options, "fits 2 files")
+    expect history_lines().last() == "Fleet reopened, {reason}"
+    check_layout("card", card, "fits 2 files")
+    expect states() == "Fleet reopened, Power unsigned"
+    expect read_file("audit/sign-offs/1.json") == sign_off
+  })
+}
+
+test "a source that comes to fit two layouts is unclear, until one is removed" with scenarios {
+  with_exports(() => {
+    check_layout("again", card, "fits 2 files")
+    expect run_command("explain Fleet").stdout.starts_with(
+      "Fleet is unclear\n  feb.csv can't be read: it fits the layouts again and card\n"
+    )
+    check_layout("card", "--remove", "is removed")
+    expect states() == "Power unsigned, Fleet reviewed"
+  })
+}
+
+test "the watcher uses a change of layout at once" with scenarios {
+  with_exports(() => {
+    watcher = start_command("watch --rescan 24h")
+    expect prints(watcher, "4,000.000")
+    check_layout("meters", meters.replace("1000", "2000"), "fits 1 file")
+    expect prints(watcher, "8,000.000")
+  })
+}
+
+const gases = "layout gases --by Bo --factor Gas --value GWP"
+
+test "whatever fails, a change of layout is saved whole or not at all" with scenarios {
+  with_signed_fleet(() => check_all_or_nothing(gases, reads: ["layouts"]))
+}
+
+test "whichever write fails, layout says that it has saved just if the history has it"
+    with scenarios {
+  with_client(() => {
+    writes_that_work = each(0..=30)
+    main_host().edit_disk((edit disk) => disk.failing_changes = [writes_that_work])
+    CommandResult { exit_code, stdout, stderr } = run_command(gases)
+    has_failed = main_host().edit_disk((edit disk) => disk.failing_changes.pop() is none)
+    is_saved = run_command("history").stdout.contains("layout set by Bo")
+    expect run_command("layouts").stdout.starts_with("gases ") == is_saved
+    expect (exit_code == 0 or stderr.contains("Layout gases is saved, but ")) == is_saved
+    expect exit_code == if stdout.is_empty() { 2 } else { 0 }
+
+    // The last case comes after every write.
+    if writes_that_work == 30 { expect not has_failed }
+  })
+}
+
+test "a change of layout and another command act as if one ran after the other" with scenarios {
+  with_exports(() => {
+    other = each("sign Power --by Bo", "layout meters --by Bo --remove", gases)
+    change = "layout meters --by Ann {meters.replace("1000", "2000")}"
+    check_concurrent(change, other, reads: ["layouts", "status"])
+  })
+}
