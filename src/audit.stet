@@ -430,6 +430,7 @@ pub fn Audit.sign(
     other == finding.section or @signed.get(other) == (old @signed).get(other)
   }
 
+  claim (old @history).is_prefix_of(@history)
   claim if threshold is some(given) { @signed.get(finding.section)?.signature.threshold == given }
 
   // The section relies on every file behind its rows, and the others keep their sources.
@@ -477,6 +478,15 @@ pub fn Audit.layouts(self) -> Layouts {
 
 // Records a layout in place of any of that name, or with none, removes it.
 pub fn Audit.change_layout(edit self, name: Str, layout: Layout?, by: Str, now: Moment) {
+  // It touches no sign-off, reopening or source, and only adds itself to the history.
+  claim identical(@signed, old @signed) and identical(@catalog, old @catalog)
+  claim if fails {
+    layout is none and @history == old @history
+  } else {
+    @history
+      == old @history + [Event { at: now, subject: name, outcome: :layout_changed(by, layout) }]
+  }
+
   if layout is none and not @layouts().by_name.has(name) {
     fail error.other("there's no layout named {name}")
   }

@@ -33,6 +33,10 @@ pub data Layouts { by_name: Map<Text, Layout> = Map(), former: List<Layout> = []
 
 // With none, it removes the layout of that name.
 pub fn Layouts.change(edit self, name: Str, layout: Layout?) {
+  claim every each: Text {
+    @by_name.get(each) == if each == name { layout } else { (old @by_name).get(each) }
+  }
+
   if @by_name.swap_remove(name) is some(was) { @former.push_unique(was) }
   if layout is some(new) { @by_name[name] = new }
 }

@@ -26,6 +26,15 @@ pub Fault is Shown {
 pub type Value = number(Number) | faulty(Fault)
 
 pub fn Notation.read(self, cell: Str) -> Value {
+  // A cell only gives a number if it fits its form, and then that's multiplied exactly.
+  claim if result is :number(value) {
+    (if @form is some(form) {
+      form.to_plain(cell) is some(plain) and is_product(value, Number.read(plain), @times)
+    } else {
+      is_product(value, Number.read(cell), @times)
+    })
+  }
+
   written = if @form is some(form) {
     Number.read(form.to_plain(cell) else return :faulty(:misfit(form)))
   } else {
@@ -35,6 +44,11 @@ pub fn Notation.read(self, cell: Str) -> Value {
   number = written else return :faulty(:not_a_number)
   times = @times else return :number(number)
   :number(number.times(times) else return :faulty(:product_beyond_limits(times)))
+}
+
+spec fn is_product(value: Number, written: Number?, times: Number?) -> Bool {
+  written is some(number)
+    and value.units * numbers.one == number.units * (times?.units else numbers.one)
 }
 
 // Rewrites 1.234,5 as 1234.5, or returns none if the cell doesn't fit the form.

@@ -57,6 +57,10 @@ fn scaled(digits: Str, power: Int) -> i128? {
 
 // Returns none if the product is too large, or would have to be rounded.
 pub fn Number.times(self, other: Number) -> Number? {
+  spec exact = @units * other.units
+  claim if result is some(product) { product.units * one == exact }
+  claim if exact % one == 0 and -trillion * one < exact < trillion * one { result is not none }
+
   units = try @units.mul_div(other.units, one, :floor)
   if @units.mul_div(other.units, one, :ceiling) != units { return none }
   Number { units: try Units.of(units) }

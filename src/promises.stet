@@ -7,8 +7,8 @@ import ./folder { Reading }
 import ./review { State }
 import ./tables { ActivityRow, FactorRow, Key, Table }
 
-// Sorting rows or renaming files reopens nothing. It leaves out a section that relies on one of two
-// sources with just the same ids.
+// Sorting rows, renaming files or writing the same numbers another way reopens nothing. It leaves
+// out a section that relies on one of two sources with just the same ids.
 pub fn rearranging_reopens_nothing(
   take audit: Audit,
   first: Reading,
@@ -128,7 +128,8 @@ spec fn holds(source: Table, key: Key) -> Bool {
   tables.holds(source.activities, source.factors, key)
 }
 
-// Each of the others is among these, under any name and with its rows in any order.
+// Each of the others is among these, under any name, with its rows in any order and its numbers in
+// any notation.
 spec fn has_tables_of(sources: [Table], others: [Table]) -> Bool {
   every other in others {
     any source in sources { has_rows_of(source, other) and has_rows_of(other, source) }
@@ -137,10 +138,24 @@ spec fn has_tables_of(sources: [Table], others: [Table]) -> Bool {
 
 spec fn has_rows_of(source: Table, other: Table) -> Bool {
   (every row in other.activities {
-    any each in source.activities { each == ActivityRow { ..row, line: each.line } }
+    any each in source.activities {
+      each == ActivityRow {
+        ..row,
+        line: each.line,
+        quantity: each.quantity,
+        notation: each.notation,
+      } and each.notation.read(each.quantity) == row.notation.read(row.quantity)
+    }
   })
     and every row in other.factors {
-      any each in source.factors { each == FactorRow { ..row, line: each.line } }
+      any each in source.factors {
+        each == FactorRow {
+          ..row,
+          line: each.line,
+          kg_per_unit: each.kg_per_unit,
+          notation: each.notation,
+        } and each.notation.read(each.kg_per_unit) == row.notation.read(row.kg_per_unit)
+      }
     }
 }
 

@@ -104,6 +104,15 @@ pub data Unchecked { reason: Text }
 
 // Saves the change, and then checks the files by it. Returns how many of them fit the layout.
 pub fn change_layout(settle: Duration, name: Str, layout: Layout?, by: Str) -> Int {
+  // The change that was asked for is saved before any file is read.
+  claim before Audit.change_layout(_, subject, change, who, _) {
+    subject == name and change == layout and who == by
+  }
+
+  claim before Store.save(_, _) { Audit.change_layout returned _ }
+  claim before folder.read_settled(_, _, _) { Store.save returned _ }
+  claim if succeeds { Audit.change_layout returned _ and Audit.check returned _ }
+
   var (opened, current) = store.open()
   current.change_layout(name, layout, by, Clock.now())
   opened.save(current) catch e {

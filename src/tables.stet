@@ -78,6 +78,15 @@ pub fn Fit.is_table(self) -> Bool { @standard is not none or not @layouts.is_emp
 
 // Only needs the file's first bytes.
 pub fn fit(start: [u8], known: Layouts) -> Fit {
+  spec first_rows = rough_text(start.trim_partial_char())
+  claim result.standard == kind_with(headings(first_rows, :comma))
+  claim every name: Text {
+    result.layouts.has(name)
+      == (result.standard is none
+        and known.by_name.get(name) is some(layout)
+        and has_columns(layout, headings(first_rows, layout.separator)))
+  }
+
   text = rough_text(start.trim_partial_char())
   if kind_with(headings(text, :comma)) is some(kind) { return Fit { standard: kind } }
   var names = List<Text>()
@@ -120,6 +129,11 @@ fn is_blank_in(contents: [u8], width: Int, unit_at: fn(Int) -> u32?) -> Bool {
 
 // Returns none if the file isn't a table.
 pub fn parse(path: Str, contents: [u8], known: Layouts = Layouts {}) -> Table? {
+  // A file that fits two layouts is never read by either, and isn't passed over.
+  claim every one in fit(contents, known).layouts {
+    every other in fit(contents, known).layouts { one == other or fails }
+  }
+
   found = fit(contents, known)
   if found.layouts is [first, second, ..] {
     fail damage(
