@@ -1,7 +1,7 @@
 # Notes
 
 ## Open questions
-- **Should a new export that fits no layout be left out, if its name doesn't end in .csv?** Here it gets no warning, like any other such file, so a new rates.txt with a title line is passed over. One at a source's path has lost its headings, whatever its name.
+- **Should a title that reads as a whole row get a warning?** The ticket says that titles get none. So if a sort takes the headings in with the rows, the rows that land above them are passed over, unless one is a row that the source at that path had. That misses a file that's new, renamed or behind no signed section, and a row that's new or has no id of its own.
 
 ## What must always hold
 1. The explained parts add up exactly to the change in a section's total, in whole grams.
@@ -15,6 +15,7 @@
 9. A table that's read through a layout gives exactly the figures and states that the same rows would in the standard form.
 10. Nothing is guessed: a file that fits two layouts, or a number that doesn't fit its form, is never counted.
 11. No change of layout alters a sign-off, closes a reopened section or goes missing from the history.
+12. Adding, rewording or removing titles, within the limit, changes no figure or state, and an export with titles gives exactly the figures that it would without them. Where a title can't be told from a row that a sort has moved, rule 3 comes first.
 
 ## Other rules
 - A row's emissions are rounded to whole grams, with halves away from zero, and a total is the sum of those.
@@ -28,7 +29,7 @@
 - Numbers may be negative, and must be under a trillion, with at most 18 decimal places. Without a layout's `--numbers`, they may have an exponent, and no thousands separators. Any other puts its row in doubt. With `--times`, the limits hold for the cell, for N and for their product.
 - A table can't be read if a column that it uses is there twice. Headings ignore case, even in letters such as Ä, and cells ignore the spaces around them. Ids, sections, factors, units and a layout's `--total` word are otherwise compared exactly.
 - A row in doubt is left out of the figures, and so shows as a removal. Movement doesn't reopen a section while it's unclear, however large it is, so if it's undone before the row is mended, the history shows nothing.
-- What's left out comes after the unread files in the worklist, in the warnings' order. A pipe or a device whose name ends in .csv is left out too, since it can't be seen to be blank.
+- What's left out comes after the unread files in the worklist, in the warnings' order. A pipe or a device whose name ends in .csv or .tsv is left out too, since it can't be seen to be blank.
 - White space includes Unicode's spaces, and a file with a UTF-16 or UTF-32 byte order mark can be blank.
 - A section relies on each file that has given it a row or a factor since it was signed. A new file that repeats even one of a source's ids or factor names is taken for a draft, and isn't relied on. So it can replace its original, and removing it isn't a loss, even if it gave a signed section a row.
 - A source is found under a new name if that file has more than half of the row ids or factor names that it had at the last check, or under its old name if it has any. Otherwise it's lost, so emptying a file loses it. If two sources fit one file, the closer fit gets it.
@@ -41,7 +42,11 @@
 - A file that's damaged or being written puts a section in doubt if it shows one of that section's rows or a factor that they name, even if the section doesn't rely on it.
 - A damaged row gives no figure, but still shows which row it is. With too many or too few cells it's counted from both ends, and if it isn't UTF-8 it's taken for Latin-1. A last line that's cut off shows nothing.
 - A source that has lost its headings counts as damaged. Its rows are made out from whichever row has the most column names, with commas or else semicolons. Each layout is tried in the same way, with every separator, even one that's been replaced or removed. It counts if it makes out one of the source's rows, or is in force and fits a later row. The standard columns count on those terms too, or if no layout counts or finds more column names. If they're all in a later row, only they count.
-- A source that's renamed before its headings are mended is lost.
+- A source that's renamed before its headings are mended is lost, unless it then fits a layout with `--titles`.
+- With `--titles`, a line is empty only if it has nothing but its line ending and any byte order mark. One of spaces or separators is a title, and a quoted title with a line break is two. A title may be of any length, and needn't be UTF-8.
+- A source can't be read if a line above its headings shows one of the rows that it had, even a damaged one, and that row isn't below them too. No copy stands in for it. A title that's sorted below the headings is a row like any other.
+- A file whose first row has the standard columns is a standard table, whatever is below. If a `--titles` layout's headings are on a line that has the standard columns, the file fits that layout, and is read as the standard table that it would be without its titles.
+- While any layout has `--titles`, a file that's being written and has no more than 20 whole lines, apart from empty ones, could still become a table. So it's unread until it's finished, even if it's a log.
 - A file whose headings fit a layout when they're taken for Latin-1 fits it, and can't be read, since it isn't UTF-8.
 - `layout` refuses a blank heading or word, a fixed word where only a heading may go, `--total` in a factor layout, `--remove` with any option but `--by`, and a repeat of any option but `--id`, `--section` and `--factor`. Recording a layout again as it was is still a change in the history.
 - Any file that can't be read gets a warning, and `status` exits with 1. While any file can't be read, `sign` needs `--seen`.
