@@ -146,16 +146,19 @@ fn Reading.add(edit self, path: Str, take found: Look) {
   match take found {
     :table(source) => @tables.push(source)
     :blocked(obstacle, legible) => {
-      if obstacle is :no_headings(_) { @warn_if_csv(path, false) }
+      if obstacle is :no_headings(_) { @warn_if_named_as_table(path, false) }
       @unread.push(Unread { path, obstacle, legible })
     }
     :link => @warnings.push(:link(path))
-    :no_header(is_blank) | :other_file(is_blank) => @warn_if_csv(path, is_blank)
+    :no_header(is_blank) | :other_file(is_blank) => @warn_if_named_as_table(path, is_blank)
   }
 }
 
-fn Reading.warn_if_csv(edit self, path: Str, is_blank: Bool) {
-  if path.lower_ascii().ends_with(".csv") { @warnings.push(:not_a_table(path, is_blank)) }
+fn Reading.warn_if_named_as_table(edit self, path: Str, is_blank: Bool) {
+  name = path.lower_ascii()
+  if name.ends_with(".csv") or name.ends_with(".tsv") {
+    @warnings.push(:not_a_table(path, is_blank))
+  }
 }
 
 fn look(

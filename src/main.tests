@@ -431,6 +431,9 @@ table Extra     | ending: Str | warning: Str                         | is_left_o
   spaces        | ".csv"      | " {not_a_table}"                     | false
   wide_spaces   | ".csv"      | " {not_a_table}"                     | false
   many_spaces   | ".csv"      | " {not_a_table}"                     | false
+  tabs          | ".tsv"      | " {not_a_table}"                     | true
+  one_tab_row   | ".TsV"      | " {not_a_table}"                     | true
+  only_tabs     | ".TSV"      | " {not_a_table}"                     | false
   letter        | ".txt"      | ""                                   | false
   linked_file   | ".csv"      | " isn't used: links aren't followed" | true
   linked_folder | ""          | " isn't used: links aren't followed" | true
@@ -450,6 +453,9 @@ fn Extra.write(self, name: Str) {
     :spaces => write_file(path, "\u{feff} \t\u{a0}\r\n")
     :wide_spaces => write_file(path, concat([[0xff, 0xfe], "\r\0\n\0"]))
     :many_spaces => write_file(path, "\u{3000}".repeat(30_000))
+    :tabs => write_file(path, (activity_header + fuel).replace(",", "\t"))
+    :one_tab_row => write_file(path, "lpg\tL\t1.5")
+    :only_tabs => write_file(path, "\t\t\r\n")
     :letter => write_file(path, "Dear Ann,\n")
     :linked_file => write_link(name, "fuel.csv")
     :linked_folder => write_link(name, "..")
