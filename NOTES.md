@@ -48,7 +48,7 @@
 - A file whose first row has the standard columns is a standard table, whatever is below. If a `--titles` layout's headings are on a line that has the standard columns, the file fits that layout, and is read as the standard table that it would be without its titles.
 - While any layout has `--titles`, a file that's being written and has no more than 20 whole lines, apart from empty ones, could still become a table. So it's unread until it's finished, even if it's a log.
 - A file whose headings fit a layout when they're taken for Latin-1 fits it, and can't be read, since it isn't UTF-8.
-- `layout` refuses a blank heading or word, a fixed word where only a heading may go, `--total` in a factor layout, `--remove` with any option but `--by`, and a repeat of any option but `--id`, `--section` and `--factor`. Recording a layout again as it was is still a change in the history.
+- `layout` refuses a blank heading or word, a fixed word where only a heading may go, `--total` in a factor layout, `--remove` with any option but `--by`, and a repeat of any option that takes a value, apart from `--id`, `--section` and `--factor`. Recording a layout again as it was is still a change in the history.
 - Any file that can't be read gets a warning, and `status` exits with 1. While any file can't be read, `sign` needs `--seen`.
 - Only what a check sees is recorded. A file that's removed and put back between two checks reopens nothing.
 - Each sign-off's rows stay in audit/sign-offs/, even after a later one. If the ledger or a current sign-off is missing or can't be read, commands fail and don't start afresh.

@@ -11,6 +11,7 @@ pub type Name = Text where not it.is_blank(), "can't be blank"
 pub data LayoutOptions {
   by: Name,             // who is making the change
   remove: Bool,         // remove the layout
+  titles: Bool,         // allow up to 20 title lines above the headings
   separator: Text?,     // what's between the cells: , (the default), ; or tab
   numbers: Text?,       // how the numbers are written: 1.234,5 or 1,234.5
   id: List<Name>,       // the heading of an activity's id
@@ -45,6 +46,7 @@ pub fn LayoutOptions.layout(self) -> Layout? {
   }
 
   var layout = if @value is some(value) { @factor_layout(value) } else { @activity_layout() }
+  layout.allows_titles = @titles
   if @separator is some(word) {
     layout.separator = Separator.all.first_where(each => each.word == word)
       else fail error.other("--separator has to be , or ; or tab")
@@ -70,6 +72,7 @@ pub fn LayoutOptions.layout(self) -> Layout? {
 
 fn LayoutOptions.given(self) -> List<Text> {
   [
+    ("--titles", @titles),
     ("--separator", @separator is not none),
     ("--numbers", @numbers is not none),
     ("--id", not @id.is_empty()),
@@ -141,6 +144,7 @@ fn multiplier(text: Str) -> Number? {
 // The options that would make this layout again, as they'd be typed in a shell.
 pub fn text(layout: Layout) -> Text {
   var options = List<Text>()
+  if layout.allows_titles { options.push("--titles") }
   if layout.separator != :comma { options.push(typed("--separator", layout.separator.word)) }
   if layout.notation.form is some(form) { options.push(typed("--numbers", form.sample)) }
   options += typed_field("--id", layout.id) + typed_field("--section", layout.section)

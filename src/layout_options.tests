@@ -18,6 +18,8 @@ fn complaint(line: Str) -> Text {
 test "a layout is printed as the options that made it" {
   line = each(
     activity,
+    "--titles {activity}",
+    "--titles --separator tab {factors}",
     "--separator tab --factor Fuel --factor Year --value 'kg CO2e' --unit Per",
     "--numbers 1,234.5 --factor Fuel --value g --unit =km --times 0.001",
     "--id Meter --id Month --section =Power --quantity MWh --factor =grid --times 1000 --total Total",
@@ -54,6 +56,7 @@ test "options that clash are named" {
 
 test "--remove goes with no other option" {
   expect layout_of("--remove") is none
+  expect complaint("--remove --titles") == "--remove can't go with --titles"
   for option in "id section quantity factor value unit separator numbers times total".words() {
     expect complaint("--remove --{option} 1") == "--remove can't go with --{option}"
   }

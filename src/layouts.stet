@@ -25,6 +25,7 @@ pub data Layout {
   amount: Field,  // the quantity, or a factor's value
   unit: Field = :columns([]),
   total: Text? = none,
+  allows_titles: Bool = false,
 }
 
 // The layouts that the auditor has recorded. Those that have been replaced or removed give no

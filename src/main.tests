@@ -774,6 +774,7 @@ test "a layout that's refused says why, and changes nothing" with scenarios {
     (arguments, reason) = each(
       ("meters --by Ann {meters.replace("=kWh", "Unit")}", "--times can't go with a --unit column"),
       ("meters --by Ann {meters} --quantity kWh", "--quantity was given twice"),
+      ("meters --by Ann {meters} --titles=2", "--titles"),
       ("meters {meters}", "--by is needed"),
       ("gas --by Ann --remove", "there's no layout named gas"),
     )
@@ -881,5 +882,90 @@ test "a change of layout and another command act as if one ran after the other" 
     other = each("sign Power --by Bo", "layout meters --by Bo --remove", gases)
     change = "layout meters --by Ann {meters.replace("1000", "2000")}"
     check_concurrent(change, other, reads: ["layouts", "status"])
+  })
+}
+
+const receipts = "Receipt;Depot;Product;Litres\n"
+const first_receipt = "R1;Fleet;diesel;1.000,5\n"
+const second_receipt = "R2;Fleet;diesel;199,5\n"
+const petrol_receipt = "R3;Fleet;petrol;400\n"
+
+fn notes(count: Int) -> Text { List.filled_by(count, at => "Note {at + 1}\n").join("") }
+
+fn with_titled_exports(scene: fn()) {
+  scenarios.run(main, autostart: false, () => {
+    write_file(
+      "sources/rates.txt",
+      "Conversion factors 2026\nVersion\t1.1\n\nFuel\tPer\tkg CO2e\ndiesel\tL\t2.5\npetrol\tL\t2\n",
+    )
+    write_file(
+      "sources/jan.csv",
+      "Fuel card statement;;;\nAccount;4711;;\n;;;\n{receipts}{first_receipt}{second_receipt}",
+    )
+    write_file("sources/feb.csv", receipts + petrol_receipt)
+    check_layout("rates", "--titles {rates}", "fits 1 file")
+    check_layout("card", "{card} --titles", "fits 2 files")
+    expect run_command("sign Fleet --by Ann")
+      == CommandResult { stdout: "Fleet is signed at 3,800.000 kg\n" }
+    scene()
+  })
+}
+
+fn check_status(exit_code: Int, lines: [Text]) {
+  status = run_command("status")
+  expect status == CommandResult { exit_code, stdout: lines.join("\n") + "\n" }
+}
+
+test "exports are followed as their titles come and go, up to the limit" with scenarios {
+  with_titled_exports(() => {
+    columns = "SECTION  STATE     MOVED kg  REOPENS AT  REVIEWED kg     NOW kg  WHY"
+    has_moved = "Fleet    reviewed    25.000     190.000    3,800.000  3,825.000"
+    write_file("sources/jan.csv", "{receipts}{first_receipt}R2;Fleet;diesel;209,5\n")
+    write_file(
+      "sources/feb.csv",
+      "\"Fleet\" card, February\n\"Corrected copy\n{notes(18)}\n\n{receipts}{petrol_receipt}",
+    )
+    check_status(0, [columns, has_moved])
+
+    write_file(
+      "sources/jan.csv",
+      "Fuel card statement\n\nPeriod;January\n{receipts}{first_receipt}R2;Fleet;diesel;199.5\nSumme;;;1.200\n",
+    )
+    check_status(1, [
+      "SECTION  STATE    MOVED kg  REOPENS AT  REVIEWED kg     NOW kg  WHY",
+      "Fleet    unclear   498.750     190.000    3,800.000  3,301.250  jan.csv:6: the quantity \"199.5\" isn't written like 1.234,5",
+      "warning: jan.csv:7: {no_section}",
+    ])
+
+    write_file("sources/jan.csv", "Fuel card statement\n{receipts}{first_receipt}{second_receipt}")
+    write_file("sources/mar.csv", "{notes(21)}{receipts}R4;Fleet;diesel;10\n")
+    check_status(1, [
+      columns,
+      "Fleet    reviewed     0.000     190.000    3,800.000  3,800.000",
+      "warning: mar.csv {not_a_table}",
+    ])
+
+    write_file("sources/mar.csv", "{notes(20)}{receipts}R4;Fleet;diesel;10\n")
+    write_file("sources/more.TSV", "Fuel\tPer\tkg CO2\nlpg\tL\t1.5\n")
+    write_file("sources/readme.txt", "Sent by the client\n")
+    check_status(1, [columns, has_moved, "warning: more.TSV {not_a_table}"])
+    check_layout("card", card, "fits 0 files")
+  })
+}
+
+test "a source with too many titles has lost its headings, until one goes" with scenarios {
+  with_titled_exports(() => {
+    write_file("sources/feb.csv", notes(21) + receipts + petrol_receipt)
+    expect run_command("explain Fleet").stdout
+      .starts_with("Fleet is unclear\n  feb.csv {no_headings}\n")
+    write_file("sources/feb.csv", notes(20) + receipts + petrol_receipt)
+    expect run_command("status").exit_code == 0
+  })
+}
+
+test "layouts and history show --titles" with scenarios {
+  with_titled_exports(() => {
+    expect run_command("layouts").stdout == "card --titles {card}\nrates --titles {rates}\n"
+    expect history_lines()[0] == "rates layout set by Ann: --titles {rates}"
   })
 }

@@ -1,6 +1,6 @@
 import system { FakeDisk }
 import ./folder { Reading }
-import ./helpers { activity_table, factor_table }
+import ./helpers { activity_table, factor_table, layout }
 
 with Fs, Disk, FileInfo, FileControl = FakeDisk.new()
 
@@ -69,4 +69,11 @@ test "an audit from before there were layouts still opens, and is saved as it wa
   expect current.history.map(event => event.subject) == ["S", "S"]
   expect current.signed["S"].reopening is not none and current.layouts().by_name.is_empty()
   expect store.saved.map(saved => json.encode(saved)) == ledger
+}
+
+test "a layout from before there were titles still opens, and allows none" {
+  ledger = `{"sections":{},"history":[{"at":"2027-01-07T23:12:32.352218Z","section":"gases","outcome":{"layout_changed":["Ann",{"kind":"factors","separator":"comma","notation":{},"id":{"columns":[]},"section":{"columns":[]},"factor":{"columns":["Gas"]},"amount":{"columns":["GWP"]},"unit":{"columns":[]}}]}}],"catalog":{"sources":[]}}`
+  io.make_folders("audit")
+  io.save("audit/ledger.json", ledger)
+  expect open().1.layouts().by_name["gases"] == layout("--factor Gas --value GWP")
 }

@@ -5,6 +5,7 @@ import system { no_limit }
 import ./columns { Columns }
 import ./layouts { Kind, Layout, Layouts, Separator, column_name }
 import ./notations { Notation }
+import ./titles { Parts }
 
 // The cells are kept as text, since a bad cell is a problem only for the sections that use it.
 pub data ActivityRow {
@@ -71,7 +72,7 @@ fn headings(text: Str, separator: Separator) -> List<Text> {
   reader.row.map(column_name)
 }
 
-// What a file's first row says that it is. `layouts` is in order of name.
+// What a file's headings say that it is. `layouts` is in order of name.
 pub data Fit { standard: Kind? = none, layouts: List<Text> = [] }
 
 pub fn Fit.is_table(self) -> Bool { @standard is not none or not @layouts.is_empty() }
@@ -84,17 +85,31 @@ pub fn fit(start: [u8], known: Layouts) -> Fit {
     result.layouts.has(name)
       == (result.standard is none
         and known.by_name.get(name) is some(layout)
-        and has_columns(layout, headings(first_rows, layout.separator)))
+        and lines_above_headings(layout, first_rows) is not none)
   }
 
   text = rough_text(start.trim_partial_char())
   if kind_with(headings(text, :comma)) is some(kind) { return Fit { standard: kind } }
   var names = List<Text>()
   for name, layout in known.by_name {
-    if has_columns(layout, headings(text, layout.separator)) { names.push(name) }
+    if lines_above_headings(layout, text) is not none { names.push(name) }
   }
 
   Fit { layouts: names.sorted() }
+}
+
+// Returns none if the text doesn't fit the layout.
+fn lines_above_headings(layout: Layout, text: Str) -> Int? {
+  if not layout.allows_titles {
+    return if begins_with_headings(layout, text) { 0 } else { none }
+  }
+
+  titles.first_lines(text)
+    .first_where(line => begins_with_headings(layout, line.onward))?.lines_above
+}
+
+fn begins_with_headings(layout: Layout, text: Str) -> Bool {
+  has_columns(layout, headings(text, layout.separator))
 }
 
 fn has_columns(layout: Layout, names: [Text]) -> Bool {
@@ -136,30 +151,47 @@ pub fn parse(path: Str, contents: [u8], known: Layouts = Layouts {}) -> Table? {
 
   found = fit(contents, known)
   if found.layouts is [first, second, ..] {
-    fail damage(
-      "it fits the layouts {first} and {second}",
-      found.layouts.map(name => known.by_name[name]),
-      contents,
-    )
+    var legible = Set<Key>()
+    for name in found.layouts {
+      layout = known.by_name[name]
+      legible.add_all(legible_rows(layout, cut_at_headings(layout, contents).body))
+    }
+
+    fail Damaged { reason: "it fits the layouts {first} and {second}", legible }
   }
 
   layout = found.standard.map(layouts.standard) else known.by_name[try found.layouts.first()]
-  text = contents.utf8() else fail damage("it isn't UTF-8", [layout], contents)
-  read_rows(path, layout, text) catch csv.ParseError(e) { fail damage("{e}", [layout], contents) }
+  parts = cut_at_headings(layout, contents)
+
+  // Without its titles it may be a standard table, and they mustn't change its figures.
+  standard = if parts.titles.is_empty() { none } else { fit(parts.body, Layouts {}).standard }
+  read_body(path, standard.map(layouts.standard) else layout, parts)
 }
 
-fn damage(reason: Str, fitting: [Layout], contents: [u8]) -> Damaged {
-  text = rough_text(contents)
-  var legible = Set<Key>()
-  for layout in fitting {
-    first = Headings { names: headings(text, layout.separator) }
-    legible.add_all(salvage(layout, first, contents))
+// The file has to fit the layout.
+fn cut_at_headings(layout: Layout, contents: [u8]) -> Parts {
+  if not layout.allows_titles { return titles.cut(contents, 0) }
+  lines_above = lines_above_headings(layout, rough_text(contents.trim_partial_char()))
+  titles.cut(contents, lines_above else panic("the file fits"))
+}
+
+fn read_body(path: Str, layout: Layout, parts: Parts) -> Table {
+  text = parts.body.utf8() else fail damage("it isn't UTF-8", layout, parts.body)
+  lines_above = parts.titles.count(byte => byte == '\n')
+  read_rows(path, layout, text, lines_above) catch csv.ParseError(e) {
+    fail damage("{csv.ParseError { ..e, line: lines_above + e.line }}", layout, parts.body)
   }
-
-  Damaged { reason, legible }
 }
 
-fn read_rows(path: Str, layout: Layout, text: Str) -> Table {
+fn damage(reason: Str, layout: Layout, body: [u8]) -> Damaged {
+  Damaged { reason, legible: legible_rows(layout, body) }
+}
+
+fn legible_rows(layout: Layout, body: [u8]) -> Set<Key> {
+  salvage(layout, Headings { names: headings(rough_text(body), layout.separator) }, body)
+}
+
+fn read_rows(path: Str, layout: Layout, text: Str, lines_above: Int) -> Table {
   var reader = csv.reader(text, layout.separator.mark), parsed = Table { path }
   _ = reader.next()
   names = reader.row.map(column_name)
@@ -173,7 +205,7 @@ fn read_rows(path: Str, layout: Layout, text: Str) -> Table {
       fail csv.ParseError { line: reader.line, kind: :wrong_cell_count }
     }
 
-    parsed.add(layout, at, reader.line, reader.row)
+    parsed.add(layout, at, lines_above + reader.line, reader.row)
   }
 
   parsed

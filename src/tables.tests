@@ -322,3 +322,93 @@ test "a layout doesn't hide the rows of a standard table that has lost its headi
   expect found.legible.has_all(remains(text).legible)
   expect found.has_later_headings == remains(text).has_later_headings
 }
+
+const titled_card = "--titles {card}"
+const card_body = "Beleg;Gebäude;Liter;Sorte\n1;Büro;5;diesel\n"
+
+test "headings may be below 20 titles and any empty lines, and lines are the file's own" {
+  (count, gap) = (each(0, 1, 19, 20, 21), each("", "\n", "\r\n\r\n", "\u{feff}\r\n"))
+  title = each("Note\n", ";;;\r\n", " \n", "\"Note\n", "Beleg;Gebäude;Liter\n")
+  above = gap + (title + gap).repeat(count)
+  if count <= 20 {
+    expect rows_through(titled_card, above + card_body)
+      == ["{above.count("\n") + 2} Büro 1 5  diesel"]
+  } else {
+    expect parse("x", above + card_body, named([titled_card])) is none
+  }
+}
+
+test "the headings are the first line that has them all, and a later one is a row" {
+  expect rows_through(titled_card, "Note\n{card_body}{card_body}")
+    == ["3 Büro 1 5  diesel", "4 Gebäude Beleg Liter  Sorte", "5 Büro 1 5  diesel"]
+}
+
+test "only a layout with --titles allows them" {
+  standard = "Note\nid,section,quantity,factor\n1,Fleet,5,diesel\n"
+  expect parse("x", standard, named([titled_card])) is none
+  expect fit("Note\n{card_body}", named([card, titled_card])).layouts == ["b"]
+}
+
+test "a damaged export gives the file's own line, and its titles show no rows" {
+  above = "9;Depot;5;diesel\n\n"
+  expect damage_through([titled_card], "{above}{card_body}2;Büro\n") == Damaged {
+    reason: "a row has a different number of cells than the header, on line 5",
+    legible: Set.of([Key.row("Büro", "1"), :row("Büro", "2")]),
+  }
+
+  expect damage_through([titled_card], "{above}Beleg;Gebäude;Liter;Sorte;LITER\n").reason
+    == "two columns have the same name, on line 3"
+}
+
+test "a file that fits several layouts can't be read, whichever lines their headings are on" {
+  other = each("--factor Gas --value GWP", "--titles --factor Gas --value GWP")
+  found = damage_through([titled_card, other], "Gas,GWP\nCH4,28\n{card_body}")
+  expect found.reason == "it fits the layouts a and b"
+  expect found.legible.has(:row("Büro", "1")) and found.legible.has(:factor("CH4"))
+}
+
+test "titles don't change a standard table's figures, where a layout allows them" {
+  options = "--titles --id id --section =All --quantity quantity --factor factor"
+  expect rows_through(options, "Note\nid,section,quantity,factor\n1,Fleet,5,diesel\n")
+    == ["3 Fleet 1 5  diesel"]
+}
+
+// What a title is made of.
+table Scrap | text: Str {
+  word      | "Büro"
+  heading   | "Beleg"
+  row       | "1;Büro;7;diesel"
+  total     | ";Summe;7;"
+  separator | ";"
+  quote     | "\""
+  space     | " "
+  bare_cr   | "\r"
+  mark      | "\u{feff}"
+}
+
+data Title { scraps: List<Scrap>, bytes: List<u8> }
+type Titles = List<Title> where it.size <= 20
+
+// What's read, apart from the line numbers.
+fn outcome(contents: [u8]) -> (List<ActivityRow>?, Set<Key>?) {
+  found = parse("x", contents, named([titled_card])) catch e { return (none, e.legible) }
+  (found.map(whole => whole.activities.map(row => ActivityRow { ..row, line: 0 })), none)
+}
+
+test "whatever its titles say, an export gives what it would without them" (lines: Titles) {
+  body = each(
+    card_body + ";Summe;5;\n",
+    "\u{feff}\"Beleg\";\"Net\namount\";Gebäude;Liter;Sorte\r\n1;\"a\nb\";Büro;5;diesel",
+    card_body + "2;\"Büro;5;diesel\n3;Depot;5;diesel\n",
+    "Beleg;Gebäude;Liter;Sorte",
+  )
+  var above = List<u8>()
+  for Title { scraps, bytes } in lines {
+    for scrap in scraps { above.extend(scrap.text) }
+    above.extend(bytes.filter(byte => byte != '\n'))
+    above.push('\n')
+  }
+
+  expect outcome(body) != (none, none)
+  expect outcome(concat([above, body])) == outcome(body)
+}

@@ -1,0 +1,37 @@
+// The lines that an export may have above its headings. They're free text, so they end at each line
+// break, whatever their quotation marks say.
+
+pub const max_titles = 20
+
+// `onward` runs from the start of the line to the end of the text.
+pub data Line { lines_above: Int, onward: Str }
+
+// The lines on which the headings may begin, in order.
+pub fn first_lines(text: Str) -> List<Line> {
+  var found = List<Line>(), onward = text, lines_above = 0
+  while found.size <= max_titles {
+    (line, rest) = onward.cut('\n')
+    if not is_empty(line) { found.push(Line { lines_above, onward }) }
+    onward = rest else break
+    lines_above += 1
+  }
+
+  found
+}
+
+fn is_empty(line: [u8]) -> Bool {
+  unmarked = line.strip_prefix("\u{feff}") else line
+  unmarked.is_empty() or unmarked == "\r".bytes
+}
+
+// A file, cut where its headings begin.
+pub data Parts { titles: [u8], body: [u8] }
+
+pub fn cut(contents: [u8], lines_above: Int) -> Parts {
+  var body = contents
+  for _ in 0..lines_above {
+    body = body.cut('\n').1 else panic("the headings are on a later line")
+  }
+
+  Parts { titles: contents[..contents.size - body.size], body }
+}
