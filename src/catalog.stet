@@ -47,6 +47,18 @@ pub fn Catalog.keys_at(self, path: Str) -> Set<Key> {
   keys
 }
 
+// Says whether the source at the table's path had a row that's now only among its titles, as after
+// a sort of the whole file.
+pub fn Catalog.has_row_in_titles(self, found: Table) -> Bool {
+  if found.title_keys.is_empty() { return false }
+  var known = Set<Key>()
+  for source in @sources {
+    if source.path == found.path { known.add_all(found.title_keys.intersection(source.keys)) }
+  }
+
+  not known.is_empty() and not found.keys().has_all(known)
+}
+
 // The source isn't missing, and no other that's still there has just the same keys.
 pub spec fn is_distinct(sources: [Source], at: Int) -> Bool {
   0 <= at < sources.size

@@ -22,13 +22,15 @@ pub fn Unread.covers(self, path: Str) -> Bool {
 
 pub fn Unread.has_no_headings(self) -> Bool { @obstacle is :no_headings(_) }
 
+const lost_headings = "its first row isn't the headings"
+
 pub Unread is Shown {
   fn text(self) -> Text {
     name = if @path.is_empty() { "sources/" } else { @path }
     match @obstacle {
       :being_written => "{name} is being written"
       :failed(reason) => "{name} can't be read: {reason}"
-      :no_headings(_) => "{name} can't be read: its first row isn't the headings"
+      :no_headings(_) => "{name} can't be read: {lost_headings}"
     }
   }
 }
@@ -194,7 +196,14 @@ fn parsed(path: Str, contents: [u8], is_expected: Bool, sources: Catalog, known:
     return :blocked(:failed(e.reason), e.legible)
   }
 
-  if source is some(whole) { return :table(whole) }
+  if source is some(whole) {
+    if not sources.has_row_in_titles(whole) { return :table(whole) }
+
+    // A sort mustn't pass for a removal. The file still fits its layout, so if a copy stood in for
+    // it, as one may with no headings, the next check would count both.
+    return :blocked(:failed(lost_headings), whole.keys().union(whole.title_keys))
+  }
+
   is_blank = tables.is_blank(contents)
   if is_blank or not is_expected { return :no_header(is_blank) }
   remains = tables.remains(contents, known, sources.keys_at(path))

@@ -963,6 +963,40 @@ test "a source with too many titles has lost its headings, until one goes" with 
   })
 }
 
+test "a source's row isn't taken for a title when it's sorted above the headings" with scenarios {
+  with_titled_exports(() => {
+    (name, sorted) = each(
+      ("jan.csv", first_receipt + receipts + second_receipt),
+      ("jan.csv", first_receipt + second_receipt + receipts),
+      ("jan.csv", "R1;Fleet;diesel;1;000\n{receipts}{second_receipt}"),
+      ("jan.csv", "\"Fleet\n{first_receipt}Screen 27\"\n{receipts}{second_receipt}"),
+      ("rates.txt", "diesel\tL\t2.5\nFuel\tPer\tkg CO2e\npetrol\tL\t2\n"),
+    )
+    whole = read_file("sources/{name}") else panic("it was written")
+    write_file("sources/{name}", sorted)
+    expect run_command("explain Fleet").stdout
+      .starts_with("Fleet is unclear\n  {name} {no_headings}\n")
+    write_file("sources/{name}", whole)
+    expect run_command("status").exit_code == 0
+  })
+}
+
+test "any other title that reads as a row is only a title" with scenarios {
+  with_titled_exports(() => {
+    before = run_command("status")
+    title = each("R9;Fleet;diesel;5\n", "R1;Fleet;diesel;5\n", petrol_receipt)
+    write_file("sources/jan.csv", title + receipts + first_receipt + second_receipt)
+    expect run_command("status") == before
+
+    // It doesn't put off a removal or a loss, either.
+    write_file("sources/jan.csv", title + receipts + first_receipt)
+    write_file("sources/feb.csv", "Nothing this month\n{receipts}")
+    expect run_command("explain Fleet").stdout
+      .starts_with("Fleet is reopened\n  feb.csv was lost\n")
+    expect not run_command("status").stdout.contains("warning")
+  })
+}
+
 test "layouts and history show --titles" with scenarios {
   with_titled_exports(() => {
     expect run_command("layouts").stdout == "card --titles {card}\nrates --titles {rates}\n"

@@ -374,6 +374,36 @@ test "no order of a source's rows and headings reopens a section" (seeds: List<u
   expect ["fleet", "office"].all(section => report.finding(section).state == :reviewed)
 }
 
+const titled_fuel = "--titles --id Van --section Depot --quantity Litres --factor Fuel"
+
+test "nor does any order of an export's, though its layout allows titles" (seed: u16) {
+  header = "Van,Depot,Litres,Fuel\n"
+  rows = List.filled_by(each(2, 25), at => "{at},fleet,100,diesel\n")
+  put("fuel", header, rows)
+  put("factors", factor_header, ["diesel,L,2\n"])
+  _ = change_layout(1s, "fuel", layout(titled_fuel), "Bo")
+  var current = begin(1s)
+  _ = current.sign("fleet", "Ann", Threshold.read("0kg"), none)
+  _ = take current
+
+  has_copy = each(false, true)
+  if has_copy {
+    put("copy", header, rows.map(row => row.replace("100", "50")))
+  }
+
+  var lines = rows + ["{each("", "\u{feff}")}{header}"], rng = random.new(seed)
+  rng.shuffle(edit lines)
+  put("fuel", each("", "\"Fuel\n"), lines)
+  is_whole = lines[0].ends_with(header) and not has_copy
+  for _ in 0..2 {
+    expect check(1s).finding("fleet").state == if is_whole { :reviewed } else { :unclear }
+  }
+
+  put("fuel", header, rows)
+  _ = Fs.files.swap_remove("sources/copy")
+  expect check(1s).is_clear()
+}
+
 // Signs the fleet, and checks it while a writer has left these contents in one of its sources.
 fn check_stalled_rewrite(file: File, so_far: [u8]) {
   var model = Model {}

@@ -27,7 +27,12 @@ pub data FactorRow {
 }
 
 // A table has only one kind of row.
-pub data Table { path: Text, activities: List<ActivityRow> = [], factors: List<FactorRow> = [] }
+pub data Table {
+  path: Text,
+  activities: List<ActivityRow> = [],
+  factors: List<FactorRow> = [],
+  title_keys: Set<Key> = Set(),  // what its titles would be known by, if they were rows
+}
 
 // What a row is known by, whichever file it's in.
 pub type Key = row(section: Text, id: Text) | factor(Text)
@@ -178,9 +183,27 @@ fn cut_at_headings(layout: Layout, contents: [u8]) -> Parts {
 fn read_body(path: Str, layout: Layout, parts: Parts) -> Table {
   text = parts.body.utf8() else fail damage("it isn't UTF-8", layout, parts.body)
   lines_above = parts.titles.count(byte => byte == '\n')
-  read_rows(path, layout, text, lines_above) catch csv.ParseError(e) {
+  var found = read_rows(path, layout, text, lines_above) catch csv.ParseError(e) {
     fail damage("{csv.ParseError { ..e, line: lines_above + e.line }}", layout, parts.body)
   }
+
+  if lines_above > 0 {
+    found.title_keys = title_keys(layout, headings(text, layout.separator), parts.titles)
+  }
+
+  found
+}
+
+// A row may span lines, and a title's quotation mark may hide the rows below it. So the lines are
+// read together, and then each by itself.
+fn title_keys(layout: Layout, take names: List<Text>, above: [u8]) -> Set<Key> {
+  header = Headings { names, row: none }
+  var keys = salvage(layout, header, above)
+  for line in above.split('\n') {
+    if not line.is_empty() { keys.add_all(salvage(layout, header, line)) }
+  }
+
+  keys
 }
 
 fn damage(reason: Str, layout: Layout, body: [u8]) -> Damaged {
@@ -292,8 +315,8 @@ fn layout_guesses(contents: [u8], known: Layouts) -> List<Guess> {
   guesses
 }
 
-// `row` counts from 0.
-data Headings { names: List<Text> = [], row: Int = 0, matches: Int = 0 }
+// `row` counts from 0, and is none if they aren't among the rows.
+data Headings { names: List<Text> = [], row: Int? = 0, matches: Int = 0 }
 
 // For each list of column names, returns the first row that has the most of them.
 fn likeliest_headings(
@@ -321,7 +344,7 @@ fn salvage(layout: Layout, header: Headings, contents: [u8]) -> Set<Key> {
   var keys = Set<Key>(), row = -1
   each_rough_row(without_stump(contents, layout.separator, at.count), layout.separator, cells => {
     row += 1
-    if row == header.row or (cells.size == at.count and at.is_total(cells)) { return }
+    if header.row == row or (cells.size == at.count and at.is_total(cells)) { return }
     match layout.kind {
       :activity => for section in at.likely_values(at.section, cells) {
         for id in at.likely_values(at.id, cells) { keys.add(:row(section, id)) }
