@@ -5,6 +5,7 @@ import tasks
 import ./catalog { Catalog }
 import ./layouts { Layouts }
 import ./tables { Key, Table }
+import ./titles { max_titles }
 import ./warnings { Warning }
 
 pub type Obstacle =
@@ -171,14 +172,20 @@ fn look(
   edit fits: Map<Text, Int>,
 ) -> Look {
   top = io.Folder.open_to_read("sources")
-  var start = List.filled(header_bytes, u8(0))
-  start.truncate(top.open(path).read_at(0, edit start))
-  fit = tables.fit(start, known)
+  head = read_head(top.open(path), known.allows_titles())
+  fit = tables.fit(head, known)
   for name in fit.layouts { fits.increment(name) }
   is_table = fit.is_table()
+  start = head.first_items(header_bytes)
   is_blank = (tables.is_blank(start) or tables.is_blank(start.trim_partial_char()))
     and tables.is_blank(top.read(path))
-  if not is_table and not is_expected and start.has('\n') { return :other_file(is_blank) }
+  is_too_late = if known.allows_titles() {
+    titles.count_whole_lines(head) > max_titles
+  } else {
+    head.has('\n')
+  }
+
+  if not is_table and not is_expected and is_too_late { return :other_file(is_blank) }
 
   found = if is_table or is_expected {
     parsed(path, top.read(path), is_expected, sources, known)
@@ -189,6 +196,27 @@ fn look(
   // A writer that has paused leaves the size and the time alone, but Linux knows that it's there.
   // It only tells the file's owner or root, so for anyone else the wait has to do.
   if top.is_open_for_writing(path) == true { unsettled(found) } else { found }
+}
+
+// Returns as much of a file as could have its headings. A title may be of any length, so the middle
+// of a very long line is left out, or a huge file that isn't text could fill the memory.
+fn read_head(file: io.File, allows_titles: Bool) -> List<u8> {
+  var piece = read_piece(file, 0), head = copy piece, at = 0, lines = 0
+  while allows_titles and piece.size == header_bytes and lines <= max_titles {
+    lines += titles.count_whole_lines(piece)
+    had_line_break = piece.has('\n')
+    at += header_bytes
+    piece = read_piece(file, at)
+    if had_line_break or piece.has('\n') { head.extend(piece) }
+  }
+
+  head
+}
+
+fn read_piece(file: io.File, at: Int) -> List<u8> {
+  var piece = List.filled(header_bytes, u8(0))
+  piece.truncate(file.read_at(at, edit piece))
+  piece
 }
 
 fn parsed(path: Str, contents: [u8], is_expected: Bool, sources: Catalog, known: Layouts) -> Look {

@@ -136,3 +136,49 @@ test "the files that fit a layout are counted, even those that can't be read" {
   expect reading.fits["gases"] == 4 and reading.fits["fuels"] == 1
   expect paths(reading) == ["standard", "whole"]
 }
+
+const gases = "Gas,\"GWP\n(100)\"\nCH4,28\n"
+
+fn titled_gases() -> Layouts {
+  var known = Layouts {}
+  known.change("gases", layout("--titles --factor Gas --value 'GWP\n(100)'"))
+  known
+}
+
+test "headings are found below titles and empty lines of any size" {
+  above = each(
+    "€".repeat(100_000) + "\n",
+    ("x".repeat(header_bytes - 1) + "\n").repeat(2),
+    ("x".repeat(5000) + "\n").repeat(20),
+    "\r\n".repeat(70_000),
+    "x\n".repeat(19) + "x".repeat(header_bytes - 38 - each(0..=gases.size)) + "\n",
+  )
+  put("a", above + gases)
+  reading = read_settled(1s, known: titled_gases())
+  expect reading.fits["gases"] == 1
+  expect reading.tables[0].factors.map(row => row.line) == [above.count("\n") + 3]
+}
+
+test "a long title counts once, and little of it is kept" {
+  count = each(20, 21)
+  put("a", "x".repeat(header_bytes * 9) + "\n" + "x\n".repeat(count - 1) + gases)
+  expect read_settled(1s, known: titled_gases()).tables.size == if count == 20 { 1 } else { 0 }
+  expect read_head(io.open("sources/a"), true).size < header_bytes * 2
+}
+
+test "an upload that stalls at any byte of its titles is being written, and isn't left out" {
+  text = "a\n\n".repeat(19) + "b\nGas,GWP\nCH4,28\n"
+  var known = Layouts {}
+  known.change("gases", layout("--titles --factor Gas --value GWP"))
+  put("a.csv", text[..each(0..=text.size)])
+  _file = io.open_to_write("sources/a.csv")
+  reading = read_settled(1s, known: known)
+  expect unread(reading) == ["a.csv is being written"]
+  expect reading.tables.is_empty() and reading.warnings.is_empty()
+}
+
+test "a log that's kept open holds nothing up once it's too long to be titles" {
+  put("log", "started\n".repeat(21))
+  _file = io.open_to_write("sources/log")
+  expect read_settled(1s, known: titled_gases()) == Reading {}
+}

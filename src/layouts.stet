@@ -32,6 +32,8 @@ pub data Layout {
 // figures, but they can still show which rows a source has.
 pub data Layouts { by_name: Map<Text, Layout> = Map(), former: List<Layout> = [] }
 
+pub fn Layouts.allows_titles(self) -> Bool { @by_name.any((_, layout) => layout.allows_titles) }
+
 // With none, it removes the layout of that name.
 pub fn Layouts.change(edit self, name: Str, layout: Layout?) {
   claim every each: Text {

@@ -997,6 +997,24 @@ test "any other title that reads as a row is only a title" with scenarios {
   })
 }
 
+test "a rename reopens nothing while the new file has only its titles so far" with scenarios {
+  with_titled_exports(() => {
+    remove_file("sources/feb.csv")
+    main_host().run_function(() => {
+      {
+        upload = io.open_to_write("sources/february.csv")
+        upload.add(notes(2))
+        expect session.check(1s).finding("Fleet").state == :unclear
+        upload.add(receipts + petrol_receipt)
+      } catch e {
+        panic("{e}")
+      }
+    })
+
+    expect run_command("status").exit_code == 0
+  })
+}
+
 test "layouts and history show --titles" with scenarios {
   with_titled_exports(() => {
     expect run_command("layouts").stdout == "card --titles {card}\nrates --titles {rates}\n"

@@ -19,6 +19,12 @@ pub fn first_lines(text: Str) -> List<Line> {
   found
 }
 
+// Counts the lines that have ended, apart from empty ones.
+pub fn count_whole_lines(contents: [u8]) -> Int {
+  (whole_lines, some(_)) = contents.cut_last('\n') else return 0
+  whole_lines.split('\n').list().count(line => not is_empty(line))
+}
+
 fn is_empty(line: [u8]) -> Bool {
   unmarked = line.strip_prefix("\u{feff}") else line
   unmarked.is_empty() or unmarked == "\r".bytes
