@@ -41,6 +41,7 @@ type Step =
   | restore(File)
   | sign(Part, percent: Percent)
 
+type TitleCount = Int where 0 <= it <= 20
 type Percent = Int where 0 <= it <= 100
 type Steps = List<Step> where it.size <= 12
 
@@ -51,6 +52,7 @@ data ModelFile {
   condition: Condition = :whole,
   is_export: Bool = false,
   has_layout: Bool = false,
+  titles: TitleCount = 0,  // Only an export has them, and no state depends on them.
 }
 
 // Without its layout, an export is as if the client had misspelled a heading.
@@ -77,6 +79,7 @@ data Model {
     Map.of(Line.all, line => (line, if line == :truck { -40 } else { 100 })),
   grams_per_unit: Map<Factor, Int> = Map.of(Factor.all, factor => (factor, 50)),
   signed: Map<Part, ModelSignOff> = Map(),
+  allows_titles: Bool = false,
 }
 
 // A file with a slip in its headings counts as damaged if it has a source's name, and else as gone.
@@ -85,7 +88,13 @@ fn Model.is_now(self, file: File, condition: Condition) -> Bool {
     signed.files.any(source => @files[source].known_as == @files[file].name)
   })
 
+  // Rows that are sorted above the headings are titles, unless the file is known to have had them.
+  is_own_name = @files[file].known_as == @files[file].name
+  is_source = is_own_name and @signed.any((_, signed) => signed.files.has(file))
+  may_be_titles = @allows_titles and @files[file].is_export and @files[file].has_layout
+
   condition == match @files[file].apparent_condition() {
+    :slipped(:sorted) if may_be_titles and not is_source => Condition.gone
     :slipped(_) if has_source_name => Condition.damaged
     :slipped(_) | :blank => :gone
     else => @files[file].apparent_condition()
@@ -101,13 +110,19 @@ fn with_slip(header: Str, rows: Str, slip: Slip) -> Text {
   }
 }
 
-fn export_with_slip(file: File, rows: Str, slip: Slip) -> Text {
+fn export_with_slip(file: File, rows: Str, slip: Slip, allows_titles: Bool) -> Text {
   match slip {
+    :title if allows_titles => "Figures for 2026\n".repeat(21) + file.header + rows
     :misspelled => file.header.replace("Litres", "L").replace("MWh", "MW").replace("mg", "g") + rows
     :semicolons =>
       (file.header + rows).replace(file.separator, if file == :fuel { "\t" } else { ";" })
     else => with_slip(file.header, rows, slip)
   }
+}
+
+fn title_lines(file: File, count: TitleCount) -> Text {
+  samples: List<Text> = ["\"Fleet\" card\n", file.separator.repeat(4) + "\n\n", "\"Copy\r\n"]
+  List.filled_by(count, at => samples[at % samples.size]).join("")
 }
 
 fn Model.standard_lines(self, file: File) -> List<Text> {
@@ -137,7 +152,7 @@ fn Model.write(self) {
     if path.starts_with("sources/") { _ = Fs.files.swap_remove(path) }
   }
 
-  for file, ModelFile { name, is_reversed, condition, is_export, .. } in @files {
+  for file, ModelFile { name, is_reversed, condition, is_export, titles, .. } in @files {
     if condition == :gone { continue }
     var lines = if is_export { @export_lines(file) } else { @standard_lines(file) }
     if condition == :damaged { lines.push("torn\n") }
@@ -151,13 +166,14 @@ fn Model.write(self) {
     }
 
     text: Text = match condition {
-      :slipped(slip) if is_export => export_with_slip(file, lines.join(""), slip)
+      :slipped(slip) if is_export => export_with_slip(file, lines.join(""), slip, @allows_titles)
       :slipped(slip) => with_slip(header, lines.join(""), slip)
       :blank => "\r\n"
       else => header + lines.join("")
     }
 
-    Fs.files["sources/{name}"] = text.into_bytes()
+    above = if is_export and condition != :blank { title_lines(file, titles) } else { "" }
+    Fs.files["sources/{name}"] = concat([above, text])
   }
 }
 
@@ -284,11 +300,12 @@ fn saved_audit() -> Audit { store.open().1 }
 
 fn Model.switch_layout(edit self, file: File) {
   @files[file].has_layout = not @files[file].has_layout
+  options = if @allows_titles { "--titles {file.options}" } else { file.options }
   before = saved_audit()
   _ = change_layout(
     1s,
     file.name,
-    if @files[file].has_layout { layout(file.options) } else { none },
+    if @files[file].has_layout { layout(options) } else { none },
     "Bo",
   )
   after = saved_audit()
@@ -303,18 +320,27 @@ fn Model.switch_layout(edit self, file: File) {
 
 // What follows a step. Usually it's nothing, so that the files aren't mostly without their layouts.
 type Sequel = Int where 0 <= it < 6
-data Turn { step: Step, sequel: Sequel, file: File }
+data Turn { step: Step, sequel: Sequel, file: File, titles: TitleCount }
 type Turns = List<Turn> where it.size <= 10
 
 test "the same model holds for exports, and as they're retyped and their layouts come and go" (
   turns: Turns,
 ) {
-  var model = Model {}
+  play_exports(turns, allows_titles: false)
+}
+
+test "it holds for layouts that allow titles, as those come and go too" (turns: Turns) {
+  play_exports(turns, allows_titles: true)
+}
+
+fn play_exports(turns: Turns, allows_titles: Bool) {
+  var model = Model { allows_titles }
   for _, edit file in model.files { file.is_export = true }
   model.write()
   for file in File.all { model.switch_layout(file) }
   for part in Part.all { model.sign(part, 20) }
-  for Turn { step, sequel, file } in turns {
+  for Turn { step, sequel, file, titles } in turns {
+    if allows_titles { model.files[file].titles = titles }
     model.play(step)
     model.compare()
     match sequel {
