@@ -36,3 +36,17 @@ grep -q "^Fleet,unclear,.*export.txt can't be read" audit/worklist.csv
 bash -c "\"\$0\" --settle 10ms layout $options --by Bo" "$PROGRAM" > out
 evidence status > out
 test "$(evidence history | grep -c ' layout ')" = 3
+
+# Titles move nothing, even one of a megabyte, one in Latin-1 and one whose quote is never closed.
+evidence layout card --by Ann --remove > out
+bash -c "\"\$0\" --settle 10ms layout $options --by Bo --titles" "$PROGRAM" > out
+mv sources/export.txt body
+(head -c 1000000 /dev/zero; printf '\nM\374ller;;;\n\n'; seq 17; echo '"Copy'; cat body) > sources/titled.txt
+evidence status > out
+grep -qE '^Fleet +reviewed +0\.000 ' out
+grep -q "^warning: titled.txt:$((rows + 24)): the row has no section" out
+
+# A row that's moved above the headings isn't taken for a title.
+(sed -n 3p body; sed 3d body) > sources/titled.txt
+evidence status > out && exit 1
+grep -qE '^Fleet +unclear ' out
