@@ -50,9 +50,21 @@ pub fn Catalog.keys_at(self, path: Str) -> Set<Key> {
 // Says whether the source at the table's path had a row that's now only among its titles, as after
 // a sort of the whole file.
 pub fn Catalog.has_row_in_titles(self, found: Table) -> Bool {
+  claim result == any source in @sources {
+    source.path == found.path and any key in found.title_keys {
+      source.keys.has(key) and not tables.holds(found.activities, found.factors, key)
+    }
+  }
+
   if found.title_keys.is_empty() { return false }
   var known = Set<Key>()
-  for source in @sources {
+  for at, source in @sources {
+    invariant every key: Key {
+      known.has(key)
+        == (found.title_keys.has(key)
+          and any each in @sources[..at] { each.path == found.path and each.keys.has(key) })
+    }
+
     if source.path == found.path { known.add_all(found.title_keys.intersection(source.keys)) }
   }
 

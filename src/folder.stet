@@ -220,6 +220,8 @@ fn read_piece(file: io.File, at: Int) -> List<u8> {
 }
 
 fn parsed(path: Str, contents: [u8], is_expected: Bool, sources: Catalog, known: Layouts) -> Look {
+  claim if result is :table(whole) { not sources.has_row_in_titles(whole) }
+
   source = tables.parse(path, contents, known) catch e {
     return :blocked(:failed(e.reason), e.legible)
   }

@@ -105,6 +105,21 @@ pub fn fit(start: [u8], known: Layouts) -> Fit {
 
 // Returns none if the text doesn't fit the layout.
 fn lines_above_headings(layout: Layout, text: Str) -> Int? {
+  spec lines = titles.first_lines(text)
+  claim if not layout.allows_titles {
+    result == if has_columns(layout, headings(text, layout.separator)) { 0 } else { none }
+  } else if result is some(count) {
+    any at, line in lines {
+      line.lines_above == count
+        and has_columns(layout, headings(line.onward, layout.separator))
+        and every title in lines[..at] { not begins_with_headings(layout, title.onward) }
+    }
+  } else {
+    every line in lines {
+      not has_columns(layout, headings(line.onward, layout.separator))
+    }
+  }
+
   if not layout.allows_titles {
     return if begins_with_headings(layout, text) { 0 } else { none }
   }

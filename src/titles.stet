@@ -8,6 +8,8 @@ pub data Line { lines_above: Int, onward: Str }
 
 // The lines on which the headings may begin, in order.
 pub fn first_lines(text: Str) -> List<Line> {
+  claim result.size <= 21
+
   var found = List<Line>(), onward = text, lines_above = 0
   while found.size <= max_titles {
     (line, rest) = onward.cut('\n')
@@ -34,6 +36,10 @@ fn is_empty(line: [u8]) -> Bool {
 pub data Parts { titles: [u8], body: [u8] }
 
 pub fn cut(contents: [u8], lines_above: Int) -> Parts {
+  // Nothing is dropped, and the titles are just that many lines.
+  claim result.titles + result.body == contents
+  claim if lines_above >= 0 { result.titles.count(byte => byte == '\n') == lines_above }
+
   var body = contents
   for _ in 0..lines_above {
     body = body.cut('\n').1 else panic("the headings are on a later line")
