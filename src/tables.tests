@@ -409,6 +409,8 @@ test "whatever its titles say, an export gives what it would without them" (line
     above.push('\n')
   }
 
+  // Lines that have all the headings may be the headings, and then they aren't titles.
+  if ["beleg", "geb", "liter", "sorte"].all(word => above.lower_ascii().contains(word)) { return }
   expect outcome(body) != (none, none)
   expect outcome(concat([above, body])) == outcome(body)
 }
