@@ -88,6 +88,10 @@ pub fn losing_a_file_reopens(
 
   new_files = files_of(second)
   prove every other in new_files { not other.keys.has_any(file.keys) }
+  prove if is_signed and is_used and not is_draft {
+    catalog.has_lost_file(section, audit.catalog.sources, new_files)
+  }
+
   after = audit.check(second, now)
   proof_only(if is_signed and is_used and not is_draft { shows(after, section, :reopened) })
 }
