@@ -47,3 +47,49 @@ Each of these can hide a change from the auditor. The first five follow from REA
 These two cost the auditor work instead:
 - **Renaming a sorted export before it's mended reopens its section.** The rows above the headings become removals, and `sign` then accepts the total without them.
 - **An export that's emptied down to its titles isn't lost.** Its section is unclear and can't be signed, where an empty file would reopen it.
+
+## 2027-01-07, a second look
+Tried on the built program: splitting a source, backups beside an edited source, hard links, odd section names, the largest numbers, Windows-1252, line numbers, remaking a layout from `layouts`, and an older or edited `audit/`. These held up:
+- A watcher, when `sources/` or `audit/` was replaced, the link was pointed elsewhere, or a hidden folder was moved in.
+- 500 random changes to an export, whose four parts and movement matched exact fractions.
+- Half a million garbled files, with no panic, and 300 sign-offs under a random kill timer, of which about 30 were killed.
+- 100 sections that each rely on 8,760 files. A check took 2 s, and at most 10 s with all of them lost or unreadable.
+
+File permissions are still untried, since this review also ran as root. The notation and factors.csv are as above, and the bugs' numbers go on from there.
+
+### Bugs, worst first
+Bugs 5 and 6 start alike. big.csv has `1,Fleet,1000,L,diesel`, and fuel.csv has `2,Fleet,10,L,diesel / 1,Heat,50,L,diesel / 2,Heat,50,L,diesel / 3,Heat,50,L,diesel`. Sign Fleet and Heat, and then copy Heat's three rows to a new heat.csv.
+
+**5. After a source is split, deleting it can reopen nothing.**
+- Input: cut Heat's rows 1 and 2 from fuel.csv, and overlook row 3. Run `status`, which reports the repeated id. Delete fuel.csv, and run `status` again.
+- Right: Fleet is reopened with "fuel.csv was lost", as it is without the first `status`. SPEC.md and rule 4 say that losing a source always reopens. fuel.csv held a signed row that's now in no file, and the rule for drafts only excuses a new file.
+- Seen: Fleet is reviewed, with 25 kg moved. There's no warning, and the exit code is 0.
+
+**6. A source that's emptied down to its headings isn't lost, if another section's rows were moved out of it.**
+- Input: leave only the headings in fuel.csv, and run `status`.
+- Right: Fleet is reopened, by rule 4. NOTES.md also says that a source that's found under a new name is still lost to a section if no file has any of the rows that it gave that section. Fleet is reopened if fuel.csv is cut to 0 bytes instead, or if there's no heat.csv.
+- Seen: Fleet is reviewed, with 25 kg moved. There's no warning, and the exit code is 0. It also stays reviewed if fuel.csv is overwritten with an unrelated table, `1,Ships,1,L,diesel`.
+
+**7. Deleting a backup, or another file that gave a section nothing, reopens the section.**
+- Input: fuel.csv has `1,Fleet,1000,L,diesel`. Sign Fleet, and remove the unused factor with `sed -i.bak /grid/d sources/factors.csv`. Run `status`, which says that diesel is in both files. Delete factors.csv.bak to mend that, and run `status` again.
+- Right: Fleet is reviewed, as it is without the first `status`. Its row and factor never changed or left their files, and NOTES.md says that removing a new file that repeats a source's names isn't a loss.
+- Seen: Fleet is reopened, with 0.000 kg moved and "factors.csv.bak was lost". A running watcher does the same by itself.
+- A split does it with nothing repeated. fuel.csv has `1,Fleet,1000,L,diesel / 1,Heat,50,L,diesel / 2,Heat,50,L,diesel`. Sign Fleet, move Heat's rows to heat.csv, run `status`, and delete heat.csv. Fleet is reopened with "heat.csv was lost".
+- It can break rule 3 too. Sign a fuel.csv of `1,Fleet,1000,L,diesel / 2,Fleet,200,L,diesel`, copy it to old.csv, add `3,Fleet,1,L,diesel` to fuel.csv, and run `status`. Delete old.csv, and `sort` the whole of fuel.csv. Fleet is reopened with "old.csv was lost", where without the backup it's only unclear.
+
+**8. After the ledger is restored from a backup, the next `sign` overwrites another sign-off.**
+- Input: Ann signs Fleet, and audit/ledger.json is backed up. A quantity changes, and Bob signs Fleet. Put the backup back, as you might if the ledger were damaged, and sign a new section, Heat.
+- Right: Bob's sign-off stays on the disk, whether `sign` goes on or refuses. Rule 7 says that a sign-off is never lost, and NOTES.md says that each one's rows stay in audit/sign-offs/.
+- Seen: Heat is signed with no warning, and its sign-off replaces audit/sign-offs/2.json, which was the only record left of Bob's.
+
+### Gaps for the owner to decide
+These can hide something from the auditor:
+- **An activity table with a misspelled heading can pass for a factor table,** if it also has a `kg_co2e_per_unit` column. A new file of `id,section,qty,unit,factor,kg_co2e_per_unit / 3,Fleet,99999,L,petrol,2.3` left Fleet reviewed. 230 tonnes were missed, with no warning and exit code 0. In a source, the same slip counts as a loss, so the section stays reopened once it's mended.
+- **A subtotal is counted as a row, even with `--total Summe`.** With `--id Meter --id Month`, two rows of 1000 kWh and `M1;Summe;2000` were signed at 800 kg and not 400, with no warning. That follows the rule that every id cell has to be the word or empty.
+- **Until something is signed, a missing `sources/` is all clear.** Run `status` with Fleet unsigned, and move the folder away. `status` then says "There are no sections yet", empties the worklist and exits with 0.
+- **An edited sign-off isn't noticed.** Replacing 1000 by 2000 in both fuel.csv and audit/sign-offs/1.json left Fleet reviewed at 5,500 kg, while `history` said that it was signed at 3,000.
+- **Windows-1252 is taken for Latin-1,** so the dash in `Scope 1 – Fleet` isn't made out. That section stayed reviewed beside an unreadable file with a new row for it, though the file got its warning and the exit code was 1. Saving its source that way under a new name lost it.
+
+These two cost the auditor work instead:
+- **Correcting the id in a file of one row loses the file.** `INV-01` to `INV-001` moved 5 kg of the 150 allowed, and reopened Fleet with "bill.csv was lost".
+- **A watcher that's suspended during a check holds up other commands,** even `history`, which says after 10 s that it's waiting for the lock.
