@@ -1021,3 +1021,35 @@ test "layouts and history show --titles" with scenarios {
     expect history_lines()[0] == "rates layout set by Ann: --titles {rates}"
   })
 }
+
+const monthly = "--titles --separator ';' --id Month --section =Power --quantity kWh --factor =grid"
+const months = "Meter;Month;kWh\n"
+const north = "North;2026-01;1000\n"
+const south = "South;2026-02;1500\n"
+const above_headings = "the row is above the headings, so it isn't counted"
+
+fn with_signed_power(titles: Str, scene: fn()) {
+  scenarios.run(main, autostart: false, () => {
+    write_factors(factors)
+    write_file("sources/p.csv", titles + months + north + south)
+    check_layout("m", monthly, "fits 1 file")
+    expect run_command("sign Power --by Ann").stdout == "Power is signed at 500.000 kg\n"
+    scene()
+  })
+}
+
+test "a new row above the headings is left out, and doesn't stop a sign-off" with scenarios {
+  period = "Period;2026-01;2026-02\n"
+  with_signed_power(period, () => {
+    write_file("sources/p.csv", "{period}East;2026-03;99999\n{months}{north}{south}")
+    write_file("sources/q.csv", "Account;4711;\n\nDepot;2026-04;50\n{months}West;2026-05;10\n")
+    check_status(1, [
+      "SECTION  STATE     MOVED kg  REOPENS AT  REVIEWED kg   NOW kg  WHY",
+      "Power    reviewed     2.000      25.000      500.000  502.000",
+      "warning: p.csv:2: {above_headings}",
+      "warning: q.csv:3: {above_headings}",
+    ])
+
+    expect run_command("sign Power --by Ann").stdout == "Power is signed at 502.000 kg\n"
+  })
+}
