@@ -1053,3 +1053,67 @@ test "a new row above the headings is left out, and doesn't stop a sign-off" wit
     expect run_command("sign Power --by Ann").stdout == "Power is signed at 502.000 kg\n"
   })
 }
+
+// What may be above the receipts' headings.
+table Upper     | text: Str                       | is_row: Bool {
+  row           | "R7;Fleet;diesel;1.000,5"       | true
+  padded_row    | " R7 ;Fleet;diesel; -5 \r"      | true
+  marked_row    | "\u{feff}R7;Fleet;diesel;0"     | true
+  quoted_row    | `"R;7";Fleet;diesel;"5"`        | true
+  two_line_row  | "\"R\n\n7\";Fleet;diesel;5"     | true
+  inch_mark_row | `R7;Fleet;5" pipe;5`            | true
+  repeated_row  | "R1;Fleet;diesel;5"             | true
+  others_row    | "R3;Fleet;petrol;400"           | true
+  new_section   | "R7;Ships;coal;5"               | true
+  no_id         | ";Fleet;diesel;5"               | true
+  only_factor   | ";;diesel;5"                    | true
+  empty         | ""                              | false
+  returns       | "\r\r"                          | false
+  words         | "Fuel card statement"           | false
+  open_quote    | `"Copy`                         | false
+  separators    | ";;;"                           | false
+  padded_title  | "Account;4711;;"                | false
+  too_few       | "R7;Fleet;5"                    | false
+  too_many      | "R7;Fleet;diesel;5;5"           | false
+  quoted_title  | `"R7;Fleet";diesel;5`           | false
+  other_form    | "R7;Fleet;diesel;1.5"           | false
+  too_large     | "R7;Fleet;diesel;1000000000000" | false
+  total         | "Summe;;;1.200"                 | false
+}
+
+type Uppers = List<Upper> where it.size <= 10
+type Holder = source | renamed_source | new_file
+
+// Puts these lines above the headings of a file, and checks all that status prints and saves.
+fn check_uppers(uppers: [Upper], holder: Holder) {
+  name = if holder == :source { "jan.csv" } else { "new.txt" }
+  var status = run_command("status").stdout, worklist = Text(worklist_header), text = ""
+  for upper in uppers {
+    warning = "{name}:{text.count("\n") + 1}: {above_headings}"
+    text.add("{upper.text}\n")
+    if not upper.is_row { continue }
+    status.add("warning: {warning}\n")
+    worklist.add(",left out,,,,\"{warning}\"\r\n")
+  }
+
+  text.add("{receipts}Summe;;;0\n")
+  status.add("warning: {name}:{text.count("\n")}: {no_section}\n")
+  if holder != :new_file { text.add(first_receipt + second_receipt) }
+  if holder == :renamed_source { remove_file("sources/jan.csv") }
+  write_file("sources/{name}", text)
+  exit_code = if uppers.any(upper => upper.is_row) { 1 } else { 0 }
+  expect run_command("status") == CommandResult { exit_code, stdout: status }
+  expect read_file("audit/worklist.csv") == worklist
+}
+
+test "each kind of line above the headings is a row or a title" with scenarios {
+  upper = each(Upper.all)
+  with_titled_exports(() => check_uppers([upper, :row], :source))
+}
+
+test "every row above the headings is left out, in any file, and no title is" (
+  uppers: Uppers,
+  holder: Holder,
+) with scenarios {
+  with_titled_exports(() => check_uppers(uppers, holder))
+}
