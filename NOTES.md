@@ -1,12 +1,12 @@
 # Notes
 
 ## Open questions
-- **Should a title that reads as a whole row get a warning?** The ticket says that titles get none. So if a sort takes the headings in with the rows, the rows that land above them are passed over, unless one is a row that the source at that path had. That misses a file that's new, renamed or behind no signed section, and a row that's new or has no id of its own.
+- **Should rows above the headings count toward the 20 titles?** They still do, since a row can't be told from a title until the headings are found. So with more than 20 such lines, a new .csv or .tsv file is left out as a whole, and a new file with any other name isn't a table and gets no warning.
 
 ## What must always hold
 1. The explained parts add up exactly to the change in a section's total, in whole grams.
 2. An increase never hides a decrease. Both count toward reopening, and small edits add up from the sign-off.
-3. Sorting rows or renaming a file reopens nothing. While a source keeps its name, that goes for any order, headings included.
+3. Sorting rows or renaming a file reopens nothing. While a source keeps its name, that goes for any order, headings included. The one limit is that a title that's sorted below the headings is a row, and may reopen its section.
 4. Losing a source file, as by deleting or emptying it, always reopens the sections that rely on it.
 5. A section never shows as reviewed while one of its rows or files can't be read, and only a sign-off closes a reopened one.
 6. A file that's still being written is never taken for the client's evidence.
@@ -15,7 +15,8 @@
 9. A table that's read through a layout gives exactly the figures and states that the same rows would in the standard form.
 10. Nothing is guessed: a file that fits two layouts, or a number that doesn't fit its form, is never counted.
 11. No change of layout alters a sign-off, closes a reopened section or goes missing from the history.
-12. Adding, rewording or removing titles, within the limit, changes no figure or state, and an export with titles gives exactly the figures that it would without them. Where a title can't be told from a row that a sort has moved, rule 3 comes first.
+12. Adding, rewording or removing titles, within the limit, changes no figure or state, and an export with titles gives exactly the figures that it would without them. A title that passes for a row is treated as one, and so is left out.
+13. A row above the headings is never passed over in silence. A damaged one may pass for a title, and so for a removal.
 
 ## Other rules
 - A row's emissions are rounded to whole grams, with halves away from zero, and a total is the sum of those.
@@ -44,6 +45,7 @@
 - A source that has lost its headings counts as damaged. Its rows are made out from whichever row has the most column names, with commas or else semicolons. Each layout is tried in the same way, with every separator, even one that's been replaced or removed. It counts if it makes out one of the source's rows, or is in force and fits a later row. The standard columns count on those terms too, or if no layout counts or finds more column names. If they're all in a later row, only they count. Any titles are made out as rows too.
 - A source that's renamed before its headings are mended is lost, unless it then fits a layout with `--titles`.
 - With `--titles`, a line is empty only if it has nothing but its line ending and any byte order mark. One of spaces or separators is a title, and a quoted title with a line break is two. A title may be of any length, and needn't be UTF-8.
+- A row above the headings may span lines, and its warning gives the first. A line there whose quotes make no sense is split at every separator. Its number has to be valid under `--numbers` and `--times`, and only `--total` makes it a total line. A file that can't be read gets that warning, and none for such rows.
 - A source can't be read if a line above its headings shows one of the rows that it had, even a damaged one, and that row isn't below them too. No copy stands in for it. A title that's sorted below the headings is a row like any other.
 - A file whose first row has the standard columns is a standard table, whatever is below. If a `--titles` layout's headings are on a line that has the standard columns, the file fits that layout, and is read as the standard table that it would be without its titles.
 - While any layout has `--titles`, a file that's being written and has no more than 20 whole lines, apart from empty ones, could still become a table. So it's unread until it's finished, even if it's a log.

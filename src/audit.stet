@@ -155,10 +155,12 @@ pub fn Audit.check(edit self, reading: Reading, now: Moment) -> Report {
   claim identical(result.unread, reading.unread) and findings.is_ranked(result.findings)
   claim every finding in result.findings { figures.is_by_id(finding.rows) }
 
-  // It has every warning, and isn't clear while a row has a factor and no section.
+  // It has every warning, and isn't clear while a row has a factor and no section, or is above the
+  // headings.
   claim reading.warnings.is_prefix_of(result.warnings)
   claim every source in reading.tables {
     figures.are_flagged(source.path, source.activities, result.warnings)
+      and figures.are_strays_flagged(source.path, source.stray_lines, result.warnings)
   }
 
   // A section is reopened by a loss or by its movement.

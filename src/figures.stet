@@ -136,10 +136,22 @@ pub spec fn are_flagged(path: Str, rows: [ActivityRow], found: [Warning]) -> Boo
   }
 }
 
+// So is each row that's above the headings.
+pub spec fn are_strays_flagged(path: Str, lines: [Int], found: [Warning]) -> Bool {
+  every stray in lines {
+    any warning in found {
+      warning is :above_headings(file, line) and file == path and line == stray
+    }
+  }
+}
+
 pub fn work_out(sources: [Table]) -> Figures {
   claim every _, section in result.sections { is_by_id(section.rows) }
   claim result.matches(sources)
   claim every source in sources { are_flagged(source.path, source.activities, result.warnings) }
+  claim every source in sources {
+    are_strays_flagged(source.path, source.stray_lines, result.warnings)
+  }
 
   var figures = collect(sources)
   for _, edit section in figures.sections { sort_by_id(edit section.rows) }
@@ -157,6 +169,9 @@ fn collect(sources: [Table]) -> Figures {
   claim every _, section in result.sections { section.rows.all_distinct(row => row.id) }
   claim result.matches(sources)
   claim every source in sources { are_flagged(source.path, source.activities, result.warnings) }
+  claim every source in sources {
+    are_strays_flagged(source.path, source.stray_lines, result.warnings)
+  }
 
   factors = index_factors(sources)
   id_counts = count_ids(sources)
@@ -166,6 +181,7 @@ fn collect(sources: [Table]) -> Figures {
       every row in section.rows { row.is_traced(name, sources) }
     }
 
+    for line in source.stray_lines { figures.warnings.push(:above_headings(source.path, line)) }
     for at, activity in source.activities {
       invariant every name, section in figures.sections {
         every row in section.rows { row.is_traced(name, sources) }

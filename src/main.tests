@@ -981,19 +981,20 @@ test "a source's row isn't taken for a title when it's sorted above the headings
   })
 }
 
-test "any other title that reads as a row is only a title" with scenarios {
+test "any other row above the headings changes no figure or state" with scenarios {
   with_titled_exports(() => {
-    before = run_command("status")
-    title = each("R9;Fleet;diesel;5\n", "R1;Fleet;diesel;5\n", petrol_receipt)
-    write_file("sources/jan.csv", title + receipts + first_receipt + second_receipt)
-    expect run_command("status") == before
+    before = run_command("status").stdout
+    row = each("R9;Fleet;diesel;5\n", "R1;Fleet;diesel;5\n", petrol_receipt)
+    warning = "warning: jan.csv:1: {above_headings}"
+    write_file("sources/jan.csv", row + receipts + first_receipt + second_receipt)
+    expect run_command("status") == CommandResult { exit_code: 1, stdout: "{before}{warning}\n" }
 
     // It doesn't put off a removal or a loss, either.
-    write_file("sources/jan.csv", title + receipts + first_receipt)
+    write_file("sources/jan.csv", row + receipts + first_receipt)
     write_file("sources/feb.csv", "Nothing this month\n{receipts}")
     expect run_command("explain Fleet").stdout
       .starts_with("Fleet is reopened\n  feb.csv was lost\n")
-    expect not run_command("status").stdout.contains("warning")
+    expect run_command("status").stdout.lines()[2..] == [warning]
   })
 }
 
@@ -1116,4 +1117,14 @@ test "every row above the headings is left out, in any file, and no title is" (
   holder: Holder,
 ) with scenarios {
   with_titled_exports(() => check_uppers(uppers, holder))
+}
+
+test "a factor above the headings is left out too" with scenarios {
+  with_titled_exports(() => {
+    before = run_command("status").stdout
+    whole = read_file("sources/rates.txt") else panic("it was written")
+    write_file("sources/rates.txt", concat([[0xd6], "l\tL\t1.5\n", whole]))
+    expect run_command("status")
+      == CommandResult { exit_code: 1, stdout: "{before}warning: rates.txt:1: {above_headings}\n" }
+  })
 }

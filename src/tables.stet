@@ -31,6 +31,7 @@ pub data Table {
   path: Text,
   activities: List<ActivityRow> = [],
   factors: List<FactorRow> = [],
+  stray_lines: List<Int> = [],   // where it has rows above its headings, which give no figures
   title_keys: Set<Key> = Set(),  // what its titles would be known by, if they were rows
 }
 
@@ -203,10 +204,43 @@ fn read_body(path: Str, layout: Layout, parts: Parts) -> Table {
   }
 
   if lines_above > 0 {
-    found.title_keys = title_keys(layout, headings(text, layout.separator), parts.titles)
+    names = headings(text, layout.separator)
+    found.add_strays(layout, Columns(layout, names), rough_text(parts.titles))
+    found.title_keys = title_keys(layout, names, parts.titles)
   }
 
   found
+}
+
+// A row may span lines, but a title's quotation mark mustn't hide the rows below it. So each line
+// is tried as the start of a row.
+fn Table.add_strays(edit self, layout: Layout, at: Columns, above: Str) {
+  var last_row_end = 0
+  for start in titles.first_lines(above) {
+    line = start.lines_above + 1
+    if line <= last_row_end { continue }
+    cells = first_cells(start.onward, layout.separator)
+    if not is_row(layout, at, cells) { continue }
+    @stray_lines.push(line)
+    last_row_end = line + cells.sum(cell => cell.count("\n"))
+  }
+}
+
+// If the quotes make no sense, the first line is split at every separator.
+fn first_cells(text: Str, separator: Separator) -> List<Text> {
+  var reader = csv.reader_with_blank_lines(text, separator.mark)
+  _ = reader.next() catch _ {
+    return rough_cells(text.cut('\n').0.trim_suffix("\r"), separator)
+  }
+
+  reader.row
+}
+
+// Tells a row from a title.
+fn is_row(layout: Layout, at: Columns, cells: [Text]) -> Bool {
+  cells.size == at.count
+    and layout.notation.read(at.amount.read(cells)) is :number(_)
+    and not at.is_total(cells)
 }
 
 // A row may span lines, and a title's quotation mark may hide the rows below it. So the lines are
@@ -405,9 +439,11 @@ fn each_rough_row(contents: [u8], separator: Separator, handle: fn([Text])) {
 }
 
 fn split_at(separator: Separator, lines: [u8], handle: fn([Text])) {
-  for line in lines.utf8_lossy().lines() {
-    handle(line.split(separator.mark).map(value => Text(value.trim_chars("\""))))
-  }
+  for line in lines.utf8_lossy().lines() { handle(rough_cells(line, separator)) }
+}
+
+fn rough_cells(line: Str, separator: Separator) -> List<Text> {
+  line.split(separator.mark).map(value => Text(value.trim_chars("\"")))
 }
 
 fn Table.add(edit self, layout: Layout, at: Columns, line: Int, cells: [Text]) {

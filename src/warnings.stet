@@ -5,11 +5,12 @@ pub type Warning =
   | link(path: Text)
   | not_a_table(path: Text, is_blank: Bool)
   | no_section(path: Text, line: Int, names_factor: Bool)
+  | above_headings(path: Text, line: Int)
 
 // It may be evidence, so the list isn't clear while it's there.
 pub fn Warning.is_left_out(self) -> Bool {
   match self {
-    :link(_) => true
+    :link(_) | :above_headings(_, _) => true
     :not_a_table(_, is_blank) => not is_blank
     :no_section(_, _, names_factor) => names_factor
   }
@@ -22,6 +23,8 @@ pub Warning is Shown {
       :not_a_table(path, _) =>
         "{path} isn't used: it isn't a plain file with the columns {tables.expected_columns}"
       :no_section(path, line, _) => "{path}:{line}: the row has no section, so it isn't counted"
+      :above_headings(path, line) =>
+        "{path}:{line}: the row is above the headings, so it isn't counted"
     }
   }
 }
