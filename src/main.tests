@@ -1128,3 +1128,27 @@ test "a factor above the headings is left out too" with scenarios {
       == CommandResult { exit_code: 1, stdout: "{before}warning: rates.txt:1: {above_headings}\n" }
   })
 }
+
+test "a title that has a removed row's id doesn't make the export unreadable" with scenarios {
+  period = "Period;2026-01;2026-02\n"
+  with_signed_power(period, () => {
+    write_file("sources/p.csv", period + months + south)
+    check_status(1, [
+      "SECTION  STATE     MOVED kg  REOPENS AT  REVIEWED kg   NOW kg  WHY",
+      "Power    reopened   200.000      25.000      500.000  300.000  the changes reached 5%",
+    ])
+
+    expect run_command("sign Power --by Ann").stdout == "Power is signed at 300.000 kg\n"
+  })
+}
+
+test "an export is readable again once a title is put back above the headings" with scenarios {
+  title = each("Account;4711;\n", "Account;4711;5\n")
+  with_signed_power(title, () => {
+    before = run_command("status")
+    write_file("sources/p.csv", months + title + north + south)
+    expect run_command("status") != before
+    write_file("sources/p.csv", title + months + north + south)
+    expect run_command("status") == before
+  })
+}
