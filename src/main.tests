@@ -1,6 +1,7 @@
 // These tests run the real main on a simulated machine.
 import csv
 import file_details
+import random
 import server/scenarios {
   CommandResult, HostProcess, becomes_true, main_host, start_command, wait, check_all_or_nothing,
   check_concurrent, read_file, remove_file, run_command, write_file,
@@ -1149,6 +1150,72 @@ test "an export is readable again once a title is put back above the headings" w
     write_file("sources/p.csv", months + title + north + south)
     expect run_command("status") != before
     write_file("sources/p.csv", title + months + north + south)
+    expect run_command("status") == before
+  })
+}
+
+// A title that has an id where a row would: a signed row's, a later row's or nobody's.
+type Month = Int where 1 <= it <= 4
+
+table Lookalike | ending: Str {
+  no_quantity   | ";"
+  date          | ";2026-12"
+  too_few       | ""
+  too_many      | ";5;5"
+}
+
+data Version {
+  titles: List<(Month, Lookalike)>,
+  has_north: Bool,
+  has_east: Bool,
+  are_titles_moved_first: Bool,
+}
+
+type Versions = List<Version> where it.size <= 3
+
+test "titles change nothing that status says, whichever rows have come and gone" (
+  versions: Versions,
+) with scenarios {
+  with_signed_power("", () => {
+    for version in versions {
+      titles = version.titles.first_items(20)
+        .map(((month, shape)) => "Period;2026-0{month}{shape.ending}\n")
+        .join("")
+      var rows = Text(south)
+      if version.has_north { rows.add(north) }
+      if version.has_east { rows.add("East;2026-03;1\n") }
+      if version.are_titles_moved_first {
+        write_file("sources/p.csv", months + titles + rows)
+        _ = run_command("status")
+      }
+
+      write_file("sources/p.csv", titles + months + rows)
+      with_titles = run_command("status")
+      write_file("sources/p.csv", months + rows)
+      expect with_titles == run_command("status")
+    }
+  })
+}
+
+test "rows that came after the sign-off are only left out, in whatever order they're sorted" (
+  seeds: (u8, u8),
+) with scenarios {
+  with_signed_power("", () => {
+    var lines: List<Text> = [months, "East;2026-03;1\n", "West;2026-04;1\n"]
+    write_file("sources/late.csv", lines.join(""))
+    before = run_command("status")
+    whole = lines.join("")
+    for seed in [seeds.0, seeds.1] {
+      var rng = random.new(seed)
+      rng.shuffle(edit lines)
+      write_file("sources/late.csv", lines.join(""))
+      above = lines.find(months) else panic("the headings are there")
+      expect run_command("status").stdout.lines()[2..].map(line => Text(line))
+        == List.filled_by(above, at => "warning: late.csv:{at + 1}: {above_headings}")
+      expect states() == "Power reviewed"
+    }
+
+    write_file("sources/late.csv", whole)
     expect run_command("status") == before
   })
 }
