@@ -46,7 +46,8 @@
 - A source that's renamed before its headings are mended is lost, unless it then fits a layout with `--titles`.
 - With `--titles`, a line is empty only if it has nothing but its line ending and any byte order mark. One of spaces or separators is a title, and a quoted title with a line break is two. A title may be of any length, and needn't be UTF-8.
 - A row above the headings may span lines, and its warning gives the first. A line there whose quotes make no sense is split at every separator. Its number has to be valid under `--numbers` and `--times`, and only `--total` makes it a total line. A file that can't be read gets that warning, and none for such rows.
-- A source can't be read if a line above its headings shows one of the rows that it had, even a damaged one, and that row isn't below them too. No copy stands in for it. A title that's sorted below the headings is a row like any other.
+- A source's signed factors are those that its sections' signed rows name. A signed row or factor belongs to the source that last had it, or if none has it now, to the file that it was signed in. While one is only above that source's headings, no copy stands in for the source. In a file that's new at its name, even a signed row there is only left out.
+- A source that keeps its name isn't lost while one of its rows is above the headings.
 - A file whose first row has the standard columns is a standard table, whatever is below. If a `--titles` layout's headings are on a line that has the standard columns, the file fits that layout, and is read as the standard table that it would be without its titles.
 - While any layout has `--titles`, a file that's being written and has no more than 20 whole lines, apart from empty ones, could still become a table. So it's unread until it's finished, even if it's a log.
 - A file whose headings fit a layout when they're taken for Latin-1 fits it, and can't be read, since it isn't UTF-8.

@@ -22,10 +22,11 @@ pub spec fn Source.is_at(self, file: Present) -> Bool {
 pub fn present(source: Table) -> Present {
   claim result.path == source.path
   claim every key: Key {
-    result.keys.has(key) == tables.holds(source.activities, source.factors, key)
+    result.keys.has(key)
+      == (tables.holds(source.activities, source.factors, key) or source.traces.has(key))
   }
 
-  Present { path: source.path, keys: source.keys() }
+  Present { path: source.path, keys: source.keys().union(source.traces) }
 }
 
 pub data Catalog { sources: List<Source> = [] }
@@ -45,30 +46,6 @@ pub fn Catalog.keys_at(self, path: Str) -> Set<Key> {
   }
 
   keys
-}
-
-// Says whether the source at the table's path had a row that's now only among its titles, as after
-// a sort of the whole file.
-pub fn Catalog.has_row_in_titles(self, found: Table) -> Bool {
-  claim result == any source in @sources {
-    source.path == found.path and any key in found.title_keys {
-      source.keys.has(key) and not tables.holds(found.activities, found.factors, key)
-    }
-  }
-
-  if found.title_keys.is_empty() { return false }
-  var known = Set<Key>()
-  for at, source in @sources {
-    invariant every key: Key {
-      known.has(key)
-        == (found.title_keys.has(key)
-          and any each in @sources[..at] { each.path == found.path and each.keys.has(key) })
-    }
-
-    if source.path == found.path { known.add_all(found.title_keys.intersection(source.keys)) }
-  }
-
-  not known.is_empty() and not found.keys().has_all(known)
 }
 
 // The source isn't missing, and no other that's still there has just the same keys.

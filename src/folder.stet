@@ -3,7 +3,9 @@ import io
 import system
 import tasks
 import ./catalog { Catalog }
+import ./findings { Signed }
 import ./layouts { Layouts }
+import ./strays
 import ./tables { Key, Table }
 import ./titles { max_titles }
 import ./warnings { Warning }
@@ -64,13 +66,14 @@ pub fn read_settled(
   settle: Duration,
   sources: Catalog = Catalog {},
   known: Layouts = Layouts {},
+  signed: Map<Text, Signed> = Map(),
 ) -> Reading {
   for _ in 1..attempts {
-    reading = read_once(settle, sources, known)
+    reading = read_once(settle, sources, known, signed)
     if not reading.unread.any(file => file.obstacle is :being_written) { return reading }
   }
 
-  read_once(settle, sources, known)
+  read_once(settle, sources, known, signed)
 }
 
 data Listing { files: Map<Text, io.Stat> = Map(), failures: List<Unread> = [] }
@@ -103,14 +106,19 @@ type Look =
   | no_header(is_blank: Bool)  // It could still become a table.
   | other_file(is_blank: Bool)
 
-fn read_once(settle: Duration, sources: Catalog, known: Layouts) -> Reading {
+fn read_once(
+  settle: Duration,
+  sources: Catalog,
+  known: Layouts,
+  signed: Map<Text, Signed>,
+) -> Reading {
   expected = sources.paths()
   before = list()
   if tasks.sleep(settle) is not :woke { fail io.error("sources", :canceled) }
   var looks = Map<Text, Look>(), fits = Map<Text, Int>()
   for path, stat in before.files {
     looks[path] = match stat.kind {
-      :file => look(path, expected.has(path), sources, known, edit fits) catch e {
+      :file => look(path, expected.has(path), sources, known, signed, edit fits) catch e {
         Look.blocked(failure(path, e).obstacle, Set())
       }
       :link => :link
@@ -169,6 +177,7 @@ fn look(
   is_expected: Bool,
   sources: Catalog,
   known: Layouts,
+  signed: Map<Text, Signed>,
   edit fits: Map<Text, Int>,
 ) -> Look {
   top = io.Folder.open_to_read("sources")
@@ -188,7 +197,7 @@ fn look(
   if not is_table and not is_expected and is_too_late { return :other_file(is_blank) }
 
   found = if is_table or is_expected {
-    parsed(path, top.read(path), is_expected, sources, known)
+    parsed(path, top.read(path), is_expected, sources, known, signed)
   } else {
     Look.no_header(is_blank)
   }
@@ -219,19 +228,29 @@ fn read_piece(file: io.File, at: Int) -> List<u8> {
   piece
 }
 
-fn parsed(path: Str, contents: [u8], is_expected: Bool, sources: Catalog, known: Layouts) -> Look {
-  claim if result is :table(whole) { not sources.has_row_in_titles(whole) }
+fn parsed(
+  path: Str,
+  contents: [u8],
+  is_expected: Bool,
+  sources: Catalog,
+  known: Layouts,
+  signed: Map<Text, Signed>,
+) -> Look {
+  claim if result is :table(whole) { not strays.has_signed_stray(whole, sources, signed) }
 
   source = tables.parse(path, contents, known) catch e {
     return :blocked(:failed(e.reason), e.legible)
   }
 
-  if source is some(whole) {
-    if not sources.has_row_in_titles(whole) { return :table(whole) }
+  if take source is some(whole) {
+    if not strays.has_signed_stray(whole, sources, signed) {
+      traces = strays.last_traces(whole, sources)
+      return :table(Table { ..whole, traces })
+    }
 
     // A sort mustn't pass for a removal. The file still fits its layout, so if a copy stood in for
     // it, as one may with no headings, the next check would count both.
-    return :blocked(:failed(lost_headings), whole.keys().union(whole.title_keys))
+    return :blocked(:failed(lost_headings), whole.keys().union(whole.stray_keys))
   }
 
   is_blank = tables.is_blank(contents)

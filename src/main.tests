@@ -969,7 +969,6 @@ test "a source's row isn't taken for a title when it's sorted above the headings
     (name, sorted) = each(
       ("jan.csv", first_receipt + receipts + second_receipt),
       ("jan.csv", first_receipt + second_receipt + receipts),
-      ("jan.csv", "R1;Fleet;diesel;1;000\n{receipts}{second_receipt}"),
       ("jan.csv", "\"Fleet\n{first_receipt}Screen 27\"\n{receipts}{second_receipt}"),
       ("rates.txt", "diesel\tL\t2.5\nFuel\tPer\tkg CO2e\npetrol\tL\t2\n"),
     )
@@ -979,6 +978,16 @@ test "a source's row isn't taken for a title when it's sorted above the headings
       .starts_with("Fleet is unclear\n  {name} {no_headings}\n")
     write_file("sources/{name}", whole)
     expect run_command("status").exit_code == 0
+  })
+}
+
+test "a damaged row above the headings passes for a title, and so for a removal" with scenarios {
+  with_titled_exports(() => {
+    write_file("sources/jan.csv", "R1;Fleet;diesel;1;000\n{receipts}{second_receipt}")
+    check_status(1, [
+      "SECTION  STATE      MOVED kg  REOPENS AT  REVIEWED kg     NOW kg  WHY",
+      "Fleet    reopened  2,501.250     190.000    3,800.000  1,298.750  the changes reached 5%",
+    ])
   })
 }
 
@@ -1217,5 +1226,25 @@ test "rows that came after the sign-off are only left out, in whatever order the
 
     write_file("sources/late.csv", whole)
     expect run_command("status") == before
+  })
+}
+
+test "a signed row that comes back above the headings makes its file unreadable" with scenarios {
+  with_signed_power("", () => {
+    write_file("sources/p.csv", months + south)
+    _ = run_command("status")
+    write_file("sources/p.csv", north + months + south)
+    expect run_command("status").stdout.lines()[2..] == ["warning: p.csv {no_headings}"]
+  })
+}
+
+test "a factor that no signed row names is only left out when it's sorted above the headings"
+    with scenarios {
+  with_titled_exports(() => {
+    whole = read_file("sources/rates.txt") else panic("it was written")
+    write_file("sources/rates.txt", "{whole}lpg\tL\t1.5\n")
+    before = run_command("status").stdout
+    write_file("sources/rates.txt", "lpg\tL\t1.5\n{whole}")
+    expect run_command("status").stdout == "{before}warning: rates.txt:1: {above_headings}\n"
   })
 }

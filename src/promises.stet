@@ -129,7 +129,7 @@ spec fn shows(report: Report, section: Str, state: State) -> Bool {
 }
 
 spec fn holds(source: Table, key: Key) -> Bool {
-  tables.holds(source.activities, source.factors, key)
+  tables.holds(source.activities, source.factors, key) or source.traces.has(key)
 }
 
 // Each of the others is among these, under any name, with its rows in any order and its numbers in
@@ -141,16 +141,17 @@ spec fn has_tables_of(sources: [Table], others: [Table]) -> Bool {
 }
 
 spec fn has_rows_of(source: Table, other: Table) -> Bool {
-  (every row in other.activities {
-    any each in source.activities {
-      each == ActivityRow {
-        ..row,
-        line: each.line,
-        quantity: each.quantity,
-        notation: each.notation,
-      } and each.notation.read(each.quantity) == row.notation.read(row.quantity)
-    }
-  })
+  source.traces == other.traces
+    and (every row in other.activities {
+      any each in source.activities {
+        each == ActivityRow {
+          ..row,
+          line: each.line,
+          quantity: each.quantity,
+          notation: each.notation,
+        } and each.notation.read(each.quantity) == row.notation.read(row.quantity)
+      }
+    })
     and every row in other.factors {
       any each in source.factors {
         each == FactorRow {

@@ -34,7 +34,9 @@ pub fn begin(settle: Duration) -> Session {
 }
 
 fn read_and_check(take opened: Store, take current: Audit, settle: Duration) -> Session {
-  reading = current.identify(folder.read_settled(settle, current.catalog, current.layouts()))
+  reading = current.identify(
+    folder.read_settled(settle, current.catalog, current.layouts(), current.signed)
+  )
   report = current.check(reading, Clock.now())
   var session = Session { store: opened, audit: current, reading, report }
   session.save()

@@ -31,8 +31,11 @@ pub data Table {
   path: Text,
   activities: List<ActivityRow> = [],
   factors: List<FactorRow> = [],
-  stray_lines: List<Int> = [],   // where it has rows above its headings, which give no figures
-  title_keys: Set<Key> = Set(),  // what its titles would be known by, if they were rows
+
+  // A stray is a row above the headings. It gives no figure.
+  stray_lines: List<Int> = [],
+  stray_keys: Set<Key> = Set(),
+  traces: Set<Key> = Set(),  // the strays that show which source it is, if no other row does
 }
 
 // What a row is known by, whichever file it's in.
@@ -204,9 +207,8 @@ fn read_body(path: Str, layout: Layout, parts: Parts) -> Table {
   }
 
   if lines_above > 0 {
-    names = headings(text, layout.separator)
-    found.add_strays(layout, Columns(layout, names), rough_text(parts.titles))
-    found.title_keys = title_keys(layout, names, parts.titles)
+    at = Columns(layout, headings(text, layout.separator))
+    found.add_strays(layout, at, rough_text(parts.titles))
   }
 
   found
@@ -215,15 +217,18 @@ fn read_body(path: Str, layout: Layout, parts: Parts) -> Table {
 // A row may span lines, but a title's quotation mark mustn't hide the rows below it. So each line
 // is tried as the start of a row.
 fn Table.add_strays(edit self, layout: Layout, at: Columns, above: Str) {
-  var last_row_end = 0
+  var strays = Table { path: @path }, last_row_end = 0
   for start in titles.first_lines(above) {
     line = start.lines_above + 1
     if line <= last_row_end { continue }
     cells = first_cells(start.onward, layout.separator)
     if not is_row(layout, at, cells) { continue }
     @stray_lines.push(line)
+    strays.add(layout, at, line, cells)
     last_row_end = line + cells.sum(cell => cell.count("\n"))
   }
+
+  @stray_keys = strays.keys()
 }
 
 // If the quotes make no sense, the first line is split at every separator.
@@ -241,18 +246,6 @@ fn is_row(layout: Layout, at: Columns, cells: [Text]) -> Bool {
   cells.size == at.count
     and layout.notation.read(at.amount.read(cells)) is :number(_)
     and not at.is_total(cells)
-}
-
-// A row may span lines, and a title's quotation mark may hide the rows below it. So the lines are
-// read together, and then each by itself.
-fn title_keys(layout: Layout, take names: List<Text>, above: [u8]) -> Set<Key> {
-  header = Headings { names, row: none }
-  var keys = salvage(layout, header, above)
-  for line in above.split('\n') {
-    if not line.is_empty() { keys.add_all(salvage(layout, header, line)) }
-  }
-
-  keys
 }
 
 fn damage(reason: Str, layout: Layout, body: [u8]) -> Damaged {
