@@ -1248,3 +1248,38 @@ test "a factor that no signed row names is only left out when it's sorted above 
     expect run_command("status").stdout == "{before}warning: rates.txt:1: {above_headings}\n"
   })
 }
+
+const van = "2,Fleet,10,L,diesel\n"
+const last_heater = "3,Heat,50,L,diesel\n"
+const heaters = "1,Heat,50,L,diesel\n2,Heat,50,L,diesel\n3,Heat,50,L,diesel\n"
+
+// Fleet has one small row in fuel.csv, and the rest of that file is Heat's.
+fn with_shared_file(signed: [Str], scene: fn()) {
+  scenarios.run(main, autostart: false, () => {
+    write_factors(factors)
+    write_file("sources/big.csv", activity_header + "1,Fleet,1000,L,diesel\n")
+    write_fuel(van + heaters)
+    for section in signed { expect run_command("sign {section} --by Ann").exit_code == 0 }
+    scene()
+  })
+}
+
+test "after a split, losing the source reopens just the section whose row went with it"
+    with scenarios {
+  with_shared_file(["Fleet", "Heat"], () => {
+    write_file("sources/heat.csv", activity_header + heaters)
+    if each(true, false) {
+      write_fuel("")
+    } else {
+      write_fuel(van + last_heater)
+      expect states() == "Heat unclear, Fleet reviewed"
+      remove_file("sources/fuel.csv")
+    }
+
+    check_status(1, [
+      "SECTION  STATE     MOVED kg  REOPENS AT  REVIEWED kg     NOW kg  WHY",
+      "Fleet    reopened    25.000     126.250    2,525.000  2,500.000  fuel.csv was lost",
+      "Heat     reviewed     0.000      18.750      375.000    375.000",
+    ])
+  })
+}
