@@ -191,3 +191,46 @@ test "sorting and renaming reopen nothing, and a loss reopens just what used the
     expect states["s{entry.section}"] == if has_used_it { State.reopened } else { :reviewed }
   }
 }
+
+// What becomes of a row when its file is split into an old half and a new one.
+type Fate = stays | moves | is_in_both | is_dropped
+data SplitRow { section: Third, fate: Fate }
+type SplitRows = List<SplitRow> where it.size <= 8
+
+fn half(path: Str, rows: [SplitRow], fates: [Fate]) -> Table {
+  var lines = ""
+  for id, row in rows {
+    if fates.has(row.fate) { lines.add("{id},s{row.section},1,L,diesel\n") }
+  }
+
+  activity_table(path, lines)
+}
+
+// No movement reaches this threshold, so only a loss can reopen a section.
+fn before_split(rows: [SplitRow]) -> Audit {
+  var audit = Audit {}
+  audit.sign_all(reading_of([half("old", rows, Fate.all)]), "999999kg")
+  audit
+}
+
+test "however a source is split, losing it reopens each section whose rows went with it" (
+  rows: SplitRows,
+) {
+  var audit = before_split(rows)
+  new = half("new", rows, [:moves, :is_in_both])
+  is_split_seen = each(false, true)
+  if is_split_seen {
+    _ = audit.states(reading_of([half("old", rows, [:stays, :is_in_both]), new]))
+  }
+
+  left: List<Table> =
+    each([], [activity_table("old", "")], [activity_table("old", "1,T,1,L,diesel")])
+  report = audit.check(reading_of(left + [new]), Moment.epoch())
+  for section in 0..3 {
+    fates = rows.filter(row => row.section == section).map(row => row.fate)
+    has_survivor = fates.has(:is_in_both) or (fates.has(:moves) and not is_split_seen)
+    if fates.has(:stays) and not has_survivor {
+      expect report.finding("s{section}").reasons == ["old was lost"]
+    }
+  }
+}

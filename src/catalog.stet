@@ -66,11 +66,12 @@ pub spec fn has_lost_file(section: Str, sources: [Source], files: [Present]) -> 
 }
 
 // The source has gone, and so has all that it gave the section, whatever became of its other rows.
+// A table at its path that has none of its rows isn't the source.
 pub spec fn Source.is_lost_to(self, section: Str, signed: [Row], files: [Present]) -> Bool {
   @sections.has(section)
     and (any key in @keys { figures.is_used(key, section, signed) })
     and every file in files {
-      file.path != @path and every key in @keys {
+      (file.path != @path or not file.keys.has_any(@keys)) and every key in @keys {
         if figures.is_used(key, section, signed) { not file.keys.has(key) }
       }
     }
