@@ -35,7 +35,7 @@
 - A section relies on each file that has given it a row or a factor since it was signed. A new file that repeats even one of a source's ids or factor names is taken for a draft, and isn't relied on. So it can replace its original, and removing it isn't a loss, even if it gave a signed section a row.
 - A source is found under a new name if that file has more than half of the row ids or factor names that it had at the last check, or under its old name if it has any. Otherwise it's lost, so emptying a file loses it. If two sources fit one file, the closer fit gets it.
 - A source that's merged into another source is lost, even if all its rows survive.
-- A source that's found under a new name is still lost to a section if no file has any of the rows that it gave that section, or any of the factors that it gave the signed rows.
+- A source that's found under a new name is still lost to a section if no file has any of the rows that it gave that section, or any of the factors that it gave the signed rows. That doesn't apply while the file at its old name has some of its rows, and isn't another source. The source has then been split, and a section goes on relying on that file if it has a row or a signed factor that the new one lacks.
 - Renaming a source to an ignored name loses it, and so does renaming it if the new file can't be opened.
 - While the file at a source's path can't be read, its sections are unclear, and no copy stands in for it.
 - A file with no headings at a source's path is that source, unless the source is found under another name. It doesn't count as found if it would be lost to any of its sections. If the file still has some of the source's rows, and the headings in a later row, another file stands in only if all the source's sections are then reviewed, so that a stale copy can't turn a sort into a reopening.

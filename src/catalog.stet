@@ -68,13 +68,19 @@ pub spec fn has_lost_file(section: Str, sources: [Source], files: [Present]) -> 
 // The source has gone, and so has all that it gave the section, whatever became of its other rows.
 // A table at its path that has none of its rows isn't the source.
 pub spec fn Source.is_lost_to(self, section: Str, signed: [Row], files: [Present]) -> Bool {
+  @is_share_gone(section, signed, files)
+    and every file in files { file.path != @path or not file.keys.has_any(@keys) }
+}
+
+pub spec fn Source.is_share_gone(self, section: Str, signed: [Row], files: [Present]) -> Bool {
   @sections.has(section)
     and (any key in @keys { figures.is_used(key, section, signed) })
-    and every file in files {
-      (file.path != @path or not file.keys.has_any(@keys)) and every key in @keys {
-        if figures.is_used(key, section, signed) { not file.keys.has(key) }
-      }
-    }
+    and every file in files { not @has_share_in(file.keys, section, signed) }
+}
+
+// One of these is a row or a factor that the source gave the section.
+pub spec fn Source.has_share_in(self, keys: Set<Key>, section: Str, signed: [Row]) -> Bool {
+  any key in @keys { figures.is_used(key, section, signed) and keys.has(key) }
 }
 
 // Each of the section's sources is there with just the rows that it had, under any name.
@@ -88,8 +94,8 @@ pub spec fn has_every_file(section: Str, sources: [Source], files: [Present]) ->
 
 // Finds each source among the files that are there now, or marks it as missing. One that
 // can't be read at its own path hasn't gone, so it's left as it was, and no copy takes its place.
-// Returns those that were found with another name and other rows, as they were before.
-pub fn Catalog.follow(edit self, files: [Present], unread: [Unread]) -> List<Source> {
+// Returns those that were found under another name, by position, as they were before.
+pub fn Catalog.follow(edit self, files: [Present], unread: [Unread]) -> Map<Size, Source> {
   // No section stops relying on a source because it has changed or gone.
   claim @sources.size == old @sources.size
   claim every at in 0..@sources.size { @sources[at].sections == (old @sources)[at].sections }
@@ -133,24 +139,20 @@ pub fn Catalog.follow(edit self, files: [Present], unread: [Unread]) -> List<Sou
     }
   }
 
-  claim every each in result {
-    any was in old @sources { identical(each, was) }
+  claim every at, was in result {
+    at < @sources.size and identical(was, (old @sources)[at]) and @sources[at].path != was.path
   }
 
-  claim every at, was in old @sources {
-    if @sources[at].path != was.path and @sources[at].keys != was.keys {
-      any each in result { identical(each, was) }
-    }
-  }
+  claim every at, was in old @sources { @sources[at].path == was.path or result.has(at) }
 
   is_unread = @sources.map(source => source.is_unread(unread))
   found = assign(@sources, files, candidates(@sources, files), is_unread)
-  var replaced = List<Source>()
+  var renamed = Map<Size, Source>()
   for at, edit source in @sources {
     if is_unread[at] { continue }
     if found[at] is some(index) {
       file = files[index]
-      if file.path != source.path and file.keys != source.keys { replaced.push(source) }
+      if file.path != source.path { renamed[at] = source }
       source.path = file.path
       source.keys = file.keys
     }
@@ -158,7 +160,7 @@ pub fn Catalog.follow(edit self, files: [Present], unread: [Unread]) -> List<Sou
     source.is_missing = found[at] is none
   }
 
-  replaced
+  renamed
 }
 
 pub spec fn is_behind(path: Str, rows: [Row]) -> Bool {
@@ -267,6 +269,19 @@ pub fn Catalog.rely(edit self, section: Str, rows: [Row], files: [Present]) {
 
     if not paths.has(file.path) { continue }
     @sources.push(Source { path: file.path, keys: file.keys, sections: Set.of([Text(section)]) })
+  }
+}
+
+// Records that these sections rely on the file.
+pub fn Catalog.add(edit self, file: Present, sections: Set<Text>) {
+  claim @only_adds_to(old self, [file])
+  claim every name in sections { @relies_on(name, file.path) }
+
+  if sections.is_empty() { return }
+  if @sources.find_where(source => source.path == file.path and not source.is_missing) is some(at) {
+    @sources[at].sections.add_all(sections)
+  } else {
+    @sources.push(Source { path: file.path, keys: file.keys, sections })
   }
 }
 

@@ -29,8 +29,49 @@ pub fn track(edit known: Catalog, signed: Map<Text, Signed>, files: [Present], u
     known.sources[at].path == was.path or any file in files { file.keys.has_any(was.keys) }
   }
 
-  replaced = known.follow(files, unread)
+  were_missing = known.sources.map(source => source.is_missing)
+  renamed = known.follow(files, unread)
+  if renamed.is_empty() { return }
+  spare = spare_files(known.sources, were_missing, files)
+  factors = signed_factors(signed)
+  var replaced = List<Source>()
+  for at, was in renamed {
+    if spare.get(was.path) is some(index) and files[index].keys.has_any(was.keys) {
+      remnant = files[index]
+      left_behind = remnant.keys.difference(known.sources[at].keys)
+      known.add(remnant, users(was, left_behind, factors))
+    } else if known.sources[at].keys != was.keys {
+      replaced.push(was)
+    }
+  }
+
   known.sources.append(lost_shares(replaced, signed, files))
+}
+
+// Returns the position of each file that no source has taken, by its path. A source that went
+// missing earlier doesn't count, since it only takes what's left over.
+fn spare_files(sources: [Source], were_missing: [Bool], files: [Present]) -> Map<Text, Size> {
+  var spare = Map<Text, Size>()
+  for at, file in files { spare[file.path] = at }
+  for at, source in sources {
+    if not source.is_missing and not were_missing[at] { _ = spare.swap_remove(source.path) }
+  }
+
+  spare
+}
+
+// The factors that each section's signed rows name.
+fn signed_factors(signed: Map<Text, Signed>) -> Map<Text, Set<Text>> {
+  var factors = Map<Text, Set<Text>>()
+  for name, was in signed { factors[name] = factors_of(was.rows) }
+  factors
+}
+
+// Returns the sections that the source gave any of these rows or factors.
+fn users(source: Source, keys: Set<Key>, factors: Map<Text, Set<Text>>) -> Set<Text> {
+  source.sections.filter(name => {
+    factors.get(name) is some(named) and keys.has_any(share_of(source, name, named))
+  })
 }
 
 pub spec fn has_lost_share(
@@ -43,21 +84,30 @@ pub spec fn has_lost_share(
     and any source in sources { source.is_lost_to(name, was.rows, files) }
 }
 
+spec fn has_gone_share(
+  name: Str,
+  sources: [Source],
+  signed: Map<Text, Signed>,
+  files: [Present],
+) -> Bool {
+  signed.get(name) is some(was)
+    and any source in sources { source.is_share_gone(name, was.rows, files) }
+}
+
 // Returns each section's lost share of these sources, as a missing source of its own.
 fn lost_shares(sources: [Source], signed: Map<Text, Signed>, files: [Present]) -> List<Source> {
   claim every share in result { share.is_missing }
   claim every name: Text {
-    misses_a_file(name, result) == has_lost_share(name, sources, signed, files)
+    misses_a_file(name, result) == has_gone_share(name, sources, signed, files)
   }
 
   var shares = List<Source>()
   if sources.is_empty() { return shares }
-  paths = Set.of(files.map(file => file.path))
   remaining = keys_in(files)
   for name, was in signed {
     invariant every each: Text {
       misses_a_file(each, shares)
-        == (not _rest.has(each) and has_lost_share(each, sources, signed, files))
+        == (not _rest.has(each) and has_gone_share(each, sources, signed, files))
     }
 
     factors = factors_of(was.rows)
@@ -67,10 +117,10 @@ fn lost_shares(sources: [Source], signed: Map<Text, Signed>, files: [Present]) -
         misses_a_file(each, shares)
           == (misses_a_file(each, earlier)
             or (each == name
-              and any other in sources[..at] { other.is_lost_to(name, was.rows, files) }))
+              and any other in sources[..at] { other.is_share_gone(name, was.rows, files) }))
       }
 
-      if not source.sections.has(name) or paths.has(source.path) { continue }
+      if not source.sections.has(name) { continue }
       keys = share_of(source, name, factors)
       prove every key: Key {
         keys.has(key) == (source.keys.has(key) and figures.is_used(key, name, was.rows))
