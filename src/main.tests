@@ -1283,3 +1283,40 @@ test "after a split, losing the source reopens just the section whose row went w
     ])
   })
 }
+
+const fleet_is_untouched: List<Text> = [
+  "SECTION  STATE     MOVED kg  REOPENS AT  REVIEWED kg     NOW kg  WHY",
+  "Heat     unsigned         -           -            -    375.000",
+  "Fleet    reviewed     0.000     126.250    2,525.000  2,525.000",
+]
+
+test "deleting an editor's backup reopens nothing" with scenarios {
+  with_shared_file(["Fleet"], () => {
+    write_factors("diesel,L,2.5\n")
+    write_file("sources/factors.csv.bak", factor_header + "grid,kWh,0.2\ndiesel,L,2.5\n")
+    in_both = "the factor diesel is at both factors.csv:2 and factors.csv.bak:3"
+    check_status(1, [
+      "SECTION  STATE      MOVED kg  REOPENS AT  REVIEWED kg  NOW kg  WHY",
+      "Fleet    unclear   2,525.000     126.250    2,525.000   0.000  big.csv:2: {in_both}; and 1 more",
+      "Heat     unsigned          -           -            -   0.000  fuel.csv:3: {in_both}; and 2 more",
+    ])
+
+    if each(true, false) {
+      remove_file("sources/factors.csv.bak")
+    } else {
+      write_file("sources/factors.csv.bak", "")
+    }
+
+    check_status(1, fleet_is_untouched)
+  })
+}
+
+test "losing the file that Heat's rows were moved to doesn't reopen Fleet" with scenarios {
+  with_shared_file(["Fleet", "Heat"], () => {
+    write_fuel(van)
+    write_file("sources/heat.csv", activity_header + heaters)
+    expect run_command("status").exit_code == 0
+    remove_file("sources/heat.csv")
+    expect states() == "Heat reopened, Fleet reviewed"
+  })
+}
