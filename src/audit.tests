@@ -234,3 +234,45 @@ test "however a source is split, losing it reopens each section whose rows went 
     }
   }
 }
+
+test "losing the new half of a split reopens the sections whose rows were moved, and no others" (
+  rows: SplitRows,
+) {
+  var audit = before_split(rows)
+  rest = half(each("old", "renamed"), rows, [:stays, :is_in_both])
+  _ = audit.states(reading_of([rest, half("new", rows, [:moves, :is_in_both])]))
+  is_draft = rows.any(row => row.fate == :is_in_both)
+  for finding in audit.check(reading_of([rest]), Moment.epoch()).findings {
+    fates = rows.filter(row => "s{row.section}" == finding.section).map(row => row.fate)
+    is_lost = finding.reasons.has("new was lost")
+    if fates.has(:moves) and not is_draft { expect is_lost }
+    if not fates.has(:moves) and not fates.has(:is_in_both) { expect not is_lost }
+  }
+}
+
+// The edit keeps the first row, and keeps, drops or adds to each of the others.
+type Edit = keeps | drops | adds_another
+type Edits = List<(Third, Edit)> where it.size <= 8
+
+test "a backup from before an edit changes nothing once it's deleted" (edits: Edits) {
+  var before = "0,s0,1,L,diesel\n", after = "0,s0,1,L,diesel\n"
+  for at, (section, change) in edits {
+    line = "{at + 1},s{section},1,L,diesel\n"
+    before.add(line)
+    if change != :drops { after.add(line) }
+    if change == :adds_another { after.add("new {line}") }
+  }
+
+  var audit = Audit {}
+  audit.sign_all(reading_of([activity_table("fuel", before)]), "999999kg")
+  var without_backup = copy audit
+  edited = activity_table("fuel", after)
+  _ = without_backup.states(reading_of([edited]))
+  for _ in 0..each(1, 2) {
+    _ = audit.states(reading_of([edited, activity_table("backup", before)]))
+  }
+
+  later = reading_of(if each(true, false) { [edited] } else { [] })
+  expect audit.states(later) == without_backup.states(later)
+  expect audit == without_backup
+}
