@@ -7,7 +7,7 @@
 1. The explained parts add up exactly to the change in a section's total, in whole grams.
 2. An increase never hides a decrease. Both count toward reopening, and small edits add up from the sign-off.
 3. Sorting rows or renaming a file reopens nothing. While a source keeps its name, that goes for any order, headings included. The one limit is that a title that's sorted below the headings is a row, and may reopen its section.
-4. Losing a source file, as by deleting or emptying it, always reopens the sections that rely on it.
+4. Losing a source file, as by deleting or emptying it, always reopens the sections that rely on it. That includes each section whose rows went with it, and never one that it gave nothing.
 5. A section never shows as reviewed while one of its rows or files can't be read, and only a sign-off closes a reopened one.
 6. A file that's still being written is never taken for the client's evidence.
 7. A sign-off is never lost or half saved, and the client's files are never changed.
@@ -35,7 +35,9 @@
 - A section relies on each file that has given it a row or a factor since it was signed. A new file that repeats even one of a source's ids or factor names is taken for a draft, and isn't relied on. So it can replace its original, and removing it isn't a loss, even if it gave a signed section a row.
 - A source is found under a new name if that file has more than half of the row ids or factor names that it had at the last check, or under its old name if it has any. Otherwise it's lost, so emptying a file loses it. If two sources fit one file, the closer fit gets it.
 - A source that's merged into another source is lost, even if all its rows survive.
-- A source that's found under a new name is still lost to a section if no file has any of the rows that it gave that section, or any of the factors that it gave the signed rows. That doesn't apply while the file at its old name has some of its rows, and isn't another source. The source has then been split, and a section goes on relying on that file if it has a row or a signed factor that the new one lacks.
+- A source that's found under a new name is still lost to a section if no file has any of the rows that it gave that section, or any of the factors that it gave the signed rows. That doesn't apply while the file at its old name has some of its rows, and isn't another source. The source has then been split, and a section goes on relying on that file if it has a row or a signed factor that the new one lacks, or if the section doesn't follow.
+- A section follows a source to a new name if nothing but the name has changed. Otherwise it follows only if the new file has one of the rows or signed factors that the source gave it, and the file that's left at the old name lacks it.
+- A source stays at its name, and a copy of it is a draft, if the copy repeats all the rows that it has kept, as an editor's backup does. Those have to be at least half of what it had, or of what it has now. With fewer, it's taken to have been renamed.
 - Renaming a source to an ignored name loses it, and so does renaming it if the new file can't be opened.
 - While the file at a source's path can't be read, its sections are unclear, and no copy stands in for it.
 - A file with no headings at a source's path is that source, unless the source is found under another name. It doesn't count as found if it would be lost to any of its sections. If the file still has some of the source's rows, and the headings in a later row, another file stands in only if all the source's sections are then reviewed, so that a stale copy can't turn a sort into a reopening.

@@ -276,3 +276,24 @@ test "a backup from before an edit changes nothing once it's deleted" (edits: Ed
   expect audit.states(later) == without_backup.states(later)
   expect audit == without_backup
 }
+
+test "a renamed source isn't taken for a backup because the next file repeats one of its rows" {
+  rows = "1,S,1,L,diesel\n1,T,1,L,diesel\n2,T,1,L,diesel"
+  next = activity_table("fuel", "2,T,1,L,diesel\n3,T,1,L,diesel\n4,T,1,L,diesel")
+  renamed = activity_table("2025", rows)
+  big = activity_table("big", "9,S,100,L,diesel")
+  var audit = signed_audit([big, activity_table("fuel", rows)])
+  expect audit.state([big, renamed, next]) == :reviewed
+  (left, state) = each((renamed, State.reviewed), (next, State.reopened))
+  expect audit.state([big, left]) == state
+}
+
+test "a backup isn't relied on, even if an earlier source was merged into the original" {
+  rows = "1,S,100,L,diesel\n2,S,1,L,diesel\n3,S,1,L,diesel\n"
+  other = "1,T,100,L,diesel\n"
+  var audit = signed_audit([activity_table("fuel", rows), activity_table("other", other)])
+  expect audit.state([activity_table("fuel", rows + other)]) == :reviewed
+  edited = activity_table("fuel", "1,S,100,L,diesel\n{other}")
+  expect audit.state([edited, activity_table("backup", rows + other)]) == :unclear
+  expect audit.state([edited]) == :reviewed
+}

@@ -272,19 +272,6 @@ pub fn Catalog.rely(edit self, section: Str, rows: [Row], files: [Present]) {
   }
 }
 
-// Records that these sections rely on the file.
-pub fn Catalog.add(edit self, file: Present, sections: Set<Text>) {
-  claim @only_adds_to(old self, [file])
-  claim every name in sections { @relies_on(name, file.path) }
-
-  if sections.is_empty() { return }
-  if @sources.find_where(source => source.path == file.path and not source.is_missing) is some(at) {
-    @sources[at].sections.add_all(sections)
-  } else {
-    @sources.push(Source { path: file.path, keys: file.keys, sections })
-  }
-}
-
 pub spec fn Catalog.is_draft(self, file: Present) -> Bool {
   (every source in @sources { source.is_missing or source.path != file.path })
     and any source in @sources { not source.is_missing and source.keys.has_any(file.keys) }

@@ -1,5 +1,5 @@
-// Works out which sections have lost a source. A file that has most of a source's rows may have
-// none of those that one section took from it, and for that section the source is lost.
+// Works out which sections follow a source to a new name, and which have lost it. A file that has
+// most of a source's rows may have none of those that one section took from it.
 import ./catalog { Catalog, Present, Source }
 import ./figures { Row }
 import ./findings { Signed, has_unread_file, misses_a_file }
@@ -34,18 +34,72 @@ pub fn track(edit known: Catalog, signed: Map<Text, Signed>, files: [Present], u
   if renamed.is_empty() { return }
   spare = spare_files(known.sources, were_missing, files)
   factors = signed_factors(signed)
-  var replaced = List<Source>()
-  for at, was in renamed {
+  var parts = List<Source>(), replaced = List<Source>()
+  followed = replace(edit known.sources, [])
+  for at, found in take followed {
+    was = renamed.get(at) else {
+      parts.push(found)
+      continue
+    }
+
     if spare.get(was.path) is some(index) and files[index].keys.has_any(was.keys) {
-      remnant = files[index]
-      left_behind = remnant.keys.difference(known.sources[at].keys)
-      known.add(remnant, users(was, left_behind, factors))
-    } else if known.sources[at].keys != was.keys {
+      parts.append(divide(was, found, files[index], factors))
+    } else if found.keys == was.keys {
+      parts.push(found)
+    } else {
+      parts.push(Source { ..found, sections: users(was, found.keys, factors) })
       replaced.push(was)
     }
   }
 
-  known.sources.append(lost_shares(replaced, signed, files))
+  known.sources = one_per_file(parts) + lost_shares(replaced, signed, files)
+}
+
+// The source was found under a new name, but has rows under its old one too. Returns the two files,
+// each with the sections that rely on it.
+fn divide(
+  was: Source,
+  found: Source,
+  left: Present,
+  factors: Map<Text, Set<Text>>,
+) -> List<Source> {
+  following = if is_backup(was, left.keys, found.keys) {
+    Set<Text>()
+  } else {
+    users(was, found.keys.difference(left.keys), factors)
+  }
+
+  staying =
+    users(was, left.keys.difference(found.keys), factors).union(was.sections.difference(following))
+  [
+    Source { path: left.path, keys: left.keys, sections: staying },
+    Source { ..found, sections: following },
+  ]
+}
+
+// Drops the sources that no section relies on, and joins any that are now the same file.
+fn one_per_file(take parts: List<Source>) -> List<Source> {
+  var sources = List<Source>(), positions = Map<Text, Size>()
+  for source in take parts {
+    if source.sections.is_empty() { continue }
+    if source.is_missing {
+      sources.push(source)
+    } else if positions.get(source.path) is some(at) {
+      sources[at].sections.add_all(source.sections)
+    } else {
+      positions[source.path] = sources.size
+      sources.push(source)
+    }
+  }
+
+  sources
+}
+
+// A backup repeats all the rows that an edit kept. If those are few, it's likelier that the source
+// was renamed, and that another file has its name.
+fn is_backup(source: Source, in_old: Set<Key>, in_new: Set<Key>) -> Bool {
+  kept = source.keys.intersection(in_old)
+  in_new.has_all(kept) and kept.size * 2 >= min(source.keys.size, in_old.size)
 }
 
 // Returns the position of each file that no source has taken, by its path. A source that went

@@ -1320,3 +1320,15 @@ test "losing the file that Heat's rows were moved to doesn't reopen Fleet" with 
     expect states() == "Heat reopened, Fleet reviewed"
   })
 }
+
+test "a sort reopens nothing, even as a backup is deleted" with scenarios {
+  with_signed_fleet(() => {
+    rows = fleet_rows + "3,Fleet,1,L,diesel\n"
+    write_file("sources/old.csv", activity_header + fleet_rows)
+    write_fuel(rows)
+    expect states() == "Fleet unclear"
+    remove_file("sources/old.csv")
+    write_file("sources/fuel.csv", rows + activity_header)
+    expect states() == "Fleet unclear"
+  })
+}
