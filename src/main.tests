@@ -1332,3 +1332,20 @@ test "a sort reopens nothing, even as a backup is deleted" with scenarios {
     expect states() == "Fleet unclear"
   })
 }
+
+test "signing after the ledger is restored leaves a later sign-off's record alone" with scenarios {
+  with_shared_file(["Fleet"], () => {
+    backup = read_file("audit/ledger.json") else panic("Fleet is signed")
+    write_file("sources/big.csv", activity_header + "1,Fleet,1001,L,diesel\n")
+    expect run_command("sign Fleet --by Bob").exit_code == 0
+    record = read_file("audit/sign-offs/2.json") else panic("Bob has signed")
+    write_file("audit/ledger.json", backup)
+    expect run_command("sign Heat --by Ann")
+      == CommandResult { stdout: "Heat is signed at 375.000 kg\n" }
+    expect read_file("audit/sign-offs/2.json") == record
+    expect history_lines() == [
+      "Fleet signed by Ann at 2,525.000 kg, to reopen at 5% (sign-off 1)",
+      "Heat signed by Ann at 375.000 kg, to reopen at 5% (sign-off 3)",
+    ]
+  })
+}
