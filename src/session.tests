@@ -456,3 +456,33 @@ test "a source that's open for writing is never judged by what it holds so far" 
   header = each("", activity_header, factor_header)
   check_stalled_rewrite(each(File.all), concat([header, lines.join([u8('\n')])]))
 }
+
+// A restore puts back any ledger that there has been.
+type Errand = sign(Part) | restore(u8)
+type Errands = List<Errand> where it.size <= 10
+
+test "no sign-off's record ever changes, and the ledger decides which are in force" (
+  errands: Errands,
+) {
+  Model {}.write()
+  _ = check(1s)
+  var backups: List<(List<u8>, Audit)> = [(io.read("audit/ledger.json"), saved_audit())]
+  for turn, errand in errands {
+    match errand {
+      :sign(part) => {
+        records = Fs.files.filter((path, _) => path.starts_with("audit/sign-offs/"))
+        var current = begin(1s)
+        _ = current.sign(part.name, "Auditor {turn}", none, none)
+        _ = take current
+        for path, record in records { expect Fs.files[path] == record }
+        expect saved_audit().signed[part.name].signature.by == "Auditor {turn}"
+        backups.push((io.read("audit/ledger.json"), saved_audit()))
+      }
+      :restore(choice) => {
+        (ledger, was) = backups[Int(choice) % backups.size]
+        io.save("audit/ledger.json", ledger)
+        expect saved_audit() == was
+      }
+    }
+  }
+}
