@@ -10,7 +10,7 @@
 4. Losing a source file, as by deleting or emptying it, always reopens the sections that rely on it. That includes each section whose rows went with it, and never one that it gave nothing.
 5. A section never shows as reviewed while one of its rows or files can't be read, and only a sign-off closes a reopened one.
 6. A file that's still being written is never taken for the client's evidence.
-7. A sign-off is never lost or half saved, and the client's files are never changed.
+7. A sign-off is never lost, overwritten or half saved, and the client's files are never changed.
 8. `status` never exits with 0 while anything is left out, and all of it is in the worklist.
 9. A table that's read through a layout gives exactly the figures and states that the same rows would in the standard form.
 10. Nothing is guessed: a file that fits two layouts, or a number that doesn't fit its form, is never counted.
@@ -57,4 +57,5 @@
 - Any file that can't be read gets a warning, and `status` exits with 1. While any file can't be read, `sign` needs `--seen`.
 - Only what a check sees is recorded. A file that's removed and put back between two checks reopens nothing.
 - Each sign-off's rows stay in audit/sign-offs/, even after a later one. If the ledger or a current sign-off is missing or can't be read, commands fail and don't start afresh.
+- The ledger alone decides which sign-offs are in force and in the history, even if it's been restored from a backup. A new sign-off skips any number that has a file, so a restore or an interrupted `sign` can leave a gap in the history's numbers.
 - If a check fails after the watcher has started, as on a full disk, it says so and tries again every 5 seconds.

@@ -423,6 +423,7 @@ pub fn Audit.sign(
   by: Str,
   threshold: Threshold?,
   now: Moment,
+  number: Int,
 ) {
   proved require finding.doubts.is_empty() and figures.is_by_id(finding.rows)
   claim @signed.get(finding.section) is some(signed)
@@ -452,7 +453,7 @@ pub fn Audit.sign(
 
   name = finding.section
   signature = Signature {
-    number: @history.count(event => event.outcome is :signed(_, _)) + 1,
+    number,
     by,
     at: now,
     threshold: threshold else @signed.get(name)?.signature.threshold else review.default_threshold,

@@ -16,7 +16,8 @@ fn Audit.state(edit self, sources: [Table]) -> State { @states(reading_of(source
 fn Audit.sign_all(edit self, reading: Reading, threshold: Str) {
   for finding in @check(reading, Moment.epoch()).findings {
     if not finding.doubts.is_empty() { panic("{finding.doubts}") }
-    @sign(finding, reading, "Ann", Threshold.read(threshold), Moment.epoch())
+    number = @history.count(event => event.outcome is :signed(_, _)) + 1
+    @sign(finding, reading, "Ann", Threshold.read(threshold), Moment.epoch(), number)
   }
 }
 

@@ -60,7 +60,7 @@ pub data Unfinished { grams: i128, reason: Text }
 // Signs a section's rows as they are now, and returns their total. `seen` is the fingerprint of the
 // rows that the auditor looked at.
 pub fn Session.sign(edit self, section: Str, by: Str, threshold: Threshold?, seen: Str?) -> i128 {
-  claim before Audit.sign(_, signed, _, _, _, _) {
+  claim before Audit.sign(_, signed, _, _, _, _, _) {
     signed.section == section
       and if seen is some(fingerprint) {
         fingerprint == figures.fingerprint(signed.rows)
@@ -70,7 +70,7 @@ pub fn Session.sign(edit self, section: Str, by: Str, threshold: Threshold?, see
   }
 
   // What's signed is what the check found, on the auditor's terms, and it's saved afterward.
-  claim before Audit.sign(_, signed, _, name, terms, _) {
+  claim before Audit.sign(_, signed, _, name, terms, _, _) {
     name == by
       and terms == threshold
       and any finding in (old @report).findings { identical(finding, signed) }
@@ -90,11 +90,12 @@ pub fn Session.sign(edit self, section: Str, by: Str, threshold: Threshold?, see
   }
 
   now = Clock.now()
-  @audit.sign(finding, @reading, by, threshold, now)
+  number = store.next_number(@audit.history)
+  @audit.sign(finding, @reading, by, threshold, now, number)
   @report = @audit.check(@reading, now)
   grams = figures.total(finding.rows)
   @save() catch e {
-    if not @store.has_sign_off(section, @audit.signed[section].signature.number) { fail e }
+    if not @store.has_sign_off(section, number) { fail e }
     fail Unfinished { grams, reason: "{e}" }
   }
 

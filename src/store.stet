@@ -56,6 +56,18 @@ fn load<T: Json + Owned>(path: Path) -> T {
   }
 }
 
+// The number for the next sign-off, while the audit is open. A ledger that's been restored from a
+// backup doesn't know of later sign-offs, so any number that has a file is skipped.
+pub fn next_number(history: [Event]) -> Int {
+  var number = 1
+  for event in history {
+    if event.outcome is :signed(signature, _) { number = signature.number + 1 }
+  }
+
+  while io.exists(sign_off_path(number)) { number += 1 }
+  number
+}
+
 // Saves what has changed. A new audit has to be saved once before its first sign-off, so that a
 // crash can't leave a sign-off without a ledger.
 pub fn Store.save(edit self, current: Audit) {
@@ -65,7 +77,7 @@ pub fn Store.save(edit self, current: Audit) {
     ledger.sections[name] = Entry { sign_off: number, reopening: signed.reopening }
     if @saved?.sections.get(name)?.sign_off == number { continue }
     sign_off = SignOff { section: name, signature: signed.signature, rows: signed.rows }
-    io.save(sign_off_path(number), json.encode(sign_off))
+    io.save_new(sign_off_path(number), json.encode(sign_off))
   }
 
   if @saved == ledger { return }

@@ -15,7 +15,7 @@ fn sign(litres: Str) -> Audit {
   finding = current.check(reading, Moment.epoch()).findings[0]
   store.save(current)
   if not finding.doubts.is_empty() { panic("{finding.doubts}") }
-  current.sign(finding, reading, "Ann", none, Moment.epoch())
+  current.sign(finding, reading, "Ann", none, Moment.epoch(), next_number(current.history))
   store.save(current)
   current
 }
@@ -25,6 +25,15 @@ test "an audit reads back, and an earlier sign-off keeps its rows" {
   saved = sign("200")
   expect open().1 == saved
   expect io.read_text(sign_off_path(1)).contains(`"quantity":"100.000000000000000001"`)
+}
+
+test "a sign-off isn't saved over a file that has its number" {
+  later = sign("100")
+  var (store, _) = open()
+  store.save(Audit {})
+  io.save(sign_off_path(1), "another's record")
+  expect store.save(later) fails io.Error { reason: :exists, .. }
+  expect io.read_text(sign_off_path(1)) == "another's record"
 }
 
 test "a damaged audit is refused, and isn't started afresh" {
