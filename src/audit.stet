@@ -13,6 +13,7 @@ import ./losses
 import ./review { Threshold }
 import ./tables { Key }
 import ./warnings { Warning }
+import ./renames
 
 pub type Outcome =
   | signed(signature: Signature, grams: i128)
@@ -202,7 +203,10 @@ pub fn Audit.check(edit self, reading: Reading, now: Moment) -> Report {
   claim (old @history).is_prefix_of(@history)
 
   // A signed section goes on relying on its sources, and on each new file that isn't a draft.
-  claim @catalog.remembers(old @catalog)
+  claim every was in old @catalog.sources {
+    renames.is_remembered(was, @catalog.sources, old @signed, present)
+  }
+
   claim every finding in result.findings {
     if finding.state != :unsigned { @catalog.covers(finding.section, finding.rows, present) }
   }

@@ -66,10 +66,13 @@ pub spec fn has_lost_file(section: Str, sources: [Source], files: [Present]) -> 
 }
 
 // The source has gone, and so has all that it gave the section, whatever became of its other rows.
-// A table at its path that has none of its rows isn't the source.
 pub spec fn Source.is_lost_to(self, section: Str, signed: [Row], files: [Present]) -> Bool {
-  @is_share_gone(section, signed, files)
-    and every file in files { file.path != @path or not file.keys.has_any(@keys) }
+  @has_left(files) and @is_share_gone(section, signed, files)
+}
+
+// A table at its path that has none of its rows isn't the source.
+pub spec fn Source.has_left(self, files: [Present]) -> Bool {
+  every file in files { file.path != @path or not file.keys.has_any(@keys) }
 }
 
 pub spec fn Source.is_share_gone(self, section: Str, signed: [Row], files: [Present]) -> Bool {
@@ -98,7 +101,9 @@ pub spec fn has_every_file(section: Str, sources: [Source], files: [Present]) ->
 pub fn Catalog.follow(edit self, files: [Present], unread: [Unread]) -> Map<Size, Source> {
   // No section stops relying on a source because it has changed or gone.
   claim @sources.size == old @sources.size
-  claim every at in 0..@sources.size { @sources[at].sections == (old @sources)[at].sections }
+  claim every at in 0..@sources.size {
+    identical(@sources[at].sections, (old @sources)[at].sections)
+  }
 
   // Any other source is missing unless some file still holds one of its rows.
   claim every at, was in old @sources {
@@ -117,7 +122,7 @@ pub fn Catalog.follow(edit self, files: [Present], unread: [Unread]) -> Map<Size
   claim every at, was in old @sources {
     was.is_unread(unread)
       or @sources[at].is_missing
-      or any file in files { @sources[at].is_at(file) }
+      or any file in files { @sources[at].is_at(file) and file.keys.has_any(was.keys) }
   }
 
   claim if files.all_distinct(file => file.path) {
