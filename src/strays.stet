@@ -7,11 +7,44 @@ import ./tables { Key, Table }
 // Says whether the source at the table's path has one of its signed rows or factors above the
 // headings, and not below them too.
 pub fn has_signed_stray(found: Table, known: Catalog, signed: Map<Text, Signed>) -> Bool {
+  // That goes for each signed row that it had at the last check, and for no row that's unsigned.
+  claim every source in known.sources {
+    every key in found.stray_keys {
+      if source.path == found.path
+          and source.keys.has(key)
+          and is_signed(key, source.sections, signed) {
+        result or tables.holds(found.activities, found.factors, key)
+      }
+    }
+  }
+
+  claim if result {
+    any source in known.sources {
+      source.path == found.path and any key in found.stray_keys {
+        is_signed(key, source.sections, signed)
+          and not tables.holds(found.activities, found.factors, key)
+      }
+    }
+  }
+
   if found.stray_keys.is_empty() { return false }
   strays = found.stray_keys.difference(found.keys())
   known.sources.any(source => {
     source.path == found.path and strays.any(key => is_signed_in(source, key, known, signed))
   })
+}
+
+spec fn is_signed(key: Key, sections: Set<Text>, signed: Map<Text, Signed>) -> Bool {
+  any name in sections {
+    signed.get(name) is some(was) and is_in_sign_off(key, name, was)
+  }
+}
+
+spec fn is_in_sign_off(key: Key, section: Str, was: Signed) -> Bool {
+  match key {
+    :row(owner, id) => owner == section and any row in was.rows { row.id == id }
+    :factor(name) => any row in was.rows { row.factor == name }
+  }
 }
 
 // A row that no source has any more still belongs to the file that it was signed in.
@@ -26,6 +59,8 @@ fn is_signed_in(source: Source, key: Key, known: Catalog, signed: Map<Text, Sign
 
 // Returns the file that gave the section this row or factor when it was signed.
 fn signed_path(key: Key, section: Str, was: Signed) -> Text? {
+  claim (result is not none) == is_in_sign_off(key, section, was)
+
   match key {
     :row(owner, id) => {
       row = try was.rows.get(was.rows.partition_point(each => each.id < id))
