@@ -50,3 +50,9 @@ grep -q "^warning: titled.txt:$((rows + 24)): the row has no section" out
 (sed -n 3p body; sed 3d body) > sources/titled.txt
 evidence status > out && exit 1
 grep -qE '^Fleet +unclear ' out
+
+# A new row there is left out.
+(echo '0;26;1,5;f0'; cat body) > sources/titled.txt
+evidence status > out && exit 1
+grep -qE '^Fleet +reviewed +0\.000 ' out
+grep -q '^,left out,,,,"titled.txt:1: the row is above the headings' audit/worklist.csv
