@@ -2,6 +2,8 @@
 
 ## Open questions
 - **Should rows above the headings count toward the 20 titles?** They still do, since a row can't be told from a title until the headings are found. So with more than 20 such lines, a new .csv or .tsv file is left out as a whole, and a new file with any other name isn't a table and gets no warning.
+- **Should a source that's renamed and sorted at once be unreadable too?** It isn't, since the ticket groups renamed files with new ones. Its signed rows above the headings are left out with a warning, and count as removals, which may reopen their section.
+- **Should deleting a draft reopen a section whose signed rows were only there?** It doesn't, since a draft isn't a source. A backup is a draft, and it can't be told from a full copy that the client meant to keep. Those rows count as removals.
 
 ## What must always hold
 1. The explained parts add up exactly to the change in a section's total, in whole grams.
@@ -47,7 +49,7 @@
 - A source that has lost its headings counts as damaged. Its rows are made out from whichever row has the most column names, with commas or else semicolons. Each layout is tried in the same way, with every separator, even one that's been replaced or removed. It counts if it makes out one of the source's rows, or is in force and fits a later row. The standard columns count on those terms too, or if no layout counts or finds more column names. If they're all in a later row, only they count. Any titles are made out as rows too.
 - A source that's renamed before its headings are mended is lost, unless it then fits a layout with `--titles`.
 - With `--titles`, a line is empty only if it has nothing but its line ending and any byte order mark. One of spaces or separators is a title, and a quoted title with a line break is two. A title may be of any length, and needn't be UTF-8.
-- A row above the headings may span lines, and its warning gives the first. A line there whose quotes make no sense is split at every separator. Its number has to be valid under `--numbers` and `--times`, and only `--total` makes it a total line. A file that can't be read gets that warning, and none for such rows.
+- A row above the headings may span lines, and its warning gives the first. A line there whose quotes make no sense is split at every separator. Its number has to be valid under `--numbers` and `--times`, and only `--total` makes it a total line. If the file can't be read, its only warning says so.
 - A source's signed factors are those that its sections' signed rows name. A signed row or factor belongs to the source that last had it, or if none has it now, to the file that it was signed in. While one is only above that source's headings, no copy stands in for the source. In a file that's new at its name, even a signed row there is only left out.
 - A source that keeps its name isn't lost while one of its rows is above the headings.
 - A file whose first row has the standard columns is a standard table, whatever is below. If a `--titles` layout's headings are on a line that has the standard columns, the file fits that layout, and is read as the standard table that it would be without its titles.

@@ -1,4 +1,5 @@
 # Reviews
+Of the bugs below, 1 and 4 are open. The owner has accepted 3 as a limit, and the rest are fixed.
 
 ## 2027-01-07, after `--titles`
 Tried on the built program: 20 and 21 titles, quotation marks in titles, titles that resemble rows, bare CR line endings, whole-file sorts, drafts, renames and losses, odd file names and cells, 300 nested folders, a pipe, a table and a ledger cut short, and the program's own output inside `sources/`. A watcher came through five sign-offs at once, 200 folder renames, a stalled upload and a loss. A million rows, whole or damaged, took 2 to 6 s a command, and 30,000 exports took 1 to 12 s.
