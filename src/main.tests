@@ -1349,3 +1349,64 @@ test "signing after the ledger is restored leaves a later sign-off's record alon
     ]
   })
 }
+
+const mark = "\u{feff}"
+
+const by_meter =
+  "--titles --separator ';' --id Meter --section =Power --quantity kWh --factor =grid"
+
+const power_is_untouched: List<Text> = [
+  "SECTION  STATE     MOVED kg  REOPENS AT  REVIEWED kg   NOW kg  WHY",
+  "Power    reviewed     0.000      25.000      500.000  500.000",
+]
+
+// Saves a file as a spreadsheet's "CSV UTF-8" does.
+fn write_marked(name: Str, text: Str) { write_file("sources/{name}", mark + text) }
+
+// The rows have to come to 2,500 kWh.
+fn with_marked_power(rows: Str, scene: fn()) {
+  scenarios.run(main, autostart: false, () => {
+    write_factors(factors)
+    write_marked("p.csv", "Meter;kWh\n{rows}")
+    check_layout("m", by_meter, "fits 1 file")
+    expect run_command("sign Power --by Ann").stdout == "Power is signed at 500.000 kg\n"
+    scene()
+  })
+}
+
+test "sorting an export that has a byte order mark reopens nothing" with scenarios {
+  (rows, sorted) = each(
+    ("East;1000\nSouth;1500\n", "East;1000\nMeter;kWh\nSouth;1500\n"),
+    ("East;1000\nSouth;1500\n", "\"East\";\"1000\"\r\n\"Meter\";\"kWh\"\r\n\"South\";\"1500\"\r\n"),
+    ("East;2500\n", "East;2500\nMeter;kWh\n"),
+  )
+  with_marked_power(rows, () => {
+    write_marked("p.csv", sorted)
+    check_status(1, [
+      "SECTION  STATE    MOVED kg  REOPENS AT  REVIEWED kg  NOW kg  WHY",
+      "Power    unclear   500.000      25.000      500.000   0.000  p.csv {no_headings}",
+      "warning: p.csv {no_headings}",
+    ])
+
+    write_marked("p.csv", "Meter;kWh\n{rows}")
+    check_status(0, power_is_untouched)
+  })
+}
+
+test "a byte order mark doesn't hide a row above the headings" with scenarios {
+  with_marked_power("East;1000\nSouth;1500\n", () => {
+    warning = "q.csv:1: {above_headings}"
+    write_marked("q.csv", "99999;West\nkWh;Meter\n")
+    check_status(1, power_is_untouched + ["warning: {warning}"])
+    expect read_file("audit/worklist.csv") == "{worklist_header},left out,,,,\"{warning}\"\r\n"
+
+    write_marked("q.csv", "Statement;\nkWh;Meter\n10;West\n")
+    check_status(0, [
+      "SECTION  STATE     MOVED kg  REOPENS AT  REVIEWED kg   NOW kg  WHY",
+      "Power    reviewed     2.000      25.000      500.000  502.000",
+    ])
+
+    write_marked("q.csv", "10;West\nkWh;Meter\n")
+    check_status(1, power_is_untouched + ["warning: {warning}"])
+  })
+}
