@@ -1410,3 +1410,60 @@ test "a byte order mark doesn't hide a row above the headings" with scenarios {
     check_status(1, power_is_untouched + ["warning: {warning}"])
   })
 }
+
+// How a spreadsheet saves a sheet, once its rows and columns have been put in another order.
+data Saving { row_seed: u8, column_seed: u8, is_quoted: Bool, has_crlf: Bool }
+
+// Returns the lines, and how many are above the headings, which are the sheet's first row.
+fn Saving.lines(self, sheet: [Str], separator: Str) -> (List<Text>, Int) {
+  lines = sheet.map(row => {
+    var cells = row.split(';').map(cell => if @is_quoted { "\"{cell}\"" } else { Text(cell) })
+    var rng = random.new(@column_seed)
+    rng.shuffle(edit cells)
+    cells.join(separator) + if @has_crlf { "\r\n" } else { "\n" }
+  })
+
+  var sorted = copy lines, rng = random.new(@row_seed)
+  rng.shuffle(edit sorted)
+  (sorted, sorted.find(lines[0]) else panic("the headings are there"))
+}
+
+test "however a marked source is sorted, it's at worst unclear until that's undone" (saving: Saving)
+    with scenarios {
+  (name, separator, sheet) = each(
+    ("jan.csv", ";", receipts + first_receipt + second_receipt),
+    ("feb.csv", ";", receipts + petrol_receipt),
+    ("rates.txt", "\t", "Fuel;Per;kg CO2e\ndiesel;L;2.5\npetrol;L;2\n"),
+  )
+  with_titled_exports(() => {
+    before = run_command("status")
+    (lines, above) = saving.lines(sheet.lines(), separator)
+    write_marked(name, lines.join(""))
+    if above == 0 {
+      expect run_command("status") == before
+    } else {
+      expect states() == "Fleet unclear"
+      expect run_command("status").stdout.lines()[2..] == ["warning: {name} {no_headings}"]
+    }
+
+    write_marked(name, sheet.replace(";", separator))
+    expect run_command("status") == before
+  })
+}
+
+test "however a new marked export is sorted, each row above its headings gets a warning" (
+  saving: Saving,
+) with scenarios {
+  with_titled_exports(() => {
+    sheet = "{receipts}R7;Fleet;diesel;0\nR8;Fleet;diesel;0\nSumme;;;0\n"
+    (lines, above) = saving.lines(sheet.lines(), ";")
+    write_marked("new.csv", lines.join(""))
+    status = run_command("status")
+    for at, line in lines {
+      expect status.stdout.contains("warning: new.csv:{at + 1}: {above_headings}\n")
+        == (at < above and not line.contains("Summe"))
+    }
+
+    expect status.exit_code == if status.stdout.contains(above_headings) { 1 } else { 0 }
+  })
+}

@@ -414,3 +414,55 @@ test "whatever its titles say, an export gives what it would without them" (line
   expect outcome(body) != (none, none)
   expect outcome(concat([above, body])) == outcome(body)
 }
+
+table Cell  | text: Str {
+  word      | "East"
+  number    | "5"
+  padded    | " 5"
+  total     | "Summe"
+  empty     | ""
+  quoted    | `"5"`
+  separator | `"East;2"`
+  two_lines | "\"East\n2\""
+  inch_mark | `5" pipe`
+  unclosed  | `"East`
+}
+
+type Cells = List<Cell> where it.size <= 3
+type Lines = List<Cells> where it.size <= 3
+
+fn written(lines: [Cells]) -> Text {
+  lines.map(cells => cells.map(cell => cell.text).join(";") + "\n").join("")
+}
+
+// All that's made of a file, whether it's a table, is damaged or has lost its headings.
+fn all_readings(contents: [u8], known: Layouts) -> (Fit, Bool, Remains, Table?, Damaged?) {
+  var damaged: Damaged? = none
+  found = parse("x", contents, known) catch e {
+    damaged = e
+    none
+  }
+
+  (fit(contents, known), is_blank(contents), remains(contents, known), found, damaged)
+}
+
+const two_column_layouts: List<Text> = [
+  "--separator ; --id Name --section =Power --quantity Amount --factor =grid --total Summe",
+  "--separator ; --factor Name --value Amount",
+]
+
+test "a byte order mark at the start changes nothing that's read" (
+  first: (Cell, Cell)?,
+  above: Lines,
+  below: Lines,
+) {
+  header = each("Name;Amount\n", "\"Amount\";Name\r\n", "Name;Amont\n")
+  latin1_title = each(concat([""]), concat([[0xd6], "l\n"]))
+  top = if first is some((left, right)) { written([[left, right]]) } else { "" }
+  contents = concat([top, latin1_title, written(above), header, written(below)])
+  for options in two_column_layouts {
+    for known in [named([options]), named(["--titles {options}"])] {
+      expect all_readings(concat(["\u{feff}", contents]), known) == all_readings(contents, known)
+    }
+  }
+}
