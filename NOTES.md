@@ -19,6 +19,7 @@
 11. No change of layout alters a sign-off, closes a reopened section or goes missing from the history.
 12. Adding, rewording or removing titles, within the limit, changes no figure or state, and an export with titles gives exactly the figures that it would without them. A title that passes for a row is treated as one, and so is left out.
 13. A row above the headings is never passed over in silence. A damaged one may pass for a title, and so for a removal.
+14. A byte order mark at the start of a UTF-8 table changes no figure, state, warning or exit code.
 
 ## Other rules
 - A row's emissions are rounded to whole grams, with halves away from zero, and a total is the sum of those.

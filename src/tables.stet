@@ -5,7 +5,7 @@ import system { no_limit }
 import ./columns { Columns }
 import ./layouts { Kind, Layout, Layouts, Separator, column_name }
 import ./notations { Notation }
-import ./titles { Parts }
+import ./titles { Parts, byte_order_mark }
 
 // The cells are kept as text, since a bad cell is a problem only for the sections that use it.
 pub data ActivityRow {
@@ -208,10 +208,16 @@ fn read_body(path: Str, layout: Layout, parts: Parts) -> Table {
 
   if lines_above > 0 {
     at = Columns(layout, headings(text, layout.separator))
-    found.add_strays(layout, at, rough_text(parts.titles))
+    found.add_strays(layout, at, without_marks(rough_text(parts.titles)))
   }
 
   found
+}
+
+// A spreadsheet puts a byte order mark before whichever line comes first, and a tool that sorts
+// lines takes it along. It's no part of that line's first cell.
+fn without_marks(text: Str) -> Text {
+  text.trim_prefix(byte_order_mark).replace("\n{byte_order_mark}", "\n")
 }
 
 // A row may span lines, but a title's quotation mark mustn't hide the rows below it. So each line
@@ -407,7 +413,7 @@ fn without_stump(contents: [u8], separator: Separator, count: Int) -> [u8] {
 // A line that isn't UTF-8 is taken for Latin-1. A sort may have moved the byte order mark to any
 // line.
 fn rough_line(marked: [u8]) -> Text {
-  bytes = marked.strip_prefix("\u{feff}") else marked
+  bytes = marked.strip_prefix(byte_order_mark) else marked
   if bytes.utf8() is some(text) { text } else { Text.from_latin1(bytes) }
 }
 

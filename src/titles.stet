@@ -2,6 +2,7 @@
 // break, whatever their quotation marks say.
 
 pub const max_titles = 20
+pub const byte_order_mark = "\u{feff}"
 
 // `onward` runs from the start of the line to the end of the text.
 pub data Line { lines_above: Int, onward: Str }
@@ -28,7 +29,7 @@ pub fn count_whole_lines(contents: [u8]) -> Int {
 }
 
 fn is_empty(line: [u8]) -> Bool {
-  unmarked = line.strip_prefix("\u{feff}") else line
+  unmarked = line.strip_prefix(byte_order_mark) else line
   unmarked.is_empty() or unmarked == "\r".bytes
 }
 

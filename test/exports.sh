@@ -51,6 +51,11 @@ grep -q "^warning: titled.txt:$((rows + 24)): the row has no section" out
 evidence status > out && exit 1
 grep -qE '^Fleet +unclear ' out
 
+# Nor is it taken for another row, if a byte order mark comes before it.
+(printf '\357\273\277'; sed -n 3p body; sed 3d body) > sources/titled.txt
+evidence status > out && exit 1
+grep -qE '^Fleet +unclear ' out
+
 # A new row there is left out.
 (echo '0;26;1,5;f0'; cat body) > sources/titled.txt
 evidence status > out && exit 1
