@@ -1467,3 +1467,12 @@ test "however a new marked export is sorted, each row above its headings gets a 
     expect status.exit_code == if status.stdout.contains(above_headings) { 1 } else { 0 }
   })
 }
+
+test "a sort of the lines that takes the mark below the headings reopens nothing" with scenarios {
+  with_marked_power("East;1000\nSouth;1500\n", () => {
+    write_marked("p.csv", "East;1000\nMeter;kWh\nSouth;1500\n")
+    expect states() == "Power unclear"
+    write_file("sources/p.csv", "Meter;kWh\nSouth;1500\n{mark}East;1000\n")
+    check_status(0, power_is_untouched)
+  })
+}
