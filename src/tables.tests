@@ -466,3 +466,17 @@ test "a byte order mark at the start changes nothing that's read" (
     }
   }
 }
+
+test "nor does one that a sort has taken to any row, above the headings or below" (
+  before: Lines,
+  row: (Cell, Cell),
+  after: Lines,
+) {
+  header = each("Name;Amount\n", "Amount;Name\n")
+  (upper, lower) = each((header, ""), ("", header))
+  (start, rest) = (upper + written(before), written([[row.0, row.1]]) + lower + written(after))
+  for options in two_column_layouts {
+    known = named(["--titles {options}"])
+    expect all_readings("{start}\u{feff}{rest}", known) == all_readings(start + rest, known)
+  }
+}
