@@ -35,6 +35,7 @@
 - A row in doubt is left out of the figures, and so shows as a removal. Movement doesn't reopen a section while it's unclear, however large it is, so if it's undone before the row is mended, the history shows nothing.
 - What's left out comes after the unread files in the worklist, in the warnings' order. A pipe or a device whose name ends in .csv or .tsv is left out too, since it can't be seen to be blank.
 - White space includes Unicode's spaces, and a file with a UTF-16 or UTF-32 byte order mark can be blank.
+- A byte order mark before any row is ignored too, since a tool that sorts lines takes it along.
 - A section relies on each file that has given it a row or a factor since it was signed. A new file that repeats even one of a source's ids or factor names is taken for a draft, and isn't relied on. So it can replace its original, and removing it isn't a loss, even if it gave a signed section a row.
 - A source is found under a new name if that file has more than half of the row ids or factor names that it had at the last check, or under its old name if it has any. Otherwise it's lost, so emptying a file loses it. If two sources fit one file, the closer fit gets it.
 - A source that's merged into another source is lost, even if all its rows survive.

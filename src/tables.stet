@@ -200,7 +200,8 @@ fn cut_at_headings(layout: Layout, contents: [u8]) -> Parts {
 }
 
 fn read_body(path: Str, layout: Layout, parts: Parts) -> Table {
-  text = parts.body.utf8() else fail damage("it isn't UTF-8", layout, parts.body)
+  marked = parts.body.utf8() else fail damage("it isn't UTF-8", layout, parts.body)
+  text = without_marks(marked)
   lines_above = parts.titles.count(byte => byte == '\n')
   var found = read_rows(path, layout, text, lines_above) catch csv.ParseError(e) {
     fail damage("{csv.ParseError { ..e, line: lines_above + e.line }}", layout, parts.body)
