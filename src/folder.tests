@@ -182,3 +182,13 @@ test "a log that's kept open holds nothing up once it's too long to be titles" {
   _file = io.open_to_write("sources/log")
   expect read_settled(1s, known: titled_gases()) == Reading {}
 }
+
+test "a byte order mark changes nothing, wherever very long headings end" {
+  width = header_bytes - each(0..=fuel.size)
+  text = "{"x".repeat(width)},id,section,quantity,factor\n,1,Fleet,5,diesel\n"
+  known = each(Layouts {}, titled_gases())
+  put("a", text)
+  unmarked = read_settled(1s, known: known)
+  put("a", "\u{feff}{text}")
+  expect read_settled(1s, known: known) == unmarked
+}
