@@ -7,7 +7,7 @@ import ./findings { Signed }
 import ./layouts { Layouts }
 import ./strays
 import ./tables { Key, Table }
-import ./titles { max_titles }
+import ./titles { byte_order_mark, max_titles }
 import ./warnings { Warning }
 
 pub type Obstacle =
@@ -210,7 +210,16 @@ fn look(
 // Returns as much of a file as could have its headings. A title may be of any length, so the middle
 // of a very long line is left out, or a huge file that isn't text could fill the memory.
 fn read_head(file: io.File, allows_titles: Bool) -> List<u8> {
-  var piece = read_piece(file, 0), head = copy piece, at = 0, lines = 0
+  var piece = read_piece(file, 0), head = List<u8>(), at = 0, lines = 0
+
+  // The mark mustn't change where the pieces end.
+  if piece.starts_with(byte_order_mark) {
+    head.extend(byte_order_mark)
+    at = byte_order_mark.size
+    piece = read_piece(file, at)
+  }
+
+  head.extend(piece)
   while allows_titles and piece.size == header_bytes and lines <= max_titles {
     lines += titles.count_whole_lines(piece)
     had_line_break = piece.has('\n')
