@@ -1,15 +1,13 @@
 # Notes
 
 ## Open questions
-- **Should rows above the headings count toward the 20 titles?** They still do, since a row can't be told from a title until the headings are found. So with more than 20 such lines, a new .csv or .tsv file is left out as a whole, and a new file with any other name isn't a table and gets no warning.
-- **Should a source that's renamed and sorted at once be unreadable too?** It isn't, since the ticket groups renamed files with new ones. Its signed rows above the headings are left out with a warning, and count as removals, which may reopen their section.
-- **Should deleting a draft reopen a section whose signed rows were only there?** It doesn't, since a draft isn't a source. A backup is a draft, and it can't be told from a full copy that the client meant to keep. Those rows count as removals.
+None.
 
 ## What must always hold
 1. The explained parts add up exactly to the change in a section's total, in whole grams.
 2. An increase never hides a decrease. Both count toward reopening, and small edits add up from the sign-off.
-3. Sorting rows or renaming a file reopens nothing. While a source keeps its name, that goes for any order, headings included. The one limit is that a title that's sorted below the headings is a row, and may reopen its section.
-4. Losing a source file, as by deleting or emptying it, always reopens the sections that rely on it. That includes each section whose rows went with it, and never one that it gave nothing.
+3. Sorting rows or renaming a file reopens nothing. While a source keeps its name, that goes for any order, headings included. There are two limits, and either may reopen a section. A title that's sorted below the headings is a row. If a source is renamed and sorted at once, its signed rows above the headings are left out, and count as removals.
+4. Losing a source file, as by deleting or emptying it, always reopens the sections that rely on it. That includes each section whose rows went with it, and never one that it gave nothing. Deleting a draft or a backup isn't a loss, and a signed row that was only there is a removal.
 5. A section never shows as reviewed while one of its rows or files can't be read, and only a sign-off closes a reopened one.
 6. A file that's still being written is never taken for the client's evidence.
 7. A sign-off is never lost, overwritten or half saved, and the client's files are never changed.
@@ -18,7 +16,7 @@
 10. Nothing is guessed: a file that fits two layouts, or a number that doesn't fit its form, is never counted.
 11. No change of layout alters a sign-off, closes a reopened section or goes missing from the history.
 12. Adding, rewording or removing titles, within the limit, changes no figure or state, and an export with titles gives exactly the figures that it would without them. A title that passes for a row is treated as one, and so is left out.
-13. A row above the headings is never passed over in silence. A damaged one may pass for a title, and so for a removal.
+13. A row above the headings is never passed over in silence. There are two limits. A damaged one may pass for a title, and so for a removal. Rows there count toward the 20 lines, and past those, a new file that isn't a .csv or .tsv file gets no warning.
 14. A byte order mark at the start of a UTF-8 table changes no figure, state, warning or exit code.
 
 ## Other rules

@@ -278,6 +278,14 @@ test "a backup from before an edit changes nothing once it's deleted" (edits: Ed
   expect audit == without_backup
 }
 
+test "a signed row that was only in a deleted backup is a removal, and not a loss" {
+  (litres, state) = each((1, State.reviewed), (50, State.reopened))
+  rows = "1,S,100,L,diesel\n2,S,{litres},L,diesel"
+  var audit = signed_audit([activity_table("fuel", rows)])
+  expect audit.state([fuel("100"), activity_table("fuel.bak", rows)]) == :unclear
+  expect audit.state([fuel("100")]) == state
+}
+
 test "a renamed source isn't taken for a backup because the next file repeats one of its rows" {
   rows = "1,S,1,L,diesel\n1,T,1,L,diesel\n2,T,1,L,diesel"
   next = activity_table("fuel", "2,T,1,L,diesel\n3,T,1,L,diesel\n4,T,1,L,diesel")

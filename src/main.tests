@@ -1039,6 +1039,11 @@ const north = "North;2026-01;1000\n"
 const south = "South;2026-02;1500\n"
 const above_headings = "the row is above the headings, so it isn't counted"
 
+const power_is_untouched: List<Text> = [
+  "SECTION  STATE     MOVED kg  REOPENS AT  REVIEWED kg   NOW kg  WHY",
+  "Power    reviewed     0.000      25.000      500.000  500.000",
+]
+
 fn with_signed_power(titles: Str, scene: fn()) {
   scenarios.run(main, autostart: false, () => {
     write_factors(factors)
@@ -1249,6 +1254,34 @@ test "a factor that no signed row names is only left out when it's sorted above 
   })
 }
 
+test "rows above the headings count toward the 20 lines, and past those a .txt file gets no warning"
+    with scenarios {
+  (name, count) = (each("q.csv", "q.txt"), each(20, 21))
+  with_signed_power("", () => {
+    write_file("sources/{name}", "{notes(count - 1)}East;2026-03;5\n{months}")
+    if count == 20 {
+      check_status(1, power_is_untouched + ["warning: {name}:20: {above_headings}"])
+    } else if name == "q.csv" {
+      check_status(1, power_is_untouched + ["warning: q.csv {not_a_table}"])
+    } else {
+      check_status(0, power_is_untouched)
+    }
+  })
+}
+
+test "if a source is renamed and sorted at once, its rows above the headings are removals"
+    with scenarios {
+  with_signed_power("", () => {
+    remove_file("sources/p.csv")
+    write_file("sources/q.csv", north + months + south)
+    check_status(1, [
+      "SECTION  STATE     MOVED kg  REOPENS AT  REVIEWED kg   NOW kg  WHY",
+      "Power    reopened   200.000      25.000      500.000  300.000  p.csv was lost",
+      "warning: q.csv:1: {above_headings}",
+    ])
+  })
+}
+
 const van = "2,Fleet,10,L,diesel\n"
 const last_heater = "3,Heat,50,L,diesel\n"
 const heaters = "1,Heat,50,L,diesel\n2,Heat,50,L,diesel\n3,Heat,50,L,diesel\n"
@@ -1354,11 +1387,6 @@ const mark = "\u{feff}"
 
 const by_meter =
   "--titles --separator ';' --id Meter --section =Power --quantity kWh --factor =grid"
-
-const power_is_untouched: List<Text> = [
-  "SECTION  STATE     MOVED kg  REOPENS AT  REVIEWED kg   NOW kg  WHY",
-  "Power    reviewed     0.000      25.000      500.000  500.000",
-]
 
 // Saves a file as a spreadsheet's "CSV UTF-8" does.
 fn write_marked(name: Str, text: Str) { write_file("sources/{name}", mark + text) }
