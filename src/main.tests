@@ -1504,3 +1504,16 @@ test "a sort of the lines that takes the mark below the headings reopens nothing
     check_status(0, power_is_untouched)
   })
 }
+
+test "a source that's renamed and sorted isn't lost if most of its rows are below the headings"
+    with scenarios {
+  with_marked_power("East;10\nSouth;1500\nWest;990\n", () => {
+    remove_file("sources/p.csv")
+    write_file("sources/q.csv", "{each("", mark)}East;10\nMeter;kWh\nSouth;1500\nWest;990\n")
+    check_status(1, [
+      "SECTION  STATE     MOVED kg  REOPENS AT  REVIEWED kg   NOW kg  WHY",
+      "Power    reviewed     2.000      25.000      500.000  498.000",
+      "warning: q.csv:1: {above_headings}",
+    ])
+  })
+}
