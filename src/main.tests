@@ -1517,3 +1517,71 @@ test "a source that's renamed and sorted isn't lost if most of its rows are belo
     ])
   })
 }
+
+test "a section with a credit is signed as it was seen, and reopens at just its threshold"
+    with scenarios {
+  scenarios.run(main, autostart: false, () => {
+    seen = "--seen db0e47516a10d7ee40bfeda2"
+    write_fuel("2,Fleet,-200,L,diesel\n1,Fleet,1e3,L,diesel\n3,Fleet,0.0002,,diesel\n")
+    write_heat(4000, "0.2")
+    page = """
+      Fleet is unsigned
+
+      ROW    QUANTITY  FACTOR                kg  WHERE
+      1        1000 L  diesel at 2.5  2,500.000  fuel.csv:3, factors.csv:2
+      2        -200 L  diesel at 2.5   -500.000  fuel.csv:2, factors.csv:2
+      3        0.0002  diesel at 2.5      0.001  fuel.csv:4, factors.csv:2
+      Total                           2,000.001
+
+      To sign just these rows, add {seen}
+      """
+    expect run_command("explain Fleet") == CommandResult { stdout: "{page}\n" }
+
+    write_fuel("2,Fleet,-201,L,diesel\n1,Fleet,1001,L,diesel\n3,Fleet,0.0002,,diesel\n")
+    expect run_command("sign Fleet --by Ann {seen}") == CommandResult {
+      exit_code: 1,
+      stderr: "evidence: Fleet isn't signed: its rows aren't the ones that you saw\n",
+    }
+
+    write_fuel("3,Fleet,2e-4,,diesel\n1,Fleet,1000.0,L,diesel\n2,Fleet,-200,L,diesel\n")
+    expect run_command("sign Fleet --by Ann {seen} --threshold 10%")
+      == CommandResult { stdout: "Fleet is signed at 2,000.001 kg\n" }
+    expect run_command("sign Heat --by Ann --threshold 40kg")
+      == CommandResult { stdout: "Heat is signed at 800.000 kg\n" }
+
+    write_fuel("3,Fleet,2e-4,,diesel\n1,Fleet,1060,L,diesel\n2,Fleet,-260,L,diesel\n")
+    write_heat(5000, "0.16")
+    check_status(1, [
+      "SECTION  STATE     MOVED kg  REOPENS AT  REVIEWED kg     NOW kg  WHY",
+      "Heat     reopened   400.000      40.000      800.000    800.000  the changes reached 40kg",
+      "Fleet    reviewed   300.000     300.001    2,000.001  2,000.001",
+    ])
+
+    write_fuel("1,Fleet,1060,L,diesel\n2,Fleet,-260,L,diesel\n")
+    write_heat(4000, "0.2")
+    check_status(1, [
+      "SECTION  STATE     MOVED kg  REOPENS AT  REVIEWED kg     NOW kg  WHY",
+      "Fleet    reopened   300.001     300.001    2,000.001  2,000.000  the changes reached 10%",
+      "Heat     reopened     0.000      40.000      800.000    800.000  the changes reached 40kg",
+    ])
+  })
+}
+
+fn write_heat(kwh: Int, kg_per_kwh: Str) {
+  write_file("sources/heat.csv", "{activity_header}1,Heat,{kwh},kWh,gas\n")
+  write_factors("diesel,L,2.5\ngas,kWh,{kg_per_kwh}\n")
+}
+
+test "layouts gives the options in its own order, with --times as a plain number" with scenarios {
+  with_client(() => {
+    write_file("sources/rates.tsv", "Year\tFuel\tg CO2e\n2026\tvan\t1,250.5\n")
+    check_layout(
+      "rates",
+      "--times 1e-3 --value 'g CO2e' --factor Fuel --factor Year --unit =km --numbers 1,234.5 --separator tab",
+      "fits 1 file",
+    )
+    expect run_command("layouts") == CommandResult {
+      stdout: "rates --separator tab --numbers 1,234.5 --factor Fuel --factor Year --value 'g CO2e' --unit =km --times 0.001\n",
+    }
+  })
+}
