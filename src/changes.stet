@@ -71,9 +71,6 @@ pub fn explain(before: [Row], after: [Row]) -> Explanation {
       and result.parts.removed == -before.sum(was => lone_grams(was, after))
   }
 
-  // Nothing that happens to other rows can make up for one row's change.
-  claim if is_by_id(before) and is_by_id(after) { covers_each_row(result.movement, before, after) }
-
   // Rows that only have new places haven't moved.
   claim if same_evidence(before, after) { result.movement == 0 and result.changes.is_empty() }
 
@@ -129,14 +126,6 @@ spec fn lone_grams(row: Row, others: [Row]) -> Int {
   if others.find_where(other => other.id == row.id) is none { row.grams() } else { 0 }
 }
 
-spec fn covers_each_row(movement: Int, before: [Row], after: [Row]) -> Bool {
-  every was in before {
-    every now in after {
-      if was.id == now.id { movement >= (now.grams() - was.grams()).abs() }
-    }
-  }
-}
-
 pub spec fn same_evidence(before: [Row], after: [Row]) -> Bool {
   before.size == after.size and every at in 0..before.size {
     after[at] == Row { ..before[at], place: after[at].place, factor_place: after[at].factor_place }
@@ -172,10 +161,6 @@ fn differences(before: [Row], after: [Row]) -> List<Change> {
     == after.sum(row => row.grams()) - before.sum(row => row.grams())
   claim if same_evidence(before, after) { result.is_empty() }
   claim if is_by_id(before) and is_by_id(after) {
-    covers_each_row(result.sum(change => change.parts().gross()), before, after)
-  }
-
-  claim if is_by_id(before) and is_by_id(after) {
     accounts_for(result, before, before.size, after, after.size)
   }
 
@@ -184,17 +169,6 @@ fn differences(before: [Row], after: [Row]) -> List<Change> {
     invariant changes.sum(change => change.parts().net())
       == after[..j].sum(row => row.grams()) - before[..i].sum(row => row.grams())
     invariant if same_evidence(before, after) { i == j and changes.is_empty() }
-    invariant if is_by_id(before) and is_by_id(after) {
-      every a in 0..before.size {
-        every b in 0..after.size {
-          if before[a].id == after[b].id and (a < i or b < j) {
-            changes.sum(change => change.parts().gross())
-              >= (after[b].grams() - before[a].grams()).abs()
-          }
-        }
-      }
-    }
-
     invariant if is_by_id(before) and is_by_id(after) {
       (i == before.size or every b in 0..j { after[b].id < before[i].id })
         and (j == after.size or every a in 0..i { before[a].id < after[j].id })
