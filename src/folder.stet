@@ -3,11 +3,12 @@ import io
 import system
 import tasks
 import ./catalog { Catalog }
+import ./encoding
 import ./findings { Signed }
 import ./layouts { Layouts }
 import ./strays
 import ./tables { Key, Table }
-import ./titles { byte_order_mark, max_titles }
+import ./titles { max_titles }
 import ./warnings { Warning }
 
 pub type Obstacle =
@@ -186,8 +187,8 @@ fn look(
   for name in fit.layouts { fits.increment(name) }
   is_table = fit.is_table()
   start = head.first_items(header_bytes)
-  is_blank = (tables.is_blank(start) or tables.is_blank(start.trim_partial_char()))
-    and tables.is_blank(top.read(path))
+  is_blank = (encoding.is_blank(start) or encoding.is_blank(start.trim_partial_char()))
+    and encoding.is_blank(top.read(path))
   is_too_late = if known.allows_titles() {
     titles.count_whole_lines(head) > max_titles
   } else {
@@ -210,15 +211,12 @@ fn look(
 // Returns as much of a file as could have its headings. A title may be of any length, so the middle
 // of a very long line is left out, or a huge file that isn't text could fill the memory.
 fn read_head(file: io.File, allows_titles: Bool) -> List<u8> {
-  var piece = read_piece(file, 0), head = List<u8>(), at = 0, lines = 0
+  var piece = read_piece(file, 0), lines = 0
 
-  // The mark mustn't change where the pieces end.
-  if piece.starts_with(byte_order_mark) {
-    head.extend(byte_order_mark)
-    at = byte_order_mark.size
-    piece = read_piece(file, at)
-  }
-
+  // The pieces start after any byte order mark, so that it doesn't change where they end.
+  var at: Int = encoding.mark_size(piece)
+  var head = copy piece[..at]
+  if at > 0 { piece = read_piece(file, at) }
   head.extend(piece)
   while allows_titles and piece.size == header_bytes and lines <= max_titles {
     lines += titles.count_whole_lines(piece)
@@ -262,7 +260,7 @@ fn parsed(
     return :blocked(:failed(lost_headings), whole.keys().union(whole.stray_keys))
   }
 
-  is_blank = tables.is_blank(contents)
+  is_blank = encoding.is_blank(contents)
   if is_blank or not is_expected { return :no_header(is_blank) }
   remains = tables.remains(contents, known, sources.keys_at(path))
   :blocked(:no_headings(remains.has_later_headings), remains.legible)

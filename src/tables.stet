@@ -3,9 +3,10 @@
 import csv
 import system { no_limit }
 import ./columns { Columns }
+import ./encoding { rough_line, rough_text, without_marks }
 import ./layouts { Kind, Layout, Layouts, Separator, column_name }
 import ./notations { Notation }
-import ./titles { Parts, byte_order_mark }
+import ./titles { Parts }
 
 // The cells are kept as text, since a bad cell is a problem only for the sections that use it.
 pub data ActivityRow {
@@ -146,26 +147,6 @@ fn kind_with(names: [Text]) -> Kind? {
   none
 }
 
-// Says whether a file has nothing but white space and a byte order mark, in the encoding that the
-// mark gives.
-pub fn is_blank(contents: [u8]) -> Bool {
-  if contents.utf8() is some(text) { return text.is_blank() }
-  is_blank_in(contents, 2, at => contents.le16(at).map(unit => u32(unit)))
-    or is_blank_in(contents, 2, at => contents.be16(at).map(unit => u32(unit)))
-    or is_blank_in(contents, 4, at => contents.le32(at))
-    or is_blank_in(contents, 4, at => contents.be32(at))
-}
-
-fn is_blank_in(contents: [u8], width: Int, unit_at: fn(Int) -> u32?) -> Bool {
-  if unit_at(0) != 0xfeff { return false }
-  for at in width..contents.size by width {
-    unit = unit_at(at) else return false
-    if not (Char.of(unit) is some(char) and char.is_space()) { return false }
-  }
-
-  true
-}
-
 // Returns none if the file isn't a table.
 pub fn parse(path: Str, contents: [u8], known: Layouts = Layouts {}) -> Table? {
   // A file that fits two layouts is never read by either, and isn't passed over.
@@ -213,12 +194,6 @@ fn read_body(path: Str, layout: Layout, parts: Parts) -> Table {
   }
 
   found
-}
-
-// A spreadsheet puts a byte order mark before whichever line comes first, and a tool that sorts
-// lines takes it along. It's no part of that line's first cell.
-fn without_marks(text: Str) -> Text {
-  text.trim_prefix(byte_order_mark).replace("\n{byte_order_mark}", "\n")
 }
 
 // A row may span lines, but a title's quotation mark mustn't hide the rows below it. So each line
@@ -409,18 +384,6 @@ fn salvage(layout: Layout, header: Headings, contents: [u8]) -> Set<Key> {
 fn without_stump(contents: [u8], separator: Separator, count: Int) -> [u8] {
   (whole_lines, some(last)) = contents.cut_last('\n') else return contents
   if last.split(separator.mark).count() < count { whole_lines } else { contents }
-}
-
-// A line that isn't UTF-8 is taken for Latin-1. A sort may have moved the byte order mark to any
-// line.
-fn rough_line(marked: [u8]) -> Text {
-  bytes = marked.strip_prefix(byte_order_mark) else marked
-  if bytes.utf8() is some(text) { text } else { Text.from_latin1(bytes) }
-}
-
-fn rough_text(contents: [u8]) -> Text {
-  if contents.utf8() is some(text) { return text }
-  contents.split('\n').map(rough_line).join("\n")
 }
 
 // Splits anything into rows. Lines whose quotes make no sense are split at every separator.

@@ -63,20 +63,6 @@ test "other files aren't tables" {
   expect parse("x.csv", each("", "%PDF-1.7\n", "id,section,quantity\n", "a\"b,c\n")) is none
 }
 
-test "a file is blank if it has only white space, after any byte order mark" {
-  (mark, space, letter) = each(
-    (concat([""]), concat(["\u{a0}"]), concat(["x"])),
-    (concat(["\u{feff}"]), concat(["\n"]), concat([","])),
-    (concat([[0xff, 0xfe]]), concat([" \0"]), concat(["x\0"])),
-    (concat([[0xfe, 0xff]]), concat(["\0 "]), concat(["\0x"])),
-    (concat([[0xff, 0xfe, 0, 0]]), concat([" \0\0\0"]), concat(["x\0\0\0"])),
-    (concat([[0, 0, 0xfe, 0xff]]), concat(["\0\0\0 "]), concat(["\0\0\0x"])),
-  )
-  expect is_blank(mark) and is_blank(concat([mark, space, space]))
-  expect not is_blank(concat([mark, space, letter, space]))
-  expect not is_blank(concat([mark, space, [0]]))
-}
-
 test "a table that can't be read to its end is damaged, and gives no rows" {
   header = "id,section,quantity,factor\n1,Fleet,5,diesel\n"
   expect parse("x", header + each("2,Fleet,1,200,diesel\n", "2,Fle", "2,\"Fleet")) fails Damaged {
@@ -443,7 +429,7 @@ fn all_readings(contents: [u8], known: Layouts) -> (Fit, Bool, Remains, Table?, 
     none
   }
 
-  (fit(contents, known), is_blank(contents), remains(contents, known), found, damaged)
+  (fit(contents, known), encoding.is_blank(contents), remains(contents, known), found, damaged)
 }
 
 const two_column_layouts: List<Text> = [
@@ -479,4 +465,8 @@ test "nor does one that a sort has taken to any row, above the headings or below
     known = named(["--titles {options}"])
     expect all_readings("{start}\u{feff}{rest}", known) == all_readings(start + rest, known)
   }
+}
+
+test "only one byte order mark is skipped before the headings" {
+  expect parse("x", "\u{feff}\u{feff}id,section,quantity,factor\n") is none
 }

@@ -1,8 +1,8 @@
 // The lines that an export may have above its headings. They're free text, so they end at each line
 // break, whatever their quotation marks say.
+import ./encoding
 
 pub const max_titles = 20
-pub const byte_order_mark = "\u{feff}"
 
 // `onward` runs from the start of the line to the end of the text.
 pub data Line { lines_above: Int, onward: Str }
@@ -29,7 +29,7 @@ pub fn count_whole_lines(contents: [u8]) -> Int {
 }
 
 fn is_empty(line: [u8]) -> Bool {
-  unmarked = line.strip_prefix(byte_order_mark) else line
+  unmarked = encoding.without_mark(line)
   unmarked.is_empty() or unmarked == "\r".bytes
 }
 
