@@ -5,6 +5,7 @@ import tasks
 import ./catalog { Catalog }
 import ./encoding
 import ./findings { Signed }
+import ./fitting
 import ./layouts { Layouts }
 import ./strays
 import ./tables { Key, Table }
@@ -183,7 +184,7 @@ fn look(
 ) -> Look {
   top = io.Folder.open_to_read("sources")
   head = read_head(top.open(path), known.allows_titles())
-  fit = tables.fit(head, known)
+  fit = fitting.fit(head, known)
   for name in fit.layouts { fits.increment(name) }
   is_table = fit.is_table()
   start = head.first_items(header_bytes)

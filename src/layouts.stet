@@ -56,7 +56,7 @@ pub fn Layout.column_names(self) -> List<Text> {
 }
 
 // The standard tables, in which the unit is optional.
-pub fn standard(kind: Kind) -> Layout {
+pub fn standard_layout(kind: Kind) -> Layout {
   match kind {
     :activity => Layout {
       kind,
@@ -73,4 +73,19 @@ pub fn standard(kind: Kind) -> Layout {
       unit: :columns(["unit"]),
     }
   }
+}
+
+const required_columns: List<List<Text>> =
+  Kind.all.map(kind => Layout { ..standard_layout(kind), unit: :columns([]) }.column_names())
+
+// Says which standard table has these column names. If both do, it's an activity table.
+pub fn standard_kind(names: [Text]) -> Kind? {
+  Kind.all.first_where(kind => required_columns[Int(kind)].all(name => names.has(name)))
+}
+
+test standard_kind {
+  ["factor", "quantity", "section", "id"]                     => :activity
+  ["factor", "kg_co2e_per_unit"]                              => :factors
+  ["id", "section", "quantity", "factor", "kg_co2e_per_unit"] => :activity
+  ["id", "section", "unit", "factor"]                         => none
 }

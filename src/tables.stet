@@ -4,7 +4,8 @@ import csv
 import system { no_limit }
 import ./columns { Columns }
 import ./encoding { rough_line, rough_text, without_marks }
-import ./layouts { Kind, Layout, Layouts, Separator, column_name }
+import ./fitting { cut_at_headings, fit, has_columns, headings }
+import ./layouts { Kind, Layout, Layouts, Separator, column_name, standard_kind, standard_layout }
 import ./notations { Notation }
 import ./titles { Parts }
 
@@ -73,80 +74,6 @@ pub fn Table.keys(self) -> Set<Key> {
 // The file has a table's header, but its rows can't all be read. `legible` says which they are.
 pub data Damaged { reason: Text, legible: Set<Key> }
 
-pub const expected_columns = "id, section, quantity and factor, or factor and kg_co2e_per_unit"
-
-// Returns the names in the first row, or none at all if it isn't CSV.
-fn headings(text: Str, separator: Separator) -> List<Text> {
-  var reader = csv.reader(text, separator.mark)
-  _ = reader.next() catch _ { return [] }
-  reader.row.map(column_name)
-}
-
-// What a file's headings say that it is. `layouts` is in order of name.
-pub data Fit { standard: Kind? = none, layouts: List<Text> = [] }
-
-pub fn Fit.is_table(self) -> Bool { @standard is not none or not @layouts.is_empty() }
-
-// Only needs the file's first bytes.
-pub fn fit(start: [u8], known: Layouts) -> Fit {
-  spec first_rows = rough_text(start.trim_partial_char())
-  claim result.standard == kind_with(headings(first_rows, :comma))
-  claim every name: Text {
-    result.layouts.has(name)
-      == (result.standard is none
-        and known.by_name.get(name) is some(layout)
-        and lines_above_headings(layout, first_rows) is not none)
-  }
-
-  text = rough_text(start.trim_partial_char())
-  if kind_with(headings(text, :comma)) is some(kind) { return Fit { standard: kind } }
-  var names = List<Text>()
-  for name, layout in known.by_name {
-    if lines_above_headings(layout, text) is not none { names.push(name) }
-  }
-
-  Fit { layouts: names.sorted() }
-}
-
-// Returns none if the text doesn't fit the layout.
-fn lines_above_headings(layout: Layout, text: Str) -> Int? {
-  spec lines = titles.first_lines(text)
-  claim if not layout.allows_titles {
-    result == if has_columns(layout, headings(text, layout.separator)) { 0 } else { none }
-  } else if result is some(count) {
-    any at, line in lines {
-      line.lines_above == count
-        and has_columns(layout, headings(line.onward, layout.separator))
-        and every title in lines[..at] { not begins_with_headings(layout, title.onward) }
-    }
-  } else {
-    every line in lines {
-      not has_columns(layout, headings(line.onward, layout.separator))
-    }
-  }
-
-  if not layout.allows_titles {
-    return if begins_with_headings(layout, text) { 0 } else { none }
-  }
-
-  titles.first_lines(text)
-    .first_where(line => begins_with_headings(layout, line.onward))?.lines_above
-}
-
-fn begins_with_headings(layout: Layout, text: Str) -> Bool {
-  has_columns(layout, headings(text, layout.separator))
-}
-
-fn has_columns(layout: Layout, names: [Text]) -> Bool {
-  layout.column_names().all(name => names.has(name))
-}
-
-fn kind_with(names: [Text]) -> Kind? {
-  if ["id", "section", "quantity", "factor"].all(name => names.has(name)) { return :activity }
-  if names.has("factor") and names.has("kg_co2e_per_unit") { return :factors }
-  none
-}
-
 // Returns none if the file isn't a table.
 pub fn parse(path: Str, contents: [u8], known: Layouts = Layouts {}) -> Table? {
   // A file that fits two layouts is never read by either, and isn't passed over.
@@ -165,19 +92,12 @@ pub fn parse(path: Str, contents: [u8], known: Layouts = Layouts {}) -> Table? {
     fail Damaged { reason: "it fits the layouts {first} and {second}", legible }
   }
 
-  layout = found.standard.map(layouts.standard) else known.by_name[try found.layouts.first()]
+  layout = found.standard.map(standard_layout) else known.by_name[try found.layouts.first()]
   parts = cut_at_headings(layout, contents)
 
   // Without its titles it may be a standard table, and they mustn't change its figures.
   standard = if parts.titles.is_empty() { none } else { fit(parts.body, Layouts {}).standard }
-  read_body(path, standard.map(layouts.standard) else layout, parts)
-}
-
-// The file has to fit the layout.
-fn cut_at_headings(layout: Layout, contents: [u8]) -> Parts {
-  if not layout.allows_titles { return titles.cut(contents, 0) }
-  lines_above = lines_above_headings(layout, rough_text(contents.trim_partial_char()))
-  titles.cut(contents, lines_above else panic("the file fits"))
+  read_body(path, standard.map(standard_layout) else layout, parts)
 }
 
 fn read_body(path: Str, layout: Layout, parts: Parts) -> Table {
@@ -297,13 +217,13 @@ fn standard_guess(contents: [u8]) -> Guess {
 }
 
 fn guess_with_commas(contents: [u8]) -> Guess {
-  wanted = Kind.all.flat_map(kind => layouts.standard(kind).column_names())
+  wanted = Kind.all.flat_map(kind => standard_layout(kind).column_names())
   found = likeliest_headings(contents, :comma, [wanted])[0]
   if found.matches == 0 { return Guess {} }
-  exact_kind = kind_with(found.names)
+  exact_kind = standard_kind(found.names)
   is_like_activity = found.names.any(name => name is "section" | "quantity")
   kind = exact_kind else if is_like_activity { Kind.activity } else { Kind.factors }
-  legible = salvage(layouts.standard(kind), found, contents)
+  legible = salvage(standard_layout(kind), found, contents)
   Guess {
     remains: Remains { legible, has_later_headings: exact_kind is not none },
     matches: found.matches,

@@ -1,4 +1,5 @@
 import random
+import ./fitting { Fit }
 import ./helpers { layout }
 
 test "columns are found by name, however a spreadsheet saved them" {

@@ -1,5 +1,6 @@
 // What's in sources/ and isn't used.
-import ./tables
+
+const expected_columns = "id, section, quantity and factor, or factor and kg_co2e_per_unit"
 
 pub type Warning =
   | link(path: Text)
@@ -21,7 +22,7 @@ pub Warning is Shown {
     match self {
       :link(path) => "{path} isn't used: links aren't followed"
       :not_a_table(path, _) =>
-        "{path} isn't used: it isn't a plain file with the columns {tables.expected_columns}"
+        "{path} isn't used: it isn't a plain file with the columns {expected_columns}"
       :no_section(path, line, _) => "{path}:{line}: the row has no section, so it isn't counted"
       :above_headings(path, line) =>
         "{path}:{line}: the row is above the headings, so it isn't counted"
