@@ -7,6 +7,7 @@ import ./encoding
 import ./findings { Signed }
 import ./fitting
 import ./layouts { Layouts }
+import ./salvage
 import ./strays
 import ./tables { Key, Table }
 import ./titles { max_titles }
@@ -263,6 +264,6 @@ fn parsed(
 
   is_blank = encoding.is_blank(contents)
   if is_blank or not is_expected { return :no_header(is_blank) }
-  remains = tables.remains(contents, known, sources.keys_at(path))
+  remains = salvage.remains(contents, known, sources.keys_at(path))
   :blocked(:no_headings(remains.has_later_headings), remains.legible)
 }

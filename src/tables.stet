@@ -1,12 +1,13 @@
 // Reads the client's CSV tables. A table is known by its columns and never by its file's name, so
 // that a rename can't change what it means.
 import csv
-import system { no_limit }
 import ./columns { Columns }
-import ./encoding { rough_line, rough_text, without_marks }
-import ./fitting { cut_at_headings, fit, has_columns, headings }
-import ./layouts { Kind, Layout, Layouts, Separator, column_name, standard_kind, standard_layout }
+import ./encoding { rough_text, without_marks }
+import ./fitting { cut_at_headings, fit, headings }
+import ./layouts { Layout, Layouts, column_name, standard_layout }
 import ./notations { Notation }
+import ./rough_csv
+import ./salvage { legible_rows }
 import ./titles { Parts }
 
 // The cells are kept as text, since a bad cell is a problem only for the sections that use it.
@@ -123,7 +124,7 @@ fn Table.add_strays(edit self, layout: Layout, at: Columns, above: Str) {
   for start in titles.first_lines(above) {
     line = start.lines_above + 1
     if line <= last_row_end { continue }
-    cells = first_cells(start.onward, layout.separator)
+    cells = rough_csv.first_row(start.onward, layout.separator)
     if not is_row(layout, at, cells) { continue }
     @stray_lines.push(line)
     strays.add(layout, at, line, cells)
@@ -131,16 +132,6 @@ fn Table.add_strays(edit self, layout: Layout, at: Columns, above: Str) {
   }
 
   @stray_keys = strays.keys()
-}
-
-// If the quotes make no sense, the first line is split at every separator.
-fn first_cells(text: Str, separator: Separator) -> List<Text> {
-  var reader = csv.reader_with_blank_lines(text, separator.mark)
-  _ = reader.next() catch _ {
-    return rough_cells(text.cut('\n').0.trim_suffix("\r"), separator)
-  }
-
-  reader.row
 }
 
 // Tells a row from a title.
@@ -152,10 +143,6 @@ fn is_row(layout: Layout, at: Columns, cells: [Text]) -> Bool {
 
 fn damage(reason: Str, layout: Layout, body: [u8]) -> Damaged {
   Damaged { reason, legible: legible_rows(layout, body) }
-}
-
-fn legible_rows(layout: Layout, body: [u8]) -> Set<Key> {
-  salvage(layout, Headings { names: headings(rough_text(body), layout.separator) }, body)
 }
 
 fn read_rows(path: Str, layout: Layout, text: Str, lines_above: Int) -> Table {
@@ -176,157 +163,6 @@ fn read_rows(path: Str, layout: Layout, text: Str, lines_above: Int) -> Table {
   }
 
   parsed
-}
-
-// What shows in a file whose first row isn't the headings. They may be in a later row.
-pub data Remains { legible: Set<Key> = Set(), has_later_headings: Bool = false }
-
-// `had` is the rows that the source at its path had. Exports often share a heading or two, so
-// those rows tell which of the layouts was the file's own.
-pub fn remains(contents: [u8], known: Layouts = Layouts {}, had: Set<Key> = Set()) -> Remains {
-  standard = standard_guess(contents)
-  if standard.remains.has_later_headings { return standard.remains }
-  guesses = layout_guesses(contents, known)
-  if guesses.all(guess => guess.matches <= standard.matches and not guess.is_borne_out(had)) {
-    return standard.remains
-  }
-
-  var found = Remains {}
-  for guess in guesses + [standard] {
-    if not guess.is_borne_out(had) { continue }
-    found.legible.add_all(guess.remains.legible)
-    if guess.remains.has_later_headings { found.has_later_headings = true }
-  }
-
-  found
-}
-
-// What one way of reading a file makes out, and how many of its column names it found.
-data Guess { remains: Remains = Remains {}, matches: Int = 0 }
-
-fn Guess.is_borne_out(self, had: Set<Key>) -> Bool {
-  @remains.has_later_headings or @remains.legible.has_any(had)
-}
-
-fn standard_guess(contents: [u8]) -> Guess {
-  with_commas = guess_with_commas(contents)
-  if with_commas.matches > 0 { return with_commas }
-  var found = guess_with_commas(contents.replace(";", ","))
-  found.remains.has_later_headings = false
-  found
-}
-
-fn guess_with_commas(contents: [u8]) -> Guess {
-  wanted = Kind.all.flat_map(kind => standard_layout(kind).column_names())
-  found = likeliest_headings(contents, :comma, [wanted])[0]
-  if found.matches == 0 { return Guess {} }
-  exact_kind = standard_kind(found.names)
-  is_like_activity = found.names.any(name => name is "section" | "quantity")
-  kind = exact_kind else if is_like_activity { Kind.activity } else { Kind.factors }
-  legible = salvage(standard_layout(kind), found, contents)
-  Guess {
-    remains: Remains { legible, has_later_headings: exact_kind is not none },
-    matches: found.matches,
-  }
-}
-
-// The file may have been saved with another separator, so each layout takes the one that shows the
-// most of its headings.
-fn layout_guesses(contents: [u8], known: Layouts) -> List<Guess> {
-  all = known.by_name.values() + known.former
-  if all.is_empty() { return [] }
-  wanted = all.map(layout => layout.column_names())
-  found = Map.of(Separator.all, each => (each, likeliest_headings(contents, each, wanted)))
-  var guesses = List<Guess>()
-  for at, layout in all {
-    var separator = layout.separator
-    for other in Separator.all {
-      if found[other][at].matches > found[separator][at].matches { separator = other }
-    }
-
-    header = found[separator][at]
-    if header.matches == 0 { continue }
-    legible = salvage(Layout { ..layout, separator }, header, contents)
-    is_in_force = at < known.by_name.size
-    has_later_headings =
-      is_in_force and separator == layout.separator and has_columns(layout, header.names)
-    guesses.push(Guess {
-      remains: Remains { legible, has_later_headings },
-      matches: header.matches,
-    })
-  }
-
-  guesses
-}
-
-// `row` counts from 0, and is none if they aren't among the rows.
-data Headings { names: List<Text> = [], row: Int? = 0, matches: Int = 0 }
-
-// For each list of column names, returns the first row that has the most of them.
-fn likeliest_headings(
-  contents: [u8],
-  separator: Separator,
-  wanted: [List<Text>],
-) -> List<Headings> {
-  var likeliest = List.filled(wanted.size, Headings {}), row = 0
-  each_rough_row(contents, separator, cells => {
-    names = cells.map(column_name)
-    for at, edit best in likeliest {
-      matches = names.count(name => wanted[at].has(name))
-      if matches > best.matches { best = Headings { names, row, matches } }
-    }
-
-    row += 1
-  })
-
-  likeliest
-}
-
-// Makes out which rows a damaged table has, including the damaged ones, which may be all of them.
-fn salvage(layout: Layout, header: Headings, contents: [u8]) -> Set<Key> {
-  at = Columns(layout, header.names)
-  var keys = Set<Key>(), row = -1
-  each_rough_row(without_stump(contents, layout.separator, at.count), layout.separator, cells => {
-    row += 1
-    if header.row == row or (cells.size == at.count and at.is_total(cells)) { return }
-    match layout.kind {
-      :activity => for section in at.likely_values(at.section, cells) {
-        for id in at.likely_values(at.id, cells) { keys.add(:row(section, id)) }
-      }
-      :factors => for name in at.likely_values(at.factor, cells) { keys.add(:factor(name)) }
-    }
-  })
-
-  keys
-}
-
-// Leaves out a last line that's cut off, since it may have only part of its id.
-fn without_stump(contents: [u8], separator: Separator, count: Int) -> [u8] {
-  (whole_lines, some(last)) = contents.cut_last('\n') else return contents
-  if last.split(separator.mark).count() < count { whole_lines } else { contents }
-}
-
-// Splits anything into rows. Lines whose quotes make no sense are split at every separator.
-fn each_rough_row(contents: [u8], separator: Separator, handle: fn([Text])) {
-  var reader = csv.line_reader(separator.mark)
-  reader.max_row_bytes = no_limit
-  for line in contents.split('\n') {
-    match reader.add_line(rough_line(line).trim_suffix("\r")) {
-      :row => handle(reader.row)
-      :invalid(_) => split_at(separator, reader.raw_lines(), handle)
-      :need_input => {}
-    }
-  }
-
-  split_at(separator, reader.unfinished_lines(), handle)
-}
-
-fn split_at(separator: Separator, lines: [u8], handle: fn([Text])) {
-  for line in lines.utf8_lossy().lines() { handle(rough_cells(line, separator)) }
-}
-
-fn rough_cells(line: Str, separator: Separator) -> List<Text> {
-  line.split(separator.mark).map(value => Text(value.trim_chars("\"")))
 }
 
 fn Table.add(edit self, layout: Layout, at: Columns, line: Int, cells: [Text]) {
