@@ -7,8 +7,9 @@ import ./encoding
 import ./findings { Signed }
 import ./fitting
 import ./layouts { Layouts }
+import ./parsing
 import ./salvage
-import ./strays
+import ./sorts
 import ./tables { Key, Table }
 import ./titles { max_titles }
 import ./warnings { Warning }
@@ -245,15 +246,15 @@ fn parsed(
   known: Layouts,
   signed: Map<Text, Signed>,
 ) -> Look {
-  claim if result is :table(whole) { not strays.has_signed_stray(whole, sources, signed) }
+  claim if result is :table(whole) { not sorts.has_signed_stray(whole, sources, signed) }
 
-  source = tables.parse(path, contents, known) catch e {
+  source = parsing.parse(path, contents, known) catch e {
     return :blocked(:failed(e.reason), e.legible)
   }
 
   if take source is some(whole) {
-    if not strays.has_signed_stray(whole, sources, signed) {
-      traces = strays.last_traces(whole, sources)
+    if not sorts.has_signed_stray(whole, sources, signed) {
+      traces = sorts.last_traces(whole, sources)
       return :table(Table { ..whole, traces })
     }
 

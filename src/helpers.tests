@@ -3,6 +3,7 @@ import shlex
 import ./layout_options { LayoutOptions }
 import ./layouts { Layout }
 import ./numbers { Number }
+import ./parsing
 import ./tables { Table }
 
 pub const activity_header = "id,section,quantity,unit,factor\n"
@@ -14,7 +15,7 @@ pub fn activity_table(path: Str, rows: Str) -> Table { parsed(path, activity_hea
 pub fn factor_table(path: Str, rows: Str) -> Table { parsed(path, factor_header + rows) }
 
 fn parsed(path: Str, text: Str) -> Table {
-  found = tables.parse(path, text) catch e { panic("{path}: {e.reason}") }
+  found = parsing.parse(path, text) catch e { panic("{path}: {e.reason}") }
   found else panic("{path} isn't a table")
 }
 

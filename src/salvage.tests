@@ -1,6 +1,6 @@
 import random
 import ./helpers { layout }
-import ./tables { Damaged, card, damage_through, meters, named, parse }
+import ./parsing { Damaged, card, damage_through, meters, named, parse }
 
 fn legible(contents: [u8]) -> Set<Key> {
   _ = parse("x", contents) catch e { return e.legible }

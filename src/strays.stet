@@ -1,78 +1,30 @@
-// Decides what it means for a source that it has rows above its headings, as after a sort of the
-// whole file. The sort mustn't pass for a removal or a loss.
-import ./catalog { Catalog, Source }
-import ./findings { Signed }
-import ./tables { Key, Table }
+// Finds the strays, which are the rows above an export's headings. Any other line there is a title.
+import ./columns { Columns }
+import ./layouts { Layout }
+import ./rough_csv
+import ./tables { Table }
+import ./titles
 
-// Says whether the source at the table's path has one of its signed rows or factors above the
-// headings, and not below them too.
-pub fn has_signed_stray(found: Table, known: Catalog, signed: Map<Text, Signed>) -> Bool {
-  // That goes for each signed row that it had at the last check, and for no row that's unsigned.
-  claim every source in known.sources {
-    every key in found.stray_keys {
-      if source.path == found.path
-          and source.keys.has(key)
-          and is_signed(key, source.sections, signed) {
-        result or tables.holds(found.activities, found.factors, key)
-      }
-    }
+// A row may span lines, but a title's quotation mark mustn't hide the rows below it. So each line
+// is tried as the start of a row.
+pub fn add_to(edit table: Table, layout: Layout, at: Columns, above: Str) {
+  var strays = Table { path: table.path }, last_row_end = 0
+  for start in titles.first_lines(above) {
+    line = start.lines_above + 1
+    if line <= last_row_end { continue }
+    cells = rough_csv.first_row(start.onward, layout.separator)
+    if not is_row(layout, at, cells) { continue }
+    table.stray_lines.push(line)
+    strays.add(layout, at, line, cells)
+    last_row_end = line + cells.sum(cell => cell.count("\n"))
   }
 
-  claim if result {
-    any source in known.sources {
-      source.path == found.path and any key in found.stray_keys {
-        is_signed(key, source.sections, signed)
-          and not tables.holds(found.activities, found.factors, key)
-      }
-    }
-  }
-
-  if found.stray_keys.is_empty() { return false }
-  strays = found.stray_keys.difference(found.keys())
-  known.sources.any(source => {
-    source.path == found.path and strays.any(key => is_signed_in(source, key, known, signed))
-  })
+  table.stray_keys = strays.keys()
 }
 
-spec fn is_signed(key: Key, sections: Set<Text>, signed: Map<Text, Signed>) -> Bool {
-  any name in sections {
-    signed.get(name) is some(was) and is_in_sign_off(key, name, was)
-  }
-}
-
-spec fn is_in_sign_off(key: Key, section: Str, was: Signed) -> Bool {
-  match key {
-    :row(owner, id) => owner == section and any row in was.rows { row.id == id }
-    :factor(name) => any row in was.rows { row.factor == name }
-  }
-}
-
-// A row that no source has any more still belongs to the file that it was signed in.
-fn is_signed_in(source: Source, key: Key, known: Catalog, signed: Map<Text, Signed>) -> Bool {
-  source.sections.any(name => {
-    signed.get(name) is some(was)
-      and signed_path(key, name, was) is some(path)
-      and (source.keys.has(key)
-        or (path == source.path and not known.sources.any(other => other.keys.has(key))))
-  })
-}
-
-// Returns the file that gave the section this row or factor when it was signed.
-fn signed_path(key: Key, section: Str, was: Signed) -> Text? {
-  claim (result is not none) == is_in_sign_off(key, section, was)
-
-  match key {
-    :row(owner, id) => {
-      row = try was.rows.get(was.rows.partition_point(each => each.id < id))
-      if owner == section and row.id == id { row.place.path } else { none }
-    }
-    :factor(name) => was.rows.first_where(row => row.factor == name)?.factor_place.path
-  }
-}
-
-// If all that's left of the source at the table's path is above the headings, returns those rows.
-pub fn last_traces(found: Table, known: Catalog) -> Set<Key> {
-  if found.stray_keys.is_empty() { return Set() }
-  had = known.keys_at(found.path)
-  if found.keys().has_any(had) { Set() } else { found.stray_keys.intersection(had) }
+// Tells a row from a title.
+fn is_row(layout: Layout, at: Columns, cells: [Text]) -> Bool {
+  cells.size == at.count
+    and layout.notation.read(at.amount.read(cells)) is :number(_)
+    and not at.is_total(cells)
 }
