@@ -7,13 +7,13 @@ import ./changes
 import ./clues { Clues }
 import ./figures { Figures, Section }
 import ./findings { Finding, Reopening, Signature, Signed }
-import ./folder { Reading, Unread }
 import ./layouts { Layout, Layouts }
 import ./losses
+import ./readings { Reading, Unread }
+import ./renames
 import ./review { Threshold }
 import ./tables { Key }
 import ./warnings { Warning }
-import ./renames
 
 pub type Outcome =
   | signed(signature: Signature, grams: i128)
@@ -65,7 +65,7 @@ pub fn Audit.identify(self, take reading: Reading) -> Reading {
   // A file stays unread unless it has no headings, and some table has a row of each source that was
   // at its path.
   claim every file in given.unread {
-    if not file.has_no_headings()
+    if not file.has_lost_headings()
         or @has_lost_source_at(file.path, given.tables.map(catalog.present)) {
       result.unread.has(file)
     }
@@ -77,9 +77,9 @@ pub fn Audit.identify(self, take reading: Reading) -> Reading {
       or (warning is :not_a_table(path, _) and any file in result.unread { file.path == path })
   }
 
-  if not reading.unread.any(file => file.has_no_headings()) { return reading }
+  if not reading.unread.any(file => file.has_lost_headings()) { return reading }
   unmoved = @unmoved_sources(reading)
-  reading.unread.retain(file => not file.has_no_headings() or unmoved.has(file.path))
+  reading.unread.retain(file => not file.has_lost_headings() or unmoved.has(file.path))
   reading.warnings.retain(each => not (each is :not_a_table(path, _) and unmoved.has(path)))
   reading
 }
@@ -98,19 +98,19 @@ fn Audit.unmoved_sources(self, reading: Reading) -> Set<Text> {
   }
 
   claim every file in reading.unread {
-    if file.has_no_headings()
+    if file.has_lost_headings()
         and @has_lost_source_at(file.path, reading.tables.map(catalog.present)) {
       result.has(file.path)
     }
   }
 
-  unread = reading.unread.filter(file => not file.has_no_headings())
+  unread = reading.unread.filter(file => not file.has_lost_headings())
   var followed = @catalog
   losses.track(edit followed, @signed, reading.tables.map(catalog.present), unread)
   paths = followed.paths()
   sorted = @only_sorted(reading, followed, unread)
   Set.of(reading.unread.filter_map(file => {
-    if file.has_no_headings() and (paths.has(file.path) or sorted.has(file.path)) {
+    if file.has_lost_headings() and (paths.has(file.path) or sorted.has(file.path)) {
       file.path
     } else {
       none
@@ -125,7 +125,7 @@ fn Audit.only_sorted(self, reading: Reading, followed: Catalog, unread: [Unread]
   paths = followed.paths()
   var shown = Map<Text, Set<Key>>(), sorted = Set<Text>()
   for file in reading.unread {
-    if file.obstacle is :no_headings(true) and not paths.has(file.path) {
+    if file.obstacle is :lost_headings(true) and not paths.has(file.path) {
       shown[file.path] = file.legible
     }
   }

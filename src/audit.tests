@@ -72,7 +72,7 @@ test "a draft isn't a source, even for a section that it doesn't clash with" {
 }
 
 fn with_unread(sources: [Table], path: Str) -> Reading {
-  obstacle = each(folder.Obstacle.being_written, :failed("no"))
+  obstacle = each(readings.Obstacle.being_written, :failed("no"))
   Reading { ..reading_of(sources), unread: [Unread { path, obstacle }] }
 }
 

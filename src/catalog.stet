@@ -4,7 +4,7 @@
 part matching
 
 import ./figures { Row }
-import ./folder { Unread }
+import ./readings { Unread }
 import ./tables { Key, Table }
 
 // A file that signed sections rely on, as it was when it was last found.

@@ -2,7 +2,7 @@
 // there may be thousands of sections, sources and such files.
 import ./catalog { Source }
 import ./figures { Row }
-import ./folder { Unread }
+import ./readings { Unread }
 import ./tables { Key }
 
 // Files and sources are given by their positions.

@@ -3,7 +3,7 @@ import ./catalog { Source }
 import ./changes { Explanation }
 import ./clues { Clues, has_unread_row }
 import ./figures { Row, Section, is_by_id }
-import ./folder { Unread }
+import ./readings { Unread }
 import ./review { Facts, State, Threshold }
 
 // Who signed a section, and on what terms. Sign-offs are numbered from 1, across the whole audit.

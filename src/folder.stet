@@ -1,53 +1,30 @@
-// Reads the tables in sources/ while the client may be changing them.
+// Reads the files in sources/ while the client may be changing them. It knows nothing of the audit,
+// and leaves it to readings.stet to say what they mean for that.
 import io
 import system
 import tasks
-import ./catalog { Catalog }
 import ./encoding
-import ./findings { Signed }
 import ./fitting
 import ./layouts { Layouts }
 import ./parsing
-import ./salvage
-import ./sorts
 import ./tables { Key, Table }
 import ./titles { max_titles }
-import ./warnings { Warning }
 
-pub type Obstacle =
-  | being_written
-  | failed(Text)
-  | no_headings(are_in_later_row: Bool)  // It's where a source was, and isn't blank or a table.
+// What one look at a file found.
+pub type Content =
+  | table(Table)
+  | unreadable(reason: Text, legible: Set<Key>)  // It's damaged, or couldn't be opened.
+  | link
+  | no_longer_a_table(bytes: List<u8>)  // A table is expected at its path, and it isn't blank.
+  | not_yet_a_table(is_blank: Bool)     // Its headings could still be written.
+  | never_a_table(is_blank: Bool)       // It's past the lines that could have had them.
 
-// A file or folder that may hold evidence, and couldn't be read. The path "" is sources/ itself.
-// Any rows that are `legible` give no figures, but they show which source it could be.
-pub data Unread { path: Text, obstacle: Obstacle, legible: Set<Key> = Set() }
+// A file, or a folder that couldn't be listed. The path "" is sources/ itself.
+pub data Entry { path: Text, content: Content, is_being_written: Bool = false }
 
-pub fn Unread.covers(self, path: Str) -> Bool {
-  @path.is_empty() or path == @path or (path.starts_with(@path) and path.get(@path.size) == '/')
-}
-
-pub fn Unread.has_no_headings(self) -> Bool { @obstacle is :no_headings(_) }
-
-const lost_headings = "its first row isn't the headings"
-
-pub Unread is Shown {
-  fn text(self) -> Text {
-    name = if @path.is_empty() { "sources/" } else { @path }
-    match @obstacle {
-      :being_written => "{name} is being written"
-      :failed(reason) => "{name} can't be read: {reason}"
-      :no_headings(_) => "{name} can't be read: {lost_headings}"
-    }
-  }
-}
-
-// `warnings` names the files that look like evidence, but aren't used.
-pub data Reading {
-  tables: List<Table> = [],
-  unread: List<Unread> = [],
-  warnings: List<Warning> = [],
-  fits: Map<Text, Int> = Map(),  // how many files fit each layout, whether or not they can be read
+pub data Snapshot {
+  entries: List<Entry>,
+  fits: Map<Text, Int>,  // how many files fit each layout, whether or not they can be read
 }
 
 const attempts = 3
@@ -64,23 +41,17 @@ pub fn is_ignored(path: Str) -> Bool {
 
 // Reads each table that has stayed the same for `settle`, and that nobody has open for writing. It
 // waits a little for the others, but not forever, or one busy file could hide changes to the rest.
-// A file at a source's path is waited for even if it doesn't look like a table yet. If
-// it has no headings, it's both unread and unused, until `Audit.identify` decides which.
-pub fn read_settled(
-  settle: Duration,
-  sources: Catalog = Catalog {},
-  known: Layouts = Layouts {},
-  signed: Map<Text, Signed> = Map(),
-) -> Reading {
+// A file at an `expected` path is waited for even if it doesn't look like a table.
+pub fn read_settled(settle: Duration, layouts: Layouts, expected: Set<Text>) -> Snapshot {
   for _ in 1..attempts {
-    reading = read_once(settle, sources, known, signed)
-    if not reading.unread.any(file => file.obstacle is :being_written) { return reading }
+    snapshot = read_once(settle, layouts, expected)
+    if not snapshot.entries.any(entry => entry.is_being_written) { return snapshot }
   }
 
-  read_once(settle, sources, known, signed)
+  read_once(settle, layouts, expected)
 }
 
-data Listing { files: Map<Text, io.Stat> = Map(), failures: List<Unread> = [] }
+data Listing { files: Map<Text, io.Stat> = Map(), failures: List<Entry> = [] }
 
 fn list() -> Listing {
   var listing = Listing {}
@@ -100,115 +71,66 @@ fn list() -> Listing {
   listing
 }
 
-fn failure(path: Str, e: io.Error) -> Unread { Unread { path, obstacle: :failed("{e.reason}") } }
+fn failure(path: Str, e: io.Error) -> Entry {
+  Entry { path, content: :unreadable("{e.reason}", Set()) }
+}
 
-// What one look at a file found.
-type Look =
-  | table(Table)
-  | blocked(Obstacle, legible: Set<Key>)
-  | link
-  | no_header(is_blank: Bool)  // It could still become a table.
-  | other_file(is_blank: Bool)
-
-fn read_once(
-  settle: Duration,
-  sources: Catalog,
-  known: Layouts,
-  signed: Map<Text, Signed>,
-) -> Reading {
-  expected = sources.paths()
+fn read_once(settle: Duration, layouts: Layouts, expected: Set<Text>) -> Snapshot {
   before = list()
   if tasks.sleep(settle) is not :woke { fail io.error("sources", :canceled) }
-  var looks = Map<Text, Look>(), fits = Map<Text, Int>()
+  var files = List<Entry>(), fits = Map<Text, Int>()
   for path, stat in before.files {
-    looks[path] = match stat.kind {
-      :file => look(path, expected.has(path), sources, known, signed, edit fits) catch e {
-        Look.blocked(failure(path, e).obstacle, Set())
-      }
-      :link => :link
-      else => :no_header(is_blank: false)
-    }
+    files.push(match stat.kind {
+      :file => look(path, expected.has(path), layouts, edit fits) catch e { failure(path, e) }
+      :link => Entry { path, content: :link }
+      else => Entry { path, content: :not_yet_a_table(is_blank: false) }
+    })
   }
 
   // What was read counts only if the file is the same on both sides of the wait and the read.
   after = list()
-  var reading = Reading { unread: before.failures, fits }
-  for unread in after.failures { reading.unread.push_unique(unread) }
+  for edit file in files {
+    has_changed = after.files.get(file.path) != before.files.get(file.path)
+    if has_changed and file.content is not :never_a_table(_) { file.is_being_written = true }
+  }
+
+  var entries = copy before.failures
+  for entry in after.failures { entries.push_unique(entry) }
   for path, _ in after.files {
-    if not before.files.has(path) {
-      reading.unread.push(Unread { path, obstacle: :being_written })
-    }
+    if before.files.has(path) { continue }
+    entries.push(Entry { path, content: :not_yet_a_table(is_blank: false), is_being_written: true })
   }
 
-  for path, found in take looks {
-    has_changed = after.files.get(path) != before.files.get(path)
-    reading.add(path, if has_changed { unsettled(found) } else { found })
-  }
-
-  reading
+  entries.append(files)
+  Snapshot { entries, fits }
 }
 
-fn unsettled(take found: Look) -> Look {
-  match take found {
-    :table(so_far) => :blocked(:being_written, so_far.keys())
-    :blocked(_, legible) => :blocked(:being_written, legible)
-    :link | :no_header(_) => :blocked(:being_written, Set())
-    :other_file(is_blank) => :other_file(is_blank)
-  }
-}
-
-fn Reading.add(edit self, path: Str, take found: Look) {
-  match take found {
-    :table(source) => @tables.push(source)
-    :blocked(obstacle, legible) => {
-      if obstacle is :no_headings(_) { @warn_if_named_as_table(path, false) }
-      @unread.push(Unread { path, obstacle, legible })
-    }
-    :link => @warnings.push(:link(path))
-    :no_header(is_blank) | :other_file(is_blank) => @warn_if_named_as_table(path, is_blank)
-  }
-}
-
-fn Reading.warn_if_named_as_table(edit self, path: Str, is_blank: Bool) {
-  name = path.lower_ascii()
-  if name.ends_with(".csv") or name.ends_with(".tsv") {
-    @warnings.push(:not_a_table(path, is_blank))
-  }
-}
-
-fn look(
-  path: Str,
-  is_expected: Bool,
-  sources: Catalog,
-  known: Layouts,
-  signed: Map<Text, Signed>,
-  edit fits: Map<Text, Int>,
-) -> Look {
+fn look(path: Str, is_expected: Bool, layouts: Layouts, edit fits: Map<Text, Int>) -> Entry {
   top = io.Folder.open_to_read("sources")
-  head = read_head(top.open(path), known.allows_titles())
-  fit = fitting.fit(head, known)
+  head = read_head(top.open(path), layouts.allows_titles())
+  fit = fitting.fit(head, layouts)
   for name in fit.layouts { fits.increment(name) }
   is_table = fit.is_table()
   start = head.first_items(header_bytes)
   is_blank = (encoding.is_blank(start) or encoding.is_blank(start.trim_partial_char()))
     and encoding.is_blank(top.read(path))
-  is_too_late = if known.allows_titles() {
+  is_too_late = if layouts.allows_titles() {
     titles.count_whole_lines(head) > max_titles
   } else {
     head.has('\n')
   }
 
-  if not is_table and not is_expected and is_too_late { return :other_file(is_blank) }
-
-  found = if is_table or is_expected {
-    parsed(path, top.read(path), is_expected, sources, known, signed)
+  content: Content = if is_table or is_expected {
+    parsed(path, top.read(path), is_expected, layouts)
+  } else if is_too_late {
+    return Entry { path, content: :never_a_table(is_blank) }
   } else {
-    Look.no_header(is_blank)
+    :not_yet_a_table(is_blank)
   }
 
   // A writer that has paused leaves the size and the time alone, but Linux knows that it's there.
   // It only tells the file's owner or root, so for anyone else the wait has to do.
-  if top.is_open_for_writing(path) == true { unsettled(found) } else { found }
+  Entry { path, content, is_being_written: top.is_open_for_writing(path) == true }
 }
 
 // Returns as much of a file as could have its headings. A title may be of any length, so the middle
@@ -238,33 +160,9 @@ fn read_piece(file: io.File, at: Int) -> List<u8> {
   piece
 }
 
-fn parsed(
-  path: Str,
-  contents: [u8],
-  is_expected: Bool,
-  sources: Catalog,
-  known: Layouts,
-  signed: Map<Text, Signed>,
-) -> Look {
-  claim if result is :table(whole) { not sorts.has_signed_stray(whole, sources, signed) }
-
-  source = parsing.parse(path, contents, known) catch e {
-    return :blocked(:failed(e.reason), e.legible)
-  }
-
-  if take source is some(whole) {
-    if not sorts.has_signed_stray(whole, sources, signed) {
-      traces = sorts.last_traces(whole, sources)
-      return :table(Table { ..whole, traces })
-    }
-
-    // A sort mustn't pass for a removal. The file still fits its layout, so if a copy stood in for
-    // it, as one may with no headings, the next check would count both.
-    return :blocked(:failed(lost_headings), whole.keys().union(whole.stray_keys))
-  }
-
-  is_blank = encoding.is_blank(contents)
-  if is_blank or not is_expected { return :no_header(is_blank) }
-  remains = salvage.remains(contents, known, sources.keys_at(path))
-  :blocked(:no_headings(remains.has_later_headings), remains.legible)
+fn parsed(path: Str, take bytes: List<u8>, is_expected: Bool, layouts: Layouts) -> Content {
+  found = parsing.parse(path, bytes, layouts) catch e { return :unreadable(e.reason, e.legible) }
+  if take found is some(table) { return :table(table) }
+  is_blank = encoding.is_blank(bytes)
+  if is_expected and not is_blank { :no_longer_a_table(bytes) } else { :not_yet_a_table(is_blank) }
 }

@@ -1,10 +1,17 @@
 import file_details
 import system { FakeDisk }
+import ./catalog { Catalog, Source }
 import ./helpers { layout }
+import ./readings { Reading }
 
 const fuel = "id,section,quantity,factor\n1,Fleet,5,diesel\n"
 
 with Fs, Disk, FileInfo, FileControl = FakeDisk.new()
+
+// Reads the folder for an audit in which nothing is signed.
+fn read_all(layouts: Layouts = Layouts {}, catalog: Catalog = Catalog {}) -> Reading {
+  readings.interpret(read_settled(1s, layouts, catalog.paths()), layouts, catalog, Map())
+}
 
 fn put(path: Str, text: Str) { Fs.files["sources/{path}"] = copy text.bytes }
 fn paths(reading: Reading) -> List<Text> { reading.tables.map(source => source.path) }
@@ -16,18 +23,18 @@ test "tables are found at any depth and under any name, apart from hidden files 
   }
 
   put("invoice.pdf", "%PDF\n")
-  reading = read_settled(1s)
+  reading = read_all()
   expect paths(reading) == ["#1 fuel", "2026/b", "a.csv"]
   expect reading.unread.is_empty() and reading.warnings.is_empty()
 }
 
-test "a missing folder has no tables" { expect read_settled(1s) == Reading {} }
+test "a missing folder has no tables" { expect read_all() == Reading {} }
 
 test "a CSV file that isn't a table, or is a link, gets a warning" {
   put("typo.CSV", "id,section,quantiy,factor\n")
   put("real", fuel)
   file_details.make_symlink("real", "sources/link.csv")
-  reading = read_settled(1s)
+  reading = read_all()
   expect paths(reading) == ["real"]
   expect reading.warnings == [:link("link.csv"), :not_a_table("typo.CSV", is_blank: false)]
 }
@@ -37,7 +44,7 @@ test "a file that can't be read doesn't stop the others" {
   put("cut", fuel + "2,Fle")
   file_details.chmod("sources/private", 0)
   file_details.chmod("sources/shut", 0)
-  reading = read_settled(1s)
+  reading = read_all()
   expect paths(reading) == ["a"]
   expect reading.unread.map(file => file.path) == ["shut", "cut", "private"]
   expect reading.unread[0].covers("shut/b") and not reading.unread[0].covers("shutter")
@@ -46,24 +53,24 @@ test "a file that can't be read doesn't stop the others" {
 test "a file that's open for writing isn't read until it's closed" {
   put("a", fuel)
   file = io.open_to_write("sources/a")
-  expect unread(read_settled(1s)) == ["a is being written"]
+  expect unread(read_all()) == ["a is being written"]
   file.close()
-  expect paths(read_settled(1s)) == ["a"]
+  expect paths(read_all()) == ["a"]
 }
 
 test "a log that's kept open holds nothing up, unless it's where a table is expected" {
   put("log", "started\n")
   _file = io.open_to_write("sources/log")
-  expect read_settled(1s) == Reading {}
-  source = catalog.Source { path: "log", keys: Set(), sections: Set() }
-  expect unread(read_settled(1s, Catalog { sources: [source] })) == ["log is being written"]
+  expect read_all() == Reading {}
+  source = Source { path: "log", keys: Set(), sections: Set() }
+  expect unread(read_all(catalog: Catalog { sources: [source] })) == ["log is being written"]
 }
 
 test "an upload that stalls at any byte isn't read, and isn't taken for damage or a loss" {
   size = each(0..fuel.size + 1)
   put("a.csv", fuel[..size])
   _file = io.open_to_write("sources/a.csv")
-  reading = read_settled(1s)
+  reading = read_all()
   expect unread(reading) == ["a.csv is being written"]
   expect reading.tables.is_empty() and reading.warnings.is_empty()
   if size == fuel.size { expect reading.unread[0].legible.size == 1 }
@@ -75,7 +82,7 @@ test "an upload that stalls at any byte isn't read, and isn't taken for damage o
 test "a file isn't read while it changes, even if it's closed between writes and keeps its size" {
   put("a.csv", each(fuel, fuel + "2,Fle", "id,sec"))
   reading = tasks.cancel_when(
-    () => read_settled(1s),
+    () => read_all(),
     () => {
       while tasks.sleep(300ms) is :woke { io.open_to_write("sources/a.csv").write_at(0, "i") }
     },
@@ -87,7 +94,7 @@ test "a file isn't read while it changes, even if it's closed between writes and
 test "a folder that can't be read is reported, even if it arrives during the wait" {
   put("a", fuel)
   (reading, _) = tasks.all(
-    () => read_settled(1s),
+    () => read_all(),
     () => {
       _ = tasks.sleep(500ms)
       put("shut/b", fuel)
@@ -100,7 +107,7 @@ test "a folder that can't be read is reported, even if it arrives during the wai
 test "a file that keeps changing isn't read, and the others are" {
   for path in ["busy", "calm"] { put(path, fuel) }
   reading = tasks.cancel_when(
-    () => read_settled(1s),
+    () => read_all(),
     () => {
       for id in 2..100 {
         put("busy", fuel + "2,Fleet,1,diesel\n".repeat(id))
@@ -114,7 +121,7 @@ test "a file that keeps changing isn't read, and the others are" {
 test "a file isn't missed while an editor has moved it aside to save it" {
   put("a~", fuel)
   (reading, _) = tasks.all(
-    () => read_settled(1s),
+    () => read_all(),
     () => {
       _ = tasks.sleep(500ms)
       put("a", fuel)
@@ -132,7 +139,7 @@ test "the files that fit a layout are counted, even those that can't be read" {
   put("both", "Gas,Fuel,GWP\n")
   put("standard", "Gas,GWP,factor,kg_co2e_per_unit\n")
   _file = io.open_to_write("sources/open")
-  reading = read_settled(1s, known: known)
+  reading = read_all(known)
   expect reading.fits["gases"] == 4 and reading.fits["fuels"] == 1
   expect paths(reading) == ["standard", "whole"]
 }
@@ -154,7 +161,7 @@ test "headings are found below titles and empty lines of any size" {
     "x\n".repeat(19) + "x".repeat(header_bytes - 38 - each(0..=gases.size)) + "\n",
   )
   put("a", above + gases)
-  reading = read_settled(1s, known: titled_gases())
+  reading = read_all(titled_gases())
   expect reading.fits["gases"] == 1
   expect reading.tables[0].factors.map(row => row.line) == [above.count("\n") + 3]
 }
@@ -162,7 +169,7 @@ test "headings are found below titles and empty lines of any size" {
 test "a long title counts once, and little of it is kept" {
   count = each(20, 21)
   put("a", "x".repeat(header_bytes * 9) + "\n" + "x\n".repeat(count - 1) + gases)
-  expect read_settled(1s, known: titled_gases()).tables.size == if count == 20 { 1 } else { 0 }
+  expect read_all(titled_gases()).tables.size == if count == 20 { 1 } else { 0 }
   expect read_head(io.open("sources/a"), true).size < header_bytes * 2
 }
 
@@ -172,7 +179,7 @@ test "an upload that stalls at any byte of its titles is being written, and isn'
   known.change("gases", layout("--titles --factor Gas --value GWP"))
   put("a.csv", text[..each(0..=text.size)])
   _file = io.open_to_write("sources/a.csv")
-  reading = read_settled(1s, known: known)
+  reading = read_all(known)
   expect unread(reading) == ["a.csv is being written"]
   expect reading.tables.is_empty() and reading.warnings.is_empty()
 }
@@ -180,7 +187,7 @@ test "an upload that stalls at any byte of its titles is being written, and isn'
 test "a log that's kept open holds nothing up once it's too long to be titles" {
   put("log", "started\n".repeat(21))
   _file = io.open_to_write("sources/log")
-  expect read_settled(1s, known: titled_gases()) == Reading {}
+  expect read_all(titled_gases()) == Reading {}
 }
 
 test "a byte order mark changes nothing, wherever very long headings end" {
@@ -188,7 +195,7 @@ test "a byte order mark changes nothing, wherever very long headings end" {
   text = "{"x".repeat(width)},id,section,quantity,factor\n,1,Fleet,5,diesel\n"
   known = each(Layouts {}, titled_gases())
   put("a", text)
-  unmarked = read_settled(1s, known: known)
+  unmarked = read_all(known)
   put("a", "\u{feff}{text}")
-  expect read_settled(1s, known: known) == unmarked
+  expect read_all(known) == unmarked
 }

@@ -3,7 +3,7 @@
 import ./catalog { Catalog, Present, Source }
 import ./figures
 import ./findings { Signed, has_unread_file, misses_a_file }
-import ./folder { Unread }
+import ./readings { Unread }
 import ./renames
 import ./tables { Key }
 

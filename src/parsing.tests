@@ -1,10 +1,11 @@
 import ./fitting { Fit }
 import ./helpers { layout }
 import ./salvage { Remains, remains }
+import ./tables { ActivityRow, FactorRow }
 
 test "columns are found by name, however a spreadsheet saved them" {
   text = "\u{feff}Note, Quantity ,ID,Section,Factor\r\n\"a,\nb\", 5 ,7,Fleet,diesel\r\n,,,,\r\n"
-  row = tables.ActivityRow {
+  row = ActivityRow {
     line: 2,
     section: "Fleet",
     id: "7",
@@ -17,7 +18,7 @@ test "columns are found by name, however a spreadsheet saved them" {
 }
 
 test "a factor table is known by its columns" {
-  row = tables.FactorRow { line: 2, name: "diesel", kg_per_unit: "2.68", unit: "L" }
+  row = FactorRow { line: 2, name: "diesel", kg_per_unit: "2.68", unit: "L" }
   expect parse("f", "factor,unit,kg_co2e_per_unit\ndiesel,L,2.68")
     == Table { path: "f", factors: [row] }
 }
@@ -124,7 +125,7 @@ test "cells are joined in the options' order, and are empty only if all are" {
 
   rates = named(["--separator tab --factor Fuel --factor Year --value kg --unit =L"])
   expect parse("x", "kg\tYear\tFuel\n2\t26\tdiesel\n", rates)?.factors
-    == [tables.FactorRow { line: 2, name: "diesel/26", kg_per_unit: "2", unit: "L" }]
+    == [FactorRow { line: 2, name: "diesel/26", kg_per_unit: "2", unit: "L" }]
 }
 
 test "a total line has only its word or nothing in each cell, and takes no fixed words" {
@@ -224,9 +225,9 @@ data Title { scraps: List<Scrap>, bytes: List<u8> }
 type Titles = List<Title> where it.size <= 20
 
 // What's read, apart from the line numbers.
-fn outcome(contents: [u8]) -> (List<tables.ActivityRow>?, Set<Key>?) {
+fn outcome(contents: [u8]) -> (List<ActivityRow>?, Set<Key>?) {
   found = parse("x", contents, named([titled_card])) catch e { return (none, e.legible) }
-  (found.map(whole => whole.activities.map(row => tables.ActivityRow { ..row, line: 0 })), none)
+  (found.map(whole => whole.activities.map(row => ActivityRow { ..row, line: 0 })), none)
 }
 
 test "whatever its titles say, an export gives what it would without them" (lines: Titles) {

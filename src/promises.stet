@@ -3,7 +3,7 @@ import ./audit { Audit, Report }
 import ./catalog { Present }
 import ./changes { movement_between, same_evidence }
 import ./figures { Figures, Row, is_by_id }
-import ./folder { Reading }
+import ./readings { Reading }
 import ./review { State }
 import ./tables { ActivityRow, FactorRow, Key, Table }
 

@@ -3,7 +3,7 @@
 import ./catalog { Present, Source }
 import ./figures { Row }
 import ./findings { Signed, has_unread_file, misses_a_file }
-import ./folder { Unread }
+import ./readings { Unread }
 import ./tables { Key }
 
 // Puts each renamed source's heirs in its place. `renamed` has those sources as they were before.

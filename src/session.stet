@@ -2,8 +2,9 @@
 import ./audit { Audit, Report }
 import ./display
 import ./figures
-import ./folder { Reading }
+import ./folder
 import ./layouts { Layout }
+import ./readings { Reading }
 import ./review { Threshold }
 import ./store { Store }
 
@@ -16,8 +17,12 @@ pub fn begin(settle: Duration) -> Session {
   claim before folder.read_settled(_, _, _) { store.open returned _ }
 
   // What's reported is the check of these files, and the audit is saved after it.
-  claim before Audit.identify(_, given) {
+  claim before readings.interpret(given, _, _, _) {
     last folder.read_settled returned files and identical(files, given)
+  }
+
+  claim before Audit.identify(_, given) {
+    last readings.interpret returned files and identical(files, given)
   }
 
   claim before Audit.check(_, checked, _) {
@@ -34,9 +39,9 @@ pub fn begin(settle: Duration) -> Session {
 }
 
 fn read_and_check(take opened: Store, take current: Audit, settle: Duration) -> Session {
-  reading = current.identify(
-    folder.read_settled(settle, current.catalog, current.layouts(), current.signed)
-  )
+  layouts = current.layouts()
+  snapshot = folder.read_settled(settle, layouts, current.catalog.paths())
+  reading = current.identify(readings.interpret(snapshot, layouts, current.catalog, current.signed))
   report = current.check(reading, Clock.now())
   var session = Session { store: opened, audit: current, reading, report }
   session.save()

@@ -1,6 +1,6 @@
 import system { FakeDisk }
-import ./folder { Reading }
 import ./helpers { activity_table, factor_table, layout }
+import ./readings { Reading }
 
 with Fs, Disk, FileInfo, FileControl = FakeDisk.new()
 
