@@ -65,8 +65,7 @@ pub fn Audit.identify(self, take reading: Reading) -> Reading {
   // A file stays unread unless it has no headings, and some table has a row of each source that was
   // at its path.
   claim every file in given.unread {
-    if not file.has_lost_headings()
-        or @has_lost_source_at(file.path, given.tables.map(catalog.present)) {
+    if not file.has_lost_headings() or @has_lost_source_at(file.path, given.files()) {
       result.unread.has(file)
     }
   }
@@ -98,15 +97,14 @@ fn Audit.unmoved_sources(self, reading: Reading) -> Set<Text> {
   }
 
   claim every file in reading.unread {
-    if file.has_lost_headings()
-        and @has_lost_source_at(file.path, reading.tables.map(catalog.present)) {
+    if file.has_lost_headings() and @has_lost_source_at(file.path, reading.files()) {
       result.has(file.path)
     }
   }
 
   unread = reading.unread.filter(file => not file.has_lost_headings())
   var followed = @catalog
-  losses.track(edit followed, @signed, reading.tables.map(catalog.present), unread)
+  losses.track(edit followed, @signed, reading.files(), unread)
   paths = followed.paths()
   sorted = @only_sorted(reading, followed, unread)
   Set.of(reading.unread.filter_map(file => {
@@ -146,7 +144,7 @@ fn Audit.only_sorted(self, reading: Reading, followed: Catalog, unread: [Unread]
 // Compares the files with the sign-offs, and records each section that has to be reopened.
 pub fn Audit.check(edit self, reading: Reading, now: Moment) -> Report {
   spec current = figures.work_out(reading.tables)
-  spec present = reading.tables.map(catalog.present)
+  spec present = reading.files()
 
   // A check never changes what was signed, and never closes a reopened section.
   claim every name, was in old @signed { @signed.get(name) is some(kept) and keeps(was, kept) }
@@ -221,7 +219,7 @@ pub fn Audit.check(edit self, reading: Reading, now: Moment) -> Report {
   }
 
   worked_out = figures.work_out(reading.tables)
-  var files = reading.tables.map(catalog.present)
+  var files = reading.files()
   losses.track(edit @catalog, @signed, files, reading.unread)
   @catalog.drop_drafts(edit files)
   spec followed = @catalog.sources
@@ -465,7 +463,7 @@ pub fn Audit.sign(
 
   @signed[name] = Signed(signature, finding.rows)
   @catalog.release(name)
-  @catalog.rely(name, finding.rows, reading.tables.map(catalog.present))
+  @catalog.rely(name, finding.rows, reading.files())
   @history.push(Event {
     at: now,
     subject: name,

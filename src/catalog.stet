@@ -19,14 +19,13 @@ pub spec fn Source.is_at(self, file: Present) -> Bool {
   not @is_missing and @path == file.path and identical(@keys, file.keys)
 }
 
-pub fn present(source: Table) -> Present {
-  claim result.path == source.path
+pub fn present(table: Table, traces: Set<Key>) -> Present {
+  claim result.path == table.path
   claim every key: Key {
-    result.keys.has(key)
-      == (tables.holds(source.activities, source.factors, key) or source.traces.has(key))
+    result.keys.has(key) == (tables.holds(table.activities, table.factors, key) or traces.has(key))
   }
 
-  Present { path: source.path, keys: source.keys().union(source.traces) }
+  Present { path: table.path, keys: table.keys().union(traces) }
 }
 
 pub data Catalog { sources: List<Source> = [] }

@@ -57,7 +57,7 @@ test "a section relies on its activity and factor files, until it's released" {
   ]
   var known = Catalog {}
   for name, section in figures.work_out(sources).sections {
-    known.rely(name, section.rows, sources.map(present))
+    known.rely(name, section.rows, sources.map(table => present(table, Set())))
   }
 
   known.release("S")

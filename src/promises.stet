@@ -17,8 +17,7 @@ pub fn rearranging_reopens_nothing(
   now: Moment,
 ) -> ProofOnly<Bool> {
   proved require first.unread.is_empty() and second.unread.is_empty()
-  proved require has_tables_of(first.tables, second.tables)
-    and has_tables_of(second.tables, first.tables)
+  proved require has_tables_of(first, second) and has_tables_of(second, first)
   claim result
 
   before = audit.check(first, now)
@@ -34,7 +33,7 @@ pub fn rearranging_reopens_nothing(
   is_now = figures.work_out(second.tables)
   files = files_of(first)
   new_files = files_of(second)
-  proof keys_carry_over(first.tables, second.tables, files, new_files)
+  proof keys_carry_over(first, second, files, new_files)
   prove if is_distinct { catalog.has_every_file(section, sources, new_files) }
   rows = was.section(section).rows
   new_rows = is_now.section(section).rows
@@ -42,8 +41,8 @@ pub fn rearranging_reopens_nothing(
   prove if was.section(section).doubts.is_empty() and is_now.section(section).doubts.is_empty() {
     movement_between(reviewed, rows) == movement_between(reviewed, new_rows)
   } by {
-    rows_carry_over(first.tables, second.tables, was, is_now, section)
-    rows_carry_over(second.tables, first.tables, is_now, was, section)
+    rows_carry_over(first, second, was, is_now, section)
+    rows_carry_over(second, first, is_now, was, section)
     line_up(rows, new_rows)
     moves_as_far(reviewed, rows, new_rows)
   }
@@ -66,7 +65,9 @@ pub fn losing_a_file_reopens(
   proved require first.unread.is_empty() and second.unread.is_empty()
   proved require lost < first.tables.size and first.tables.all_distinct(source => source.path)
   proved require every source in second.tables {
-    every key: Key { not (holds(source, key) and holds(first.tables[lost], key)) }
+    every key: Key {
+      not (holds(second, source, key) and holds(first, first.tables[lost], key))
+    }
   }
 
   claim result
@@ -97,28 +98,32 @@ pub fn losing_a_file_reopens(
 }
 
 fn files_of(reading: Reading) -> List<Present> {
-  claim are_files_of(result, reading.tables)
+  claim are_files_of(result, reading)
 
-  reading.tables.map(catalog.present)
+  reading.files()
 }
 
-spec fn are_files_of(files: [Present], sources: [Table]) -> Bool {
-  files.size == sources.size and every at, source in sources {
-    every key: Key { files[at].keys.has(key) == holds(source, key) }
+spec fn are_files_of(files: [Present], reading: Reading) -> Bool {
+  files.size == reading.tables.size and every at, source in reading.tables {
+    every key: Key { files[at].keys.has(key) == holds(reading, source, key) }
   }
 }
 
-proof fn keys_carry_over(from: [Table], to: [Table], files: [Present], new_files: [Present]) {
+proof fn keys_carry_over(from: Reading, to: Reading, files: [Present], new_files: [Present]) {
   require has_tables_of(to, from), are_files_of(files, from), are_files_of(new_files, to)
   claim every file in files {
     any other in new_files { other.keys == file.keys }
   }
 
-  prove every at in 0..from.size {
+  prove every at in 0..from.tables.size {
     any other in new_files { other.keys == files[at].keys }
   } by {
-    if to.find_where(other => has_rows_of(from[at], other) and has_rows_of(other, from[at]))
+    if to.tables.find_where(table => is_same_table(to, table, from, from.tables[at]))
         is some(index) {
+      prove every key: Key {
+        holds(to, to.tables[index], key) == holds(from, from.tables[at], key)
+      }
+
       prove new_files[index].keys == files[at].keys
     }
   }
@@ -128,30 +133,40 @@ spec fn shows(report: Report, section: Str, state: State) -> Bool {
   any finding in report.findings { finding.section == section and finding.state == state }
 }
 
-spec fn holds(source: Table, key: Key) -> Bool {
-  tables.holds(source.activities, source.factors, key) or source.traces.has(key)
+spec fn holds(reading: Reading, source: Table, key: Key) -> Bool {
+  tables.holds(source.activities, source.factors, key) or reading.traces_in(source).has(key)
 }
 
-// Each of the others is among these, under any name, with its rows in any order and its numbers in
-// any notation.
-spec fn has_tables_of(sources: [Table], others: [Table]) -> Bool {
-  every other in others {
-    any source in sources { has_rows_of(source, other) and has_rows_of(other, source) }
+// The reading has each of the other's tables, under any name, with its rows in any order and its
+// numbers in any notation.
+spec fn has_tables_of(reading: Reading, other: Reading) -> Bool {
+  every wanted in other.tables {
+    any table in reading.tables { is_same_table(reading, table, other, wanted) }
   }
 }
 
+spec fn is_same_table(
+  reading: Reading,
+  table: Table,
+  other_reading: Reading,
+  other: Table,
+) -> Bool {
+  reading.traces_in(table) == other_reading.traces_in(other)
+    and has_rows_of(table, other)
+    and has_rows_of(other, table)
+}
+
 spec fn has_rows_of(source: Table, other: Table) -> Bool {
-  source.traces == other.traces
-    and (every row in other.activities {
-      any each in source.activities {
-        each == ActivityRow {
-          ..row,
-          line: each.line,
-          quantity: each.quantity,
-          notation: each.notation,
-        } and each.notation.read(each.quantity) == row.notation.read(row.quantity)
-      }
-    })
+  (every row in other.activities {
+    any each in source.activities {
+      each == ActivityRow {
+        ..row,
+        line: each.line,
+        quantity: each.quantity,
+        notation: each.notation,
+      } and each.notation.read(each.quantity) == row.notation.read(row.quantity)
+    }
+  })
     and every row in other.factors {
       any each in source.factors {
         each == FactorRow {
@@ -179,13 +194,13 @@ spec fn are_among(rows: [Row], others: [Row]) -> Bool {
 }
 
 proof fn rows_carry_over(
-  from: [Table],
-  to: [Table],
+  from: Reading,
+  to: Reading,
   before: Figures,
   after: Figures,
   section: Str,
 ) {
-  require has_tables_of(to, from), before.matches(from), after.matches(to)
+  require has_tables_of(to, from), before.matches(from.tables), after.matches(to.tables)
   require after.section(section).doubts.is_empty()
   claim are_among(before.section(section).rows, after.section(section).rows)
 
@@ -193,12 +208,12 @@ proof fn rows_carry_over(
   prove every row in before.section(section).rows {
     any other in after.section(section).rows { is_same_row(row, other) }
   } by {
-    prove row.is_traced(section, from)
-    prove any source in to {
+    prove row.is_traced(section, from.tables)
+    prove any source in to.tables {
       any activity in source.activities { activity.section == section and row.has_cells(activity) }
     }
 
-    prove any source in to {
+    prove any source in to.tables {
       any factor in source.factors {
         factor.name == row.factor
           and factor.notation.read(factor.kg_per_unit) == :number(row.kg_per_unit)

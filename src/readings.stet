@@ -1,6 +1,6 @@
 // Says what the files in sources/ mean for the audit: which give figures, which may hold evidence
 // that can't be read, and which only get a warning.
-import ./catalog { Catalog }
+import ./catalog { Catalog, Present, present }
 import ./findings { Signed }
 import ./folder { Content, Snapshot }
 import ./layouts { Layouts }
@@ -46,6 +46,20 @@ pub data Reading {
   unread: List<Unread> = [],
   warnings: List<Warning> = [],
   fits: Map<Text, Int> = Map(),  // how many files fit each layout, whether or not they can be read
+
+  // By path, the strays that show which source a table is, if none of its other rows does.
+  traces: Map<Text, Set<Key>> = Map(),
+}
+
+const no_traces = Set<Key>()
+
+pub fn Reading.traces_in(self, table: Table) -> read Set<Key> {
+  @traces.get(table.path) else no_traces
+}
+
+// The files among which the sources are looked for.
+pub fn Reading.files(self) -> List<Present> {
+  @tables.map(table => present(table, @traces_in(table)))
 }
 
 // A file that has lost its headings is both unread and unused, until `Audit.identify` decides
@@ -64,6 +78,7 @@ pub fn interpret(
     reading.add(entry.path, if entry.is_being_written { unsettled(role) } else { role })
   }
 
+  reading.traces = sorts.last_traces(reading.tables, catalog)
   reading
 }
 
@@ -81,8 +96,7 @@ fn role_of(
     :table(table) => if sorts.has_signed_stray(table, catalog, signed) {
       :unread(:signed_row_above_headings, table.keys().union(table.stray_keys))
     } else {
-      traces = sorts.last_traces(table, catalog)
-      :table(Table { ..table, traces })
+      :table(table)
     }
     :unreadable(reason, legible) => :unread(:failed(reason), legible)
     :link => :link

@@ -70,9 +70,14 @@ fn signed_path(key: Key, section: Str, was: Signed) -> Text? {
   }
 }
 
-// If all that's left of the source at the table's path is above the headings, returns those rows.
-pub fn last_traces(found: Table, known: Catalog) -> Set<Key> {
-  if found.stray_keys.is_empty() { return Set() }
-  had = known.keys_at(found.path)
-  if found.keys().has_any(had) { Set() } else { found.stray_keys.intersection(had) }
+// Finds each source that only has rows left above its headings, and returns those by its path.
+pub fn last_traces(tables: [Table], catalog: Catalog) -> Map<Text, Set<Key>> {
+  var traces = Map<Text, Set<Key>>()
+  for table in tables {
+    if table.stray_keys.is_empty() { continue }
+    had = catalog.keys_at(table.path)
+    if not table.keys().has_any(had) { traces[table.path] = table.stray_keys.intersection(had) }
+  }
+
+  traces
 }

@@ -31,7 +31,6 @@ pub data Table {
   // A stray is a row above the headings. It gives no figure.
   stray_lines: List<Int> = [],
   stray_keys: Set<Key> = Set(),
-  traces: Set<Key> = Set(),  // the strays that show which source it is, if no other row does
 }
 
 // What a row is known by, whichever file it's in.
