@@ -2,7 +2,7 @@
 // layout.
 import error
 import json { Json }
-import ./catalog { Catalog, Present, Source }
+import ./catalog { Catalog, Present, Source, has_every_file, has_lost_file, is_behind }
 import ./changes
 import ./clues { Clues }
 import ./figures { Figures, Section }
@@ -157,9 +157,9 @@ pub fn Audit.check(edit self, reading: Reading, now: Moment) -> Report {
   // It has every warning, and isn't clear while a row has a factor and no section, or is above the
   // headings.
   claim reading.warnings.is_prefix_of(result.warnings)
-  claim every source in reading.tables {
-    figures.are_flagged(source.path, source.activities, result.warnings)
-      and figures.are_strays_flagged(source.path, source.stray_lines, result.warnings)
+  claim every table in reading.tables {
+    figures.are_flagged(table.path, table.activities, result.warnings)
+      and figures.are_strays_flagged(table.path, table.stray_lines, result.warnings)
   }
 
   // A section is reopened by a loss or by its movement.
@@ -247,28 +247,28 @@ spec fn is_fair(
   finding: Finding,
   was: Signed,
   section: Section,
-  known: [Source],
+  sources: [Source],
   files: [Present],
   unread: [Unread],
 ) -> Bool {
   name = finding.section
   movement = changes.movement_between(was.rows, section.rows)
   is_too_far = was.is_too_far(movement)
-  has_lost_file = catalog.has_lost_file(name, known, files)
+  has_loss = has_lost_file(name, sources, files)
   has_doubts = not finding.doubts.is_empty()
 
   finding.rows == section.rows
     and finding.movement() == movement
     and finding.state != :unsigned
-    and (if not section.doubts.is_empty() or findings.has_unread_file(name, known, unread) {
+    and (if not section.doubts.is_empty() or findings.has_unread_file(name, sources, unread) {
       has_doubts
     })
     and (if section.doubts.is_empty() and unread.is_empty() { not has_doubts })
-    and (if is_too_far or has_lost_file or has_doubts { finding.state != :reviewed })
-    and (if (is_too_far or has_lost_file) and not has_doubts { finding.state == :reopened })
-    and (if has_lost_file and unread.is_empty() { finding.state == :reopened })
+    and (if is_too_far or has_loss or has_doubts { finding.state != :reviewed })
+    and (if (is_too_far or has_loss) and not has_doubts { finding.state == :reopened })
+    and (if has_loss and unread.is_empty() { finding.state == :reopened })
     and (if was.reopening is not none { finding.state == :reopened })
-    and (if was.reopening is none and catalog.has_every_file(name, known, files) {
+    and (if was.reopening is none and has_every_file(name, sources, files) {
       finding.state
         == if has_doubts { :unclear } else if is_too_far { :reopened } else { :reviewed }
     })
@@ -397,22 +397,22 @@ spec fn keeps(was: Signed, now: Signed) -> Bool {
     and (was.reopening is none or now.reopening == was.reopening)
 }
 
-spec fn has_noted(known: Catalog, found: [Finding], files: [Present]) -> Bool {
+spec fn has_noted(catalog: Catalog, found: [Finding], files: [Present]) -> Bool {
   every finding in found {
     every file in files {
-      if finding.state != :unsigned and catalog.is_behind(file.path, finding.rows) {
-        known.relies_on(finding.section, file.path)
+      if finding.state != :unsigned and is_behind(file.path, finding.rows) {
+        catalog.relies_on(finding.section, file.path)
       }
     }
   }
 }
 
 // A file that arrives after the sign-off is a source too.
-fn note_sources(edit known: Catalog, found: [Finding], files: [Present]) {
-  claim known.only_adds_to(old known, files) and has_noted(known, found, files)
+fn note_sources(edit catalog: Catalog, found: [Finding], files: [Present]) {
+  claim catalog.only_adds_to(old catalog, files) and has_noted(catalog, found, files)
 
   for finding in found {
-    if finding.state is not :unsigned { known.rely(finding.section, finding.rows, files) }
+    if finding.state is not :unsigned { catalog.rely(finding.section, finding.rows, files) }
   }
 }
 
@@ -439,10 +439,8 @@ pub fn Audit.sign(
   claim if threshold is some(given) { @signed.get(finding.section)?.signature.threshold == given }
 
   // The section relies on every file behind its rows, and the others keep their sources.
-  claim every source in reading.tables {
-    if catalog.is_behind(source.path, finding.rows) {
-      @catalog.relies_on(finding.section, source.path)
-    }
+  claim every table in reading.tables {
+    if is_behind(table.path, finding.rows) { @catalog.relies_on(finding.section, table.path) }
   }
 
   claim every was in old @catalog.sources {
@@ -473,12 +471,12 @@ pub fn Audit.sign(
 
 // The history is the only record of the layouts, so no change to them can be missing from it.
 pub fn Audit.layouts(self) -> Layouts {
-  var known = Layouts {}
+  var layouts = Layouts {}
   for event in @history {
-    if event.outcome is :layout_changed(_, layout) { known.change(event.subject, layout) }
+    if event.outcome is :layout_changed(_, layout) { layouts.change(event.subject, layout) }
   }
 
-  known
+  layouts
 }
 
 // Records a layout in place of any of that name, or with none, removes it.

@@ -3,15 +3,15 @@ import ./helpers { activity_table, factor_table }
 import ./review { State }
 import ./tables { Table }
 
-fn reading_of(sources: [Table]) -> Reading {
-  Reading { tables: sources + [factor_table("factors", "diesel,L,2")] }
+fn reading_of(tables: [Table]) -> Reading {
+  Reading { tables: tables + [factor_table("factors", "diesel,L,2")] }
 }
 
 fn Audit.states(edit self, reading: Reading) -> Map<Text, State> {
   Map.of(@check(reading, Moment.epoch()).findings, found => (found.section, found.state))
 }
 
-fn Audit.state(edit self, sources: [Table]) -> State { @states(reading_of(sources))["S"] }
+fn Audit.state(edit self, tables: [Table]) -> State { @states(reading_of(tables))["S"] }
 
 fn Audit.sign_all(edit self, reading: Reading, threshold: Str) {
   for finding in @check(reading, Moment.epoch()).findings {
@@ -23,9 +23,9 @@ fn Audit.sign_all(edit self, reading: Reading, threshold: Str) {
 
 fn fuel(litres: Str) -> Table { activity_table("fuel", "1,S,{litres},L,diesel") }
 
-fn signed_audit(sources: [Table]) -> Audit {
+fn signed_audit(tables: [Table]) -> Audit {
   var audit = Audit {}
-  audit.sign_all(reading_of(sources), "10%")
+  audit.sign_all(reading_of(tables), "10%")
   audit
 }
 
@@ -71,9 +71,9 @@ test "a draft isn't a source, even for a section that it doesn't clash with" {
   expect audit.check(reading_of([activity_table("fuel", rows), other]), Moment.epoch()).is_clear()
 }
 
-fn with_unread(sources: [Table], path: Str) -> Reading {
+fn with_unread(tables: [Table], path: Str) -> Reading {
   obstacle = each(readings.Obstacle.being_written, :failed("no"))
-  Reading { ..reading_of(sources), unread: [Unread { path, obstacle }] }
+  Reading { ..reading_of(tables), unread: [Unread { path, obstacle }] }
 }
 
 test "a copy doesn't stand in for a source that can't be read" {
@@ -150,7 +150,7 @@ data Entry { file: Third, section: Third, factor: Third, quantity: i8 }
 fn scattered(entries: [Entry], seed: u8, without: Int? = none) -> Reading {
   var rng = random.new(seed), names: List<Text> = ["a", "b", "c", "d", "e", "f", "g"]
   rng.shuffle(edit names)
-  var sources = List<Table>()
+  var tables = List<Table>()
   for file in 0..3 {
     var lines = List<Text>()
     for id, entry in entries {
@@ -160,14 +160,14 @@ fn scattered(entries: [Entry], seed: u8, without: Int? = none) -> Reading {
     }
 
     rng.shuffle(edit lines)
-    if without != file { sources.push(activity_table(names[file], lines.join(""))) }
+    if without != file { tables.push(activity_table(names[file], lines.join(""))) }
     if without != file + 3 {
-      sources.push(factor_table(names[file + 3], "f{file},L,0.{file}335"))
+      tables.push(factor_table(names[file + 3], "f{file},L,0.{file}335"))
     }
   }
 
-  rng.shuffle(edit sources)
-  Reading { tables: sources }
+  rng.shuffle(edit tables)
+  Reading { tables: tables }
 }
 
 test "sorting and renaming reopen nothing, and a loss reopens just what used the file" (

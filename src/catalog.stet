@@ -295,11 +295,11 @@ pub fn Catalog.drop_drafts(self, edit files: List<Present>) {
   var paths = Set<Text>(), keys = Set<Key>()
   for at, source in @sources {
     invariant every path: Text {
-      paths.has(path) == any known in @sources[..at] { not known.is_missing and known.path == path }
+      paths.has(path) == any each in @sources[..at] { not each.is_missing and each.path == path }
     }
 
     invariant every key: Key {
-      keys.has(key) == any known in @sources[..at] { not known.is_missing and known.keys.has(key) }
+      keys.has(key) == any each in @sources[..at] { not each.is_missing and each.keys.has(key) }
     }
 
     if source.is_missing { continue }

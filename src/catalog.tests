@@ -10,13 +10,13 @@ fn files_in(listing: Str) -> List<Present> {
 
 // Starts with the first listing as the sources, and says where each is after the later ones.
 fn followed(listings: [Str]) -> Text {
-  var known = Catalog {
+  var catalog = Catalog {
     sources: files_in(listings[0])
       .map(file => { Source { path: file.path, keys: file.keys, sections: Set() } }),
   }
 
-  for listing in listings[1..] { _ = known.follow(files_in(listing), []) }
-  known.sources.map(source => if source.is_missing { "-" } else { source.path }).join(" ")
+  for listing in listings[1..] { _ = catalog.follow(files_in(listing), []) }
+  catalog.sources.map(source => if source.is_missing { "-" } else { source.path }).join(" ")
 }
 
 test "a file is followed through renames, sorts and edits" {
@@ -50,19 +50,19 @@ test "a file that's merged into another is missing, and the other isn't" {
 test "a missing file is found when it comes back" { expect followed(["a:12", "", "z:12"]) == "z" }
 
 test "a section relies on its activity and factor files, until it's released" {
-  sources = [
+  tables = [
     activity_table("fuel", "1,S,1,L,diesel\n1,T,1,L,diesel"),
     factor_table("factors", "diesel,L,2"),
     factor_table("unused", "coal,t,2"),
   ]
-  var known = Catalog {}
-  for name, section in figures.work_out(sources).sections {
-    known.rely(name, section.rows, sources.map(table => present(table, Set())))
+  var catalog = Catalog {}
+  for name, section in figures.work_out(tables).sections {
+    catalog.rely(name, section.rows, tables.map(table => present(table, Set())))
   }
 
-  known.release("S")
-  expect known.sources.map(source => "{source.path} {source.sections.keys().join("")}")
+  catalog.release("S")
+  expect catalog.sources.map(source => "{source.path} {source.sections.keys().join("")}")
     == ["fuel T", "factors T"]
-  known.release("T")
-  expect known.sources.is_empty()
+  catalog.release("T")
+  expect catalog.sources.is_empty()
 }

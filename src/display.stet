@@ -101,9 +101,9 @@ pub fn history(events: [Event]) -> Text {
   unicode.format_table(rows, [])
 }
 
-pub fn layout_list(known: Layouts) -> Text {
-  known.by_name.keys()
+pub fn layout_list(layouts: Layouts) -> Text {
+  layouts.by_name.keys()
     .sorted()
-    .map(name => line("{layout_options.quoted(name)} {layout_options.text(known.by_name[name])}"))
+    .map(name => line("{layout_options.quoted(name)} {layout_options.text(layouts.by_name[name])}"))
     .join("")
 }

@@ -82,25 +82,25 @@ pub spec fn Row.has_cells(self, activity: ActivityRow) -> Bool {
 
 // The row and its factor are at the places that it gives, and no table has another value for that
 // factor.
-pub spec fn Row.is_traced(self, section: Str, sources: [Table]) -> Bool {
-  (any source in sources {
-    any activity in source.activities {
+pub spec fn Row.is_traced(self, section: Str, tables: [Table]) -> Bool {
+  (any table in tables {
+    any activity in table.activities {
       activity.section == section
         and not section.is_empty()
         and @has_cells(activity)
-        and @place.path == source.path
+        and @place.path == table.path
         and @place.line == activity.line
     }
   })
-    and (any source in sources {
-      any factor in source.factors {
+    and (any table in tables {
+      any factor in table.factors {
         factor.name == @factor
-          and @factor_place.path == source.path
+          and @factor_place.path == table.path
           and @factor_place.line == factor.line
       }
     })
-    and every source in sources {
-      every factor in source.factors {
+    and every table in tables {
+      every factor in table.factors {
         if factor.name == @factor {
           factor.notation.read(factor.kg_per_unit) == :number(@kg_per_unit)
         }
@@ -116,12 +116,12 @@ pub spec fn Figures.accounts_for(self, activity: ActivityRow) -> Bool {
 }
 
 // No figure is made up, and no row is silently dropped.
-pub spec fn Figures.matches(self, sources: [Table]) -> Bool {
+pub spec fn Figures.matches(self, tables: [Table]) -> Bool {
   (every name, section in @sections {
-    every row in section.rows { row.is_traced(name, sources) }
+    every row in section.rows { row.is_traced(name, tables) }
   })
-    and every source in sources {
-      every activity in source.activities { @accounts_for(activity) }
+    and every table in tables {
+      every activity in table.activities { @accounts_for(activity) }
     }
 }
 
@@ -145,15 +145,15 @@ pub spec fn are_strays_flagged(path: Str, lines: [Int], found: [Warning]) -> Boo
   }
 }
 
-pub fn work_out(sources: [Table]) -> Figures {
+pub fn work_out(tables: [Table]) -> Figures {
   claim every _, section in result.sections { is_by_id(section.rows) }
-  claim result.matches(sources)
-  claim every source in sources { are_flagged(source.path, source.activities, result.warnings) }
-  claim every source in sources {
-    are_strays_flagged(source.path, source.stray_lines, result.warnings)
+  claim result.matches(tables)
+  claim every table in tables { are_flagged(table.path, table.activities, result.warnings) }
+  claim every table in tables {
+    are_strays_flagged(table.path, table.stray_lines, result.warnings)
   }
 
-  var figures = collect(sources)
+  var figures = collect(tables)
   for _, edit section in figures.sections { sort_by_id(edit section.rows) }
   figures
 }
@@ -165,54 +165,54 @@ fn sort_by_id(edit rows: List<Row>) {
   rows.sort_with((a, b) => a.id < b.id)
 }
 
-fn collect(sources: [Table]) -> Figures {
+fn collect(tables: [Table]) -> Figures {
   claim every _, section in result.sections { section.rows.all_distinct(row => row.id) }
-  claim result.matches(sources)
-  claim every source in sources { are_flagged(source.path, source.activities, result.warnings) }
-  claim every source in sources {
-    are_strays_flagged(source.path, source.stray_lines, result.warnings)
+  claim result.matches(tables)
+  claim every table in tables { are_flagged(table.path, table.activities, result.warnings) }
+  claim every table in tables {
+    are_strays_flagged(table.path, table.stray_lines, result.warnings)
   }
 
-  factors = index_factors(sources)
-  id_counts = count_ids(sources)
+  factors = index_factors(tables)
+  id_counts = count_ids(tables)
   var figures = Figures {}
-  for done, source in sources {
+  for done, table in tables {
     invariant every name, section in figures.sections {
-      every row in section.rows { row.is_traced(name, sources) }
+      every row in section.rows { row.is_traced(name, tables) }
     }
 
-    for line in source.stray_lines { figures.warnings.push(:above_headings(source.path, line)) }
-    for at, activity in source.activities {
+    for line in table.stray_lines { figures.warnings.push(:above_headings(table.path, line)) }
+    for at, activity in table.activities {
       invariant every name, section in figures.sections {
-        every row in section.rows { row.is_traced(name, sources) }
+        every row in section.rows { row.is_traced(name, tables) }
       }
 
-      invariant every earlier in sources[..done] {
+      invariant every earlier in tables[..done] {
         every each in earlier.activities { figures.accounts_for(each) }
       }
 
-      invariant every each in source.activities[..at] { figures.accounts_for(each) }
-      invariant every earlier in sources[..done] {
+      invariant every each in table.activities[..at] { figures.accounts_for(each) }
+      invariant every earlier in tables[..done] {
         are_flagged(earlier.path, earlier.activities, figures.warnings)
       }
 
-      invariant are_flagged(source.path, source.activities[..at], figures.warnings)
+      invariant are_flagged(table.path, table.activities[..at], figures.warnings)
       invariant every name, section in figures.sections {
         every row in section.rows {
-          id_count(sources[..done], name, row.id) + repeats(source.activities[..at], name, row.id)
+          id_count(tables[..done], name, row.id) + repeats(table.activities[..at], name, row.id)
             >= 1
         }
       }
 
-      place = Place { path: source.path, line: activity.line }
+      place = Place { path: table.path, line: activity.line }
       if activity.section.is_empty() {
         figures.warnings.push(:no_section(place.path, place.line, not activity.factor.is_empty()))
         continue
       }
 
-      prove id_count(sources, activity.section, activity.id)
-        > id_count(sources[..done], activity.section, activity.id)
-          + repeats(source.activities[..at], activity.section, activity.id)
+      prove id_count(tables, activity.section, activity.id)
+        > id_count(tables[..done], activity.section, activity.id)
+          + repeats(table.activities[..at], activity.section, activity.id)
       edit section = figures.sections.get_or_insert(activity.section, Section {})
       is_unique = id_counts[(activity.section, activity.id)] == 1
       row = resolve(activity, place, is_unique, factors) catch e {
@@ -221,7 +221,7 @@ fn collect(sources: [Table]) -> Figures {
       }
 
       prove row.has_cells(activity)
-      prove row.is_traced(activity.section, sources)
+      prove row.is_traced(activity.section, tables)
       section.rows.push(row)
     }
   }
@@ -233,42 +233,42 @@ spec fn is_listed(factors: Map<Text, List<PlacedFactor>>, row: FactorRow) -> Boo
   factors.get(row.name) is some(listed) and any factor in listed { factor.row == row }
 }
 
-spec fn is_found_in(factor: PlacedFactor, sources: [Table]) -> Bool {
-  factor.place.line == factor.row.line and any source in sources {
-    source.path == factor.place.path and source.factors.has(factor.row)
+spec fn is_found_in(factor: PlacedFactor, tables: [Table]) -> Bool {
+  factor.place.line == factor.row.line and any table in tables {
+    table.path == factor.place.path and table.factors.has(factor.row)
   }
 }
 
-fn index_factors(sources: [Table]) -> Map<Text, List<PlacedFactor>> {
-  claim every source in sources {
-    every row in source.factors { is_listed(result, row) }
+fn index_factors(tables: [Table]) -> Map<Text, List<PlacedFactor>> {
+  claim every table in tables {
+    every row in table.factors { is_listed(result, row) }
   }
 
   claim every name, listed in result {
-    every factor in listed { factor.row.name == name and is_found_in(factor, sources) }
+    every factor in listed { factor.row.name == name and is_found_in(factor, tables) }
   }
 
   var factors = Map<Text, List<PlacedFactor>>()
-  for done, source in sources {
-    invariant every earlier in sources[..done] {
+  for done, table in tables {
+    invariant every earlier in tables[..done] {
       every row in earlier.factors { is_listed(factors, row) }
     }
 
     invariant every name, listed in factors {
-      every factor in listed { factor.row.name == name and is_found_in(factor, sources) }
+      every factor in listed { factor.row.name == name and is_found_in(factor, tables) }
     }
 
-    for at, row in source.factors {
-      invariant every earlier in sources[..done] {
+    for at, row in table.factors {
+      invariant every earlier in tables[..done] {
         every each in earlier.factors { is_listed(factors, each) }
       }
 
-      invariant every each in source.factors[..at] { is_listed(factors, each) }
+      invariant every each in table.factors[..at] { is_listed(factors, each) }
       invariant every name, listed in factors {
-        every factor in listed { factor.row.name == name and is_found_in(factor, sources) }
+        every factor in listed { factor.row.name == name and is_found_in(factor, tables) }
       }
 
-      place = Place { path: source.path, line: row.line }
+      place = Place { path: table.path, line: row.line }
       factors.get_or_insert(row.name, []).push(PlacedFactor { place, row })
     }
   }
@@ -280,23 +280,23 @@ spec fn repeats(rows: [ActivityRow], section: Str, id: Str) -> Int {
   rows.count(row => row.section == section and row.id == id)
 }
 
-spec fn id_count(sources: [Table], section: Str, id: Str) -> Int {
+spec fn id_count(tables: [Table], section: Str, id: Str) -> Int {
   claim result >= 0
 
-  sources.sum(source => repeats(source.activities, section, id))
+  tables.sum(table => repeats(table.activities, section, id))
 }
 
-fn count_ids(sources: [Table]) -> Map<(Text, Text), Int> {
+fn count_ids(tables: [Table]) -> Map<(Text, Text), Int> {
   claim every key: (Text, Text) {
-    (result.get(key) else 0) == min(id_count(sources, key.0, key.1), Int.max_value())
+    (result.get(key) else 0) == min(id_count(tables, key.0, key.1), Int.max_value())
   }
 
   var counts = Map<(Text, Text), Int>()
-  for done, source in sources {
-    for at, row in source.activities {
+  for done, table in tables {
+    for at, row in table.activities {
       invariant every key: (Text, Text) {
         (counts.get(key) else 0) == min(
-          id_count(sources[..done], key.0, key.1) + repeats(source.activities[..at], key.0, key.1),
+          id_count(tables[..done], key.0, key.1) + repeats(table.activities[..at], key.0, key.1),
           Int.max_value(),
         )
       }

@@ -2,8 +2,8 @@ import ./helpers { activity_table, factor_table }
 import ./tables { Key }
 
 fn section_with(litres: Str) -> Section {
-  sources = [activity_table("fuel", "1,S,{litres},L,diesel"), factor_table("factors", "diesel,L,2")]
-  figures.work_out(sources).sections["S"]
+  tables = [activity_table("fuel", "1,S,{litres},L,diesel"), factor_table("factors", "diesel,L,2")]
+  figures.work_out(tables).sections["S"]
 }
 
 fn finding(name: Str, litres: Str, sources: [Source] = [], unread: [Unread] = []) -> Finding {

@@ -18,20 +18,20 @@ pub data Fit { standard: Kind? = none, layouts: List<Text> = [] }
 pub fn Fit.is_table(self) -> Bool { @standard is not none or not @layouts.is_empty() }
 
 // Only needs the file's first bytes.
-pub fn fit(start: [u8], known: Layouts) -> Fit {
+pub fn fit(start: [u8], layouts: Layouts) -> Fit {
   spec first_rows = rough_text(start.trim_partial_char())
   claim result.standard == standard_kind(headings(first_rows, :comma))
   claim every name: Text {
     result.layouts.has(name)
       == (result.standard is none
-        and known.by_name.get(name) is some(layout)
+        and layouts.by_name.get(name) is some(layout)
         and lines_above_headings(layout, first_rows) is not none)
   }
 
   text = rough_text(start.trim_partial_char())
   if standard_kind(headings(text, :comma)) is some(kind) { return Fit { standard: kind } }
   var names = List<Text>()
-  for name, layout in known.by_name {
+  for name, layout in layouts.by_name {
     if lines_above_headings(layout, text) is not none { names.push(name) }
   }
 

@@ -14,7 +14,7 @@ fn read_all(layouts: Layouts = Layouts {}, catalog: Catalog = Catalog {}) -> Rea
 }
 
 fn put(path: Str, text: Str) { Fs.files["sources/{path}"] = copy text.bytes }
-fn paths(reading: Reading) -> List<Text> { reading.tables.map(source => source.path) }
+fn paths(reading: Reading) -> List<Text> { reading.tables.map(table => table.path) }
 fn unread(reading: Reading) -> List<Text> { reading.unread.map(file => "{file}") }
 
 test "tables are found at any depth and under any name, apart from hidden files and backups" {
@@ -131,15 +131,15 @@ test "a file isn't missed while an editor has moved it aside to save it" {
 }
 
 test "the files that fit a layout are counted, even those that can't be read" {
-  var known = Layouts {}
-  known.change("gases", layout("--factor Gas --value GWP"))
-  known.change("fuels", layout("--factor Fuel --value GWP"))
+  var layouts = Layouts {}
+  layouts.change("gases", layout("--factor Gas --value GWP"))
+  layouts.change("fuels", layout("--factor Fuel --value GWP"))
   for path in ["whole", "open", ".hidden"] { put(path, "Gas,GWP\nCH4,28\n") }
   put("torn", "Gas,GWP\nCH4\n")
   put("both", "Gas,Fuel,GWP\n")
   put("standard", "Gas,GWP,factor,kg_co2e_per_unit\n")
   _file = io.open_to_write("sources/open")
-  reading = read_all(known)
+  reading = read_all(layouts)
   expect reading.fits["gases"] == 4 and reading.fits["fuels"] == 1
   expect paths(reading) == ["standard", "whole"]
 }
@@ -147,9 +147,9 @@ test "the files that fit a layout are counted, even those that can't be read" {
 const gases = "Gas,\"GWP\n(100)\"\nCH4,28\n"
 
 fn titled_gases() -> Layouts {
-  var known = Layouts {}
-  known.change("gases", layout("--titles --factor Gas --value 'GWP\n(100)'"))
-  known
+  var layouts = Layouts {}
+  layouts.change("gases", layout("--titles --factor Gas --value 'GWP\n(100)'"))
+  layouts
 }
 
 test "headings are found below titles and empty lines of any size" {
@@ -175,11 +175,11 @@ test "a long title counts once, and little of it is kept" {
 
 test "an upload that stalls at any byte of its titles is being written, and isn't left out" {
   text = "a\n\n".repeat(19) + "b\nGas,GWP\nCH4,28\n"
-  var known = Layouts {}
-  known.change("gases", layout("--titles --factor Gas --value GWP"))
+  var layouts = Layouts {}
+  layouts.change("gases", layout("--titles --factor Gas --value GWP"))
   put("a.csv", text[..each(0..=text.size)])
   _file = io.open_to_write("sources/a.csv")
-  reading = read_all(known)
+  reading = read_all(layouts)
   expect unread(reading) == ["a.csv is being written"]
   expect reading.tables.is_empty() and reading.warnings.is_empty()
 }
@@ -193,9 +193,9 @@ test "a log that's kept open holds nothing up once it's too long to be titles" {
 test "a byte order mark changes nothing, wherever very long headings end" {
   width = header_bytes - each(0..=fuel.size)
   text = "{"x".repeat(width)},id,section,quantity,factor\n,1,Fleet,5,diesel\n"
-  known = each(Layouts {}, titled_gases())
+  layouts = each(Layouts {}, titled_gases())
   put("a", text)
-  unmarked = read_all(known)
+  unmarked = read_all(layouts)
   put("a", "\u{feff}{text}")
-  expect read_all(known) == unmarked
+  expect read_all(layouts) == unmarked
 }

@@ -1,6 +1,6 @@
 // Works out which sections have lost a source. A file that has most of a source's rows may have
 // none of those that one section took from it, and for that section the source is lost.
-import ./catalog { Catalog, Present, Source }
+import ./catalog { Catalog, Present, Source, has_every_file, has_lost_file }
 import ./figures
 import ./findings { Signed, has_unread_file, misses_a_file }
 import ./readings { Unread }
@@ -8,33 +8,33 @@ import ./renames
 import ./tables { Key }
 
 // Follows the sources to the files that are there now, and marks what's missing.
-pub fn track(edit known: Catalog, signed: Map<Text, Signed>, files: [Present], unread: [Unread]) {
-  spec before = old known.sources
-  claim if unread.is_empty() { known.is_up_to_date(files) }
+pub fn track(edit catalog: Catalog, signed: Map<Text, Signed>, files: [Present], unread: [Unread]) {
+  spec before = old catalog.sources
+  claim if unread.is_empty() { catalog.is_up_to_date(files) }
 
   // A section keeps its sources, and doesn't follow one to a changed file that gave it nothing.
-  claim every was in before { renames.is_remembered(was, known.sources, signed, files) }
-  claim every source in known.sources { renames.is_inherited(source, before, signed, files) }
+  claim every was in before { renames.is_remembered(was, catalog.sources, signed, files) }
+  claim every source in catalog.sources { renames.is_inherited(source, before, signed, files) }
   claim every name: Text {
-    if has_unread_file(name, before, unread) { has_unread_file(name, known.sources, unread) }
+    if has_unread_file(name, before, unread) { has_unread_file(name, catalog.sources, unread) }
   }
 
   claim every name: Text {
-    if catalog.has_lost_file(name, before, files) or has_lost_share(name, before, signed, files) {
-      misses_a_file(name, known.sources) or has_unread_file(name, known.sources, unread)
+    if has_lost_file(name, before, files) or has_lost_share(name, before, signed, files) {
+      misses_a_file(name, catalog.sources) or has_unread_file(name, catalog.sources, unread)
     }
   }
 
   claim every name: Text {
-    if catalog.has_every_file(name, before, files) { not misses_a_file(name, known.sources) }
+    if has_every_file(name, before, files) { not misses_a_file(name, catalog.sources) }
   }
 
   // A source keeps its path unless some file has one of its rows.
-  claim every was in before { keeps_path(was, known.sources, files) }
+  claim every was in before { keeps_path(was, catalog.sources, files) }
 
-  were_missing = known.sources.map(source => source.is_missing)
-  renamed = known.follow(files, unread)
-  spec followed = known.sources
+  were_missing = catalog.sources.map(source => source.is_missing)
+  renamed = catalog.follow(files, unread)
+  spec followed = catalog.sources
   prove every at, was in before {
     was.is_unread(unread)
       or followed[at].is_missing
@@ -42,9 +42,9 @@ pub fn track(edit known: Catalog, signed: Map<Text, Signed>, files: [Present], u
   }
 
   if renamed.is_empty() { return }
-  spare = renames.spare_files(known.sources, were_missing, files)
-  parts = renames.regroup(known.sources, renamed, spare, signed, files)
-  shares = lost_shares(renames.replaced(known.sources, renamed, spare, files), signed, files)
+  spare = renames.spare_files(catalog.sources, were_missing, files)
+  parts = renames.regroup(catalog.sources, renamed, spare, signed, files)
+  shares = lost_shares(renames.replaced(catalog.sources, renamed, spare, files), signed, files)
   prove every at, was in before {
     if was.is_unread(unread) or followed[at].is_missing {
       any part in parts { identical(part, followed[at]) }
@@ -62,7 +62,7 @@ pub fn track(edit known: Catalog, signed: Map<Text, Signed>, files: [Present], u
   }
 
   prove every name: Text {
-    if catalog.has_lost_file(name, before, files) or has_lost_share(name, before, signed, files) {
+    if has_lost_file(name, before, files) or has_lost_share(name, before, signed, files) {
       misses_a_file(name, parts)
         or misses_a_file(name, shares)
         or has_unread_file(name, parts, unread)
@@ -72,7 +72,7 @@ pub fn track(edit known: Catalog, signed: Map<Text, Signed>, files: [Present], u
   spec all_parts = parts
   sources = renames.one_per_file(parts)
   proof renames.joining_changes_nothing(all_parts, sources, before, signed, files, unread)
-  known.sources = sources + shares
+  catalog.sources = sources + shares
 }
 
 spec fn keeps_path(was: Source, sources: [Source], files: [Present]) -> Bool {

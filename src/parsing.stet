@@ -13,24 +13,24 @@ import ./titles { Parts }
 pub data Damaged { reason: Text, legible: Set<Key> }
 
 // Returns none if the file isn't a table.
-pub fn parse(path: Str, contents: [u8], known: Layouts = Layouts {}) -> Table? {
+pub fn parse(path: Str, contents: [u8], layouts: Layouts = Layouts {}) -> Table? {
   // A file that fits two layouts is never read by either, and isn't passed over.
-  claim every one in fit(contents, known).layouts {
-    every other in fit(contents, known).layouts { one == other or fails }
+  claim every one in fit(contents, layouts).layouts {
+    every other in fit(contents, layouts).layouts { one == other or fails }
   }
 
-  found = fit(contents, known)
+  found = fit(contents, layouts)
   if found.layouts is [first, second, ..] {
     var legible = Set<Key>()
     for name in found.layouts {
-      layout = known.by_name[name]
+      layout = layouts.by_name[name]
       legible.add_all(legible_rows(layout, cut_at_headings(layout, contents).body))
     }
 
     fail Damaged { reason: "it fits the layouts {first} and {second}", legible }
   }
 
-  layout = found.standard.map(standard_layout) else known.by_name[try found.layouts.first()]
+  layout = found.standard.map(standard_layout) else layouts.by_name[try found.layouts.first()]
   parts = cut_at_headings(layout, contents)
 
   // Without its titles it may be a standard table, and they mustn't change its figures.

@@ -90,9 +90,9 @@ pub const meters =
 
 // Names them a, b and c, but records them in the opposite order.
 pub fn named(options: [Str]) -> Layouts {
-  var known = Layouts {}
-  for at, each in reverse options { known.change(["a", "b", "c"][at], layout(each)) }
-  known
+  var layouts = Layouts {}
+  for at, each in reverse options { layouts.change(["a", "b", "c"][at], layout(each)) }
+  layouts
 }
 
 // Each row, as "line section id quantity unit factor".
@@ -271,14 +271,14 @@ fn written(lines: [Cells]) -> Text {
 }
 
 // All that's made of a file, whether it's a table, is damaged or has lost its headings.
-fn all_readings(contents: [u8], known: Layouts) -> (Fit, Bool, Remains, Table?, Damaged?) {
+fn all_readings(contents: [u8], layouts: Layouts) -> (Fit, Bool, Remains, Table?, Damaged?) {
   var damaged: Damaged? = none
-  found = parse("x", contents, known) catch e {
+  found = parse("x", contents, layouts) catch e {
     damaged = e
     none
   }
 
-  (fit(contents, known), encoding.is_blank(contents), remains(contents, known), found, damaged)
+  (fit(contents, layouts), encoding.is_blank(contents), remains(contents, layouts), found, damaged)
 }
 
 const two_column_layouts: List<Text> = [
@@ -296,8 +296,9 @@ test "a byte order mark at the start changes nothing that's read" (
   top = if first is some((left, right)) { written([[left, right]]) } else { "" }
   contents = concat([top, latin1_title, written(above), header, written(below)])
   for options in two_column_layouts {
-    for known in [named([options]), named(["--titles {options}"])] {
-      expect all_readings(concat(["\u{feff}", contents]), known) == all_readings(contents, known)
+    for layouts in [named([options]), named(["--titles {options}"])] {
+      expect all_readings(concat(["\u{feff}", contents]), layouts)
+        == all_readings(contents, layouts)
     }
   }
 }
@@ -311,8 +312,8 @@ test "nor does one that a sort has taken to any row, above the headings or below
   (upper, lower) = each((header, ""), ("", header))
   (start, rest) = (upper + written(before), written([[row.0, row.1]]) + lower + written(after))
   for options in two_column_layouts {
-    known = named(["--titles {options}"])
-    expect all_readings("{start}\u{feff}{rest}", known) == all_readings(start + rest, known)
+    layouts = named(["--titles {options}"])
+    expect all_readings("{start}\u{feff}{rest}", layouts) == all_readings(start + rest, layouts)
   }
 }
 

@@ -63,10 +63,10 @@ pub fn losing_a_file_reopens(
   now: Moment,
 ) -> ProofOnly<Bool> {
   proved require first.unread.is_empty() and second.unread.is_empty()
-  proved require lost < first.tables.size and first.tables.all_distinct(source => source.path)
-  proved require every source in second.tables {
+  proved require lost < first.tables.size and first.tables.all_distinct(table => table.path)
+  proved require every table in second.tables {
     every key: Key {
-      not (holds(second, source, key) and holds(first, first.tables[lost], key))
+      not (holds(second, table, key) and holds(first, first.tables[lost], key))
     }
   }
 
@@ -104,8 +104,8 @@ fn files_of(reading: Reading) -> List<Present> {
 }
 
 spec fn are_files_of(files: [Present], reading: Reading) -> Bool {
-  files.size == reading.tables.size and every at, source in reading.tables {
-    every key: Key { files[at].keys.has(key) == holds(reading, source, key) }
+  files.size == reading.tables.size and every at, table in reading.tables {
+    every key: Key { files[at].keys.has(key) == holds(reading, table, key) }
   }
 }
 
@@ -133,8 +133,8 @@ spec fn shows(report: Report, section: Str, state: State) -> Bool {
   any finding in report.findings { finding.section == section and finding.state == state }
 }
 
-spec fn holds(reading: Reading, source: Table, key: Key) -> Bool {
-  tables.holds(source.activities, source.factors, key) or reading.traces_in(source).has(key)
+spec fn holds(reading: Reading, table: Table, key: Key) -> Bool {
+  tables.holds(table.activities, table.factors, key) or reading.traces_in(table).has(key)
 }
 
 // The reading has each of the other's tables, under any name, with its rows in any order and its
@@ -156,9 +156,9 @@ spec fn is_same_table(
     and has_rows_of(other, table)
 }
 
-spec fn has_rows_of(source: Table, other: Table) -> Bool {
+spec fn has_rows_of(table: Table, other: Table) -> Bool {
   (every row in other.activities {
-    any each in source.activities {
+    any each in table.activities {
       each == ActivityRow {
         ..row,
         line: each.line,
@@ -168,7 +168,7 @@ spec fn has_rows_of(source: Table, other: Table) -> Bool {
     }
   })
     and every row in other.factors {
-      any each in source.factors {
+      any each in table.factors {
         each == FactorRow {
           ..row,
           line: each.line,
@@ -209,12 +209,12 @@ proof fn rows_carry_over(
     any other in after.section(section).rows { is_same_row(row, other) }
   } by {
     prove row.is_traced(section, from.tables)
-    prove any source in to.tables {
-      any activity in source.activities { activity.section == section and row.has_cells(activity) }
+    prove any table in to.tables {
+      any activity in table.activities { activity.section == section and row.has_cells(activity) }
     }
 
-    prove any source in to.tables {
-      any factor in source.factors {
+    prove any table in to.tables {
+      any factor in table.factors {
         factor.name == row.factor
           and factor.notation.read(factor.kg_per_unit) == :number(row.kg_per_unit)
       }

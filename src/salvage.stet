@@ -17,10 +17,10 @@ pub data Remains { legible: Set<Key> = Set(), has_later_headings: Bool = false }
 
 // `had` is the rows that the source at its path had. Exports often share a heading or two, so
 // those rows tell which of the layouts was the file's own.
-pub fn remains(contents: [u8], known: Layouts = Layouts {}, had: Set<Key> = Set()) -> Remains {
+pub fn remains(contents: [u8], layouts: Layouts = Layouts {}, had: Set<Key> = Set()) -> Remains {
   standard = standard_guess(contents)
   if standard.remains.has_later_headings { return standard.remains }
-  guesses = layout_guesses(contents, known)
+  guesses = layout_guesses(contents, layouts)
   if guesses.all(guess => guess.matches <= standard.matches and not guess.is_borne_out(had)) {
     return standard.remains
   }
@@ -66,8 +66,8 @@ fn guess_with_commas(contents: [u8]) -> Guess {
 
 // The file may have been saved with another separator, so each layout takes the one that shows the
 // most of its headings.
-fn layout_guesses(contents: [u8], known: Layouts) -> List<Guess> {
-  all = known.by_name.values() + known.former
+fn layout_guesses(contents: [u8], layouts: Layouts) -> List<Guess> {
+  all = layouts.by_name.values() + layouts.former
   if all.is_empty() { return [] }
   wanted = all.map(layout => layout.column_names())
   found = Map.of(Separator.all, each => (each, likeliest_headings(contents, each, wanted)))
@@ -81,7 +81,7 @@ fn layout_guesses(contents: [u8], known: Layouts) -> List<Guess> {
     header = found[separator][at]
     if header.matches == 0 { continue }
     legible = make_out(Layout { ..layout, separator }, header, contents)
-    is_in_force = at < known.by_name.size
+    is_in_force = at < layouts.by_name.size
     has_later_headings =
       is_in_force and separator == layout.separator and has_columns(layout, header.names)
     guesses.push(Guess {

@@ -132,26 +132,26 @@ test "an export that has lost its headings shows its rows, and not those of a la
 }
 
 test "an export isn't taken for a factor table because it has a column named factor" {
-  known = named(["--id Ref --section Site --quantity Litres --factor Factor"])
+  layouts = named(["--id Ref --section Site --quantity Litres --factor Factor"])
   had = Set.of([Key.row("Fleet", "1")])
-  expect remains("Ref,Site,L,Factor\n1,Fleet,5,diesel\n", known, had).legible == had
-  expect remains("Rf,Site,Litres,Factor\n1,Fleet,5,diesel\n", known, had) == Remains {}
+  expect remains("Ref,Site,L,Factor\n1,Fleet,5,diesel\n", layouts, had).legible == had
+  expect remains("Rf,Site,Litres,Factor\n1,Fleet,5,diesel\n", layouts, had) == Remains {}
 }
 
 test "a layout that's been removed or replaced gives no figures, and still shows a source's rows" {
-  var known = named(["--id Ref --section Site --quantity Litres --factor Factor"])
-  known.change("a", if each(true, false) { layout(meters) } else { none })
+  var layouts = named(["--id Ref --section Site --quantity Litres --factor Factor"])
+  layouts.change("a", if each(true, false) { layout(meters) } else { none })
   text = "Ref,Site,Litres,Factor\n1,Fleet,5,diesel\n"
   had = Set.of([Key.row("Fleet", "1")])
-  expect parse("x", text, known) is none
-  expect remains(text, known, had) == Remains { legible: had }
+  expect parse("x", text, layouts) is none
+  expect remains(text, layouts, had) == Remains { legible: had }
 }
 
 test "a layout doesn't hide the rows of a standard table that has lost its headings" {
-  known = named(["--id id --section =Fleet --quantity quantity --factor factor --unit Per"])
+  layouts = named(["--id id --section =Fleet --quantity quantity --factor factor --unit Per"])
   (header, rows) = ("id,section,quantity,factor\n", "1,Fleet,5,diesel\n2,Depot,5,diesel\n")
   text = each(rows + header, header.replace("quantity", "qty") + rows)
-  found = remains(text, known, Set.of([Key.row("Fleet", "1")]))
+  found = remains(text, layouts, Set.of([Key.row("Fleet", "1")]))
   expect found.legible.has_all(remains(text).legible)
   expect found.has_later_headings == remains(text).has_later_headings
 }

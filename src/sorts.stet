@@ -2,35 +2,34 @@
 // whole file. The sort mustn't pass for a removal or a loss.
 import ./catalog { Catalog, Source }
 import ./findings { Signed }
-import ./tables { Key, Table }
+import ./tables { Key, Table, holds }
 
 // Says whether the source at the table's path has one of its signed rows or factors above the
 // headings, and not below them too.
-pub fn has_signed_stray(found: Table, known: Catalog, signed: Map<Text, Signed>) -> Bool {
+pub fn has_signed_stray(table: Table, catalog: Catalog, signed: Map<Text, Signed>) -> Bool {
   // That goes for each signed row that it had at the last check, and for no row that's unsigned.
-  claim every source in known.sources {
-    every key in found.stray_keys {
-      if source.path == found.path
+  claim every source in catalog.sources {
+    every key in table.stray_keys {
+      if source.path == table.path
           and source.keys.has(key)
           and is_signed(key, source.sections, signed) {
-        result or tables.holds(found.activities, found.factors, key)
+        result or holds(table.activities, table.factors, key)
       }
     }
   }
 
   claim if result {
-    any source in known.sources {
-      source.path == found.path and any key in found.stray_keys {
-        is_signed(key, source.sections, signed)
-          and not tables.holds(found.activities, found.factors, key)
+    any source in catalog.sources {
+      source.path == table.path and any key in table.stray_keys {
+        is_signed(key, source.sections, signed) and not holds(table.activities, table.factors, key)
       }
     }
   }
 
-  if found.stray_keys.is_empty() { return false }
-  strays = found.stray_keys.difference(found.keys())
-  known.sources.any(source => {
-    source.path == found.path and strays.any(key => is_signed_in(source, key, known, signed))
+  if table.stray_keys.is_empty() { return false }
+  strays = table.stray_keys.difference(table.keys())
+  catalog.sources.any(source => {
+    source.path == table.path and strays.any(key => is_signed_in(source, key, catalog, signed))
   })
 }
 
@@ -48,12 +47,12 @@ spec fn is_in_sign_off(key: Key, section: Str, was: Signed) -> Bool {
 }
 
 // A row that no source has any more still belongs to the file that it was signed in.
-fn is_signed_in(source: Source, key: Key, known: Catalog, signed: Map<Text, Signed>) -> Bool {
+fn is_signed_in(source: Source, key: Key, catalog: Catalog, signed: Map<Text, Signed>) -> Bool {
   source.sections.any(name => {
     signed.get(name) is some(was)
       and signed_path(key, name, was) is some(path)
       and (source.keys.has(key)
-        or (path == source.path and not known.sources.any(other => other.keys.has(key))))
+        or (path == source.path and not catalog.sources.any(other => other.keys.has(key))))
   })
 }
 
