@@ -1,15 +1,16 @@
-// Picks a row's parts out of its cells, given a layout and the headings that one file has.
+// Picks a row's fields out of its cells, given a layout and the headings that one file has.
 import ./layouts { Field, Layout }
 
-pub type Part = cells(positions: List<Int>) | fixed(word: Text)
+// Where one file has a field's value.
+pub type Origin = cells(positions: List<Int>) | fixed(word: Text)
 
 pub data Columns {
   count: Size,
-  id: Part,
-  section: Part,
-  factor: Part,
-  amount: Part,
-  unit: Part,
+  id: Origin,
+  section: Origin,
+  factor: Origin,
+  amount: Origin,
+  unit: Origin,
   total: Text?,
 }
 
@@ -25,8 +26,8 @@ pub fn Columns.new(layout: Layout, names: [Text]) -> Columns {
   }
 }
 
-// A part is empty if the file lacks one of its columns, as a standard table may lack a unit.
-fn locate(field: Field, names: [Text]) -> Part {
+// A field is empty if the file lacks one of its columns, as a standard table may lack a unit.
+fn locate(field: Field, names: [Text]) -> Origin {
   if field is :fixed(word) { return :fixed(word) }
   var positions = List<Int>()
   for wanted in field.column_names() {
@@ -36,7 +37,7 @@ fn locate(field: Field, names: [Text]) -> Part {
   :cells(positions)
 }
 
-pub fn Part.read(self, cells: [Text]) -> Text {
+pub fn Origin.read(self, cells: [Text]) -> Text {
   match self {
     :fixed(word) => word
     :cells(positions) => joined(positions, cells)
@@ -55,15 +56,15 @@ pub fn Columns.is_total(self, cells: [Text]) -> Bool {
   @id.has_only(word, cells) and @section.has_only(word, cells) and @factor.has_only(word, cells)
 }
 
-fn Part.has_only(self, word: Str, cells: [Text]) -> Bool {
+fn Origin.has_only(self, word: Str, cells: [Text]) -> Bool {
   :cells(positions) = self else return true
   positions.all(at => cells[at].trim().is_empty() or cells[at].trim() == word)
 }
 
 // A row with too many or too few cells may have gone wrong at any column. Those before it are
 // counted from the start, and the rest from the end.
-pub fn Columns.likely_values(self, part: Part, cells: [Text]) -> List<Text> {
-  positions = match part {
+pub fn Columns.likely_values(self, origin: Origin, cells: [Text]) -> List<Text> {
+  positions = match origin {
     :fixed(word) => return [word]
     :cells(found) => found
   }

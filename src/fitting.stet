@@ -3,7 +3,7 @@
 import csv
 import ./encoding { rough_text }
 import ./layouts { Kind, Layout, Layouts, Separator, column_name, standard_kind }
-import ./titles { Parts }
+import ./titles { CutFile }
 
 // Returns the names in the first row, or none at all if it isn't CSV.
 pub fn headings(text: Str, separator: Separator) -> List<Text> {
@@ -72,7 +72,7 @@ pub fn has_columns(layout: Layout, names: [Text]) -> Bool {
 }
 
 // The file has to fit the layout.
-pub fn cut_at_headings(layout: Layout, contents: [u8]) -> Parts {
+pub fn cut_at_headings(layout: Layout, contents: [u8]) -> CutFile {
   if not layout.allows_titles { return titles.cut(contents, 0) }
   lines_above = lines_above_headings(layout, rough_text(contents.trim_partial_char()))
   titles.cut(contents, lines_above else panic("the file fits"))

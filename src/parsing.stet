@@ -7,7 +7,7 @@ import ./layouts { Layout, Layouts, column_name, standard_layout }
 import ./salvage { legible_rows }
 import ./strays
 import ./tables { Key, Table }
-import ./titles { Parts }
+import ./titles { CutFile }
 
 // The file has a table's header, but its rows can't all be read. `legible` says which they are.
 pub data Damaged { reason: Text, legible: Set<Key> }
@@ -31,24 +31,24 @@ pub fn parse(path: Str, contents: [u8], layouts: Layouts = Layouts {}) -> Table?
   }
 
   layout = found.standard.map(standard_layout) else layouts.by_name[try found.layouts.first()]
-  parts = cut_at_headings(layout, contents)
+  file = cut_at_headings(layout, contents)
 
   // Without its titles it may be a standard table, and they mustn't change its figures.
-  standard = if parts.titles.is_empty() { none } else { fit(parts.body, Layouts {}).standard }
-  read_body(path, standard.map(standard_layout) else layout, parts)
+  standard = if file.titles.is_empty() { none } else { fit(file.body, Layouts {}).standard }
+  read_body(path, standard.map(standard_layout) else layout, file)
 }
 
-fn read_body(path: Str, layout: Layout, parts: Parts) -> Table {
-  marked = parts.body.utf8() else fail damage("it isn't UTF-8", layout, parts.body)
+fn read_body(path: Str, layout: Layout, file: CutFile) -> Table {
+  marked = file.body.utf8() else fail damage("it isn't UTF-8", layout, file.body)
   text = without_marks(marked)
-  lines_above = parts.titles.count(byte => byte == '\n')
+  lines_above = file.titles.count(byte => byte == '\n')
   var found = read_rows(path, layout, text, lines_above) catch csv.ParseError(e) {
-    fail damage("{csv.ParseError { ..e, line: lines_above + e.line }}", layout, parts.body)
+    fail damage("{csv.ParseError { ..e, line: lines_above + e.line }}", layout, file.body)
   }
 
   if lines_above > 0 {
     at = Columns(layout, headings(text, layout.separator))
-    strays.add_to(edit found, layout, at, without_marks(rough_text(parts.titles)))
+    strays.add_to(edit found, layout, at, without_marks(rough_text(file.titles)))
   }
 
   found

@@ -34,9 +34,9 @@ fn is_empty(line: [u8]) -> Bool {
 }
 
 // A file, cut where its headings begin.
-pub data Parts { titles: [u8], body: [u8] }
+pub data CutFile { titles: [u8], body: [u8] }
 
-pub fn cut(contents: [u8], lines_above: Int) -> Parts {
+pub fn cut(contents: [u8], lines_above: Int) -> CutFile {
   // Nothing is dropped, and the titles are just that many lines.
   claim result.titles + result.body == contents
   claim if lines_above >= 0 { result.titles.count(byte => byte == '\n') == lines_above }
@@ -46,5 +46,5 @@ pub fn cut(contents: [u8], lines_above: Int) -> Parts {
     body = body.cut('\n').1 else panic("the headings are on a later line")
   }
 
-  Parts { titles: contents[..contents.size - body.size], body }
+  CutFile { titles: contents[..contents.size - body.size], body }
 }
