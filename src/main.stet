@@ -7,9 +7,8 @@ import system
 import ./display
 import ./explanation
 import ./layout_options { LayoutOptions, Name }
-import ./numbers
 import ./review { Threshold }
-import ./session
+import ./session { Refusal, Saved, Unfinished }
 import ./store
 import ./watcher
 
@@ -83,26 +82,18 @@ fn explain(settle: Duration, section: Str) -> u8 {
 
 fn sign(settle: Duration, section: Str, terms: Sign) -> u8 {
   var current = session.begin(settle)
-  grams = current.sign(section, terms.by, terms.threshold, terms.seen) catch e {
-    return match e {
-      session.Refusal(refusal) =>
-        report_error(needs_look, "{section} isn't signed: {refusal.reason}")
-      session.Unfinished(late) =>
-        report_error(failed, "{signed_text(section, late.grams)}, but {late.reason}")
-      else => fail e
-    }
+  grams = current.sign(section, terms.by, terms.threshold, terms.seen) catch Refusal(refusal) {
+    return report_error(needs_look, "{section} isn't signed: {refusal.reason}")
   }
 
   _ = take current
-  io.write_stdout(display.line(signed_text(section, grams))) catch e {
-    return report_error(failed, "{signed_text(section, grams)}, but {e}")
-  }
-
+  saved = Saved.sign_off(section, grams)
+  announce(saved, "{saved}")
   0
 }
 
-fn signed_text(section: Str, grams: i128) -> Text {
-  "{section} is signed at {numbers.kg_text(grams)} kg"
+fn announce(saved: Saved, text: Str) {
+  io.write_stdout(display.line(text)) catch e { fail Unfinished { saved, reason: "{e}" } }
 }
 
 fn history() -> u8 {
@@ -113,14 +104,10 @@ fn history() -> u8 {
 
 fn change_layout(settle: Duration, name: Str, terms: LayoutOptions) -> u8 {
   layout = terms.layout()
-  done = if layout is none { "Layout {name} is removed" } else { "Layout {name} is saved" }
-  files = session.change_layout(settle, name, layout, terms.by) catch session.Unchecked(late) {
-    return report_error(failed, "{done}, but {late.reason}")
-  }
-
+  files = session.change_layout(settle, name, layout, terms.by)
+  saved = Saved.layout(name, is_removed: layout is none)
   noun = if files == 1 { "file" } else { "files" }
-  text = if layout is none { done } else { "Layout {name} fits {files} {noun}" }
-  io.write_stdout(display.line(text)) catch e { return report_error(failed, "{done}, but {e}") }
+  announce(saved, if layout is none { "{saved}" } else { "Layout {name} fits {files} {noun}" })
   0
 }
 

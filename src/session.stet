@@ -4,6 +4,7 @@ import ./display
 import ./figures
 import ./folder
 import ./layouts { Layout }
+import ./numbers { kg_text }
 import ./readings { Reading }
 import ./review { Threshold }
 import ./store { Store }
@@ -56,11 +57,28 @@ fn Session.save(edit self) {
 // Ends the session at once, so that a slow reader of the output can't keep the audit locked.
 pub fn check(settle: Duration) -> Report { begin(settle).report }
 
+// What a command has saved in the audit.
+pub type Saved = sign_off(section: Text, grams: i128) | layout(name: Text, is_removed: Bool)
+
+pub Saved is Shown {
+  fn text(self) -> Text {
+    match self {
+      :sign_off(section, grams) => "{section} is signed at {kg_text(grams)} kg"
+      :layout(name, false) => "Layout {name} is saved"
+      :layout(name, true) => "Layout {name} is removed"
+    }
+  }
+}
+
+// Something failed after the save, so the error has to say that the command has taken effect.
+pub data Unfinished { saved: Saved, reason: Text }
+
+pub Unfinished is Shown {
+  fn text(self) -> Text { "{@saved}, but {@reason}" }
+}
+
 // The section can't be signed as it stands.
 pub data Refusal { reason: Text }
-
-// The section has been signed at this total, but something failed afterward.
-pub data Unfinished { grams: i128, reason: Text }
 
 // Signs a section's rows as they are now, and returns their total. `seen` is the fingerprint of the
 // rows that the auditor looked at.
@@ -101,14 +119,11 @@ pub fn Session.sign(edit self, section: Str, by: Str, threshold: Threshold?, see
   grams = figures.total(finding.rows)
   @save() catch e {
     if not @store.has_sign_off(section, number) { fail e }
-    fail Unfinished { grams, reason: "{e}" }
+    fail Unfinished { saved: :sign_off(section, grams), reason: "{e}" }
   }
 
   grams
 }
-
-// The change of layout has been saved, but something failed afterward.
-pub data Unchecked { reason: Text }
 
 // Saves the change, and then checks the files by it. Returns how many of them fit the layout.
 pub fn change_layout(settle: Duration, name: Str, layout: Layout?, by: Str) -> Int {
@@ -123,11 +138,15 @@ pub fn change_layout(settle: Duration, name: Str, layout: Layout?, by: Str) -> I
 
   var (opened, current) = store.open()
   current.change_layout(name, layout, by, Clock.now())
+  saved = Saved.layout(name, is_removed: layout is none)
   opened.save(current) catch e {
     if not opened.has_history(current.history) { fail e }
-    fail Unchecked { reason: "{e}" }
+    fail Unfinished { saved, reason: "{e}" }
   }
 
-  checked = read_and_check(opened, current, settle) catch e { fail Unchecked { reason: "{e}" } }
+  checked = read_and_check(opened, current, settle) catch e {
+    fail Unfinished { saved, reason: "{e}" }
+  }
+
   checked.reading.fits.get(name) else 0
 }
