@@ -174,7 +174,7 @@ pub fn Audit.check(edit self, reading: Reading, now: Moment) -> Report {
 
   // No file stands in for a source unless it has something that the source gave the section.
   claim every finding in result.findings {
-    if losses.has_lost_share(finding.section, old @catalog.sources, old @signed, present) {
+    if losses.any_left_with_share(finding.section, old @catalog.sources, old @signed, present) {
       finding.state == :reopened or (finding.state == :unclear and not reading.unread.is_empty())
     }
   }

@@ -65,8 +65,13 @@ pub spec fn has_lost_file(section: Str, sources: [Source], files: [Present]) -> 
 }
 
 // The source has gone, and so has all that it gave the section, whatever became of its other rows.
-pub spec fn Source.is_lost_to(self, section: Str, signed: [Row], files: [Present]) -> Bool {
-  @has_left(files) and @is_share_gone(section, signed, files)
+pub spec fn Source.has_left_with_share(
+  self,
+  section: Str,
+  signed: [Row],
+  files: [Present],
+) -> Bool {
+  @has_left(files) and @is_share_in_no_file(section, signed, files)
 }
 
 // A table at its path that has none of its rows isn't the source.
@@ -74,7 +79,12 @@ pub spec fn Source.has_left(self, files: [Present]) -> Bool {
   every file in files { file.path != @path or not file.keys.has_any(@keys) }
 }
 
-pub spec fn Source.is_share_gone(self, section: Str, signed: [Row], files: [Present]) -> Bool {
+pub spec fn Source.is_share_in_no_file(
+  self,
+  section: Str,
+  signed: [Row],
+  files: [Present],
+) -> Bool {
   @sections.has(section)
     and (any key in @keys { figures.is_used(key, section, signed) })
     and every file in files { not @has_share_in(file.keys, section, signed) }

@@ -33,7 +33,8 @@ pub spec fn is_by_id(rows: [Row]) -> Bool {
   }
 }
 
-// The key is one of the section's rows, or a factor that these rows name.
+// The key is one of the section's rows, or a factor that these rows name. A row needn't be among
+// them, since a section relies on those that came after its sign-off too.
 pub spec fn is_used(key: Key, section: Str, rows: [Row]) -> Bool {
   match key {
     :row(owner, _) => owner == section

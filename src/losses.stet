@@ -1,5 +1,6 @@
-// Works out which sections have lost a source. A file that has most of a source's rows may have
-// none of those that one section took from it, and for that section the source is lost.
+// A section's share of a source is the rows and factors that the source gave it. A file that has
+// most of a source's rows may have none of one section's share, and for that section the source is
+// lost.
 import ./catalog { Catalog, Present, Source, has_every_file, has_lost_file }
 import ./figures
 import ./findings { Signed, has_unread_file, misses_a_file }
@@ -20,7 +21,7 @@ pub fn track(edit catalog: Catalog, signed: Map<Text, Signed>, files: [Present],
   }
 
   claim every name: Text {
-    if has_lost_file(name, before, files) or has_lost_share(name, before, signed, files) {
+    if has_lost_file(name, before, files) or any_left_with_share(name, before, signed, files) {
       misses_a_file(name, catalog.sources) or has_unread_file(name, catalog.sources, unread)
     }
   }
@@ -62,7 +63,7 @@ pub fn track(edit catalog: Catalog, signed: Map<Text, Signed>, files: [Present],
   }
 
   prove every name: Text {
-    if has_lost_file(name, before, files) or has_lost_share(name, before, signed, files) {
+    if has_lost_file(name, before, files) or any_left_with_share(name, before, signed, files) {
       misses_a_file(name, parts)
         or misses_a_file(name, shares)
         or has_unread_file(name, parts, unread)
@@ -80,31 +81,35 @@ spec fn keeps_path(was: Source, sources: [Source], files: [Present]) -> Bool {
     or any file in files { file.keys.has_any(was.keys) }
 }
 
-pub spec fn has_lost_share(
+// One of the section's sources has left its name, and the section's share of it is in no file.
+pub spec fn any_left_with_share(
   name: Str,
   sources: [Source],
   signed: Map<Text, Signed>,
   files: [Present],
 ) -> Bool {
   signed.get(name) is some(was)
-    and any source in sources { source.is_lost_to(name, was.rows, files) }
+    and any source in sources { source.has_left_with_share(name, was.rows, files) }
 }
 
-spec fn has_gone_share(
+// The second half of that, which isn't a loss by itself. If the source is still at its name, the
+// rows were only removed.
+spec fn any_share_in_no_file(
   name: Str,
   sources: [Source],
   signed: Map<Text, Signed>,
   files: [Present],
 ) -> Bool {
   signed.get(name) is some(was)
-    and any source in sources { source.is_share_gone(name, was.rows, files) }
+    and any source in sources { source.is_share_in_no_file(name, was.rows, files) }
 }
 
-// Returns each section's lost share of these sources, as a missing source of its own.
+// Returns each section's lost share, as a missing source of its own. All these sources have to have
+// left their names.
 fn lost_shares(sources: [Source], signed: Map<Text, Signed>, files: [Present]) -> List<Source> {
   claim every share in result { share.is_missing and is_part_of(share, sources) }
   claim every name: Text {
-    misses_a_file(name, result) == has_gone_share(name, sources, signed, files)
+    misses_a_file(name, result) == any_share_in_no_file(name, sources, signed, files)
   }
 
   var shares = List<Source>()
@@ -114,7 +119,7 @@ fn lost_shares(sources: [Source], signed: Map<Text, Signed>, files: [Present]) -
     invariant every share in shares { is_part_of(share, sources) }
     invariant every each: Text {
       misses_a_file(each, shares)
-        == (not _rest.has(each) and has_gone_share(each, sources, signed, files))
+        == (not _rest.has(each) and any_share_in_no_file(each, sources, signed, files))
     }
 
     factors = renames.factors_of(was.rows)
@@ -125,7 +130,7 @@ fn lost_shares(sources: [Source], signed: Map<Text, Signed>, files: [Present]) -
         misses_a_file(each, shares)
           == (misses_a_file(each, earlier)
             or (each == name
-              and any other in sources[..at] { other.is_share_gone(name, was.rows, files) }))
+              and any other in sources[..at] { other.is_share_in_no_file(name, was.rows, files) }))
       }
 
       if not source.sections.has(name) { continue }

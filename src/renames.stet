@@ -23,31 +23,31 @@ pub fn regroup(
     if renamed.get(at) is some(was) {
       is_remembered(was, result, signed, files)
     } else {
-      any part in result { identical(part, found) }
+      any source in result { identical(source, found) }
     }
   }
 
-  claim every part in result {
+  claim every source in result {
     any at, found in sources {
       if renamed.get(at) is some(was) {
-        is_heir(part, was, signed, files)
+        is_heir(source, was, signed, files)
       } else {
-        identical(part, found)
+        identical(source, found)
       }
     }
   }
 
   factors = signed_factors(signed)
-  var parts = List<Source>()
+  var regrouped = List<Source>()
   for at, found in sources {
     if renamed.get(at) is some(was) {
-      parts.append(heirs(was, found, spare, files, factors))
+      regrouped.append(heirs(was, found, spare, files, factors))
     } else {
-      parts.push(found)
+      regrouped.push(found)
     }
   }
 
-  parts
+  regrouped
 }
 
 // Returns the files that a renamed source has become, each with the sections that rely on it.
@@ -66,17 +66,17 @@ fn heirs(
     }
   }
 
-  var parts: List<Source> = [found]
+  var sources: List<Source> = [found]
   if remnant(was, spare, files) is some(left) {
     (staying, following) = divide(was, left.keys, found.keys, factors)
-    parts[0].sections = following
-    parts.push(Source { path: left.path, keys: left.keys, sections: staying })
+    sources[0].sections = following
+    sources.push(Source { path: left.path, keys: left.keys, sections: staying })
   } else if found.keys != was.keys {
-    parts[0].sections = users(was, found.keys, factors)
+    sources[0].sections = users(was, found.keys, factors)
   }
 
-  parts.retain(part => not part.sections.is_empty())
-  parts
+  sources.retain(source => not source.sections.is_empty())
+  sources
 }
 
 // What's left of a renamed source at its old name.
@@ -164,12 +164,12 @@ pub fn spare_files(sources: [Source], were_missing: [Bool], files: [Present]) ->
 
 // A source that went missing earlier may have taken the file that another has now stayed with. This
 // makes them one, or the next check would miss one of them.
-pub fn one_per_file(take parts: List<Source>) -> List<Source> {
-  claim are_joined(old parts, result)
+pub fn one_per_file(take separate: List<Source>) -> List<Source> {
+  claim are_joined(old separate, result)
 
   var sources = List<Source>(), positions = Map<Text, Size>()
-  for done, source in take parts {
-    invariant are_joined((old parts)[..done], sources)
+  for done, source in take separate {
+    invariant are_joined((old separate)[..done], sources)
     invariant every path, at in positions {
       at < sources.size and sources[at].path == path and not sources[at].is_missing
     }
@@ -285,14 +285,14 @@ spec fn are_factors_of(factors: Map<Text, Set<Text>>, signed: Map<Text, Signed>)
   }
 }
 
-spec fn are_joined(parts: [Source], sources: [Source]) -> Bool {
-  has_sections_of(sources, parts)
-    and has_sections_of(parts, sources)
-    and (every part in parts {
-      any source in sources { source.path == part.path }
+spec fn are_joined(separate: [Source], sources: [Source]) -> Bool {
+  has_sections_of(sources, separate)
+    and has_sections_of(separate, sources)
+    and (every each in separate {
+      any source in sources { source.path == each.path }
     })
     and every source in sources {
-      any part in parts { source.is_same_file(part) }
+      any each in separate { source.is_same_file(each) }
     }
 }
 
@@ -309,25 +309,27 @@ spec fn has_sections_of(sources: [Source], others: [Source]) -> Bool {
 }
 
 pub proof fn joining_changes_nothing(
-  parts: [Source],
+  separate: [Source],
   sources: [Source],
   before: [Source],
   signed: Map<Text, Signed>,
   files: [Present],
   unread: [Unread],
 ) {
-  require are_joined(parts, sources)
+  require are_joined(separate, sources)
   claim every was in before {
-    if is_remembered(was, parts, signed, files) { is_remembered(was, sources, signed, files) }
+    if is_remembered(was, separate, signed, files) { is_remembered(was, sources, signed, files) }
   }
 
-  claim if (every part in parts { is_inherited(part, before, signed, files) }) {
+  claim if (every each in separate { is_inherited(each, before, signed, files) }) {
     every source in sources { is_inherited(source, before, signed, files) }
   }
 
-  claim every name: Text { misses_a_file(name, sources) == misses_a_file(name, parts) }
+  claim every name: Text {
+    misses_a_file(name, sources) == misses_a_file(name, separate)
+  }
 
   claim every name: Text {
-    has_unread_file(name, sources, unread) == has_unread_file(name, parts, unread)
+    has_unread_file(name, sources, unread) == has_unread_file(name, separate, unread)
   }
 }

@@ -39,6 +39,8 @@ spec fn is_signed(key: Key, sections: Set<Text>, signed: Map<Text, Signed>) -> B
   }
 }
 
+// This is narrower than `figures.is_used`, which takes any row of the section. Only a row that was
+// signed could pass for a removal, so one that came later is just left out.
 spec fn is_in_sign_off(key: Key, section: Str, was: Signed) -> Bool {
   match key {
     :row(owner, id) => owner == section and any row in was.rows { row.id == id }
