@@ -1,6 +1,6 @@
 // Remembers which files each signed section relies on, and follows them by the rows that they hold.
 // Names can't tell a rename from a loss. Nor can inodes, which change at each save by an editor and
-// are reused after a removal.
+// are reused after a removal. tracking.stet gives the steps of following one, in order.
 part matching
 
 import ./figures { Row }
