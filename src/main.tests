@@ -15,8 +15,20 @@ const worklist_header = "\u{feff}section,state,moved_g,reviewed_g,now_g,why\r\n"
 fn write_fuel(rows: Str) { write_file("sources/fuel.csv", activity_header + rows) }
 fn write_factors(rows: Str) { write_file("sources/factors.csv", factor_header + rows) }
 
+fn with_empty_folder(scene: fn()) { scenarios.run(main, autostart: false, () => scene()) }
+
+fn check_status(exit_code: Int, lines: [Text]) {
+  status = run_command("status")
+  expect status == CommandResult { exit_code, stdout: lines.join("\n") + "\n" }
+}
+
+fn check_sign(section: Str, kg: Str) {
+  expect run_command("sign {section} --by Ann")
+    == CommandResult { stdout: "{section} is signed at {kg} kg\n" }
+}
+
 fn with_client(scene: fn()) {
-  scenarios.run(main, autostart: false, () => {
+  with_empty_folder(() => {
     write_fuel(fuel)
     write_factors(factors)
     write_file("sources/power.csv", activity_header + "1,Office,5000,kWh,grid\n")
@@ -34,9 +46,11 @@ fn with_signed_client(scene: fn()) {
   })
 }
 
+fn status_lines() -> List<Text> { run_command("status").stdout.lines().map(line => Text(line)) }
+
 // The first two columns of the status, as in "Fleet reopened, Boiler reviewed".
 fn states() -> Text {
-  rows = run_command("status").stdout.lines()[1..].filter(row => not row.starts_with("warning: "))
+  rows = status_lines()[1..].filter(row => not row.starts_with("warning: "))
   rows.map(row => row.words().list()[..2].join(" ")).join(", ")
 }
 
@@ -47,15 +61,14 @@ test "status lists each section's total, and what's wrong with the files" with s
       activity_header + "4,Fleet,1,L,\u{1b}[2J\n3,Fleet,,L,diesel\n,,9,,",
     )
     write_file("sources/torn.csv", activity_header + "5,Fl")
-    expected = """
-      SECTION  STATE     MOVED kg  REOPENS AT  REVIEWED kg     NOW kg  WHY
-      Boiler   unsigned         -           -            -  1,000.000
-      Fleet    unsigned         -           -            -  3,000.000  more.csv:2: no table has the factor \u{fffd}[2J; and 1 more
-      Office   unsigned         -           -            -  1,000.000
-      warning: torn.csv can't be read: a row has a different number of cells than the header, on line 2
-      warning: more.csv:4: the row has no section, so it isn't counted
-      """
-    expect run_command("status") == CommandResult { exit_code: 1, stdout: "{expected}\n" }
+    check_status(1, [
+      "SECTION  STATE     MOVED kg  REOPENS AT  REVIEWED kg     NOW kg  WHY",
+      "Boiler   unsigned         -           -            -  1,000.000",
+      "Fleet    unsigned         -           -            -  3,000.000  more.csv:2: no table has the factor \u{fffd}[2J; and 1 more",
+      "Office   unsigned         -           -            -  1,000.000",
+      "warning: torn.csv can't be read: a row has a different number of cells than the header, on line 2",
+      "warning: more.csv:4: the row has no section, so it isn't counted",
+    ])
   })
 }
 
@@ -70,7 +83,7 @@ test "a table can have two other columns with the same heading" with scenarios {
 }
 
 test "a folder with no sources is an error" with scenarios {
-  scenarios.run(main, autostart: false, () => {
+  with_empty_folder(() => {
     expect run_command("status")
       == CommandResult { exit_code: 2, stderr: "evidence: there's no sources/ folder here\n" }
   })
@@ -84,13 +97,12 @@ test "signed sections are reopened by their own thresholds, and ranked" with sce
 
     write_fuel("1,Fleet,1100,L,diesel\n2,Fleet,100,L,diesel\n1,Boiler,410,L,diesel\n")
     write_factors("diesel,L,2.5\ngrid,kWh,0.198\n")
-    expected = """
-      SECTION  STATE     MOVED kg  REOPENS AT  REVIEWED kg     NOW kg  WHY
-      Fleet    reopened   500.000     150.000    3,000.000  3,000.000  the changes reached 5%
-      Office   reopened    10.000      10.000    1,000.000    990.000  the changes reached 10kg
-      Boiler   reviewed    25.000      50.000    1,000.000  1,025.000
-      """
-    expect run_command("status") == CommandResult { exit_code: 1, stdout: "{expected}\n" }
+    check_status(1, [
+      "SECTION  STATE     MOVED kg  REOPENS AT  REVIEWED kg     NOW kg  WHY",
+      "Fleet    reopened   500.000     150.000    3,000.000  3,000.000  the changes reached 5%",
+      "Office   reopened    10.000      10.000    1,000.000    990.000  the changes reached 10kg",
+      "Boiler   reviewed    25.000      50.000    1,000.000  1,025.000",
+    ])
   })
 }
 
@@ -362,19 +374,20 @@ test "the worklist is kept up to date, and can't run a client's formula" with sc
 }
 
 const fleet_rows = "1,Fleet,1000,L,diesel\n2,Fleet,200,L,diesel\n"
-const fleet_is_signed = CommandResult { stdout: "Fleet is signed at 3,000.000 kg\n" }
-const fleet_is_reviewed = """
-  SECTION  STATE     MOVED kg  REOPENS AT  REVIEWED kg     NOW kg  WHY
-  Fleet    reviewed     0.000     150.000    3,000.000  3,000.000
-  """
+
+const fleet_is_reviewed: List<Text> = [
+  "SECTION  STATE     MOVED kg  REOPENS AT  REVIEWED kg     NOW kg  WHY",
+  "Fleet    reviewed     0.000     150.000    3,000.000  3,000.000",
+]
+
 const no_section = "the row has no section, so it isn't counted"
 const not_a_table = "isn't used: it isn't a plain file with the columns id, section, quantity and factor, or factor and kg_co2e_per_unit"
 
 fn with_signed_fleet(scene: fn()) {
-  scenarios.run(main, autostart: false, () => {
+  with_empty_folder(() => {
     write_fuel(fleet_rows)
     write_factors("diesel,L,2.5\n")
-    expect run_command("sign Fleet --by Ann") == fleet_is_signed
+    check_sign("Fleet", "3,000.000")
     scene()
   })
 }
@@ -393,9 +406,8 @@ test "a row with no section, or a file with semicolons, is on the list and doesn
       ("id;section;quantity;unit;factor\n3;Fleet;99999;L;diesel\n", "march.csv {not_a_table}"),
     )
     write_file("sources/march.csv", march)
-    expect run_command("status")
-      == CommandResult { exit_code: 1, stdout: "{fleet_is_reviewed}\nwarning: {warning}\n" }
-    expect run_command("sign Fleet --by Ann") == fleet_is_signed
+    check_status(1, fleet_is_reviewed + ["warning: {warning}"])
+    check_sign("Fleet", "3,000.000")
     expect read_file("audit/worklist.csv") == worklist_header + ",left out,,,,\"{warning}\"\r\n"
   })
 }
@@ -405,8 +417,7 @@ test "a linked folder is on the list" with scenarios {
     write_file("elsewhere/march.csv", activity_header + "3,Fleet,99999,L,diesel\n")
     write_link("2026", "../elsewhere")
     warning = "2026 isn't used: links aren't followed"
-    expect run_command("status")
-      == CommandResult { exit_code: 1, stdout: "{fleet_is_reviewed}\nwarning: {warning}\n" }
+    check_status(1, fleet_is_reviewed + ["warning: {warning}"])
     expect read_file("audit/worklist.csv") == worklist_header + ",left out,,,,{warning}\r\n"
   })
 }
@@ -414,8 +425,7 @@ test "a linked folder is on the list" with scenarios {
 test "a total line gets only a warning" with scenarios {
   with_signed_fleet(() => {
     write_fuel("2,Fleet,200,L,diesel\n1,Fleet,1000,L,diesel\nTotal,,1200,,\n")
-    expect run_command("status")
-      == CommandResult { stdout: "{fleet_is_reviewed}\nwarning: fuel.csv:4: {no_section}\n" }
+    check_status(0, fleet_is_reviewed + ["warning: fuel.csv:4: {no_section}"])
     expect read_file("audit/worklist.csv") == worklist_header
   })
 }
@@ -478,20 +488,20 @@ fn check_additions(additions: [Added], has_torn_file: Bool) {
     group.push((name + extra.warning, extra.is_left_out))
   }
 
-  var status = "{fleet_is_reviewed}\n", lines = List<List<Text>>()
+  var status = copy fleet_is_reviewed, lines = List<List<Text>>()
   if has_torn_file {
     write_file("sources/torn.csv", concat([activity_header, [0xff]]))
-    status.add("warning: torn.csv can't be read: it isn't UTF-8\n")
+    status.push("warning: torn.csv can't be read: it isn't UTF-8")
     lines.push(["", "unread", "", "", "", "torn.csv can't be read: it isn't UTF-8"])
   }
 
   for (warning, is_left_out) in files + rows {
-    status.add("warning: {warning}\n")
+    status.push("warning: {warning}")
     if is_left_out { lines.push(["", "left out", "", "", "", warning]) }
   }
 
   exit_code = if lines.is_empty() { 0 } else { 1 }
-  expect run_command("status") == CommandResult { exit_code, stdout: status }
+  check_status(exit_code, status)
   worklist = read_file("audit/worklist.csv") else panic("there's no worklist")
   var sheet = csv.reader(worklist.trim_prefix(worklist_header), ',')
   for line in lines { expect sheet.next() and sheet.row == line }
@@ -524,12 +534,11 @@ test "a slip in the headings leaves a section unclear, until it's mended" with s
         whole.replace(",", ";"),
       ),
     )
-    expected = """
-      SECTION  STATE     MOVED kg  REOPENS AT  REVIEWED kg  NOW kg  WHY
-      Fleet    unclear  3,000.000     150.000    3,000.000   0.000  fuel.csv {no_headings}
-      warning: fuel.csv {no_headings}
-      """
-    expect run_command("status") == CommandResult { exit_code: 1, stdout: "{expected}\n" }
+    check_status(1, [
+      "SECTION  STATE     MOVED kg  REOPENS AT  REVIEWED kg  NOW kg  WHY",
+      "Fleet    unclear  3,000.000     150.000    3,000.000   0.000  fuel.csv {no_headings}",
+      "warning: fuel.csv {no_headings}",
+    ])
     expect read_file("audit/worklist.csv")
       == worklist_header
         + "Fleet,unclear,3000000,3000000,0,fuel.csv {no_headings}\r\n"
@@ -541,15 +550,14 @@ test "a slip in the headings leaves a section unclear, until it's mended" with s
 
     write_fuel(fleet_rows)
     write_file("sources/factors.csv", "factor,unit,kgCO2e\ndiesel,L,2.5\n")
-    expected_next = """
-      SECTION  STATE     MOVED kg  REOPENS AT  REVIEWED kg  NOW kg  WHY
-      Fleet    unclear  3,000.000     150.000    3,000.000   0.000  factors.csv {no_headings}; and 2 more
-      warning: factors.csv {no_headings}
-      """
-    expect run_command("status") == CommandResult { exit_code: 1, stdout: "{expected_next}\n" }
+    check_status(1, [
+      "SECTION  STATE     MOVED kg  REOPENS AT  REVIEWED kg  NOW kg  WHY",
+      "Fleet    unclear  3,000.000     150.000    3,000.000   0.000  factors.csv {no_headings}; and 2 more",
+      "warning: factors.csv {no_headings}",
+    ])
 
     write_factors("diesel,L,2.5\n")
-    expect run_command("status") == CommandResult { stdout: "{fleet_is_reviewed}\n" }
+    check_status(0, fleet_is_reviewed)
   })
 }
 
@@ -562,12 +570,11 @@ test "a source that's emptied is lost, whether or not it had lost its headings" 
 
     write_file("sources/fuel.csv", each("\n", "", "\u{feff} \r\n"))
     write_file("sources/march.csv", activity_header)
-    expected = """
-      SECTION  STATE      MOVED kg  REOPENS AT  REVIEWED kg  NOW kg  WHY
-      Fleet    reopened  3,000.000     150.000    3,000.000   0.000  fuel.csv was lost
-      warning: fuel.csv {not_a_table}
-      """
-    expect run_command("status") == CommandResult { exit_code: 1, stdout: "{expected}\n" }
+    check_status(1, [
+      "SECTION  STATE      MOVED kg  REOPENS AT  REVIEWED kg  NOW kg  WHY",
+      "Fleet    reopened  3,000.000     150.000    3,000.000   0.000  fuel.csv was lost",
+      "warning: fuel.csv {not_a_table}",
+    ])
   })
 }
 
@@ -587,12 +594,9 @@ test "a source that's found under another name leaves its old name to any other 
   with_signed_fleet(() => {
     write_file("sources/final.csv", activity_header + fleet_rows)
     write_file("sources/fuel.csv", each("See final.csv\n", fleet_rows + activity_header))
-    expect run_command("status") == CommandResult {
-      exit_code: 1,
-      stdout: "{fleet_is_reviewed}\nwarning: fuel.csv {not_a_table}\n",
-    }
+    check_status(1, fleet_is_reviewed + ["warning: fuel.csv {not_a_table}"])
 
-    expect run_command("sign Fleet --by Ann") == fleet_is_signed
+    check_sign("Fleet", "3,000.000")
   })
 }
 
@@ -689,7 +693,7 @@ fn check_layout(name: Str, options: Str, outcome: Str) {
 
 // The fleet is signed, and the power isn't.
 fn with_exports(scene: fn()) {
-  scenarios.run(main, autostart: false, () => {
+  with_empty_folder(() => {
     write_file("sources/jan.csv", january)
     write_file("sources/feb.csv", "LITRES;Product;Depot;Receipt;Net\n400;petrol;Fleet;R3;612,00\n")
     write_file("sources/power.csv", readings + "Total,,20\n")
@@ -700,8 +704,7 @@ fn with_exports(scene: fn()) {
     check_layout("rates", rates, "fits 1 file")
     check_layout("card", card, "fits 2 files")
     check_layout("meters", meters, "fits 1 file")
-    expect run_command("sign Fleet --by Ann")
-      == CommandResult { stdout: "Fleet is signed at 3,800.000 kg\n" }
+    check_sign("Fleet", "3,800.000")
     scene()
   })
 }
@@ -715,13 +718,12 @@ test "the client's exports are followed through edits, and nothing is guessed" w
     header = "Product;Litres;Receipt;Depot\n"
     write_file("sources/jan.csv", header + "diesel;189,5;R2;Fleet\ndiesel;1010,5;R1;Fleet\n")
     write_file("sources/feb.csv", activity_header + "R3,Fleet,400,L,petrol\n")
-    expected = """
-      SECTION  STATE     MOVED kg  REOPENS AT  REVIEWED kg     NOW kg  WHY
-      Power    unsigned         -           -            -  4,000.000
-      Fleet    reviewed    50.000     190.000    3,800.000  3,800.000
-      warning: power.csv:4: {no_section}
-      """
-    expect run_command("status") == CommandResult { exit_code: 1, stdout: "{expected}\n" }
+    check_status(1, [
+      "SECTION  STATE     MOVED kg  REOPENS AT  REVIEWED kg     NOW kg  WHY",
+      "Power    unsigned         -           -            -  4,000.000",
+      "Fleet    reviewed    50.000     190.000    3,800.000  3,800.000",
+      "warning: power.csv:4: {no_section}",
+    ])
 
     write_file("sources/jan.csv", header + "diesel;199.5;R2;Fleet\ndiesel;1.000,5;R1;Fleet\n")
     write_file("sources/power.csv", readings)
@@ -734,13 +736,12 @@ test "the client's exports are followed through edits, and nothing is guessed" w
       "--id Invoice --section Site --quantity MWh --factor Tariff",
       "fits 1 file",
     )
-    expected_next = """
-      SECTION  STATE     MOVED kg  REOPENS AT  REVIEWED kg     NOW kg  WHY
-      Fleet    unclear    498.750     190.000    3,800.000  3,301.250  jan.csv:2: the quantity "199.5" isn't written like 1.234,5
-      Power    unsigned         -           -            -  4,000.000  march.csv can't be read: it fits the layouts invoices and meters
-      warning: march.csv can't be read: it fits the layouts invoices and meters
-      """
-    expect run_command("status") == CommandResult { exit_code: 1, stdout: "{expected_next}\n" }
+    check_status(1, [
+      "SECTION  STATE     MOVED kg  REOPENS AT  REVIEWED kg     NOW kg  WHY",
+      "Fleet    unclear    498.750     190.000    3,800.000  3,301.250  jan.csv:2: the quantity \"199.5\" isn't written like 1.234,5",
+      "Power    unsigned         -           -            -  4,000.000  march.csv can't be read: it fits the layouts invoices and meters",
+      "warning: march.csv can't be read: it fits the layouts invoices and meters",
+    ])
   })
 }
 
@@ -894,7 +895,7 @@ const petrol_receipt = "R3;Fleet;petrol;400\n"
 fn notes(count: Int) -> Text { List.filled_by(count, at => "Note {at + 1}\n").join("") }
 
 fn with_titled_exports(scene: fn()) {
-  scenarios.run(main, autostart: false, () => {
+  with_empty_folder(() => {
     write_file(
       "sources/rates.txt",
       "Conversion factors 2026\nVersion\t1.1\n\nFuel\tPer\tkg CO2e\ndiesel\tL\t2.5\npetrol\tL\t2\n",
@@ -906,15 +907,9 @@ fn with_titled_exports(scene: fn()) {
     write_file("sources/feb.csv", receipts + petrol_receipt)
     check_layout("rates", "--titles {rates}", "fits 1 file")
     check_layout("card", "{card} --titles", "fits 2 files")
-    expect run_command("sign Fleet --by Ann")
-      == CommandResult { stdout: "Fleet is signed at 3,800.000 kg\n" }
+    check_sign("Fleet", "3,800.000")
     scene()
   })
-}
-
-fn check_status(exit_code: Int, lines: [Text]) {
-  status = run_command("status")
-  expect status == CommandResult { exit_code, stdout: lines.join("\n") + "\n" }
 }
 
 test "exports are followed as their titles come and go, up to the limit" with scenarios {
@@ -993,18 +988,18 @@ test "a damaged row above the headings passes for a title, and so for a removal"
 
 test "any other row above the headings changes no figure or state" with scenarios {
   with_titled_exports(() => {
-    before = run_command("status").stdout
+    before = status_lines()
     row = each("R9;Fleet;diesel;5\n", "R1;Fleet;diesel;5\n", petrol_receipt)
     warning = "warning: jan.csv:1: {above_headings}"
     write_file("sources/jan.csv", row + receipts + first_receipt + second_receipt)
-    expect run_command("status") == CommandResult { exit_code: 1, stdout: "{before}{warning}\n" }
+    check_status(1, before + [warning])
 
     // It doesn't put off a removal or a loss, either.
     write_file("sources/jan.csv", row + receipts + first_receipt)
     write_file("sources/feb.csv", "Nothing this month\n{receipts}")
     expect run_command("explain Fleet").stdout
       .starts_with("Fleet is reopened\n  feb.csv was lost\n")
-    expect run_command("status").stdout.lines()[2..] == [warning]
+    expect status_lines()[2..] == [warning]
   })
 }
 
@@ -1037,6 +1032,7 @@ const monthly = "--titles --separator ';' --id Month --section =Power --quantity
 const months = "Meter;Month;kWh\n"
 const north = "North;2026-01;1000\n"
 const south = "South;2026-02;1500\n"
+const two_months = "{months}{north}{south}"
 const above_headings = "the row is above the headings, so it isn't counted"
 
 const power_is_untouched: List<Text> = [
@@ -1044,19 +1040,20 @@ const power_is_untouched: List<Text> = [
   "Power    reviewed     0.000      25.000      500.000  500.000",
 ]
 
-fn with_signed_power(titles: Str, scene: fn()) {
-  scenarios.run(main, autostart: false, () => {
+// Signs an export in p.csv, through a layout with these options. It has to come to 2,500 kWh.
+fn with_signed_power(options: Str, export: Str, scene: fn()) {
+  with_empty_folder(() => {
     write_factors(factors)
-    write_file("sources/p.csv", titles + months + north + south)
-    check_layout("m", monthly, "fits 1 file")
-    expect run_command("sign Power --by Ann").stdout == "Power is signed at 500.000 kg\n"
+    write_file("sources/p.csv", export)
+    check_layout("m", options, "fits 1 file")
+    check_sign("Power", "500.000")
     scene()
   })
 }
 
 test "a new row above the headings is left out, and doesn't stop a sign-off" with scenarios {
   period = "Period;2026-01;2026-02\n"
-  with_signed_power(period, () => {
+  with_signed_power(monthly, period + two_months, () => {
     write_file("sources/p.csv", "{period}East;2026-03;99999\n{months}{north}{south}")
     write_file("sources/q.csv", "Account;4711;\n\nDepot;2026-04;50\n{months}West;2026-05;10\n")
     check_status(1, [
@@ -1066,7 +1063,7 @@ test "a new row above the headings is left out, and doesn't stop a sign-off" wit
       "warning: q.csv:3: {above_headings}",
     ])
 
-    expect run_command("sign Power --by Ann").stdout == "Power is signed at 502.000 kg\n"
+    check_sign("Power", "502.000")
   })
 }
 
@@ -1103,22 +1100,22 @@ type Holder = source | renamed_source | new_file
 // Puts these lines above the headings of a file, and checks all that status prints and saves.
 fn check_uppers(uppers: [Upper], holder: Holder) {
   name = if holder == :source { "jan.csv" } else { "new.txt" }
-  var status = run_command("status").stdout, worklist = Text(worklist_header), text = ""
+  var status = status_lines(), worklist = Text(worklist_header), text = ""
   for upper in uppers {
     warning = "{name}:{text.count("\n") + 1}: {above_headings}"
     text.add("{upper.text}\n")
     if not upper.is_row { continue }
-    status.add("warning: {warning}\n")
+    status.push("warning: {warning}")
     worklist.add(",left out,,,,\"{warning}\"\r\n")
   }
 
   text.add("{receipts}Summe;;;0\n")
-  status.add("warning: {name}:{text.count("\n")}: {no_section}\n")
+  status.push("warning: {name}:{text.count("\n")}: {no_section}")
   if holder != :new_file { text.add(first_receipt + second_receipt) }
   if holder == :renamed_source { remove_file("sources/jan.csv") }
   write_file("sources/{name}", text)
   exit_code = if uppers.any(upper => upper.is_row) { 1 } else { 0 }
-  expect run_command("status") == CommandResult { exit_code, stdout: status }
+  check_status(exit_code, status)
   expect read_file("audit/worklist.csv") == worklist
 }
 
@@ -1136,30 +1133,29 @@ test "every row above the headings is left out, in any file, and no title is" (
 
 test "a factor above the headings is left out too" with scenarios {
   with_titled_exports(() => {
-    before = run_command("status").stdout
+    before = status_lines()
     whole = read_file("sources/rates.txt") else panic("it was written")
     write_file("sources/rates.txt", concat([[0xd6], "l\tL\t1.5\n", whole]))
-    expect run_command("status")
-      == CommandResult { exit_code: 1, stdout: "{before}warning: rates.txt:1: {above_headings}\n" }
+    check_status(1, before + ["warning: rates.txt:1: {above_headings}"])
   })
 }
 
 test "a title that has a removed row's id doesn't make the export unreadable" with scenarios {
   period = "Period;2026-01;2026-02\n"
-  with_signed_power(period, () => {
+  with_signed_power(monthly, period + two_months, () => {
     write_file("sources/p.csv", period + months + south)
     check_status(1, [
       "SECTION  STATE     MOVED kg  REOPENS AT  REVIEWED kg   NOW kg  WHY",
       "Power    reopened   200.000      25.000      500.000  300.000  the changes reached 5%",
     ])
 
-    expect run_command("sign Power --by Ann").stdout == "Power is signed at 300.000 kg\n"
+    check_sign("Power", "300.000")
   })
 }
 
 test "an export is readable again once a title is put back above the headings" with scenarios {
   title = each("Account;4711;\n", "Account;4711;5\n")
-  with_signed_power(title, () => {
+  with_signed_power(monthly, title + two_months, () => {
     before = run_command("status")
     write_file("sources/p.csv", months + title + north + south)
     expect run_command("status") != before
@@ -1190,7 +1186,7 @@ type Versions = List<Version> where it.size <= 3
 test "titles change nothing that status says, whichever rows have come and gone" (
   versions: Versions,
 ) with scenarios {
-  with_signed_power("", () => {
+  with_signed_power(monthly, two_months, () => {
     for version in versions {
       titles = version.titles.first_items(20)
         .map(((month, shape)) => "Period;2026-0{month}{shape.ending}\n")
@@ -1214,7 +1210,7 @@ test "titles change nothing that status says, whichever rows have come and gone"
 test "rows that came after the sign-off are only left out, in whatever order they're sorted" (
   seeds: (u8, u8),
 ) with scenarios {
-  with_signed_power("", () => {
+  with_signed_power(monthly, two_months, () => {
     var lines: List<Text> = [months, "East;2026-03;1\n", "West;2026-04;1\n"]
     write_file("sources/late.csv", lines.join(""))
     before = run_command("status")
@@ -1224,7 +1220,7 @@ test "rows that came after the sign-off are only left out, in whatever order the
       rng.shuffle(edit lines)
       write_file("sources/late.csv", lines.join(""))
       above = lines.find(months) else panic("the headings are there")
-      expect run_command("status").stdout.lines()[2..].map(line => Text(line))
+      expect status_lines()[2..]
         == List.filled_by(above, at => "warning: late.csv:{at + 1}: {above_headings}")
       expect states() == "Power reviewed"
     }
@@ -1235,11 +1231,11 @@ test "rows that came after the sign-off are only left out, in whatever order the
 }
 
 test "a signed row that comes back above the headings makes its file unreadable" with scenarios {
-  with_signed_power("", () => {
+  with_signed_power(monthly, two_months, () => {
     write_file("sources/p.csv", months + south)
     _ = run_command("status")
     write_file("sources/p.csv", north + months + south)
-    expect run_command("status").stdout.lines()[2..] == ["warning: p.csv {no_headings}"]
+    expect status_lines()[2..] == ["warning: p.csv {no_headings}"]
   })
 }
 
@@ -1248,16 +1244,16 @@ test "a factor that no signed row names is only left out when it's sorted above 
   with_titled_exports(() => {
     whole = read_file("sources/rates.txt") else panic("it was written")
     write_file("sources/rates.txt", "{whole}lpg\tL\t1.5\n")
-    before = run_command("status").stdout
+    before = status_lines()
     write_file("sources/rates.txt", "lpg\tL\t1.5\n{whole}")
-    expect run_command("status").stdout == "{before}warning: rates.txt:1: {above_headings}\n"
+    check_status(1, before + ["warning: rates.txt:1: {above_headings}"])
   })
 }
 
 test "rows above the headings count toward the 20 lines, and past those a .txt file gets no warning"
     with scenarios {
   (name, count) = (each("q.csv", "q.txt"), each(20, 21))
-  with_signed_power("", () => {
+  with_signed_power(monthly, two_months, () => {
     write_file("sources/{name}", "{notes(count - 1)}East;2026-03;5\n{months}")
     if count == 20 {
       check_status(1, power_is_untouched + ["warning: {name}:20: {above_headings}"])
@@ -1271,7 +1267,7 @@ test "rows above the headings count toward the 20 lines, and past those a .txt f
 
 test "if a source is renamed and sorted at once, its rows above the headings are removals"
     with scenarios {
-  with_signed_power("", () => {
+  with_signed_power(monthly, two_months, () => {
     remove_file("sources/p.csv")
     write_file("sources/q.csv", north + months + south)
     check_status(1, [
@@ -1288,7 +1284,7 @@ const heaters = "1,Heat,50,L,diesel\n2,Heat,50,L,diesel\n3,Heat,50,L,diesel\n"
 
 // Fleet has one small row in fuel.csv, and the rest of that file is Heat's.
 fn with_shared_file(signed: [Str], scene: fn()) {
-  scenarios.run(main, autostart: false, () => {
+  with_empty_folder(() => {
     write_factors(factors)
     write_file("sources/big.csv", activity_header + "1,Fleet,1000,L,diesel\n")
     write_fuel(van + heaters)
@@ -1373,8 +1369,7 @@ test "signing after the ledger is restored leaves a later sign-off's record alon
     expect run_command("sign Fleet --by Bob").exit_code == 0
     record = read_file("audit/sign-offs/2.json") else panic("Bob has signed")
     write_file("audit/ledger.json", backup)
-    expect run_command("sign Heat --by Ann")
-      == CommandResult { stdout: "Heat is signed at 375.000 kg\n" }
+    check_sign("Heat", "375.000")
     expect read_file("audit/sign-offs/2.json") == record
     expect history_lines() == [
       "Fleet signed by Ann at 2,525.000 kg, to reopen at 5% (sign-off 1)",
@@ -1391,24 +1386,13 @@ const by_meter =
 // Saves a file as a spreadsheet's "CSV UTF-8" does.
 fn write_marked(name: Str, text: Str) { write_file("sources/{name}", mark + text) }
 
-// The rows have to come to 2,500 kWh.
-fn with_marked_power(rows: Str, scene: fn()) {
-  scenarios.run(main, autostart: false, () => {
-    write_factors(factors)
-    write_marked("p.csv", "Meter;kWh\n{rows}")
-    check_layout("m", by_meter, "fits 1 file")
-    expect run_command("sign Power --by Ann").stdout == "Power is signed at 500.000 kg\n"
-    scene()
-  })
-}
-
 test "sorting an export that has a byte order mark reopens nothing" with scenarios {
   (rows, sorted) = each(
     ("East;1000\nSouth;1500\n", "East;1000\nMeter;kWh\nSouth;1500\n"),
     ("East;1000\nSouth;1500\n", "\"East\";\"1000\"\r\n\"Meter\";\"kWh\"\r\n\"South\";\"1500\"\r\n"),
     ("East;2500\n", "East;2500\nMeter;kWh\n"),
   )
-  with_marked_power(rows, () => {
+  with_signed_power(by_meter, "{mark}Meter;kWh\n{rows}", () => {
     write_marked("p.csv", sorted)
     check_status(1, [
       "SECTION  STATE    MOVED kg  REOPENS AT  REVIEWED kg  NOW kg  WHY",
@@ -1422,7 +1406,7 @@ test "sorting an export that has a byte order mark reopens nothing" with scenari
 }
 
 test "a byte order mark doesn't hide a row above the headings" with scenarios {
-  with_marked_power("East;1000\nSouth;1500\n", () => {
+  with_signed_power(by_meter, "{mark}Meter;kWh\nEast;1000\nSouth;1500\n", () => {
     warning = "q.csv:1: {above_headings}"
     write_marked("q.csv", "99999;West\nkWh;Meter\n")
     check_status(1, power_is_untouched + ["warning: {warning}"])
@@ -1471,7 +1455,7 @@ test "however a marked source is sorted, it's at worst unclear until that's undo
       expect run_command("status") == before
     } else {
       expect states() == "Fleet unclear"
-      expect run_command("status").stdout.lines()[2..] == ["warning: {name} {no_headings}"]
+      expect status_lines()[2..] == ["warning: {name} {no_headings}"]
     }
 
     write_marked(name, sheet.replace(";", separator))
@@ -1497,7 +1481,7 @@ test "however a new marked export is sorted, each row above its headings gets a 
 }
 
 test "a sort of the lines that takes the mark below the headings reopens nothing" with scenarios {
-  with_marked_power("East;1000\nSouth;1500\n", () => {
+  with_signed_power(by_meter, "{mark}Meter;kWh\nEast;1000\nSouth;1500\n", () => {
     write_marked("p.csv", "East;1000\nMeter;kWh\nSouth;1500\n")
     expect states() == "Power unclear"
     write_file("sources/p.csv", "Meter;kWh\nSouth;1500\n{mark}East;1000\n")
@@ -1507,7 +1491,7 @@ test "a sort of the lines that takes the mark below the headings reopens nothing
 
 test "a source that's renamed and sorted isn't lost if most of its rows are below the headings"
     with scenarios {
-  with_marked_power("East;10\nSouth;1500\nWest;990\n", () => {
+  with_signed_power(by_meter, "{mark}Meter;kWh\nEast;10\nSouth;1500\nWest;990\n", () => {
     remove_file("sources/p.csv")
     write_file("sources/q.csv", "{each("", mark)}East;10\nMeter;kWh\nSouth;1500\nWest;990\n")
     check_status(1, [
@@ -1520,7 +1504,7 @@ test "a source that's renamed and sorted isn't lost if most of its rows are belo
 
 test "a section with a credit is signed as it was seen, and reopens at just its threshold"
     with scenarios {
-  scenarios.run(main, autostart: false, () => {
+  with_empty_folder(() => {
     seen = "--seen db0e47516a10d7ee40bfeda2"
     write_fuel("2,Fleet,-200,L,diesel\n1,Fleet,1e3,L,diesel\n3,Fleet,0.0002,,diesel\n")
     write_heat(4000, "0.2")
