@@ -19,12 +19,18 @@ fn parsed(path: Str, text: Str) -> Table {
   found else panic("{path} isn't a table")
 }
 
-// Makes a layout from its options, as they'd be typed.
-pub fn layout(options: Str) -> Layout {
-  words = shlex.split("--by Ann {options}") else panic("a quote isn't closed")
-  made = cli.parse<LayoutOptions>("layout", words.map(word => word[..])).layout() catch e {
-    panic("{e}")
-  }
+// Reads the options of the `layout` command, as they'd be typed. Returns none for a removal.
+pub fn parse_layout(options: Str) -> Layout? {
+  layout_from(shlex.split(options) else panic("a quote isn't closed"))
+}
 
+pub fn layout_from(words: [Text]) -> Layout? {
+  arguments: List<Str> = ["--by", "Ann"] + words.map(word => word[..])
+  cli.parse<LayoutOptions>("layout", arguments).layout()
+}
+
+// For options that are sure to make a layout.
+pub fn layout(options: Str) -> Layout {
+  made = parse_layout(options) catch e { panic("{e}") }
   made else panic("{options} is a removal")
 }

@@ -1,17 +1,11 @@
 import printf
+import ./helpers { layout_from, parse_layout }
 
 const activity = "--id A --section B --quantity C --factor D"
 const factors = "--factor A --value B"
 
-fn layout_from(words: [Text]) -> Layout? {
-  arguments: List<Str> = ["--by", "Ann"] + words.map(word => word[..])
-  cli.parse<LayoutOptions>("layout", arguments).layout()
-}
-
-fn layout_of(line: Str) -> Layout? { layout_from(shlex.split(line) else panic("bad quotes")) }
-
 fn complaint(line: Str) -> Text {
-  _ = layout_of(line) catch e { return "{e}" }
+  _ = parse_layout(line) catch e { return "{e}" }
   panic("{line} is accepted")
 }
 
@@ -25,7 +19,7 @@ test "a layout is printed as the options that made it" {
     "--id Meter --id Month --section =Power --quantity MWh --factor =grid --times 1000 --total Total",
     "--separator ';' --numbers 1.234,5 {activity} --unit ='kg net' --total=-",
   )
-  expect layout_of(line).map(text) == line
+  expect parse_layout(line).map(text) == line
 }
 
 test "any heading or word can be printed, and typed again" (chars: List<Char>) {
@@ -37,7 +31,7 @@ test "any heading or word can be printed, and typed again" (chars: List<Char>) {
     "--factor=D",
     "--total={word}",
   ]) else panic("it isn't a removal")
-  expect layout_of(text(made)) == made
+  expect parse_layout(text(made)) == made
   expect printf.replace_control_chars(text(made)) == text(made)
 }
 
@@ -55,7 +49,7 @@ test "options that clash are named" {
 }
 
 test "--remove goes with no other option" {
-  expect layout_of("--remove") is none
+  expect parse_layout("--remove") is none
   expect complaint("--remove --titles") == "--remove can't go with --titles"
   for option in "id section quantity factor value unit separator numbers times total".words() {
     expect complaint("--remove --{option} 1") == "--remove can't go with --{option}"

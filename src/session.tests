@@ -88,13 +88,15 @@ fn Model.is_now(self, file: File, condition: Condition) -> Bool {
     signed.files.any(source => @files[source].known_as == @files[file].name)
   })
 
-  // Rows that are sorted above the headings are titles, unless the file is known to have had them.
+  // An export whose rows are all above its headings still fits a layout that allows titles. Unless
+  // it's a source that has kept its name, those rows are left out, so it gives no more than if it
+  // had gone.
   is_own_name = @files[file].known_as == @files[file].name
   is_source = is_own_name and @signed.any((_, signed) => signed.files.has(file))
-  may_be_titles = @allows_titles and @files[file].is_export and @files[file].has_layout
+  fits_when_sorted = @allows_titles and @files[file].is_export and @files[file].has_layout
 
   condition == match @files[file].apparent_condition() {
-    :slipped(:sorted) if may_be_titles and not is_source => Condition.gone
+    :slipped(:sorted) if fits_when_sorted and not is_source => Condition.gone
     :slipped(_) if has_source_name => Condition.damaged
     :slipped(_) | :blank => :gone
     else => @files[file].apparent_condition()
