@@ -3,31 +3,31 @@ import csv
 import file_details
 import random
 import server/scenarios {
-  CommandResult, HostProcess, becomes_true, main_host, start_command, wait, check_all_or_nothing,
-  check_concurrent, read_file, remove_file, run_command, write_file,
+  CommandResult, check_all_or_nothing, check_concurrent, main_host, read_file, remove_file,
+  run_command, write_file,
 }
 import ./helpers { activity_header, factor_header }
 
-const fuel = "1,Fleet,1000,L,diesel\n2,Fleet,200,L,diesel\n1,Boiler,400,L,diesel\n"
-const factors = "diesel,L,2.5\ngrid,kWh,0.2\n"
-const worklist_header = "\u{feff}section,state,moved_g,reviewed_g,now_g,why\r\n"
+pub const fuel = "1,Fleet,1000,L,diesel\n2,Fleet,200,L,diesel\n1,Boiler,400,L,diesel\n"
+pub const factors = "diesel,L,2.5\ngrid,kWh,0.2\n"
+pub const worklist_header = "\u{feff}section,state,moved_g,reviewed_g,now_g,why\r\n"
 
-fn write_fuel(rows: Str) { write_file("sources/fuel.csv", activity_header + rows) }
-fn write_factors(rows: Str) { write_file("sources/factors.csv", factor_header + rows) }
+pub fn write_fuel(rows: Str) { write_file("sources/fuel.csv", activity_header + rows) }
+pub fn write_factors(rows: Str) { write_file("sources/factors.csv", factor_header + rows) }
 
-fn with_empty_folder(scene: fn()) { scenarios.run(main, autostart: false, () => scene()) }
+pub fn with_empty_folder(scene: fn()) { scenarios.run(main, autostart: false, () => scene()) }
 
-fn check_status(exit_code: Int, lines: [Text]) {
+pub fn check_status(exit_code: Int, lines: [Text]) {
   status = run_command("status")
   expect status == CommandResult { exit_code, stdout: lines.join("\n") + "\n" }
 }
 
-fn check_sign(section: Str, kg: Str) {
+pub fn check_sign(section: Str, kg: Str) {
   expect run_command("sign {section} --by Ann")
     == CommandResult { stdout: "{section} is signed at {kg} kg\n" }
 }
 
-fn with_client(scene: fn()) {
+pub fn with_client(scene: fn()) {
   with_empty_folder(() => {
     write_fuel(fuel)
     write_factors(factors)
@@ -36,7 +36,7 @@ fn with_client(scene: fn()) {
   })
 }
 
-fn with_signed_client(scene: fn()) {
+pub fn with_signed_client(scene: fn()) {
   with_client(() => {
     for section in ["Fleet", "Boiler", "Office"] {
       expect run_command("sign {section} --by Ann").exit_code == 0
@@ -49,61 +49,9 @@ fn with_signed_client(scene: fn()) {
 fn status_lines() -> List<Text> { run_command("status").stdout.lines().map(line => Text(line)) }
 
 // The first two columns of the status, as in "Fleet reopened, Boiler reviewed".
-fn states() -> Text {
+pub fn states() -> Text {
   rows = status_lines()[1..].filter(row => not row.starts_with("warning: "))
   rows.map(row => row.words().list()[..2].join(" ")).join(", ")
-}
-
-test "status lists each section's total, and what's wrong with the files" with scenarios {
-  with_client(() => {
-    write_file(
-      "sources/more.csv",
-      activity_header + "4,Fleet,1,L,\u{1b}[2J\n3,Fleet,,L,diesel\n,,9,,",
-    )
-    write_file("sources/torn.csv", activity_header + "5,Fl")
-    check_status(1, [
-      "SECTION  STATE     MOVED kg  REOPENS AT  REVIEWED kg     NOW kg  WHY",
-      "Boiler   unsigned         -           -            -  1,000.000",
-      "Fleet    unsigned         -           -            -  3,000.000  more.csv:2: no table has the factor \u{fffd}[2J; and 1 more",
-      "Office   unsigned         -           -            -  1,000.000",
-      "warning: torn.csv can't be read: a row has a different number of cells than the header, on line 2",
-      "warning: more.csv:4: the row has no section, so it isn't counted",
-    ])
-  })
-}
-
-test "a table can have two other columns with the same heading" with scenarios {
-  with_signed_client(() => {
-    write_file(
-      "sources/power.csv",
-      "id,section,quantity,Note,unit,factor,Note\n1,Office,5000,a,kWh,grid,b\n",
-    )
-    expect states() == "Boiler reviewed, Fleet reviewed, Office reviewed"
-  })
-}
-
-test "a folder with no sources is an error" with scenarios {
-  with_empty_folder(() => {
-    expect run_command("status")
-      == CommandResult { exit_code: 2, stderr: "evidence: there's no sources/ folder here\n" }
-  })
-}
-
-test "signed sections are reopened by their own thresholds, and ranked" with scenarios {
-  with_signed_client(() => {
-    expect run_command("sign Office --by Bo --threshold 10kg")
-      == CommandResult { stdout: "Office is signed at 1,000.000 kg\n" }
-    expect run_command("status").exit_code == 0
-
-    write_fuel("1,Fleet,1100,L,diesel\n2,Fleet,100,L,diesel\n1,Boiler,410,L,diesel\n")
-    write_factors("diesel,L,2.5\ngrid,kWh,0.198\n")
-    check_status(1, [
-      "SECTION  STATE     MOVED kg  REOPENS AT  REVIEWED kg     NOW kg  WHY",
-      "Fleet    reopened   500.000     150.000    3,000.000  3,000.000  the changes reached 5%",
-      "Office   reopened    10.000      10.000    1,000.000    990.000  the changes reached 10kg",
-      "Boiler   reviewed    25.000      50.000    1,000.000  1,025.000",
-    ])
-  })
 }
 
 test "a rename and a sort between runs reopen nothing" with scenarios {
@@ -199,178 +147,8 @@ test "a row that moves to a file that can't be read doesn't cost a sign-off" wit
   })
 }
 
-test "a section isn't signed while its figures are incomplete" with scenarios {
-  with_client(() => {
-    write_factors("grid,kWh,0.2\n")
-    expect run_command("sign Boiler --by Ann") == CommandResult {
-      exit_code: 1,
-      stderr: "evidence: Boiler isn't signed: fuel.csv:4: no table has the factor diesel\n",
-    }
-
-    write_file("sources/torn.csv", activity_header + "2,Off")
-    expect run_command("sign Office --by Ann").stderr.contains("some of its rows may be missing")
-    expect run_command("sign Flee --by Ann")
-      == CommandResult { exit_code: 2, stderr: "evidence: there's no section named Flee\n" }
-    expect run_command("sign Office --by Ann --threshold 5").exit_code == 2
-  })
-}
-
-test "whatever fails, a sign-off is saved whole or not at all" with scenarios {
-  with_client(() => {
-    if each(false, true) {
-      expect run_command("sign Fleet --by Ann").exit_code == 0
-      write_fuel("1,Fleet,5,L,diesel\n")
-    }
-
-    check_all_or_nothing("sign Fleet --by Bo", reads: ["status"])
-  })
-}
-
-test "sign says that it has signed, even if it can't print" with scenarios {
-  with_client(() => {
-    signer = start_command("sign Fleet --by Ann")
-    signer.close_output()
-    expect signer.wait_for_exit(1m) == 2
-    expect signer.stderr().starts_with("evidence: Fleet is signed at 3,000.000 kg, but ")
-    expect states() == "Boiler unsigned, Office unsigned, Fleet reviewed"
-  })
-}
-
-test "whichever write fails, sign says that it has signed just if it has" with scenarios {
-  with_client(() => {
-    if each(false, true) { _ = run_command("status") }
-    writes_that_work = each(0..=40)
-    main_host().edit_disk((edit disk) => disk.failing_changes = [writes_that_work])
-    CommandResult { exit_code, stdout, stderr } = run_command("sign Fleet --by Ann")
-    has_failed = main_host().edit_disk((edit disk) => disk.failing_changes.pop() is none)
-    is_signed = run_command("history").stdout.contains("signed by Ann")
-    expect (stdout + stderr).contains("Fleet is signed at 3,000.000 kg") == is_signed
-    expect exit_code == if stdout.is_empty() { 2 } else { 0 }
-    expect has_failed or exit_code == 0
-
-    // The last case comes after every write.
-    if writes_that_work == 40 { expect not has_failed }
-  })
-}
-
-table Concurrent | arguments: Str {
-  status         | "status"
-  sign_fleet     | "sign Fleet --by Ann"
-  sign_boiler    | "sign Boiler --by Bo --threshold 1kg"
-}
-
-test "two commands at once act as if one ran after the other" (
-  first: Concurrent,
-  second: Concurrent,
-) with scenarios {
-  with_signed_client(() => {
-    write_fuel("1,Fleet,5,L,diesel\n1,Boiler,5,L,diesel\n")
-    check_concurrent(first.arguments, second.arguments, reads: ["status"])
-  })
-}
-
-fn fingerprint_in(page: Str) -> Text { page.words().list().last() else panic("the page is empty") }
-
-test "explain traces each part of a change to its line" with scenarios {
-  with_signed_client(() => {
-    write_fuel("3,Fleet,10,,diesel\n1,Fleet,1100,L,diesel\n")
-    write_factors("grid,kWh,0.2\ndiesel,L,2.4\n")
-    page = run_command("explain Fleet").stdout
-    expect page.lines()[2].starts_with("Sign-off 1, by Ann at 20")
-    expected = """
-      Fleet is reopened
-        the changes reached 5%
-      {page.lines()[2]}
-
-      Reviewed            3,000.000  kg
-        quantity changes   +250.000
-        factor changes     -110.000
-        additions           +24.000
-        removals           -500.000
-      Now                 2,664.000  kg
-      Moved, up or down     884.000  kg
-      Reopens at            150.000  kg (5%)
-
-      ROW  CAUSE           kg  DETAIL                          WHERE
-      2    removed   -500.000  200 L of diesel at 2.5          was fuel.csv:3
-      1    quantity  +250.000  1000 L -> 1100 L                fuel.csv:3
-      1    factor    -110.000  diesel at 2.5 -> diesel at 2.4  factors.csv:3
-      3    added      +24.000  10 of diesel at 2.4             fuel.csv:2
-
-      To sign just these rows, add --seen {fingerprint_in(page)}
-      """
-    expect page == "{expected}\n"
-  })
-}
-
-test "explain lists a new unit or factor name, even if it moves nothing" with scenarios {
-  with_signed_client(() => {
-    write_fuel("1,Fleet,1000,,diesel\n2,Fleet,200,L,hvo\n")
-    write_factors(factors + "hvo,L,2.5\n")
-    expected = """
-      ROW  CAUSE        kg  DETAIL                       WHERE
-      1    quantity  0.000  1000 L -> 1000               fuel.csv:2
-      2    factor    0.000  diesel at 2.5 -> hvo at 2.5  fuel.csv:3
-      """
-    page = run_command("explain Fleet").stdout
-    expect page.starts_with("Fleet is reviewed\n") and page.contains("\n{expected}\n")
-  })
-}
-
-test "explain lists an unsigned section's rows, and all of its doubts" with scenarios {
-  with_client(() => {
-    write_fuel(fuel + ",Fleet,1,L,diesel\n9,Fleet,1,L,coal\n")
-    expected = """
-      Fleet is unsigned
-        fuel.csv:5: the row has no id
-        fuel.csv:6: no table has the factor coal
-
-      ROW    QUANTITY  FACTOR                kg  WHERE
-      1        1000 L  diesel at 2.5  2,500.000  fuel.csv:2, factors.csv:2
-      2         200 L  diesel at 2.5    500.000  fuel.csv:3, factors.csv:2
-      Total                           3,000.000
-
-      These figures leave out the rows that can't be worked out.
-      """
-    expect run_command("explain Fleet") == CommandResult { stdout: "{expected}\n" }
-  })
-}
-
-test "an edit between the look and the sign-off isn't signed unseen" with scenarios {
-  with_client(() => {
-    sign = "sign Fleet --by Ann --seen {fingerprint_in(run_command("explain Fleet").stdout)}"
-    if each(true, false) {
-      write_fuel("1,Fleet,1001,L,diesel\n2,Fleet,199,L,diesel\n")
-    } else {
-      write_factors("diesel,L,2.500001\ngrid,kWh,0.2\n")
-    }
-
-    expect run_command(sign) == CommandResult {
-      exit_code: 1,
-      stderr: "evidence: Fleet isn't signed: its rows aren't the ones that you saw\n",
-    }
-
-    // Neither a sort nor another file's trouble changes what was seen.
-    write_factors(factors)
-    write_fuel("2,Fleet,200.0,L,diesel\n1,Fleet,1000,L,diesel\n")
-    write_file("sources/power.csv", activity_header + "1,Off")
-    expect run_command(sign).exit_code == 0
-  })
-}
-
-test "the worklist is kept up to date, and can't run a client's formula" with scenarios {
-  with_signed_client(() => {
-    expect read_file("audit/worklist.csv") == worklist_header
-    write_fuel(fuel + "3,Fleet,-100,L,diesel\n1,=A1,1,L,diesel\n")
-    write_file("sources/new", concat([activity_header, [0xff]]))
-    _ = run_command("status")
-    expect read_file("audit/worklist.csv")
-      == worklist_header
-        + "Fleet,reopened,250000,3000000,2750000,the changes reached 5%\r\n"
-        + `"'=A1","unsigned","","","2500",""`
-        + "\r\n"
-        + ",unread,,,,new can't be read: it isn't UTF-8\r\n"
-  })
+pub fn fingerprint_in(page: Str) -> Text {
+  page.words().list().last() else panic("the page is empty")
 }
 
 const fleet_rows = "1,Fleet,1000,L,diesel\n2,Fleet,200,L,diesel\n"
@@ -600,99 +378,19 @@ test "a source that's found under another name leaves its old name to any other 
   })
 }
 
-test "history lists each sign-off and reopening once" with scenarios {
-  with_client(() => {
-    _ = run_command("sign Office --by Ann")
-    remove_file("sources/power.csv")
-    _ = run_command("status")
-    _ = run_command("sign Office --by Bo --threshold 1kg")
-    expect run_command("history").stdout.lines().map(row => Text(row.cut(' ').1 else "")) == [
-      " Office  signed by Ann at 1,000.000 kg, to reopen at 5% (sign-off 1)",
-      " Office  reopened, 1,000.000 kg moved: power.csv was lost",
-      " Office  signed by Bo at 0.000 kg, to reopen at 1kg (sign-off 2)",
-    ]
-  })
-}
-
-fn prints(watcher: HostProcess, text: Str) -> Bool {
-  becomes_true(10s, () => watcher.stdout().contains(text))
-}
-
-test "the watcher reopens a section, and notices another run's sign-off" with scenarios {
-  with_signed_client(() => {
-    watcher = start_command("watch --rescan 24h")
-    expect prints(watcher, "Fleet    reviewed")
-    write_factors("diesel,L,3\ngrid,kWh,0.2\n")
-    expect prints(watcher, "Fleet    reopened   600.000")
-    expect run_command("sign Fleet --by Ann").exit_code == 0
-    expect prints(watcher, "Fleet    reviewed     0.000     180.000")
-
-    // A check that finds nothing new prints nothing.
-    printed = watcher.stdout()
-    write_factors("grid,kWh,0.2\ndiesel,L,3\n")
-    wait(1m)
-    expect watcher.stdout() == printed and watcher.stderr() == ""
-  })
-}
-
-test "the watcher outlasts a full disk, and then records what it found" with scenarios {
-  with_signed_client(() => {
-    watcher = start_command("watch --rescan 24h")
-    expect prints(watcher, "Fleet    reviewed")
-    remove_file("sources/power.csv")
-    main_host().edit_disk((edit disk) => disk.free_bytes = 0)
-    wait(1m)
-    expect watcher.stderr().lines().size == 1
-    main_host().edit_disk((edit disk) => disk.free_bytes = 1 << 30)
-    expect prints(watcher, "power.csv was lost")
-    watcher.signal(:kill)
-    expect run_command("history").stdout.contains("power.csv was lost")
-  })
-}
-
-test "the watcher finds a change that no event reports" with scenarios {
-  with_signed_client(() => {
-    main_host().edit_disk((edit disk) => disk.max_watches = 0)
-    watcher = start_command("watch --rescan 24h")
-    expect prints(watcher, "Fleet    reviewed")
-    remove_file("sources/power.csv")
-    expect prints(watcher, "power.csv was lost")
-    expect watcher.stderr().contains("looking every few seconds instead")
-  })
-}
-
-test "the watcher looks again at each rescan, even if nothing wakes it" with scenarios {
-  with_signed_client(() => {
-    watcher = start_command("watch --rescan 1m")
-    expect prints(watcher, "Office   reviewed")
-    main_host().edit_disk((edit disk) => disk.denied = ["sources/power.csv"])
-    wait(30s)
-    expect not watcher.stdout().contains("unclear")
-    wait(30s)
-    expect prints(watcher, "Office   unclear")
-  })
-}
-
-test "the watcher doesn't start on a damaged audit" with scenarios {
-  with_signed_client(() => {
-    write_file("audit/ledger.json", "")
-    expect run_command("watch").exit_code == 2
-  })
-}
-
 const rates = "--separator tab --factor Fuel --value 'kg CO2e' --unit Per"
 const card = "--separator ';' --numbers 1.234,5 --id Receipt --section Depot --quantity Litres --factor Product --unit =L --total Summe"
-const meters = "--id Meter --id Month --section =Power --quantity MWh --factor =grid --unit =kWh --times 1000 --total Total"
-const january = "Receipt;Date;Depot;Product;Litres\nR1;03.01.2026;Fleet;diesel;1.000,5\nR2;09.01.2026;Fleet;diesel;199,5\n;Summe;;;1.200,0\n"
+pub const meters = "--id Meter --id Month --section =Power --quantity MWh --factor =grid --unit =kWh --times 1000 --total Total"
+pub const january = "Receipt;Date;Depot;Product;Litres\nR1;03.01.2026;Fleet;diesel;1.000,5\nR2;09.01.2026;Fleet;diesel;199,5\n;Summe;;;1.200,0\n"
 const readings = "Meter,Month,MWh\nM1,2026-01,12.345\nM1,2026-02,7.655\n"
 
-fn check_layout(name: Str, options: Str, outcome: Str) {
+pub fn check_layout(name: Str, options: Str, outcome: Str) {
   expect run_command("layout {name} --by Ann {options}")
     == CommandResult { stdout: "Layout {name} {outcome}\n" }
 }
 
 // The fleet is signed, and the power isn't.
-fn with_exports(scene: fn()) {
+pub fn with_exports(scene: fn()) {
   with_empty_folder(() => {
     write_file("sources/jan.csv", january)
     write_file("sources/feb.csv", "LITRES;Product;Depot;Receipt;Net\n400;petrol;Fleet;R3;612,00\n")
@@ -709,7 +407,7 @@ fn with_exports(scene: fn()) {
   })
 }
 
-fn history_lines() -> List<Text> {
+pub fn history_lines() -> List<Text> {
   run_command("history").stdout.lines().map(row => row.words().list()[1..].join(" "))
 }
 
@@ -742,15 +440,6 @@ test "the client's exports are followed through edits, and nothing is guessed" w
       "Power    unsigned         -           -            -  4,000.000  march.csv can't be read: it fits the layouts invoices and meters",
       "warning: march.csv can't be read: it fits the layouts invoices and meters",
     ])
-  })
-}
-
-test "explain gives the client's lines, and plain numbers after --times" with scenarios {
-  with_exports(() => {
-    expect run_command("explain Power").stdout
-      .contains("M1/2026-01  12345 kWh  grid at 0.2  2,469.000  power.csv:2, rates.txt:4\n")
-    write_file("sources/jan.csv", january.replace("1.000,5", "1.001,5"))
-    expect run_command("explain Fleet").stdout.contains("1000.5 L -> 1001.5 L  jan.csv:2\n")
   })
 }
 
@@ -844,15 +533,6 @@ test "a source that comes to fit two layouts is unclear, until one is removed" w
     )
     check_layout("card", "--remove", "is removed")
     expect states() == "Power unsigned, Fleet reviewed"
-  })
-}
-
-test "the watcher uses a change of layout at once" with scenarios {
-  with_exports(() => {
-    watcher = start_command("watch --rescan 24h")
-    expect prints(watcher, "4,000.000")
-    check_layout("meters", meters.replace("1000", "2000"), "fits 1 file")
-    expect prints(watcher, "8,000.000")
   })
 }
 
@@ -1283,7 +963,7 @@ const last_heater = "3,Heat,50,L,diesel\n"
 const heaters = "1,Heat,50,L,diesel\n2,Heat,50,L,diesel\n3,Heat,50,L,diesel\n"
 
 // Fleet has one small row in fuel.csv, and the rest of that file is Heat's.
-fn with_shared_file(signed: [Str], scene: fn()) {
+pub fn with_shared_file(signed: [Str], scene: fn()) {
   with_empty_folder(() => {
     write_factors(factors)
     write_file("sources/big.csv", activity_header + "1,Fleet,1000,L,diesel\n")
@@ -1359,22 +1039,6 @@ test "a sort reopens nothing, even as a backup is deleted" with scenarios {
     remove_file("sources/old.csv")
     write_file("sources/fuel.csv", rows + activity_header)
     expect states() == "Fleet unclear"
-  })
-}
-
-test "signing after the ledger is restored leaves a later sign-off's record alone" with scenarios {
-  with_shared_file(["Fleet"], () => {
-    backup = read_file("audit/ledger.json") else panic("Fleet is signed")
-    write_file("sources/big.csv", activity_header + "1,Fleet,1001,L,diesel\n")
-    expect run_command("sign Fleet --by Bob").exit_code == 0
-    record = read_file("audit/sign-offs/2.json") else panic("Bob has signed")
-    write_file("audit/ledger.json", backup)
-    check_sign("Heat", "375.000")
-    expect read_file("audit/sign-offs/2.json") == record
-    expect history_lines() == [
-      "Fleet signed by Ann at 2,525.000 kg, to reopen at 5% (sign-off 1)",
-      "Heat signed by Ann at 375.000 kg, to reopen at 5% (sign-off 3)",
-    ]
   })
 }
 
@@ -1500,60 +1164,6 @@ test "a source that's renamed and sorted isn't lost if most of its rows are belo
       "warning: q.csv:1: {above_headings}",
     ])
   })
-}
-
-test "a section with a credit is signed as it was seen, and reopens at just its threshold"
-    with scenarios {
-  with_empty_folder(() => {
-    seen = "--seen db0e47516a10d7ee40bfeda2"
-    write_fuel("2,Fleet,-200,L,diesel\n1,Fleet,1e3,L,diesel\n3,Fleet,0.0002,,diesel\n")
-    write_heat(4000, "0.2")
-    page = """
-      Fleet is unsigned
-
-      ROW    QUANTITY  FACTOR                kg  WHERE
-      1        1000 L  diesel at 2.5  2,500.000  fuel.csv:3, factors.csv:2
-      2        -200 L  diesel at 2.5   -500.000  fuel.csv:2, factors.csv:2
-      3        0.0002  diesel at 2.5      0.001  fuel.csv:4, factors.csv:2
-      Total                           2,000.001
-
-      To sign just these rows, add {seen}
-      """
-    expect run_command("explain Fleet") == CommandResult { stdout: "{page}\n" }
-
-    write_fuel("2,Fleet,-201,L,diesel\n1,Fleet,1001,L,diesel\n3,Fleet,0.0002,,diesel\n")
-    expect run_command("sign Fleet --by Ann {seen}") == CommandResult {
-      exit_code: 1,
-      stderr: "evidence: Fleet isn't signed: its rows aren't the ones that you saw\n",
-    }
-
-    write_fuel("3,Fleet,2e-4,,diesel\n1,Fleet,1000.0,L,diesel\n2,Fleet,-200,L,diesel\n")
-    expect run_command("sign Fleet --by Ann {seen} --threshold 10%")
-      == CommandResult { stdout: "Fleet is signed at 2,000.001 kg\n" }
-    expect run_command("sign Heat --by Ann --threshold 40kg")
-      == CommandResult { stdout: "Heat is signed at 800.000 kg\n" }
-
-    write_fuel("3,Fleet,2e-4,,diesel\n1,Fleet,1060,L,diesel\n2,Fleet,-260,L,diesel\n")
-    write_heat(5000, "0.16")
-    check_status(1, [
-      "SECTION  STATE     MOVED kg  REOPENS AT  REVIEWED kg     NOW kg  WHY",
-      "Heat     reopened   400.000      40.000      800.000    800.000  the changes reached 40kg",
-      "Fleet    reviewed   300.000     300.001    2,000.001  2,000.001",
-    ])
-
-    write_fuel("1,Fleet,1060,L,diesel\n2,Fleet,-260,L,diesel\n")
-    write_heat(4000, "0.2")
-    check_status(1, [
-      "SECTION  STATE     MOVED kg  REOPENS AT  REVIEWED kg     NOW kg  WHY",
-      "Fleet    reopened   300.001     300.001    2,000.001  2,000.000  the changes reached 10%",
-      "Heat     reopened     0.000      40.000      800.000    800.000  the changes reached 40kg",
-    ])
-  })
-}
-
-fn write_heat(kwh: Int, kg_per_kwh: Str) {
-  write_file("sources/heat.csv", "{activity_header}1,Heat,{kwh},kWh,gas\n")
-  write_factors("diesel,L,2.5\ngas,kWh,{kg_per_kwh}\n")
 }
 
 test "layouts gives the options in its own order, with --times as a plain number" with scenarios {
