@@ -1,5 +1,4 @@
 // These tests run the real main on a simulated machine.
-import csv
 import file_details
 import random
 import server/scenarios {
@@ -54,114 +53,21 @@ pub fn states() -> Text {
   rows.map(row => row.words().list()[..2].join(" ")).join(", ")
 }
 
-test "a rename and a sort between runs reopen nothing" with scenarios {
-  with_signed_client(() => {
-    remove_file("sources/fuel.csv")
-    write_file("sources/old/final.txt", activity_header + fuel.lines().reversed().join("\r\n"))
-    expect run_command("status").exit_code == 0
-  })
-}
-
-test "renaming a damaged file reopens nothing" with scenarios {
-  with_signed_client(() => {
-    remove_file("sources/fuel.csv")
-    write_file("sources/final.csv", activity_header + "3,Fl\n" + fuel)
-    expect states() == "Fleet unclear, Boiler unclear, Office reviewed"
-    write_file("sources/final.csv", activity_header + fuel)
-    expect run_command("status").exit_code == 0
-  })
-}
-
-test "renaming a file reopens nothing, even if its only row is the damaged one" with scenarios {
-  with_signed_client(() => {
-    damaged = activity_header + "1,Office,5,000,kWh,grid\n"
-    write_file("sources/power.csv", damaged)
-    expect states() == "Office unclear, Boiler reviewed, Fleet reviewed"
-    remove_file("sources/power.csv")
-    write_file("sources/final.csv", damaged)
-    expect states() == "Office unclear, Boiler reviewed, Fleet reviewed"
-    write_file("sources/final.csv", damaged.replace("5,000", "5000"))
-    expect run_command("status").exit_code == 0
-  })
-}
-
-test "a lost file reopens its sections, until they're signed again" with scenarios {
-  with_signed_client(() => {
-    if each(true, false) {
-      remove_file("sources/fuel.csv")
-    } else {
-      write_file("sources/fuel.csv", "")
-    }
-
-    expect run_command("status").stdout.contains("fuel.csv was lost")
-    write_fuel(fuel)
-    expect states() == "Boiler reopened, Fleet reopened, Office reviewed"
-    expect run_command("sign Fleet --by Ann").exit_code == 0
-    expect states() == "Boiler reopened, Fleet reviewed, Office reviewed"
-  })
-}
-
-test "a file is lost even if another has most of the rows that it had for other sections"
-    with scenarios {
-  with_client(() => {
-    depot = "1,Depot,5,L,diesel\n2,Depot,5,L,diesel\n"
-    write_file("sources/yard.csv", activity_header + depot + "3,Fleet,10,L,diesel\n")
-    write_file("sources/depot.csv", activity_header + depot)
-    expect run_command("sign Fleet --by Ann").exit_code == 0
-    remove_file("sources/yard.csv")
-    page = run_command("explain Fleet").stdout
-    expect page.lines()[..2] == ["Fleet is reopened", "  yard.csv was lost"]
-  })
-}
-
-test "status isn't clear while a file can't be read, even one that nothing relies on"
-    with scenarios {
-  with_signed_client(() => {
-    write_file("sources/torn.csv", activity_header + "5,Fl")
-    status = run_command("status")
-    expect status.exit_code == 1 and status.stdout.count(" reviewed ") == 3
-    remove_file("sources/torn.csv")
-    expect run_command("status").exit_code == 0
-  })
-}
-
-test "a section isn't reviewed or signed while a new file has rows for it that can't be read"
-    with scenarios {
-  with_signed_client(() => {
-    seen = fingerprint_in(run_command("explain Fleet").stdout)
-    write_file("sources/late.csv", activity_header + "3,Fleet,99999,L,diesel\nTotal,99999\n")
-    expect states() == "Fleet unclear, Boiler reviewed, Office reviewed"
-    expect run_command("sign Fleet --by Ann --seen {seen}").stderr
-      .contains("late.csv can't be read")
-  })
-}
-
-test "a row that moves to a file that can't be read doesn't cost a sign-off" with scenarios {
-  with_signed_client(() => {
-    moved = "2,Fleet,200,L,diesel\n"
-    write_fuel(fuel.replace(moved, ""))
-    write_file("sources/vans.csv", activity_header + moved + "Total,200\n")
-    expect states() == "Fleet unclear, Boiler reviewed, Office reviewed"
-    write_file("sources/vans.csv", activity_header + moved)
-    expect run_command("status").exit_code == 0
-  })
-}
-
 pub fn fingerprint_in(page: Str) -> Text {
   page.words().list().last() else panic("the page is empty")
 }
 
-const fleet_rows = "1,Fleet,1000,L,diesel\n2,Fleet,200,L,diesel\n"
+pub const fleet_rows = "1,Fleet,1000,L,diesel\n2,Fleet,200,L,diesel\n"
 
-const fleet_is_reviewed: List<Text> = [
+pub const fleet_is_reviewed: List<Text> = [
   "SECTION  STATE     MOVED kg  REOPENS AT  REVIEWED kg     NOW kg  WHY",
   "Fleet    reviewed     0.000     150.000    3,000.000  3,000.000",
 ]
 
-const no_section = "the row has no section, so it isn't counted"
-const not_a_table = "isn't used: it isn't a plain file with the columns id, section, quantity and factor, or factor and kg_co2e_per_unit"
+pub const no_section = "the row has no section, so it isn't counted"
+pub const not_a_table = "isn't used: it isn't a plain file with the columns id, section, quantity and factor, or factor and kg_co2e_per_unit"
 
-fn with_signed_fleet(scene: fn()) {
+pub fn with_signed_fleet(scene: fn()) {
   with_empty_folder(() => {
     write_fuel(fleet_rows)
     write_factors("diesel,L,2.5\n")
@@ -170,213 +76,13 @@ fn with_signed_fleet(scene: fn()) {
   })
 }
 
-fn write_link(name: Str, target: Path) {
+pub fn write_link(name: Str, target: Path) {
   main_host().run_function(() => {
     file_details.make_symlink(target, "sources/{name}") catch e { panic("{e}") }
   })
 }
 
-test "a row with no section, or a file with semicolons, is on the list and doesn't stop a sign-off"
-    with scenarios {
-  with_signed_fleet(() => {
-    (march, warning) = each(
-      (activity_header + "3,,99999,L,diesel\n", "march.csv:2: {no_section}"),
-      ("id;section;quantity;unit;factor\n3;Fleet;99999;L;diesel\n", "march.csv {not_a_table}"),
-    )
-    write_file("sources/march.csv", march)
-    check_status(1, fleet_is_reviewed + ["warning: {warning}"])
-    check_sign("Fleet", "3,000.000")
-    expect read_file("audit/worklist.csv") == worklist_header + ",left out,,,,\"{warning}\"\r\n"
-  })
-}
-
-test "a linked folder is on the list" with scenarios {
-  with_signed_fleet(() => {
-    write_file("elsewhere/march.csv", activity_header + "3,Fleet,99999,L,diesel\n")
-    write_link("2026", "../elsewhere")
-    warning = "2026 isn't used: links aren't followed"
-    check_status(1, fleet_is_reviewed + ["warning: {warning}"])
-    expect read_file("audit/worklist.csv") == worklist_header + ",left out,,,,{warning}\r\n"
-  })
-}
-
-test "a total line gets only a warning" with scenarios {
-  with_signed_fleet(() => {
-    write_fuel("2,Fleet,200,L,diesel\n1,Fleet,1000,L,diesel\nTotal,,1200,,\n")
-    check_status(0, fleet_is_reviewed + ["warning: fuel.csv:4: {no_section}"])
-    expect read_file("audit/worklist.csv") == worklist_header
-  })
-}
-
-// What a client may put beside the tables, and how its warning goes on after the file's name.
-table Extra     | ending: Str | warning: Str                         | is_left_out: Bool {
-  lone_row      | ".txt"      | ":2: {no_section}"                   | true
-  total_line    | ".csv"      | ":2: {no_section}"                   | false
-  semicolons    | ".csv"      | " {not_a_table}"                     | true
-  one_word      | ".CSV"      | " {not_a_table}"                     | true
-  wide_text     | ".csv"      | " {not_a_table}"                     | true
-  late_text     | ".csv"      | " {not_a_table}"                     | true
-  empty         | ".csv"      | " {not_a_table}"                     | false
-  spaces        | ".csv"      | " {not_a_table}"                     | false
-  wide_spaces   | ".csv"      | " {not_a_table}"                     | false
-  many_spaces   | ".csv"      | " {not_a_table}"                     | false
-  tabs          | ".tsv"      | " {not_a_table}"                     | true
-  one_tab_row   | ".TsV"      | " {not_a_table}"                     | true
-  only_tabs     | ".TSV"      | " {not_a_table}"                     | false
-  letter        | ".txt"      | ""                                   | false
-  linked_file   | ".csv"      | " isn't used: links aren't followed" | true
-  linked_folder | ""          | " isn't used: links aren't followed" | true
-  broken_link   | ".pdf"      | " isn't used: links aren't followed" | true
-}
-
-fn Extra.write(self, name: Str) {
-  path = "sources/{name}"
-  match self {
-    :lone_row => write_file(path, activity_header + ", ,,,coal\n")
-    :total_line => write_file(path, activity_header + "Total,,1200,L, \n")
-    :semicolons => write_file(path, (activity_header + fuel).replace(",", ";"))
-    :one_word => write_file(path, "diesel")
-    :wide_text => write_file(path, concat([[0xff, 0xfe], "i\0d\0\n\0"]))
-    :late_text => write_file(path, "\n".repeat(70_000) + "diesel")
-    :empty => write_file(path, "")
-    :spaces => write_file(path, "\u{feff} \t\u{a0}\r\n")
-    :wide_spaces => write_file(path, concat([[0xff, 0xfe], "\r\0\n\0"]))
-    :many_spaces => write_file(path, "\u{3000}".repeat(30_000))
-    :tabs => write_file(path, (activity_header + fuel).replace(",", "\t"))
-    :one_tab_row => write_file(path, "lpg\tL\t1.5")
-    :only_tabs => write_file(path, "\t\t\r\n")
-    :letter => write_file(path, "Dear Ann,\n")
-    :linked_file => write_link(name, "fuel.csv")
-    :linked_folder => write_link(name, "..")
-    :broken_link => write_link(name, "nowhere")
-  }
-}
-
-data Added { extra: Extra, is_hidden: Bool }
-type Additions = List<Added> where it.size <= 8
-
-// Adds these to the signed fleet's files, and checks all that status prints and saves.
-fn check_additions(additions: [Added], has_torn_file: Bool) {
-  var files = List<(Text, Bool)>(), rows = List<(Text, Bool)>()
-  for number, Added { extra, is_hidden } in additions {
-    name = "{if is_hidden { "." } else { "" }}{number}{extra.ending}"
-    extra.write(name)
-    if is_hidden or extra.warning.is_empty() { continue }
-    edit group = if extra is :lone_row | :total_line { rows } else { files }
-    group.push((name + extra.warning, extra.is_left_out))
-  }
-
-  var status = copy fleet_is_reviewed, lines = List<List<Text>>()
-  if has_torn_file {
-    write_file("sources/torn.csv", concat([activity_header, [0xff]]))
-    status.push("warning: torn.csv can't be read: it isn't UTF-8")
-    lines.push(["", "unread", "", "", "", "torn.csv can't be read: it isn't UTF-8"])
-  }
-
-  for (warning, is_left_out) in files + rows {
-    status.push("warning: {warning}")
-    if is_left_out { lines.push(["", "left out", "", "", "", warning]) }
-  }
-
-  exit_code = if lines.is_empty() { 0 } else { 1 }
-  check_status(exit_code, status)
-  worklist = read_file("audit/worklist.csv") else panic("there's no worklist")
-  var sheet = csv.reader(worklist.trim_prefix(worklist_header), ',')
-  for line in lines { expect sheet.next() and sheet.row == line }
-  expect not sheet.next()
-}
-
-test "each kind of file is left out or not, by itself" with scenarios {
-  added = Added { extra: each(Extra.all), is_hidden: false }
-  with_signed_fleet(() => check_additions([added], false))
-}
-
-test "status is clear only if nothing is left out, and the worklist has all that is" (
-  additions: Additions,
-  has_torn_file: Bool,
-) with scenarios {
-  with_signed_fleet(() => check_additions(additions, has_torn_file))
-}
-
-const no_headings = "can't be read: its first row isn't the headings"
-
-test "a slip in the headings leaves a section unclear, until it's mended" with scenarios {
-  with_signed_fleet(() => {
-    whole = activity_header + fleet_rows
-    write_file(
-      "sources/fuel.csv",
-      each(
-        fleet_rows + activity_header,
-        whole.replace("quantity", "qty"),
-        "Fuel in 2026\n{whole}",
-        whole.replace(",", ";"),
-      ),
-    )
-    check_status(1, [
-      "SECTION  STATE     MOVED kg  REOPENS AT  REVIEWED kg  NOW kg  WHY",
-      "Fleet    unclear  3,000.000     150.000    3,000.000   0.000  fuel.csv {no_headings}",
-      "warning: fuel.csv {no_headings}",
-    ])
-    expect read_file("audit/worklist.csv")
-      == worklist_header
-        + "Fleet,unclear,3000000,3000000,0,fuel.csv {no_headings}\r\n"
-        + ",unread,,,,fuel.csv {no_headings}\r\n"
-    expect run_command("sign Fleet --by Ann") == CommandResult {
-      exit_code: 1,
-      stderr: "evidence: Fleet isn't signed: fuel.csv {no_headings}\n",
-    }
-
-    write_fuel(fleet_rows)
-    write_file("sources/factors.csv", "factor,unit,kgCO2e\ndiesel,L,2.5\n")
-    check_status(1, [
-      "SECTION  STATE     MOVED kg  REOPENS AT  REVIEWED kg  NOW kg  WHY",
-      "Fleet    unclear  3,000.000     150.000    3,000.000   0.000  factors.csv {no_headings}; and 2 more",
-      "warning: factors.csv {no_headings}",
-    ])
-
-    write_factors("diesel,L,2.5\n")
-    check_status(0, fleet_is_reviewed)
-  })
-}
-
-test "a source that's emptied is lost, whether or not it had lost its headings" with scenarios {
-  with_signed_fleet(() => {
-    if each(false, true) {
-      write_file("sources/fuel.csv", fleet_rows + activity_header)
-      expect states() == "Fleet unclear"
-    }
-
-    write_file("sources/fuel.csv", each("\n", "", "\u{feff} \r\n"))
-    write_file("sources/march.csv", activity_header)
-    check_status(1, [
-      "SECTION  STATE      MOVED kg  REOPENS AT  REVIEWED kg  NOW kg  WHY",
-      "Fleet    reopened  3,000.000     150.000    3,000.000   0.000  fuel.csv was lost",
-      "warning: fuel.csv {not_a_table}",
-    ])
-  })
-}
-
-test "a source is lost if it's renamed as it loses its headings, or a link takes its place"
-    with scenarios {
-  with_signed_fleet(() => {
-    remove_file("sources/fuel.csv")
-    write_file("sources/final.csv", fleet_rows + activity_header)
-    if each(false, true) { write_link("fuel.csv", "final.csv") }
-    expect run_command("explain Fleet").stdout
-      .starts_with("Fleet is reopened\n  fuel.csv was lost\n")
-  })
-}
-
-test "a source that's found under another name leaves its old name to any other file"
-    with scenarios {
-  with_signed_fleet(() => {
-    write_file("sources/final.csv", activity_header + fleet_rows)
-    write_file("sources/fuel.csv", each("See final.csv\n", fleet_rows + activity_header))
-    check_status(1, fleet_is_reviewed + ["warning: fuel.csv {not_a_table}"])
-
-    check_sign("Fleet", "3,000.000")
-  })
-}
+pub const no_headings = "can't be read: its first row isn't the headings"
 
 const rates = "--separator tab --factor Fuel --value 'kg CO2e' --unit Per"
 const card = "--separator ';' --numbers 1.234,5 --id Receipt --section Depot --quantity Litres --factor Product --unit =L --total Summe"
@@ -492,18 +198,6 @@ test "a source that fits no layout any more has lost its headings, until one fit
     expect read_file("audit/worklist.csv")?.contains(",unread,,,,power.csv {no_headings}") == true
     check_layout("power", meters, "fits 1 file")
     expect run_command("status").exit_code == 0
-  })
-}
-
-test "a source is lost if it's renamed before its headings are mended" with scenarios {
-  with_exports(() => {
-    sorted = january.lines().reversed().join("\n")
-    write_file("sources/jan.csv", sorted)
-    expect states() == "Fleet unclear, Power unsigned"
-    remove_file("sources/jan.csv")
-    write_file("sources/final.csv", sorted)
-    expect run_command("explain Fleet").stdout
-      .starts_with("Fleet is reopened\n  jan.csv was lost\n")
   })
 }
 
@@ -958,9 +652,8 @@ test "if a source is renamed and sorted at once, its rows above the headings are
   })
 }
 
-const van = "2,Fleet,10,L,diesel\n"
-const last_heater = "3,Heat,50,L,diesel\n"
-const heaters = "1,Heat,50,L,diesel\n2,Heat,50,L,diesel\n3,Heat,50,L,diesel\n"
+pub const van = "2,Fleet,10,L,diesel\n"
+pub const heaters = "1,Heat,50,L,diesel\n2,Heat,50,L,diesel\n3,Heat,50,L,diesel\n"
 
 // Fleet has one small row in fuel.csv, and the rest of that file is Heat's.
 pub fn with_shared_file(signed: [Str], scene: fn()) {
@@ -970,75 +663,6 @@ pub fn with_shared_file(signed: [Str], scene: fn()) {
     write_fuel(van + heaters)
     for section in signed { expect run_command("sign {section} --by Ann").exit_code == 0 }
     scene()
-  })
-}
-
-test "after a split, losing the source reopens just the section whose row went with it"
-    with scenarios {
-  with_shared_file(["Fleet", "Heat"], () => {
-    write_file("sources/heat.csv", activity_header + heaters)
-    if each(true, false) {
-      write_fuel("")
-    } else {
-      write_fuel(van + last_heater)
-      expect states() == "Heat unclear, Fleet reviewed"
-      remove_file("sources/fuel.csv")
-    }
-
-    check_status(1, [
-      "SECTION  STATE     MOVED kg  REOPENS AT  REVIEWED kg     NOW kg  WHY",
-      "Fleet    reopened    25.000     126.250    2,525.000  2,500.000  fuel.csv was lost",
-      "Heat     reviewed     0.000      18.750      375.000    375.000",
-    ])
-  })
-}
-
-const fleet_is_untouched: List<Text> = [
-  "SECTION  STATE     MOVED kg  REOPENS AT  REVIEWED kg     NOW kg  WHY",
-  "Heat     unsigned         -           -            -    375.000",
-  "Fleet    reviewed     0.000     126.250    2,525.000  2,525.000",
-]
-
-test "deleting an editor's backup reopens nothing" with scenarios {
-  with_shared_file(["Fleet"], () => {
-    write_factors("diesel,L,2.5\n")
-    write_file("sources/factors.csv.bak", factor_header + "grid,kWh,0.2\ndiesel,L,2.5\n")
-    in_both = "the factor diesel is at both factors.csv:2 and factors.csv.bak:3"
-    check_status(1, [
-      "SECTION  STATE      MOVED kg  REOPENS AT  REVIEWED kg  NOW kg  WHY",
-      "Fleet    unclear   2,525.000     126.250    2,525.000   0.000  big.csv:2: {in_both}; and 1 more",
-      "Heat     unsigned          -           -            -   0.000  fuel.csv:3: {in_both}; and 2 more",
-    ])
-
-    if each(true, false) {
-      remove_file("sources/factors.csv.bak")
-    } else {
-      write_file("sources/factors.csv.bak", "")
-    }
-
-    check_status(1, fleet_is_untouched)
-  })
-}
-
-test "losing the file that Heat's rows were moved to doesn't reopen Fleet" with scenarios {
-  with_shared_file(["Fleet", "Heat"], () => {
-    write_fuel(van)
-    write_file("sources/heat.csv", activity_header + heaters)
-    expect run_command("status").exit_code == 0
-    remove_file("sources/heat.csv")
-    expect states() == "Heat reopened, Fleet reviewed"
-  })
-}
-
-test "a sort reopens nothing, even as a backup is deleted" with scenarios {
-  with_signed_fleet(() => {
-    rows = fleet_rows + "3,Fleet,1,L,diesel\n"
-    write_file("sources/old.csv", activity_header + fleet_rows)
-    write_fuel(rows)
-    expect states() == "Fleet unclear"
-    remove_file("sources/old.csv")
-    write_file("sources/fuel.csv", rows + activity_header)
-    expect states() == "Fleet unclear"
   })
 }
 
