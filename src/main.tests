@@ -2,8 +2,7 @@
 import file_details
 import random
 import server/scenarios {
-  CommandResult, check_all_or_nothing, check_concurrent, main_host, read_file, remove_file,
-  run_command, write_file,
+  CommandResult, main_host, read_file, remove_file, run_command, write_file,
 }
 import ./helpers { activity_header, factor_header }
 
@@ -84,11 +83,11 @@ pub fn write_link(name: Str, target: Path) {
 
 pub const no_headings = "can't be read: its first row isn't the headings"
 
-const rates = "--separator tab --factor Fuel --value 'kg CO2e' --unit Per"
-const card = "--separator ';' --numbers 1.234,5 --id Receipt --section Depot --quantity Litres --factor Product --unit =L --total Summe"
+pub const rates = "--separator tab --factor Fuel --value 'kg CO2e' --unit Per"
+pub const card = "--separator ';' --numbers 1.234,5 --id Receipt --section Depot --quantity Litres --factor Product --unit =L --total Summe"
 pub const meters = "--id Meter --id Month --section =Power --quantity MWh --factor =grid --unit =kWh --times 1000 --total Total"
 pub const january = "Receipt;Date;Depot;Product;Litres\nR1;03.01.2026;Fleet;diesel;1.000,5\nR2;09.01.2026;Fleet;diesel;199,5\n;Summe;;;1.200,0\n"
-const readings = "Meter,Month,MWh\nM1,2026-01,12.345\nM1,2026-02,7.655\n"
+pub const readings = "Meter,Month,MWh\nM1,2026-01,12.345\nM1,2026-02,7.655\n"
 
 pub fn check_layout(name: Str, options: Str, outcome: Str) {
   expect run_command("layout {name} --by Ann {options}")
@@ -117,158 +116,14 @@ pub fn history_lines() -> List<Text> {
   run_command("history").stdout.lines().map(row => row.words().list()[1..].join(" "))
 }
 
-test "the client's exports are followed through edits, and nothing is guessed" with scenarios {
-  with_exports(() => {
-    header = "Product;Litres;Receipt;Depot\n"
-    write_file("sources/jan.csv", header + "diesel;189,5;R2;Fleet\ndiesel;1010,5;R1;Fleet\n")
-    write_file("sources/feb.csv", activity_header + "R3,Fleet,400,L,petrol\n")
-    check_status(1, [
-      "SECTION  STATE     MOVED kg  REOPENS AT  REVIEWED kg     NOW kg  WHY",
-      "Power    unsigned         -           -            -  4,000.000",
-      "Fleet    reviewed    50.000     190.000    3,800.000  3,800.000",
-      "warning: power.csv:4: {no_section}",
-    ])
+pub const receipts = "Receipt;Depot;Product;Litres\n"
+pub const first_receipt = "R1;Fleet;diesel;1.000,5\n"
+pub const second_receipt = "R2;Fleet;diesel;199,5\n"
+pub const petrol_receipt = "R3;Fleet;petrol;400\n"
 
-    write_file("sources/jan.csv", header + "diesel;199.5;R2;Fleet\ndiesel;1.000,5;R1;Fleet\n")
-    write_file("sources/power.csv", readings)
-    write_file(
-      "sources/march.csv",
-      "Invoice,Site,Meter,Month,MWh,Tariff\nV1,Power,M1,2026-03,9,grid\n",
-    )
-    check_layout(
-      "invoices",
-      "--id Invoice --section Site --quantity MWh --factor Tariff",
-      "fits 1 file",
-    )
-    check_status(1, [
-      "SECTION  STATE     MOVED kg  REOPENS AT  REVIEWED kg     NOW kg  WHY",
-      "Fleet    unclear    498.750     190.000    3,800.000  3,301.250  jan.csv:2: the quantity \"199.5\" isn't written like 1.234,5",
-      "Power    unsigned         -           -            -  4,000.000  march.csv can't be read: it fits the layouts invoices and meters",
-      "warning: march.csv can't be read: it fits the layouts invoices and meters",
-    ])
-  })
-}
+pub fn notes(count: Int) -> Text { List.filled_by(count, at => "Note {at + 1}\n").join("") }
 
-test "layouts lists those in force, and history lists every change" with scenarios {
-  with_exports(() => {
-    other = "--factor Gas --value GWP"
-    check_layout("meters", "--remove", "is removed")
-    check_layout("card", other, "fits 0 files")
-    expect run_command("layouts") == CommandResult { stdout: "card {other}\nrates {rates}\n" }
-    expect history_lines() == [
-      "rates layout set by Ann: {rates}",
-      "card layout set by Ann: {card}",
-      "meters layout set by Ann: {meters}",
-      "Fleet signed by Ann at 3,800.000 kg, to reopen at 5% (sign-off 1)",
-      "meters layout removed by Ann: --remove",
-      "card layout set by Ann: {other}",
-    ]
-  })
-}
-
-test "a layout that's refused says why, and changes nothing" with scenarios {
-  with_exports(() => {
-    (arguments, reason) = each(
-      ("meters --by Ann {meters.replace("=kWh", "Unit")}", "--times can't go with a --unit column"),
-      ("meters --by Ann {meters} --quantity kWh", "--quantity was given twice"),
-      ("meters --by Ann {meters} --titles=2", "--titles"),
-      ("meters {meters}", "--by is needed"),
-      ("gas --by Ann --remove", "there's no layout named gas"),
-    )
-    ledger = read_file("audit/ledger.json")
-    remove_file("sources/jan.csv")
-    refusal = run_command("layout {arguments}")
-    expect refusal.exit_code == 2 and refusal.stdout == "" and refusal.stderr.contains(reason)
-    expect read_file("audit/ledger.json") == ledger
-  })
-}
-
-test "a source that fits no layout any more has lost its headings, until one fits again"
-    with scenarios {
-  with_exports(() => {
-    expect run_command("sign Power --by Ann").exit_code == 0
-    check_layout("gas", meters.replace("MWh", "m3").replace("Power", "Fleet"), "fits 0 files")
-    if each(true, false) {
-      check_layout("meters", "--remove", "is removed")
-    } else {
-      check_layout("meters", meters.replace("MWh", "kWh"), "fits 0 files")
-    }
-
-    expect states() == "Power unclear, Fleet reviewed"
-    expect read_file("audit/worklist.csv")?.contains(",unread,,,,power.csv {no_headings}") == true
-    check_layout("power", meters, "fits 1 file")
-    expect run_command("status").exit_code == 0
-  })
-}
-
-test "a change of layout is judged like an edit, and only a sign-off closes what it reopens"
-    with scenarios {
-  with_exports(() => {
-    sign_off = read_file("audit/sign-offs/1.json")
-    check_layout("card", "{card} --times 1.01", "fits 2 files")
-    expect states() == "Power unsigned, Fleet reviewed"
-    (options, reason) = each(
-      ("{card} --times 1.05", "190.001 kg moved: the changes reached 5%"),
-      ("{card} --id Depot", "7,600.000 kg moved: feb.csv was lost; jan.csv was lost"),
-    )
-    check_layout("card", options, "fits 2 files")
-    expect history_lines().last() == "Fleet reopened, {reason}"
-    check_layout("card", card, "fits 2 files")
-    expect states() == "Fleet reopened, Power unsigned"
-    expect read_file("audit/sign-offs/1.json") == sign_off
-  })
-}
-
-test "a source that comes to fit two layouts is unclear, until one is removed" with scenarios {
-  with_exports(() => {
-    check_layout("again", card, "fits 2 files")
-    expect run_command("explain Fleet").stdout.starts_with(
-      "Fleet is unclear\n  feb.csv can't be read: it fits the layouts again and card\n"
-    )
-    check_layout("card", "--remove", "is removed")
-    expect states() == "Power unsigned, Fleet reviewed"
-  })
-}
-
-const gases = "layout gases --by Bo --factor Gas --value GWP"
-
-test "whatever fails, a change of layout is saved whole or not at all" with scenarios {
-  with_signed_fleet(() => check_all_or_nothing(gases, reads: ["layouts"]))
-}
-
-test "whichever write fails, layout says that it has saved just if the history has it"
-    with scenarios {
-  with_client(() => {
-    writes_that_work = each(0..=30)
-    main_host().edit_disk((edit disk) => disk.failing_changes = [writes_that_work])
-    CommandResult { exit_code, stdout, stderr } = run_command(gases)
-    has_failed = main_host().edit_disk((edit disk) => disk.failing_changes.pop() is none)
-    is_saved = run_command("history").stdout.contains("layout set by Bo")
-    expect run_command("layouts").stdout.starts_with("gases ") == is_saved
-    expect (exit_code == 0 or stderr.contains("Layout gases is saved, but ")) == is_saved
-    expect exit_code == if stdout.is_empty() { 2 } else { 0 }
-
-    // The last case comes after every write.
-    if writes_that_work == 30 { expect not has_failed }
-  })
-}
-
-test "a change of layout and another command act as if one ran after the other" with scenarios {
-  with_exports(() => {
-    other = each("sign Power --by Bo", "layout meters --by Bo --remove", gases)
-    change = "layout meters --by Ann {meters.replace("1000", "2000")}"
-    check_concurrent(change, other, reads: ["layouts", "status"])
-  })
-}
-
-const receipts = "Receipt;Depot;Product;Litres\n"
-const first_receipt = "R1;Fleet;diesel;1.000,5\n"
-const second_receipt = "R2;Fleet;diesel;199,5\n"
-const petrol_receipt = "R3;Fleet;petrol;400\n"
-
-fn notes(count: Int) -> Text { List.filled_by(count, at => "Note {at + 1}\n").join("") }
-
-fn with_titled_exports(scene: fn()) {
+pub fn with_titled_exports(scene: fn()) {
   with_empty_folder(() => {
     write_file(
       "sources/rates.txt",
@@ -283,53 +138,6 @@ fn with_titled_exports(scene: fn()) {
     check_layout("card", "{card} --titles", "fits 2 files")
     check_sign("Fleet", "3,800.000")
     scene()
-  })
-}
-
-test "exports are followed as their titles come and go, up to the limit" with scenarios {
-  with_titled_exports(() => {
-    columns = "SECTION  STATE     MOVED kg  REOPENS AT  REVIEWED kg     NOW kg  WHY"
-    has_moved = "Fleet    reviewed    25.000     190.000    3,800.000  3,825.000"
-    write_file("sources/jan.csv", "{receipts}{first_receipt}R2;Fleet;diesel;209,5\n")
-    write_file(
-      "sources/feb.csv",
-      "\"Fleet\" card, February\n\"Corrected copy\n{notes(18)}\n\n{receipts}{petrol_receipt}",
-    )
-    check_status(0, [columns, has_moved])
-
-    write_file(
-      "sources/jan.csv",
-      "Fuel card statement\n\nPeriod;January\n{receipts}{first_receipt}R2;Fleet;diesel;199.5\nSumme;;;1.200\n",
-    )
-    check_status(1, [
-      "SECTION  STATE    MOVED kg  REOPENS AT  REVIEWED kg     NOW kg  WHY",
-      "Fleet    unclear   498.750     190.000    3,800.000  3,301.250  jan.csv:6: the quantity \"199.5\" isn't written like 1.234,5",
-      "warning: jan.csv:7: {no_section}",
-    ])
-
-    write_file("sources/jan.csv", "Fuel card statement\n{receipts}{first_receipt}{second_receipt}")
-    write_file("sources/mar.csv", "{notes(21)}{receipts}R4;Fleet;diesel;10\n")
-    check_status(1, [
-      columns,
-      "Fleet    reviewed     0.000     190.000    3,800.000  3,800.000",
-      "warning: mar.csv {not_a_table}",
-    ])
-
-    write_file("sources/mar.csv", "{notes(20)}{receipts}R4;Fleet;diesel;10\n")
-    write_file("sources/more.TSV", "Fuel\tPer\tkg CO2\nlpg\tL\t1.5\n")
-    write_file("sources/readme.txt", "Sent by the client\n")
-    check_status(1, [columns, has_moved, "warning: more.TSV {not_a_table}"])
-    check_layout("card", card, "fits 0 files")
-  })
-}
-
-test "a source with too many titles has lost its headings, until one goes" with scenarios {
-  with_titled_exports(() => {
-    write_file("sources/feb.csv", notes(21) + receipts + petrol_receipt)
-    expect run_command("explain Fleet").stdout
-      .starts_with("Fleet is unclear\n  feb.csv {no_headings}\n")
-    write_file("sources/feb.csv", notes(20) + receipts + petrol_receipt)
-    expect run_command("status").exit_code == 0
   })
 }
 
@@ -377,36 +185,13 @@ test "any other row above the headings changes no figure or state" with scenario
   })
 }
 
-test "a rename reopens nothing while the new file has only its titles so far" with scenarios {
-  with_titled_exports(() => {
-    remove_file("sources/feb.csv")
-    main_host().run_function(() => {
-      {
-        upload = io.open_to_write("sources/february.csv")
-        upload.add(notes(2))
-        expect session.check(1s).finding("Fleet").state == :unclear
-        upload.add(receipts + petrol_receipt)
-      } catch e {
-        panic("{e}")
-      }
-    })
+pub const monthly =
+  "--titles --separator ';' --id Month --section =Power --quantity kWh --factor =grid"
 
-    expect run_command("status").exit_code == 0
-  })
-}
-
-test "layouts and history show --titles" with scenarios {
-  with_titled_exports(() => {
-    expect run_command("layouts").stdout == "card --titles {card}\nrates --titles {rates}\n"
-    expect history_lines()[0] == "rates layout set by Ann: --titles {rates}"
-  })
-}
-
-const monthly = "--titles --separator ';' --id Month --section =Power --quantity kWh --factor =grid"
-const months = "Meter;Month;kWh\n"
-const north = "North;2026-01;1000\n"
-const south = "South;2026-02;1500\n"
-const two_months = "{months}{north}{south}"
+pub const months = "Meter;Month;kWh\n"
+pub const north = "North;2026-01;1000\n"
+pub const south = "South;2026-02;1500\n"
+pub const two_months = "{months}{north}{south}"
 const above_headings = "the row is above the headings, so it isn't counted"
 
 const power_is_untouched: List<Text> = [
@@ -415,7 +200,7 @@ const power_is_untouched: List<Text> = [
 ]
 
 // Signs an export in p.csv, through a layout with these options. It has to come to 2,500 kWh.
-fn with_signed_power(options: Str, export: Str, scene: fn()) {
+pub fn with_signed_power(options: Str, export: Str, scene: fn()) {
   with_empty_folder(() => {
     write_factors(factors)
     write_file("sources/p.csv", export)
@@ -511,73 +296,6 @@ test "a factor above the headings is left out too" with scenarios {
     whole = read_file("sources/rates.txt") else panic("it was written")
     write_file("sources/rates.txt", concat([[0xd6], "l\tL\t1.5\n", whole]))
     check_status(1, before + ["warning: rates.txt:1: {above_headings}"])
-  })
-}
-
-test "a title that has a removed row's id doesn't make the export unreadable" with scenarios {
-  period = "Period;2026-01;2026-02\n"
-  with_signed_power(monthly, period + two_months, () => {
-    write_file("sources/p.csv", period + months + south)
-    check_status(1, [
-      "SECTION  STATE     MOVED kg  REOPENS AT  REVIEWED kg   NOW kg  WHY",
-      "Power    reopened   200.000      25.000      500.000  300.000  the changes reached 5%",
-    ])
-
-    check_sign("Power", "300.000")
-  })
-}
-
-test "an export is readable again once a title is put back above the headings" with scenarios {
-  title = each("Account;4711;\n", "Account;4711;5\n")
-  with_signed_power(monthly, title + two_months, () => {
-    before = run_command("status")
-    write_file("sources/p.csv", months + title + north + south)
-    expect run_command("status") != before
-    write_file("sources/p.csv", title + months + north + south)
-    expect run_command("status") == before
-  })
-}
-
-// A title that has an id where a row would: a signed row's, a later row's or nobody's.
-type Month = Int where 1 <= it <= 4
-
-table Lookalike | ending: Str {
-  no_quantity   | ";"
-  date          | ";2026-12"
-  too_few       | ""
-  too_many      | ";5;5"
-}
-
-data Version {
-  titles: List<(Month, Lookalike)>,
-  has_north: Bool,
-  has_east: Bool,
-  are_titles_moved_first: Bool,
-}
-
-type Versions = List<Version> where it.size <= 3
-
-test "titles change nothing that status says, whichever rows have come and gone" (
-  versions: Versions,
-) with scenarios {
-  with_signed_power(monthly, two_months, () => {
-    for version in versions {
-      titles = version.titles.first_items(20)
-        .map(((month, shape)) => "Period;2026-0{month}{shape.ending}\n")
-        .join("")
-      var rows = Text(south)
-      if version.has_north { rows.add(north) }
-      if version.has_east { rows.add("East;2026-03;1\n") }
-      if version.are_titles_moved_first {
-        write_file("sources/p.csv", months + titles + rows)
-        _ = run_command("status")
-      }
-
-      write_file("sources/p.csv", titles + months + rows)
-      with_titles = run_command("status")
-      write_file("sources/p.csv", months + rows)
-      expect with_titles == run_command("status")
-    }
   })
 }
 
@@ -787,19 +505,5 @@ test "a source that's renamed and sorted isn't lost if most of its rows are belo
       "Power    reviewed     2.000      25.000      500.000  498.000",
       "warning: q.csv:1: {above_headings}",
     ])
-  })
-}
-
-test "layouts gives the options in its own order, with --times as a plain number" with scenarios {
-  with_client(() => {
-    write_file("sources/rates.tsv", "Year\tFuel\tg CO2e\n2026\tvan\t1,250.5\n")
-    check_layout(
-      "rates",
-      "--times 1e-3 --value 'g CO2e' --factor Fuel --factor Year --unit =km --numbers 1,234.5 --separator tab",
-      "fits 1 file",
-    )
-    expect run_command("layouts") == CommandResult {
-      stdout: "rates --separator tab --numbers 1,234.5 --factor Fuel --factor Year --value 'g CO2e' --unit =km --times 0.001\n",
-    }
   })
 }
