@@ -6,7 +6,7 @@ part of audit
 // and can't be read, or the source has moved away, and it's a file that isn't used.
 pub fn Audit.identify(self, take reading: Reading) -> Reading {
   spec given = old reading
-  claim identical(result.tables, given.tables)
+  claim identical(result.tables, given.tables) and identical(result.traces, given.traces)
   claim every file in result.unread { given.unread.has(file) }
 
   // A file stays unread unless it has no headings, and some table has a row of each source that was
