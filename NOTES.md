@@ -12,8 +12,8 @@ README.md defines the terms, and its limits are the only exceptions.
 5. A section never shows as reviewed while one of its rows or files can't be read, and only a sign-off closes a reopened one.
 6. A file that's still being written is never taken for the client's evidence.
 7. A sign-off is never lost, altered, overwritten or half saved, and no change of layout goes missing from the history. The client's files are never changed.
-8. `status` never exits with 0 while anything is unreadable or left out, such as a row above the headings, and all of it is in the worklist.
-9. The same rows give the same figures and states, in the standard form or through a layout, and whatever titles are above them. A byte order mark before any row changes no figure, state, warning or exit code.
+8. `status` never exits with 0 while anything is unreadable or left out, and all of it is in the worklist. A row above the headings is never passed over in silence.
+9. The same rows give the same figures and states, in the standard form or through a layout, and below any titles that the layout allows. A byte order mark before any row changes no figure, state, warning or exit code.
 10. Nothing is guessed: a file that fits two layouts, or a number that doesn't fit its form, is never counted.
 
 ## Other rules
@@ -49,7 +49,7 @@ README.md defines the terms, and its limits are the only exceptions.
 ### Layouts, titles and rows above the headings
 - `layout` refuses a blank heading or word, a fixed word where only a heading may go, `--total` in a factor layout, a `--times` that isn't positive or goes with a unit column, `--remove` with any option but `--by`, and a repeat of any option that takes a value and doesn't join cells. Recording a layout again as it was is still a change in the history, and a running watcher uses any change at once.
 - A file whose first row has the standard columns fits no layout. If a `--titles` layout's headings are on a later line that has them, the file fits, and is read as the standard table that it would be without its titles.
-- With `--titles`, the headings are the first line that has them all. Titles get no warning, may be of any length and needn't be UTF-8. Empty lines don't count toward the 20, but a line of spaces or separators does, and a quoted title with a line break is two. So while any layout has `--titles`, a file that's being written is unread until it has more than 20 such lines, even if it's a log.
+- With `--titles`, the headings are the first line that has them all. Titles get no warning, may be of any length and needn't be UTF-8. Empty lines don't count toward the 20, but a line of spaces or separators does, and a quoted title with a line break is two. So while any layout has `--titles`, a file with no more than 20 such whole lines could still become a table, and is unread while it's being written, even if it's a log.
 - `explain` and the warnings give the file's own line numbers, or a row's first if it spans several. `explain` gives plain numbers, after `--times`.
 - Above the headings, a line whose quotes make no sense is split at every separator. A row's number has to be valid under `--numbers` and `--times`, and only `--total` makes it a total line. If the file can't be read, its only warning says so.
 - A source that has kept its name counts as damaged while one of its signed rows, or a factor that its sections' signed rows name, is above the headings and not below too. That row or factor belongs to the source that last had it, or if none has it now, to the file that it was signed in. Any other row there is only left out.
